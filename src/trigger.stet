@@ -1,0 +1,138 @@
+// Finds coincidences in the hits of all the strings, and merges their overlapping windows.
+import ./timeline { Hit, Micros, Span }
+
+// A hit completes a coincidence if `threshold` different strings have been hit in the `window` that
+// ends with it. The readings are then wanted for that window, and for `margin` on either side.
+pub data Rule { threshold: Size, window: Size, margin: Size }
+
+// How far before a hit the span of its coincidence begins.
+pub fn Rule.lookback(self) -> Micros { @window + @margin }
+
+spec fn are_on_different_strings(hits: [Hit]) -> Bool {
+  every j in 0..hits.size {
+    every i in 0..j { hits[i].string != hits[j].string }
+  }
+}
+
+pub spec fn is_coincidence(hits: [Hit], rule: Rule) -> Bool {
+  hits.size >= rule.threshold and are_on_different_strings(hits) and every a in hits {
+    every b in hits { b.time - a.time <= rule.window }
+  }
+}
+
+// An event before its readings have been fetched. `coincidence` has the hits that set it off.
+pub type Candidate {
+  pub readonly span: Span,
+  pub readonly coincidence: List<Hit>,
+  pub readonly hits: List<Hit>,
+}
+  claim every hit in @hits { @span.has(hit.time) }
+  claim every hit in @coincidence { @hits.has(hit) }
+
+// A candidate that a later coincidence could still extend.
+data Growing { span: Span, coincidence: List<Hit> }
+
+pub type Trigger {
+  pub readonly rule: Rule,
+  // No hit that's still to come is earlier than this.
+  pub readonly now: Micros = 0,
+  // Where the last candidate ended.
+  pub readonly closed_until: Micros = 0,
+  // The hits that may yet belong to a candidate.
+  held: List<Hit> = [],
+  // The latest hit of each string that had one in the window of the last hit.
+  recent: List<Hit> = [],
+  growing: Growing? = none,
+}
+  claim 0 <= @closed_until <= max(@now - @rule.window - @rule.margin, 0) and @now >= 0
+  claim are_on_different_strings(@recent)
+  claim every hit in @recent { 0 <= hit.time <= @now }
+  claim every hit in @recent { hit.time < @now - @rule.window or @held.has(hit) }
+  claim if @growing is some(open) {
+    @closed_until <= open.span.start <= max(@now - @rule.window - @rule.margin, 0)
+      and is_coincidence(open.coincidence, @rule)
+      and every hit in open.coincidence {
+        open.span.has(hit.time) and hit.time <= @now and @held.has(hit)
+      }
+  }
+
+// Says what every step of a trigger promises. A candidate has a coincidence, and begins only after
+// the one before it has ended. Its hits are all in its span, so no hit is in two candidates.
+pub spec fn follows(before: Trigger, found: Candidate?, after: Trigger) -> Bool {
+  after.rule == before.rule and match found {
+    some(candidate) => is_coincidence(candidate.coincidence, before.rule)
+      and before.closed_until <= candidate.span.start
+      and after.closed_until == candidate.span.end
+    none => after.closed_until == before.closed_until
+  }
+}
+
+pub fn Trigger.new(rule: Rule) -> Trigger { Trigger { rule } }
+
+// The span so far of the candidate that's still growing. Its start won't change.
+pub fn Trigger.growing_span(self) -> Span? { @growing?.span }
+
+// Takes the next hit, and returns the candidate that it has left behind, if there is one.
+pub fn Trigger.add(edit self, hit: Hit) -> Candidate? {
+  require hit.time >= @now
+  claim follows(old self, result, self)
+
+  found = @move_to(hit.time)
+  window_start = hit.time - @rule.window
+  @held.push(hit)
+  @recent.retain(other => other.string != hit.string and other.time >= window_start)
+  @recent.push(hit)
+  if @recent.size < @rule.threshold { return found }
+
+  end = hit.time + @rule.margin + 1
+  if edit @growing is some(open) {
+    open.span = Span { start: open.span.start, end }
+  } else {
+    span = Span { start: max(hit.time - @rule.lookback(), 0), end }
+    @growing = Growing { span, coincidence: @recent }
+  }
+
+  found
+}
+
+// Notes that every hit before `time` has been added, and returns the candidate that this completes.
+pub fn Trigger.advance(edit self, time: Micros) -> Candidate? {
+  require time >= @now
+  claim follows(old self, result, self)
+
+  found = @move_to(time)
+  if @growing is none {
+    earliest_start = time - @rule.lookback()
+    @held.retain(hit => hit.time >= earliest_start)
+  }
+
+  found
+}
+
+// Ends the run at `end`, and returns the last candidate, which is cut off there.
+pub fn Trigger.finish(edit self, end: Micros) -> Candidate? {
+  require end > @now
+  claim follows(old self, result, self)
+
+  if edit @growing is some(open) {
+    open.span = Span { start: open.span.start, end: min(open.span.end, end) }
+  }
+
+  @move_to(end + @rule.lookback())
+}
+
+// Closes the growing candidate if no coincidence from `time` on could overlap it.
+fn Trigger.move_to(edit self, time: Micros) -> Candidate? {
+  require time >= @now
+  claim follows(old self, result, self) and @now == time
+
+  @now = time
+  span = try @growing_span()
+  if span.end > time - @rule.lookback() { return none }
+
+  Growing { coincidence, .. } = try @growing.take()
+  hits = @held.filter(hit => span.has(hit.time))
+  @held.retain(hit => hit.time >= span.end)
+  @closed_until = span.end
+  Candidate { span, coincidence, hits }
+}
