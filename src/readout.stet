@@ -1,0 +1,171 @@
+// Fetches the detailed readings of one string. Every span that's wanted ends up as one Part, which
+// has either the string's whole reply or the reason that there's none.
+import ./account { Cause }
+import ./timeline { Micros, Span }
+
+// Requests beyond this many wait here, where they can still be dropped once they're hopeless.
+const max_unanswered = 64
+
+// The waveform of one hit.
+pub data Reading { time: Micros, samples: List<u8> }
+
+// A string answers requests in order. It sends each reading by itself and then `done`, or else
+// just `overwritten`.
+pub type Reply = reading(Reading) | done(Span) | overwritten(Span)
+
+// The string sent something that doesn't answer the request that was next.
+pub data UnexpectedReply {}
+
+pub type Answer = readings(List<Reading>) | missing(Cause)
+
+pub type Part { pub readonly span: Span, pub readonly answer: Answer }
+  claim if @answer is :readings(readings) {
+    every reading in readings { @span.has(reading.time) }
+  }
+
+pub type Readout {
+  // How long the string keeps a reading, and how long it may be silent while it owes a reply.
+  memory: Micros,
+  patience: Micros,
+  // The spans with no Part yet. The first `asked` of them have been requested.
+  pending: Deque<Span> = Deque(),
+  asked: Size = 0,
+  wanted_until: Micros = 0,
+  // The reply so far for the first pending span.
+  arriving: List<Reading> = [],
+  // How many replies are still to come for requests that were given up.
+  abandoned: Size = 0,
+  silent_since: Micros = 0,
+  has_ended: Bool = false,
+  finished: Deque<Part> = Deque(),
+  // The size of all the samples in `arriving` and `finished`.
+  pub readonly held_bytes: Int = 0,
+}
+  claim @asked <= @pending.size
+  claim every span in @pending { span.end <= @wanted_until }
+  claim every j in 0..@pending.size {
+    every i in 0..j { @pending[i].end <= @pending[j].start }
+  }
+  claim every reading in @arriving { @pending.size > 0 and @pending[0].has(reading.time) }
+
+pub fn Readout.new(memory: Micros, patience: Micros) -> Readout { Readout { memory, patience } }
+
+// When the string will overwrite the first reading of a span.
+fn Readout.deadline(self, span: Span) -> Micros { span.start + @memory }
+
+pub fn Readout.want(edit self, span: Span) {
+  require span.start >= @wanted_until
+
+  @pending.push_back(span)
+  @wanted_until = span.end
+}
+
+// Returns the span to request now, if there's one and the string has room for it.
+pub fn Readout.next_request(edit self, now: Micros) -> Span? {
+  claim (result is not none)
+    == old (not @has_ended and @asked < @pending.size and @asked + @abandoned < max_unanswered)
+
+  // Of the spans that were waiting, it's the first to be overwritten.
+  claim if result is some(chosen) {
+    chosen == @pending[old @asked]
+      and @asked == old @asked + 1
+      and every i in old @asked..@pending.size { chosen.start <= @pending[i].start }
+  }
+
+  claim @pending == old @pending
+
+  if @has_ended or @asked + @abandoned >= max_unanswered { return none }
+  span = try @pending.get(@asked)
+  if not @owes_reply() { @silent_since = now }
+  @asked += 1
+  span
+}
+
+fn Readout.owes_reply(self) -> Bool { @asked > 0 or @abandoned > 0 }
+
+// Takes the next piece of a reply. Without `has_room`, a reply that has readings is given up.
+pub fn Readout.receive(edit self, take reply: Reply, now: Micros, has_room: Bool) {
+  @silent_since = now
+  if @abandoned > 0 {
+    if reply is not :reading(_) { @abandoned -= 1 }
+    return
+  }
+
+  if @asked == 0 { fail UnexpectedReply {} }
+  span = copy @pending[0]
+  match take reply {
+    :reading(reading) => {
+      is_in_order = @arriving.last() is not some(last) or last.time < reading.time
+      if not span.has(reading.time) or not is_in_order { fail UnexpectedReply {} }
+      if not has_room { return @abandon_first(:no_room) }
+      @held_bytes += reading.samples.size
+      @arriving.push(reading)
+    }
+    :done(answered) => if answered == span { @finish_first(none) } else { fail UnexpectedReply {} }
+    :overwritten(answered) => if answered == span {
+      @finish_first(:overwritten)
+    } else {
+      fail UnexpectedReply {}
+    }
+  }
+}
+
+// Notes that the string will send no more, so that it isn't waited for.
+pub fn Readout.end(edit self) { @has_ended = true }
+
+// Gives up the spans whose readings can no longer be had. A string copies its readings out as soon
+// as it's asked, so a reply that keeps coming is waited for even after the deadline.
+pub fn Readout.give_up(edit self, now: Micros) {
+  while @pending.first() is some(span) {
+    is_overdue = now > @deadline(span)
+    if @has_ended or (is_overdue and @owes_reply() and now - @silent_since > @patience) {
+      @abandon_first(:unanswered)
+    } else if is_overdue and @asked == 0 {
+      @finish_first(:overwritten)
+    } else {
+      return
+    }
+  }
+}
+
+// Gives up the first pending span, and skips the rest of its reply if that comes.
+fn Readout.abandon_first(edit self, cause: Cause) {
+  require @pending.size > 0
+
+  if @asked > 0 { @abandoned += 1 }
+  @finish_first(cause)
+}
+
+fn Readout.finish_first(edit self, failure: Cause?) {
+  require @pending.size > 0
+
+  span = @pending.pop_front() else panic("a span is pending")
+  prove every i in 0..@pending.size { @pending[i] == (old @pending)[i + 1] }
+  readings = replace(edit @arriving, [])
+  if @asked > 0 { @asked -= 1 }
+  if failure is some(cause) {
+    @held_bytes -= sample_bytes(readings)
+    @finished.push_back(Part { span, answer: :missing(cause) })
+  } else {
+    @finished.push_back(Part { span, answer: :readings(readings) })
+  }
+}
+
+// Whether every span that was wanted before `end` has its Part.
+pub fn Readout.is_finished_until(self, end: Micros) -> Bool {
+  @pending.first() is not some(span) or span.start >= end
+}
+
+// Removes and returns the parts that begin before `end`, in order.
+pub fn Readout.take_before(edit self, end: Micros) -> List<Part> {
+  var parts = List<Part>()
+  while @finished.first() is some(first) and first.span.start < end {
+    part = @finished.pop_front() else panic("there's a first part")
+    if part.answer is :readings(readings) { @held_bytes -= sample_bytes(readings) }
+    parts.push(part)
+  }
+
+  parts
+}
+
+fn sample_bytes(readings: [Reading]) -> Int { readings.sum(reading => reading.samples.size) }

@@ -1,0 +1,98 @@
+const early = Span { start: 10, end: 20 }
+const late = Span { start: 30, end: 40 }
+
+fn reading_at(time: Int) -> Reading { Reading { time, samples: [1, 2, 3] } }
+
+// The string keeps readings for 1000, and may be silent for 100.
+fn wanting_both() -> Readout {
+  var readout = Readout.new(memory: 1000, patience: 100)
+  readout.want(early)
+  readout.want(late)
+  readout
+}
+
+fn asked_for_both(now: Int) -> Readout {
+  var readout = wanting_both()
+  expect readout.next_request(now) == early and readout.next_request(now) == late
+  readout
+}
+
+fn Readout.hear(edit self, replies: [Reply], now: Int, has_room: Bool = true) {
+  for reply in replies { @receive(reply, now, has_room) }
+}
+
+fn Readout.answers(edit self) -> List<Answer> { @take_before(1 << 40).map(part => part.answer) }
+
+test "a span is finished only by the end of its reply" {
+  var readout = asked_for_both(50)
+  readout.hear([:reading(reading_at(10)), :reading(reading_at(19))], 60)
+  expect not readout.is_finished_until(20) and readout.held_bytes == 6
+  readout.hear([:done(early)], 60)
+  expect readout.is_finished_until(30) and not readout.is_finished_until(31)
+  readout.hear([:overwritten(late)], 60)
+  expect readout.answers()
+    == [Answer.readings([reading_at(10), reading_at(19)]), Answer.missing(:overwritten)]
+  expect readout.held_bytes == 0
+}
+
+test "a hopeless request isn't sent ahead of one that can be saved" {
+  var readout = wanting_both()
+  readout.give_up(1011)
+  expect readout.next_request(1011) == late
+  expect readout.answers() == [Answer.missing(:overwritten)]
+}
+
+test "each reply makes room for the most urgent request that's waiting" {
+  var readout = Readout.new(memory: 1000, patience: 100)
+  for start in 0..100 { readout.want(Span { start, end: start + 1 }) }
+  for start in 0..64 { expect readout.next_request(200)?.start == start }
+  expect readout.next_request(200) is none
+  readout.hear([:done(Span { start: 0, end: 1 })], 210)
+  expect readout.next_request(210)?.start == 64 and readout.next_request(210) is none
+}
+
+test "a reply that keeps coming is waited for past its deadline" {
+  var readout = asked_for_both(1000)
+  readout.hear([:reading(reading_at(10))], 1090)
+  readout.give_up(1190)
+  expect readout.answers().is_empty()
+  readout.give_up(1191)
+  expect readout.answers() == [Answer.missing(:unanswered), Answer.missing(:unanswered)]
+  expect readout.held_bytes == 0
+}
+
+test "a reply that was given up isn't taken for the next one" {
+  var readout = asked_for_both(50)
+  readout.give_up(1011)
+  readout.hear(
+    [:reading(reading_at(15)), :done(early), :reading(reading_at(35)), :done(late)],
+    1012,
+  )
+  expect readout.answers() == [Answer.missing(:unanswered), Answer.readings([reading_at(35)])]
+}
+
+test "a reply with no room is dropped whole" {
+  var readout = asked_for_both(50)
+  readout.hear([:reading(reading_at(11))], 60)
+  readout.hear([:reading(reading_at(12))], 60, has_room: false)
+  readout.hear([:reading(reading_at(13)), :done(early), :done(late)], 60)
+  expect readout.held_bytes == 0
+  expect readout.answers() == [Answer.missing(:no_room), Answer.readings([])]
+}
+
+test "a string that has ended is neither asked nor waited for" {
+  var readout = wanting_both()
+  readout.end()
+  expect readout.next_request(50) is none
+  readout.give_up(50)
+  expect readout.answers() == [Answer.missing(:unanswered), Answer.missing(:unanswered)]
+}
+
+test "a reply has to fit its request" {
+  var readout = asked_for_both(50), unasked = wanting_both()
+  readout.hear([:reading(reading_at(15))], 60)
+  wrong: Reply =
+    each(:reading(reading_at(15)), :reading(reading_at(20)), :done(late), :overwritten(late))
+  expect readout.hear([wrong], 60) fails UnexpectedReply {}
+  expect unasked.hear([:done(early)], 60) fails UnexpectedReply {}
+}
