@@ -23,6 +23,8 @@ pub type Part { pub readonly span: Span, pub readonly answer: Answer }
     every reading in readings { @span.has(reading.time) }
   }
 
+pub fn Part.into_answer(take self) -> Answer { take @answer }
+
 pub type Readout {
   // How long the string keeps a reading, and how long it may be silent while it owes a reply.
   memory: Micros,

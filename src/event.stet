@@ -1,0 +1,58 @@
+// Puts a candidate and the strings' replies together.
+import ./account { Loss }
+import ./readout { Part }
+import ./timeline { Hit, Micros, Span, StringNumber }
+import ./trigger { Candidate }
+
+pub data Waveform { string: StringNumber, time: Micros, samples: List<u8> }
+
+pub type Event {
+  pub readonly number: Int,
+  pub readonly span: Span,
+  pub readonly complete: Bool,
+  pub readonly missing: List<Loss>,
+  pub readonly coincidence: List<Hit>,
+  pub readonly hits: List<Hit>,
+  pub readonly readings: List<Waveform>,
+}
+  claim @complete == @missing.is_empty()
+  claim every hit in @hits { @span.has(hit.time) }
+  claim every reading in @readings { @span.has(reading.time) }
+
+// Whether the parts make up the whole of the span, and no more.
+fn covers(parts: [Part], span: Span) -> Bool {
+  parts.first()?.span.start == span.start
+    and parts.last()?.span.end == span.end
+    and parts.all(part => span.start <= part.span.start and part.span.end <= span.end)
+    and every i in 1..parts.size { parts[i - 1].span.end == parts[i].span.start }
+}
+
+// `replies` has each string's parts.
+pub fn assemble(number: Int, candidate: Candidate, take replies: List<List<Part>>) -> Event {
+  require replies.all(parts => covers(parts, candidate.span))
+
+  claim result.complete == every parts in old replies {
+    every part in parts { part.answer is :readings(_) }
+  }
+
+  claim result.span == candidate.span and result.hits == candidate.hits
+  claim result.coincidence == candidate.coincidence
+
+  var missing = List<Loss>(), readings = List<Waveform>()
+  for string, parts in take replies {
+    for part in take parts {
+      span = copy part.span
+      match part.into_answer() {
+        :missing(cause) => missing.push(Loss { string, cause, span })
+        :readings(received) => for reading in take received {
+          readings.push(Waveform { string, time: reading.time, samples: take reading.samples })
+        }
+      }
+    }
+  }
+
+  Candidate { span, coincidence, hits } = candidate
+  Event { number, span, complete: missing.is_empty(), missing, coincidence, hits, readings }
+}
+
+pub fn Event.sample_bytes(self) -> Int { @readings.sum(reading => reading.samples.size) }
