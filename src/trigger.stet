@@ -72,6 +72,11 @@ pub fn Trigger.new(rule: Rule) -> Trigger { Trigger { rule } }
 // The span so far of the candidate that's still growing. Its start won't change.
 pub fn Trigger.growing_span(self) -> Span? { @growing?.span }
 
+// No candidate that's still to be returned begins before this.
+pub fn Trigger.earliest_start(self) -> Micros {
+  @growing_span()?.start else max(@now - @rule.lookback(), 0)
+}
+
 // Takes the next hit, and returns the candidate that it has left behind, if there is one.
 pub fn Trigger.add(edit self, hit: Hit) -> Candidate? {
   require hit.time >= @now
@@ -102,8 +107,8 @@ pub fn Trigger.advance(edit self, time: Micros) -> Candidate? {
 
   found = @move_to(time)
   if @growing is none {
-    earliest_start = time - @rule.lookback()
-    @held.retain(hit => hit.time >= earliest_start)
+    start = @earliest_start()
+    @held.retain(hit => hit.time >= start)
   }
 
   found

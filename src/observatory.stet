@@ -1,0 +1,152 @@
+// The whole of the watcher's logic. It's told what the strings have sent and what the time is, and
+// says what to request and what to write. It uses no ports.
+import ./account { Account, Period }
+import ./event { Event }
+import ./notices { Notice, Notices }
+import ./readout { Readout, Reply }
+import ./timeline { Micros, Span, StringNumber }
+import ./trigger { Candidate, Rule, Trigger }
+
+// `memory` is how long a string keeps a reading.
+pub data Settings { strings: Size, rule: Rule, memory: Micros }
+  where 1 <= rule.threshold <= strings and memory >= 8
+
+// How long a silent string is waited for. The others' readings have to outlast that wait.
+fn Settings.patience(self) -> Micros { @memory / 4 }
+
+// An event that lasts longer is requested in pieces as it grows, before its start is overwritten.
+fn Settings.longest_request(self) -> Micros { @memory / 8 }
+
+// What's ready to be written.
+pub data Findings { events: List<Event> = [], periods: List<Period> = [] }
+
+pub type Observatory {
+  settings: Settings,
+  notices: Notices,
+  trigger: Trigger,
+  readouts: List<Readout>,
+  // The candidates whose replies are awaited, in order.
+  candidates: Deque<Candidate> = Deque(),
+  wanted_until: Micros = 0,
+  // When the run ends, if that's known yet.
+  end: Micros? = none,
+  has_reached_end: Bool = false,
+  pub readonly account: Account,
+  pub readonly event_count: Int = 0,
+  pub readonly incomplete_count: Int = 0,
+}
+
+pub fn Observatory.new(settings: Settings) -> Observatory {
+  Observatory {
+    settings,
+    notices: Notices.new(settings.strings, settings.patience()),
+    trigger: Trigger.new(settings.rule),
+    readouts: List.filled(settings.strings, Readout.new(settings.memory, settings.patience())),
+    account: Account.new(spare_strings: settings.strings - settings.rule.threshold),
+  }
+}
+
+pub fn Observatory.hear_notice(edit self, string: StringNumber, notice: Notice) {
+  if @notices.receive(string, notice) is some(loss) { @account.add(loss) }
+}
+
+pub fn Observatory.hear_reply(
+  edit self,
+  string: StringNumber,
+  take reply: Reply,
+  now: Micros,
+  has_room: Bool,
+) {
+  @readouts[string].receive(reply, now, has_room)
+}
+
+pub fn Observatory.end_string(edit self, string: StringNumber) {
+  @notices.end(string)
+  @readouts[string].end()
+}
+
+pub fn Observatory.next_request(edit self, string: StringNumber, now: Micros) -> Span? {
+  @readouts[string].next_request(now)
+}
+
+// Ends the run at `end`, unless it's to end sooner. That time can't have been reached yet.
+pub fn Observatory.stop_at(edit self, end: Micros) {
+  if @end is not some(planned) or end < planned { @end = end }
+}
+
+// Whether the run has ended, and all its findings have been returned.
+pub fn Observatory.is_done(self) -> Bool { @has_reached_end and @candidates.is_empty() }
+
+// The size of the readings that have come but aren't in an event yet.
+pub fn Observatory.held_bytes(self) -> Int { @readouts.sum(readout => readout.held_bytes) }
+
+// Acts on what has been heard. Pass it all that had arrived by `now` first, so that no string is
+// blamed for a delay of this program's own.
+pub fn Observatory.step(edit self, now: Micros) -> Findings {
+  if not @has_reached_end {
+    for loss in @notices.give_up(now) { @account.add(loss) }
+    @find_candidates(min(@notices.horizon(), now))
+  }
+
+  for edit readout in @readouts { readout.give_up(now) }
+
+  var findings = Findings {}
+  while @next_event() is some(assembled) {
+    for loss in assembled.missing { @account.add(loss) }
+    findings.periods.append(@account.settle(assembled.span.end))
+    findings.events.push(assembled)
+  }
+
+  // Time that may yet be part of an event isn't settled, since its readings could still be lost.
+  undecided_from = @candidates.first()?.span.start else @trigger.earliest_start()
+  findings.periods.append(@account.settle(undecided_from))
+  if @is_done() and @account.finish() is some(period) { findings.periods.push(period) }
+  findings
+}
+
+fn Observatory.find_candidates(edit self, horizon: Micros) {
+  until = min(horizon, @end else horizon)
+  for hit in @notices.take_before(until) { @fetch(@trigger.add(hit)) }
+
+  if until == @end {
+    @has_reached_end = true
+    return @fetch(@trigger.finish(until))
+  }
+
+  @fetch(@trigger.advance(until))
+  if @trigger.growing_span() is some(span) {
+    certain_until = min(span.end, until)
+    if certain_until - max(span.start, @wanted_until) >= @settings.longest_request() {
+      @want(Span { start: span.start, end: certain_until })
+    }
+  }
+}
+
+fn Observatory.fetch(edit self, take found: Candidate?) {
+  candidate = take found else return
+  @want(candidate.span)
+  @candidates.push_back(candidate)
+}
+
+// Has every string asked for the part of the span that isn't wanted already.
+fn Observatory.want(edit self, span: Span) {
+  while @wanted_until < span.end {
+    start = max(span.start, @wanted_until)
+    piece = Span { start, end: min(start + @settings.longest_request(), span.end) }
+    for edit readout in @readouts { readout.want(piece) }
+    @wanted_until = piece.end
+  }
+}
+
+// Assembles the oldest candidate, if all its replies have come or been given up.
+fn Observatory.next_event(edit self) -> Event? {
+  end = (try @candidates.first()).span.end
+  if not @readouts.all(readout => readout.is_finished_until(end)) { return none }
+
+  candidate = @candidates.pop_front() else panic("there's a first candidate")
+  replies = List.filled_by(@readouts.size, string => @readouts[string].take_before(end))
+  @event_count += 1
+  assembled = event.assemble(@event_count, candidate, replies)
+  if not assembled.complete { @incomplete_count += 1 }
+  assembled
+}

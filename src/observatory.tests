@@ -1,0 +1,214 @@
+import ./event { Waveform }
+import ./model
+import ./readout { Reading }
+import ./timeline { Hit }
+
+const string_count = 3
+const memory = 40
+const patience = 10
+
+// A string that sends only when the test says so, and remembers what really happened.
+type Puppet {
+  times: List<Int> = [],
+  notified_until: Int = 0,
+  requests: Deque<Span> = Deque(),
+  has_ended: Bool = false,
+  // The microseconds whose notices came in time, and those for which it sent a whole reply.
+  heard: Set<Int> = Set(),
+  answered: Set<Int> = Set(),
+}
+
+type Stage {
+  observatory: Observatory,
+  puppets: List<Puppet> = List.filled(string_count, Puppet {}),
+  now: Int = 0,
+  findings: Findings = Findings {},
+}
+
+fn Stage.new(rule: Rule) -> Stage {
+  Stage { observatory: Observatory.new(Settings { strings: string_count, rule, memory }) }
+}
+
+fn Stage.hit(edit self, string: Size) { @puppets[string].times.push_unique(@now) }
+
+// Steps the observatory at the present time, and then moves the clock on.
+fn Stage.pass(edit self, time: Int) {
+  found = @observatory.step(@now)
+  @findings.events.extend(found.events)
+  @findings.periods.extend(found.periods)
+  for string, edit puppet in @puppets {
+    while @observatory.next_request(string, @now) is some(span) { puppet.requests.push_back(span) }
+    puppet.notified_until = max(puppet.notified_until, @now - patience)
+  }
+
+  @now += time
+}
+
+fn Stage.notify(edit self, string: Size, is_dropped: Bool = false) {
+  edit puppet = @puppets[string]
+  if puppet.has_ended or puppet.notified_until == @now { return }
+  span = Span { start: replace(edit puppet.notified_until, @now), end: @now }
+  if is_dropped { return }
+  for time in span.start..span.end { puppet.heard.add(time) }
+  @observatory.hear_notice(string, Notice { span, times: puppet.times.filter(t => span.has(t)) })
+}
+
+fn Stage.answer(edit self, string: Size, has_room: Bool = true) {
+  edit puppet = @puppets[string]
+  while not puppet.has_ended and puppet.requests.pop_front() is some(span) {
+    if span.start < @now - memory {
+      @observatory.hear_reply(string, :overwritten(span), @now, has_room)
+      continue
+    }
+
+    for time in puppet.times.filter(t => span.has(t)) {
+      @observatory.hear_reply(string, :reading(Reading { time, samples: [1] }), @now, has_room)
+    }
+
+    @observatory.hear_reply(string, :done(span), @now, has_room)
+    for time in span.start..span.end { puppet.answered.add(time) }
+  }
+}
+
+fn Stage.serve(edit self, strings: [Size]) {
+  for string in strings {
+    @notify(string)
+    @answer(string)
+  }
+}
+
+// Stops the run, with only these strings still sending, and returns when it ended.
+fn Stage.finish(edit self, strings: [Size]) -> Int {
+  end = @now + 1
+  @observatory.stop_at(end)
+  while not @observatory.is_done() {
+    expect @now <= end + 2 * memory
+    @serve(strings)
+    @pass(1)
+  }
+
+  end
+}
+
+const two_in_three = Rule { threshold: 2, window: 3, margin: 2 }
+
+test "an event that outlasts the strings' memory is still complete" {
+  var stage = Stage.new(two_in_three)
+  for time in 0..10 * memory {
+    stage.hit(time % 2)
+    stage.serve([0, 1, 2])
+    stage.pass(1)
+  }
+
+  _ = stage.finish([0, 1, 2])
+  [long] = stage.findings.events else panic("the windows all overlap")
+  expect long.complete and long.readings.size == 10 * memory and stage.findings.periods.is_empty()
+}
+
+test "a stalled string doesn't cost the others their readings" {
+  var stage = Stage.new(two_in_three)
+  for time in 0..200 {
+    if time == 20 {
+      for string in 0..3 { stage.hit(string) }
+    }
+
+    stage.serve([0, 1])
+    stage.pass(1)
+  }
+
+  [found] = stage.findings.events else panic("two strings are enough")
+  expect found.readings.map(reading => reading.string) == [0, 1] and not found.complete
+  expect found.missing.all(loss => loss.string == 2 and loss.cause == :unanswered)
+  end = stage.finish([0, 1])
+  expect stage.observatory.account.totals.lost == end
+  expect stage.observatory.account.totals.blind == 0
+}
+
+type Which = Int where 0 <= it < 3
+type Gap = Int where 1 <= it <= 6
+
+type Step =
+  | hit(Which)
+  | flash
+  | pass(Gap)
+  | freeze
+  | serve_all
+  | notify(Which)
+  | drop_notice(Which)
+  | answer(Which, has_room: Bool)
+  | die(Which)
+
+fn Stage.play(edit self, step: Step) {
+  match step {
+    :hit(string) => @hit(string)
+    :flash => for string in 0..string_count { @hit(string) }
+    :pass(gap) => @pass(gap)
+    :freeze => @pass(memory)
+    :serve_all => @serve([0, 1, 2])
+    :notify(string) => @notify(string)
+    :drop_notice(string) => @notify(string, is_dropped: true)
+    :answer(string, has_room) => @answer(string, has_room)
+    :die(string) => {
+      @puppets[string].has_ended = true
+      @observatory.end_string(string)
+    }
+  }
+}
+
+fn Stage.expect_rules(self, rule: Rule, end: Int) {
+  var heard = List<Hit>()
+  for time in 0..end {
+    for string, puppet in @puppets {
+      if puppet.times.has(time) and puppet.heard.has(time) { heard.push(Hit { string, time }) }
+    }
+  }
+
+  events = @findings.events
+  expect events.map(found => (found.span, found.hits)) == model.events(heard, rule, end)
+
+  // Whatever an event doesn't list as missing was answered, and has its true readings.
+  for found in events {
+    var readings = List<Waveform>()
+    for string, puppet in @puppets {
+      for time in found.span.start..found.span.end {
+        if found.missing.any(loss => loss.string == string and loss.span.has(time)) { continue }
+        expect puppet.answered.has(time)
+        if puppet.times.has(time) { readings.push(Waveform { string, time, samples: [1] }) }
+      }
+    }
+
+    expect found.readings == readings and found.complete == found.missing.is_empty()
+  }
+
+  var lost = 0
+  for time in 0..end {
+    is_lost = @puppets.any(puppet => not puppet.heard.has(time))
+      or events.any(found => found.missing.any(loss => loss.span.has(time)))
+    expect @findings.periods.count(period => period.span.has(time)) == if is_lost { 1 } else { 0 }
+    if is_lost { lost += 1 }
+  }
+
+  expect @observatory.account.totals.lost == lost and @observatory.account.settled_until == end
+  expect @observatory.incomplete_count == events.count(found => not found.complete)
+  expect @observatory.held_bytes() == 0
+}
+
+test "the rules hold whatever the strings do" (steps: List<Step>, extra: Which, last: List<Which>) {
+  rule = Rule { ..two_in_three, threshold: 1 + extra }
+  var stage = Stage.new(rule)
+  for step in steps { stage.play(step) }
+  stage.expect_rules(rule, stage.finish(last.map(string => Size(string))))
+}
+
+test "nothing is lost while every string keeps up" (hits: List<(Which, Gap)>, extra: Which) {
+  rule = Rule { ..two_in_three, threshold: 1 + extra }
+  var stage = Stage.new(rule)
+  for (string, gap) in hits {
+    stage.hit(string)
+    stage.serve([0, 1, 2])
+    stage.pass(gap)
+  }
+
+  stage.expect_rules(rule, stage.finish([0, 1, 2]))
+  expect stage.findings.periods.is_empty()
+}
