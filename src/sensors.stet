@@ -1,0 +1,72 @@
+// One simulated string: it notices its pulses, keeps them for a short while and answers requests.
+import ./light { Light, Pulse }
+import ./notices { Notice }
+import ./readout { Reading, Reply }
+import ./timeline { Micros, Span, StringNumber }
+
+// `memory` is how long a reading is kept, and `samples` is the size of each one in bytes.
+pub data Design { light: Light, memory: Micros, samples: Size }
+
+// A request that's being answered. `pulses` is none if they had been overwritten.
+data Job { span: Span, pulses: Deque<Pulse>? }
+
+pub type Sensors {
+  design: Design,
+  string: StringNumber,
+  next_frame: Int = 0,
+  // `kept` has every pulse from this time up to the next frame.
+  kept_from: Micros = 0,
+  kept: Deque<Pulse> = Deque(),
+  jobs: Deque<Job> = Deque(),
+}
+
+pub fn Sensors.new(design: Design, string: StringNumber) -> Sensors { Sensors { design, string } }
+
+pub fn Sensors.next_notice_due(self) -> Micros { light.frame_span(@next_frame).end }
+
+// Lets time pass, and returns the notice of the next frame that has ended. Call it until there's
+// none. After a long stall, the frames that would be overwritten already are skipped.
+pub fn Sensors.observe(edit self, now: Micros) -> Notice? {
+  @kept_from = max(@kept_from, now - @design.memory)
+  while @kept.first() is some(pulse) and pulse.time < @kept_from { @kept.pop_front() }
+
+  @next_frame = max(@next_frame, @kept_from / light.frame_length)
+  span = light.frame_span(@next_frame)
+  if span.end > now { return none }
+
+  pulses = @design.light.pulses(@string, @next_frame)
+  for pulse in pulses { @kept.push_back(pulse) }
+  @next_frame += 1
+  Notice { span, times: pulses.map(pulse => pulse.time) }
+}
+
+// Copies the span's pulses out of the memory, so that they can be sent at leisure.
+pub fn Sensors.request(edit self, span: Span) {
+  require span.end <= @next_frame * light.frame_length
+
+  if span.start < @kept_from { return @jobs.push_back(Job { span, pulses: none }) }
+
+  // Requests come in order of time, so nothing earlier will be asked for again.
+  var pulses = Deque<Pulse>()
+  while @kept.first() is some(pulse) and pulse.time < span.end {
+    if pulse.time >= span.start { pulses.push_back(pulse) }
+    @kept.pop_front()
+  }
+
+  @kept_from = span.end
+  @jobs.push_back(Job { span, pulses })
+}
+
+pub fn Sensors.has_reply(self) -> Bool { not @jobs.is_empty() }
+
+// Returns the next piece of the oldest reply. No piece is larger than one reading.
+pub fn Sensors.next_reply(edit self) -> Reply? {
+  edit job = try @jobs.first()
+  if edit job.pulses is some(pulses) and pulses.pop_front() is some(pulse) {
+    return :reading(Reading { time: pulse.time, samples: pulse.waveform(@design.samples) })
+  }
+
+  ending: Reply = if job.pulses is none { :overwritten(job.span) } else { :done(job.span) }
+  @jobs.pop_front()
+  ending
+}

@@ -1,0 +1,46 @@
+const noisy = Light { seed: 7, strings: 2, noise: 2000, flashes: 0 }
+
+fn new_string() -> Sensors {
+  Sensors.new(Design { light: noisy, memory: 20_000, samples: 16 }, 0)
+}
+
+fn Sensors.notices(edit self, now: Int) -> List<Notice> {
+  var notices = List<Notice>()
+  while @observe(now) is some(notice) { notices.push(notice) }
+  notices
+}
+
+fn Sensors.replies(edit self) -> List<Reply> {
+  var replies = List<Reply>()
+  while @next_reply() is some(reply) { replies.push(reply) }
+  replies
+}
+
+test "a reply has a reading for each hit that was noticed in its span" {
+  var string = new_string()
+  expect string.notices(4999).is_empty()
+  times = string.notices(10_000).flat_map(notice => notice.times)
+  span = Span { start: times[2], end: times[5] }
+  string.request(span)
+
+  // What was asked for in time is safe, however late it's sent.
+  _ = string.notices(1_000_000)
+  [:reading(a), :reading(b), :reading(c), last] = string.replies() else panic("three readings")
+  expect [a.time, b.time, c.time] == times[2..5] and a.samples.size == 16
+  expect last == :done(span) and not string.has_reply()
+}
+
+test "a reading is kept for exactly the length of the memory" {
+  var string = new_string()
+  _ = string.notices(20_101)
+  (gone, kept) = (Span { start: 100, end: 101 }, Span { start: 101, end: 102 })
+  string.request(gone)
+  string.request(kept)
+  expect string.replies() == [Reply.overwritten(gone), Reply.done(kept)]
+}
+
+test "a long stall is skipped, and doesn't change the hits after it" {
+  var stalled = new_string(), steady = new_string(), notices = List<Notice>()
+  for now in 0..=1_000_000 by 5000 { notices.append(steady.notices(now)) }
+  expect notices.size == 200 and stalled.notices(1_000_000) == notices[196..]
+}
