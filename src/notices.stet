@@ -1,4 +1,5 @@
 // Puts the notices of all the strings into one order of time, without waiting long for any string.
+import bytes { Bytes }
 import ./account { Loss }
 import ./timeline { Hit, Micros, Span, StringNumber }
 
@@ -6,6 +7,8 @@ import ./timeline { Hit, Micros, Span, StringNumber }
 // watching.
 pub data Notice { span: Span, times: List<Micros> }
   where times.all(time => span.has(time)) and every i in 1..times.size { times[i - 1] < times[i] }
+
+pub Notice is Bytes
 
 // What's known of one string. All its time before `known_until` was either heard or reported lost.
 type Feed { known_until: Micros = 0, times: Deque<Micros> = Deque(), has_ended: Bool = false }

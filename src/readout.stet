@@ -1,5 +1,6 @@
 // Fetches the detailed readings of one string. Every span that's wanted ends up as one Part, which
 // has either the string's whole reply or the reason that there's none.
+import bytes { Bytes }
 import ./account { Cause }
 import ./timeline { Micros, Span }
 
@@ -12,6 +13,8 @@ pub data Reading { time: Micros, samples: List<u8> }
 // A string answers requests in order. It sends each reading by itself and then `done`, or else
 // just `overwritten`.
 pub type Reply = reading(Reading) | done(Span) | overwritten(Span)
+
+pub Reply is Bytes
 
 // The string sent something that doesn't answer the request that was next.
 pub data UnexpectedReply {}

@@ -1,0 +1,61 @@
+// Messages over pipes, each after its size in four bytes. Nothing here ever waits.
+import bytes { Bytes }
+import net
+
+// About what a pipe holds. Moving this much takes too little time to hold up anything else.
+pub const chunk_size = 64 << 10
+
+const header_size = 4
+
+// The other end sent bytes that aren't a message.
+pub data Garbled {}
+
+pub type Sender { pub readonly pipe: net.ConnId, unsent: List<u8> = [] }
+
+pub fn Sender.new(pipe: net.ConnId) -> Sender { Sender { pipe } }
+pub fn Sender.unsent_bytes(self) -> Size { @unsent.size }
+
+// Queues a message for `flush`.
+pub fn Sender.send<T: Bytes<bytes.Anywhere>>(edit self, message: T) {
+  body = bytes.encode(message)
+  @unsent.put_be32(u32(body.size))
+  @unsent.extend(body)
+}
+
+// Writes what the pipe has room for. Returns false if the other end has closed.
+pub fn Sender.flush(edit self) -> Bool {
+  if @unsent.is_empty() { return true }
+  :sent(count) = Net.write_some(@pipe, @unsent) else return false
+  @unsent.remove_range(0, count)
+  true
+}
+
+pub type Receiver { pub readonly pipe: net.ConnId, received: List<u8> = [], used: Size = 0 }
+
+pub fn Receiver.new(pipe: net.ConnId) -> Receiver { Receiver { pipe } }
+
+// Reads what has arrived, up to one chunk. Returns false once the other end has closed. There may
+// still be messages for `next` then.
+pub fn Receiver.fill(edit self) -> Bool {
+  @received.remove_range(0, @used)
+  @used = 0
+
+  var left = chunk_size
+  while left > 0 {
+    :ok(count) = Net.read_some(@pipe, edit @received, left) else return false
+    if count == 0 { break }
+    left -= count
+  }
+
+  true
+}
+
+// Returns the next message, if all of it has been read.
+pub fn Receiver.next<T: Bytes<bytes.Anywhere> + Owned>(edit self) -> T? {
+  size = Int(try @received.be32(@used))
+  start = @used + header_size
+  body = try @received.slice(start, start + size)
+  message = bytes.try_decode<T>(body) else fail Garbled {}
+  @used = start + size
+  message
+}
