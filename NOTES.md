@@ -2,8 +2,8 @@
 
 ## Open questions about the spec
 - **Is time lost when one string is out, or only when no event could be seen?** The account gives
-  both. `lost_us` counts time in which any string's notices or requested readings are missing.
-  `blind_us` counts the part of it in which fewer strings were heard than an event needs.
+  both. `lost` counts time in which any string's notices or requested readings are missing.
+  `blind` counts the part of it in which fewer strings were heard than an event needs.
 - **Should a string that dies be started again?** The spec doesn't say so, and it isn't. The run goes
   on without it, the rest of its time is lost, and every later event is incomplete.
 

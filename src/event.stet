@@ -1,4 +1,5 @@
 // Puts a candidate and the strings' replies together.
+import json { Json }
 import ./account { Loss }
 import ./readout { Part }
 import ./timeline { Hit, Micros, Span, StringNumber }
@@ -18,6 +19,8 @@ pub type Event {
   claim @complete == @missing.is_empty()
   claim every hit in @hits { @span.has(hit.time) }
   claim every reading in @readings { @span.has(reading.time) }
+
+pub Event is Json { is_saved = true }
 
 // Whether the parts make up the whole of the span, and no more.
 fn covers(parts: [Part], span: Span) -> Bool {

@@ -21,7 +21,7 @@ fn Settings.longest_request(self) -> Micros { @memory / 8 }
 pub data Findings { events: List<Event> = [], periods: List<Period> = [] }
 
 pub type Observatory {
-  settings: Settings,
+  pub readonly settings: Settings,
   notices: Notices,
   trigger: Trigger,
   readouts: List<Readout>,

@@ -1,0 +1,80 @@
+// Writes the run's folder. That's a task of its own, whose encoding and file calls are made by
+// other threads, so that neither a large event nor a slow disk holds up the notices.
+import cores
+import io
+import json
+import tasks
+import ./observatory { Findings }
+import ./summary { LostLine, Summary }
+
+const posted = tasks.Notify.new()
+
+// `summary` counts nothing that isn't in these findings or in earlier ones.
+data Batch { findings: Findings = Findings {}, summary: Summary? = none }
+
+pub shared port Outbox = Tray { post, take_batch, mark_written, held_bytes }
+
+// What's waiting to be written. `bytes` is the size of its samples, and of those being written.
+pub type Tray { waiting: Batch? = none, bytes: Int = 0 }
+
+pub fn Tray.new() -> Tray { Tray {} }
+
+fn Tray.post(edit self, take findings: Findings, take summary: Summary?) {
+  if findings.events.is_empty() and findings.periods.is_empty() and summary is none { return }
+
+  var batch = @waiting.take() else Batch {}
+  @bytes += sample_bytes(findings)
+  batch.findings.events.append(take findings.events)
+  batch.findings.periods.append(take findings.periods)
+  if summary is not none { batch.summary = summary }
+  @waiting = batch
+  posted.wake_all()
+}
+
+fn Tray.take_batch(edit self) -> Batch? { @waiting.take() }
+fn Tray.mark_written(edit self, bytes: Int) { @bytes -= bytes }
+fn Tray.held_bytes(self) -> Int { @bytes }
+
+fn sample_bytes(findings: Findings) -> Int { findings.events.sum(event => event.sample_bytes()) }
+
+// Makes the folder and its empty logs. Fails with `exists` if another run has used it.
+pub fn create(folder: Path) {
+  io.make_folders(folder)
+  io.save_new("{folder}/events.jsonl", "")
+  io.save_new("{folder}/lost.jsonl", "")
+}
+
+// Writes what's posted until the summary of the finished run is saved, or the task is canceled.
+pub fn write_until_finished(folder: Path) {
+  while posted.wait_for_item(() => Outbox.take_batch()) is :ok(batch) {
+    events = cores.compute(() => Frozen.of(json_lines(batch.findings.events))) else return
+    periods = json_lines(batch.findings.periods.map(period => LostLine.of(period)))
+    cores.without_blocking(
+      () => save(folder, events, periods, batch.summary)
+    ) catch cores.Interrupted(_) {
+      return
+    }
+
+    Outbox.mark_written(sample_bytes(batch.findings))
+    if batch.summary?.finished == true { return }
+  }
+}
+
+// The summary goes last, so that even after a power cut it counts no event that isn't on the disk.
+fn save(folder: Path, events: Str, periods: Str, summary: Summary?) {
+  if not events.is_empty() { io.append_lines("{folder}/events.jsonl", events) }
+  if not periods.is_empty() { io.append_lines("{folder}/lost.jsonl", periods) }
+  if summary is some(totals) {
+    io.save("{folder}/account.json", json.pretty(json.encode(totals)) + "\n")
+  }
+}
+
+fn json_lines<T: json.Json>(items: [T]) -> Text {
+  var lines = ""
+  for item in items {
+    json.encode_to(item, edit lines)
+    lines.push('\n')
+  }
+
+  lines
+}

@@ -1,0 +1,63 @@
+import system { FakeDisk }
+import ./notices { Notice }
+import ./observatory { Observatory, Settings }
+import ./readout { Reading }
+import ./timeline { Span }
+import ./trigger { Rule }
+
+with Outbox = Tray.new(), Fs, Disk, FileInfo, FileControl = FakeDisk.new()
+
+// Two strings see a flash, and then the second ends without replying.
+fn post_a_short_run() {
+  rule = Rule { threshold: 2, window: 2, margin: 1 }
+  var observatory = Observatory.new(Settings { strings: 2, rule, memory: 1000 })
+  observatory.stop_at(100)
+  observatory.hear_notice(0, Notice { span: Span { start: 0, end: 100 }, times: [10] })
+  observatory.hear_notice(1, Notice { span: Span { start: 0, end: 60 }, times: [11] })
+  Outbox.post(observatory.step(100), Summary.of(observatory, Moment.epoch()))
+
+  span = observatory.next_request(0, 100) else panic("there's an event")
+  observatory.hear_reply(0, :reading(Reading { time: 10, samples: [1, 2, 3] }), 100, has_room: true)
+  observatory.hear_reply(0, :done(span), 100, has_room: true)
+  observatory.end_string(1)
+  Outbox.post(observatory.step(100), Summary.of(observatory, Moment.epoch()))
+}
+
+test "a run's three files" {
+  create("run")
+  post_a_short_run()
+  expect Outbox.held_bytes() == 3
+  write_until_finished("run")
+  expect Outbox.held_bytes() == 0
+
+  hits = `[{"string":0,"time":10},{"string":1,"time":11}]`
+  expect io.read_text("run/events.jsonl")
+    == `{"number":1,"span":{"start":8,"end":13},"complete":false,`
+      + `"missing":[{"string":1,"cause":"unanswered","span":{"start":8,"end":13}}],`
+      + `"coincidence":`
+      + hits
+      + `,"hits":`
+      + hits
+      + `,"readings":[{"string":0,"time":10,"samples":"AQID"}]}`
+      + "\n"
+  expect io.read_text("run/lost.jsonl").lines() == [
+    `{"span":{"start":8,"end":13},"strings":[1],"causes":["unanswered"]}`,
+    `{"span":{"start":60,"end":100},"strings":[1],"causes":["ended"]}`,
+  ]
+
+  account = io.read_text("run/account.json")
+  expect account.words().list().join("")
+    == `{"began":"1970-01-01T00:00:00.000Z","until":100,"finished":true,"events":1,`
+      + `"incomplete_events":1,"lost":45,"blind":40,"lost_by_cause":{"unheard":0,"ended":40,`
+      + `"overwritten":0,"unanswered":5,"no_room":0},"lost_by_string":[0,45],`
+      + `"settings":{"strings":2,"rule":{"threshold":2,"window":2,"margin":1},"memory":1000}}`
+  expect json.decode<Summary>(account).headline()
+    == "1 event (1 incomplete) in 0.1ms; lost 0.045ms, blind for 0.04ms"
+}
+
+test "an earlier run's folder isn't used again" {
+  create("run")
+  io.append_lines("run/events.jsonl", "precious\n")
+  expect create("run") fails io.Error { reason: :exists, .. }
+  expect io.read_text("run/events.jsonl") == "precious\n"
+}
