@@ -1,0 +1,134 @@
+// The watcher's loop, which carries messages between the strings' pipes and the observatory. Each
+// round reads the notices first and then at most a chunk of each reply, and nothing in it waits for
+// a string or for the disk.
+import tasks
+import ./notices { Notice }
+import ./observatory { Observatory, Settings }
+import ./output { Outbox }
+import ./readout { Reply }
+import ./sensors { Design }
+import ./station { Pipes, Request, RunClock, Setup }
+import ./summary { Summary }
+import ./timeline { Micros, StringNumber }
+import ./wire { Receiver, Sender }
+
+// How often notices are read while no reply is coming.
+const idle_round = 5ms
+
+// How often the account is saved while the run goes on.
+const summary_interval = 1_000_000
+
+// With no `length`, the run goes on until it's asked to stop. Once `buffer` bytes of readings are
+// waiting to be written, further ones are dropped.
+pub data Plan { settings: Settings, design: Design, length: Micros?, buffer: Int }
+
+pub data Outcome { summary: Summary, failed_strings: Size }
+
+type Link {
+  string: StringNumber,
+  requests: Sender,
+  notices: Receiver,
+  replies: Receiver,
+  is_open: Bool = true,
+}
+
+// Watches the strings at the other ends of `pipes`, and posts what it finds to the Outbox. Fails if
+// the task is canceled.
+pub fn run(plan: Plan, pipes: [Pipes], should_stop: fn() -> Bool) -> Outcome {
+  require pipes.size == plan.settings.strings
+
+  (clock, began) = (RunClock.start(), Clock.now())
+  var links = List.filled_by(pipes.size, string => Link.new(string, pipes[string]))
+  for edit link in links { link.requests.send(Setup { design: plan.design, clock }) }
+
+  var observatory = Observatory.new(plan.settings), next_summary = 0
+  if plan.length is some(length) { observatory.stop_at(length) }
+
+  loop {
+    now = clock.now()
+    for edit link in links { link.hear_notices(edit observatory) }
+
+    has_room = observatory.held_bytes() + Outbox.held_bytes() < plan.buffer
+    for edit link in links { link.hear_replies(edit observatory, now, has_room) }
+
+    if should_stop() or not links.any(link => link.is_open) { observatory.stop_at(now + 1) }
+    findings = observatory.step(now)
+    for edit link in links { link.send_requests(edit observatory, now) }
+
+    if observatory.is_done() {
+      summary = Summary.of(observatory, began)
+      Outbox.post(findings, summary)
+      return Outcome { summary, failed_strings: links.count(link => not link.is_open) }
+    }
+
+    if now < next_summary {
+      Outbox.post(findings, none)
+    } else {
+      Outbox.post(findings, Summary.of(observatory, began))
+      next_summary = now + summary_interval
+    }
+
+    wait_for_replies(links)
+  }
+}
+
+fn wait_for_replies(links: [Link]) {
+  pipes = links.filter_map(link => if link.is_open { link.replies.pipe } else { none })
+  _ = tasks.limit_waits(idle_round, () => Net.wait_for_any(pipes, []))
+
+  // While replies pour in, that doesn't wait, and the output's task would never get a turn.
+  _ = tasks.yield_now()
+  if tasks.cancel_reason() is some(reason) { fail reason }
+}
+
+fn Link.new(string: StringNumber, pipes: Pipes) -> Link {
+  Link {
+    string,
+    requests: Sender.new(pipes.requests),
+    notices: Receiver.new(pipes.notices),
+    replies: Receiver.new(pipes.replies),
+  }
+}
+
+fn Link.hear_notices(edit self, edit observatory: Observatory) {
+  if not @is_open { return }
+
+  has_more = @notices.fill()
+  {
+    while @notices.next<Notice>() is some(notice) { observatory.hear_notice(@string, notice) }
+  } catch wire.Garbled(_) {
+    return @close(edit observatory, "sent a garbled notice")
+  }
+
+  if not has_more { @close(edit observatory, "has ended") }
+}
+
+fn Link.hear_replies(edit self, edit observatory: Observatory, now: Micros, has_room: Bool) {
+  if not @is_open { return }
+
+  has_more = @replies.fill()
+  {
+    while take @replies.next<Reply>() is some(reply) {
+      observatory.hear_reply(@string, reply, now, has_room)
+    }
+  } catch _ {
+    return @close(edit observatory, "sent a garbled reply")
+  }
+
+  if not has_more { @close(edit observatory, "has ended") }
+}
+
+fn Link.send_requests(edit self, edit observatory: Observatory, now: Micros) {
+  if not @is_open { return }
+
+  while observatory.next_request(@string, now) is some(span) { @requests.send(Request { span }) }
+  if not @requests.flush() { @close(edit observatory, "has ended") }
+}
+
+// The run goes on without this string. If it's still there, it exits when its requests end.
+fn Link.close(edit self, edit observatory: Observatory, reason: LogLine) {
+  Log.line("flash: string {@string} {reason}")
+  Net.close(@requests.pipe)
+  @is_open = false
+  observatory.end_string(@string)
+}

@@ -1,0 +1,158 @@
+// These run the real loops of the watcher, the strings and the output together, in simulated time.
+import io
+import json
+import server/scenarios
+import ./event { Event }
+import ./light { Light }
+import ./model
+import ./output { Tray }
+import ./rig
+import ./timeline { Hit }
+import ./trigger { Rule }
+
+const rule = Rule { threshold: 2, window: 5, margin: 100 }
+const bright = Light { seed: 3, strings: 3, noise: 200, flashes: 40 }
+
+const one_second = Plan {
+  settings: Settings { strings: 3, rule, memory: 200_000 },
+  design: Design { light: bright, memory: 200_000, samples: 32 },
+  length: 1_000_000,
+  buffer: 1 << 20,
+}
+
+data Written { outcome: Outcome, events: List<Event> }
+
+// `play` is each string's process. The output's task starts after `disk_stall`.
+fn observe(
+  plan: Plan,
+  stop_after: Duration = forever,
+  disk_stall: Duration = 0s,
+  play: concurrent fn(StringNumber, Pipes),
+) -> Written {
+  ends = List.filled_by(plan.settings.strings, _ => rig.connect())
+  start = Clock.monotonic()
+  output.create("run")
+  with Outbox = Tray.new() {
+    (outcome, _, _) = tasks.all(
+      () => {
+        result = run(plan, ends.map(pair => pair.0), () => Clock.monotonic() - start >= stop_after)
+        for (near, _) in ends { Net.close(near.requests) }
+        result
+      },
+      () => tasks.each_index(ends.size, string => play(Size(string), ends[string].1)),
+      () => {
+        _ = tasks.sleep(disk_stall)
+        output.write_until_finished("run")
+      },
+    )
+
+    events = io.read_text("run/events.jsonl").lines().map(line => json.decode<Event>(line))
+    saved = json.decode<Summary>(io.read("run/account.json"))
+    expect saved == outcome.summary and saved.finished and saved.events == events.size
+    Written { outcome, events }
+  }
+}
+
+fn serve_for(time: Duration, string: StringNumber, pipes: Pipes) {
+  _ = tasks.within(time, () => station.serve(string, pipes))
+}
+
+// The events should be just what the simulated light calls for, each with all its readings.
+fn Written.expect_everything(self, plan: Plan) {
+  end = @outcome.summary.until
+  var hits = List<Hit>()
+  for string in 0..plan.settings.strings {
+    for frame in 0..=end / light.frame_length {
+      for pulse in plan.design.light.pulses(string, frame) {
+        if pulse.time < end { hits.push(Hit { string, time: pulse.time }) }
+      }
+    }
+  }
+
+  hits.sort_by_int(hit => hit.time)
+  expect @events.size > 0
+  expect @events.map(found => (found.span, found.hits))
+    == model.events(hits, plan.settings.rule, end)
+  for found in @events {
+    read = found.readings.map(reading => Hit { string: reading.string, time: reading.time })
+    expect found.complete and read.sorted_by(hit => hit.time) == found.hits
+    expect found.readings.all(reading => reading.samples.size == plan.design.samples)
+  }
+
+  expect @outcome.summary.lost == 0 and @outcome.failed_strings == 0
+}
+
+test "a healthy run finds every event, and loses no time" with scenarios {
+  rig.on_a_machine(() => {
+    written = observe(one_second, play: (string, pipes) => station.serve(string, pipes))
+    expect written.outcome.summary.until == 1_000_000
+    written.expect_everything(one_second)
+  })
+}
+
+test "a run that's asked to stop finishes the events it has" with scenarios {
+  rig.on_a_machine(() => {
+    plan = Plan { ..one_second, length: none }
+    written =
+      observe(plan, stop_after: 500ms, play: (string, pipes) => station.serve(string, pipes))
+    expect 490_000 < written.outcome.summary.until < 510_000
+    written.expect_everything(plan)
+  })
+}
+
+test "a string that dies or talks nonsense is lost from then on" with scenarios {
+  rig.on_a_machine(() => {
+    fault = each("dies", "garbles a notice", "garbles a reply")
+    written = observe(one_second, play: (string, pipes) => {
+      if string != 1 { return station.serve(string, pipes) }
+      serve_for(402ms, string, pipes)
+      match fault {
+        "dies" => Net.close(pipes.notices)
+        "garbles a notice" => _ = Net.write(pipes.notices, [0, 0, 0, 1, 255])
+        else => _ = Net.write(pipes.replies, [0, 0, 0, 1, 255])
+      }
+    })
+
+    summary = written.outcome.summary
+    expect written.outcome.failed_strings == 1 and summary.lost_by_cause["ended"] == 600_000
+    expect summary.lost_by_string == [0, summary.lost, 0] and summary.blind == 0
+    expect summary.incomplete_events > 0
+    expect written.events.all(found => found.complete == (found.span.end < 400_000))
+  })
+}
+
+test "two strings that are out together lose their time once" with scenarios {
+  rig.on_a_machine(() => {
+    written = observe(one_second, play: (string, pipes) => {
+      if string == 0 { _ = tasks.sleep(300ms) }
+      serve_for(if string == 1 { 102ms } else { forever }, string, pipes)
+    })
+
+    summary = written.outcome.summary
+    expect summary.lost == 1_000_000 and summary.lost_by_cause["unheard"] == 1_000_000
+    expect 140_000 <= summary.blind <= 160_000
+  })
+}
+
+test "the run ends when no string is left" with scenarios {
+  rig.on_a_machine(() => {
+    written = observe(Plan { ..one_second, length: none }, play: (string, pipes) => {
+      serve_for(102ms, string, pipes)
+      Net.close(pipes.notices)
+    })
+
+    expect written.outcome.failed_strings == 3 and written.outcome.summary.until < 120_000
+  })
+}
+
+test "a stalled disk costs readings once the buffer is full, but never a notice" with scenarios {
+  rig.on_a_machine(() => {
+    plan = Plan { ..one_second, buffer: 300 }
+    written =
+      observe(plan, disk_stall: 600ms, play: (string, pipes) => station.serve(string, pipes))
+    summary = written.outcome.summary
+    expect summary.lost > 0 and summary.lost_by_cause["no_room"] == summary.lost
+    expect written.events[0].complete
+    expect written.events.any(found => found.complete and found.span.start > 700_000)
+  })
+}
