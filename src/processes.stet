@@ -1,0 +1,49 @@
+// Starts each string as another copy of this program. It reads requests on its standard input, and
+// writes notices to its standard output and replies to descriptor 3.
+import exec
+import ./station { Pipes }
+import ./timeline { StringNumber }
+
+pub data CannotStart { reason: LogLine }
+
+// Dropping it kills the process. So does the end of this program, however that comes.
+pub type StringProcess { child: exec.Child, pub readonly pipes: Pipes }
+
+pub fn start(string: StringNumber) -> StringProcess {
+  (replies, far_replies) = match Exec.pipe() {
+    :ok(read_end, write_end) => (read_end, write_end)
+    :failed(cause) => fail CannotStart { reason: "string {string}: {cause}" }
+  }
+
+  options = exec.Start {
+    input: :pipe,
+    output: :pipe,
+    error: :inherit,
+    extra_fds: [far_replies.id()],
+    // It mustn't get the terminal's Ctrl-C, since the last events still need their readings.
+    group: :new_group,
+    argv0: "flash",
+    input_permit: exec.any_input(),
+  }
+
+  child = match exec.start("/proc/self/exe string {string}", options) {
+    :started(started) => started
+    :not_runnable => fail CannotStart { reason: "string {string}: this program can't be run" }
+    :failed(cause) => fail CannotStart { reason: "string {string}: {cause}" }
+  }
+
+  // The child has its own copy, and while ours is open its death wouldn't end the pipe.
+  Net.close(far_replies)
+
+  requests = Exec.stream(child, :input) else panic("the input is a pipe")
+  notices = Exec.stream(child, :output) else panic("the output is a pipe")
+  StringProcess { child, pipes: Pipes { requests, notices, replies: replies.into_id() } }
+}
+
+// In a string's process, returns its ends of the pipes, or none if it wasn't started by `start`.
+pub fn inherited_pipes() -> Pipes? {
+  :ok(replies) = Exec.inherited("3") else return none
+  :ok(requests) = Exec.standard_stream(:input) else return none
+  :ok(notices) = Exec.standard_stream(:output) else return none
+  Pipes { requests, notices, replies: replies.into_id() }
+}

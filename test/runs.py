@@ -1,0 +1,68 @@
+"""Starts the built program, $PROGRAM, and checks what it wrote against the rules in NOTES.md."""
+import json
+import os
+import subprocess
+
+
+def start(folder, options, **popen_options):
+    return subprocess.Popen(
+        [os.environ["PROGRAM"], "run", folder, *options.split()],
+        stdout=subprocess.PIPE, stderr=subprocess.PIPE, text=True, **popen_options)
+
+
+def finish(process, exit_code=0):
+    """Waits for a run to end, and returns what it printed as errors."""
+    try:
+        _, errors = process.communicate(timeout=50)
+    finally:
+        process.kill()
+    assert process.returncode == exit_code, (process.returncode, errors)
+    return errors
+
+
+def read_account(folder):
+    with open(f"{folder}/account.json") as file:
+        return json.load(file)
+
+
+def read_lines(path):
+    with open(path) as file:
+        return [json.loads(line) for line in file]
+
+
+def has(span, time):
+    return span["start"] <= time < span["end"]
+
+
+def check(folder):
+    """Checks the rules that hold for any finished run, and returns its events and its account."""
+    events, account = read_lines(f"{folder}/events.jsonl"), read_account(folder)
+    periods = [period["span"] for period in read_lines(f"{folder}/lost.jsonl")]
+    rule = account["settings"]["rule"]
+
+    last_end = 0
+    for event in events:
+        span, coincidence = event["span"], event["coincidence"]
+        assert last_end <= span["start"] < span["end"] <= account["until"]
+        last_end = span["end"]
+
+        assert len({hit["string"] for hit in coincidence}) >= rule["threshold"]
+        times = [hit["time"] for hit in coincidence]
+        assert max(times) - min(times) <= rule["window"]
+        assert all(has(span, hit["time"]) for hit in event["hits"] + event["readings"])
+
+        assert event["complete"] == (not event["missing"])
+        read = {(reading["string"], reading["time"]) for reading in event["readings"]}
+        missing = {}
+        for loss in event["missing"]:
+            missing.setdefault(loss["string"], []).append(loss["span"])
+        for hit in event["hits"]:
+            is_missing = any(has(lost, hit["time"]) for lost in missing.get(hit["string"], []))
+            assert ((hit["string"], hit["time"]) in read) != is_missing
+
+    assert all(a["end"] < b["start"] for a, b in zip(periods, periods[1:]))
+    assert account["lost"] == sum(span["end"] - span["start"] for span in periods)
+    assert account["blind"] <= account["lost"] <= sum(account["lost_by_string"])
+    assert account["finished"] and account["events"] == len(events)
+    assert account["incomplete_events"] == sum(not event["complete"] for event in events)
+    return events, account
