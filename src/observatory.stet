@@ -47,6 +47,7 @@ pub fn Observatory.new(settings: Settings) -> Observatory {
 }
 
 pub fn Observatory.hear_notice(edit self, string: StringNumber, notice: Notice) {
+  if @has_reached_end { return }
   if @notices.receive(string, notice) is some(loss) { @account.add(loss) }
 }
 

@@ -10,8 +10,8 @@ const max_unanswered = 64
 // The waveform of one hit.
 pub data Reading { time: Micros, samples: List<u8> }
 
-// A string answers requests in order. It sends each reading by itself and then `done`, or else
-// just `overwritten`.
+// A string answers requests in order. It sends each reading by itself and then `done`. If it
+// no longer has them all, it ends with `overwritten`.
 pub type Reply = reading(Reading) | done(Span) | overwritten(Span)
 
 pub Reply is Bytes
@@ -118,8 +118,8 @@ pub fn Readout.receive(edit self, take reply: Reply, now: Micros, has_room: Bool
 // Notes that the string will send no more, so that it isn't waited for.
 pub fn Readout.end(edit self) { @has_ended = true }
 
-// Gives up the spans whose readings can no longer be had. A string copies its readings out as soon
-// as it's asked, so a reply that keeps coming is waited for even after the deadline.
+// Gives up the spans whose readings can no longer be had. A string may finish a reply that it
+// began in time, so one that keeps coming is waited for even after the deadline.
 pub fn Readout.give_up(edit self, now: Micros) {
   while @pending.first() is some(span) {
     is_overdue = now > @deadline(span)

@@ -7,15 +7,16 @@ import ./timeline { Micros, Span, StringNumber }
 // `memory` is how long a reading is kept, and `samples` is the size of each one in bytes.
 pub data Design { light: Light, memory: Micros, samples: Size }
 
-// A request that's being answered. `pulses` is none if they had been overwritten.
-data Job { span: Span, pulses: Deque<Pulse>? }
+// A request that's being answered, with the pulses that are still to be sent.
+data Job { span: Span, pulses: Deque<Pulse>, has_begun: Bool = false }
 
 pub type Sensors {
   design: Design,
   string: StringNumber,
   next_frame: Int = 0,
-  // `kept` has every pulse from this time up to the next frame.
+  // What came before this time has been overwritten.
   kept_from: Micros = 0,
+  // The pulses that haven't been requested.
   kept: Deque<Pulse> = Deque(),
   jobs: Deque<Job> = Deque(),
 }
@@ -40,20 +41,16 @@ pub fn Sensors.observe(edit self, now: Micros) -> Notice? {
   Notice { span, times: pulses.map(pulse => pulse.time) }
 }
 
-// Copies the span's pulses out of the memory, so that they can be sent at leisure.
+// Requests have to come in order of time, since the pulses before each one are dropped.
 pub fn Sensors.request(edit self, span: Span) {
   require span.end <= @next_frame * light.frame_length
 
-  if span.start < @kept_from { return @jobs.push_back(Job { span, pulses: none }) }
-
-  // Requests come in order of time, so nothing earlier will be asked for again.
   var pulses = Deque<Pulse>()
   while @kept.first() is some(pulse) and pulse.time < span.end {
     if pulse.time >= span.start { pulses.push_back(pulse) }
     @kept.pop_front()
   }
 
-  @kept_from = span.end
   @jobs.push_back(Job { span, pulses })
 }
 
@@ -62,11 +59,17 @@ pub fn Sensors.has_reply(self) -> Bool { not @jobs.is_empty() }
 // Returns the next piece of the oldest reply. No piece is larger than one reading.
 pub fn Sensors.next_reply(edit self) -> Reply? {
   edit job = try @jobs.first()
-  if edit job.pulses is some(pulses) and pulses.pop_front() is some(pulse) {
+
+  // A reply that has begun gets as long again to finish. With no more time, every reply would be
+  // cut off under overload. With no limit, one huge reply would cost all the events after it.
+  grace = if job.has_begun { @design.memory } else { 0 }
+  is_overwritten = job.span.start + grace < @kept_from
+  if not is_overwritten and job.pulses.pop_front() is some(pulse) {
+    job.has_begun = true
     return :reading(Reading { time: pulse.time, samples: pulse.waveform(@design.samples) })
   }
 
-  ending: Reply = if job.pulses is none { :overwritten(job.span) } else { :done(job.span) }
+  ending: Reply = if is_overwritten { :overwritten(job.span) } else { :done(job.span) }
   @jobs.pop_front()
   ending
 }

@@ -22,9 +22,6 @@ test "a reply has a reading for each hit that was noticed in its span" {
   times = string.notices(10_000).flat_map(notice => notice.times)
   span = Span { start: times[2], end: times[5] }
   string.request(span)
-
-  // What was asked for in time is safe, however late it's sent.
-  _ = string.notices(1_000_000)
   [:reading(a), :reading(b), :reading(c), last] = string.replies() else panic("three readings")
   expect [a.time, b.time, c.time] == times[2..5] and a.samples.size == 16
   expect last == :done(span) and not string.has_reply()
@@ -37,6 +34,19 @@ test "a reading is kept for exactly the length of the memory" {
   string.request(gone)
   string.request(kept)
   expect string.replies() == [Reply.overwritten(gone), Reply.done(kept)]
+}
+
+test "a reply that has begun gets as long again, and those behind it don't" {
+  var string = new_string()
+  _ = string.notices(10_000)
+  (first, second) = (Span { start: 0, end: 5000 }, Span { start: 5000, end: 10_000 })
+  string.request(first)
+  string.request(second)
+  expect string.next_reply() is some(:reading(_))
+  _ = string.notices(40_000)
+  expect string.next_reply() is some(:reading(_))
+  _ = string.notices(40_001)
+  expect string.replies() == [Reply.overwritten(first), Reply.overwritten(second)]
 }
 
 test "a long stall is skipped, and doesn't change the hits after it" {

@@ -9,7 +9,7 @@ fn with_string(noise: Size, watcher: fn(edit Sender, edit Receiver, edit Receive
   (near, far) = rig.connect()
   design = Design {
     light: Light { seed: 1, strings: 1, noise, flashes: 0 },
-    memory: 100_000,
+    memory: 500_000,
     samples: 20_000,
   }
 
