@@ -23,24 +23,20 @@ pub fn frame_span(frame: Int) -> Span {
 // The pulses of one string in one frame, in order of time.
 pub fn Light.pulses(self, string: StringNumber, frame: Int) -> List<Pulse> {
   span = frame_span(frame)
-  var flash_rng = @stream(frame, @strings), noise_rng = @stream(frame, string)
+  var flash_rng = @stream(frame, @strings), own_rng = @stream(frame, string)
   var pulses = List<Pulse>()
 
   // A flash lights some neighboring strings, and may be too small to make an event.
   for time in arrivals(edit flash_rng, @flashes, span.start, span.end - flash_spread) {
-    first = flash_rng.below(@strings)
-    for neighbor in 0..flash_rng.between(1, @strings) {
-      pulse = Pulse {
-        time: time + flash_rng.between(0, flash_spread),
-        height: flash_rng.between(80, 230),
-      }
-
-      if (first + neighbor) % @strings == string { pulses.push(pulse) }
+    (first, lit_count) = (flash_rng.below(@strings), flash_rng.between(1, @strings))
+    if (string - first).floor_mod(@strings) < lit_count {
+      delay = own_rng.between(0, flash_spread)
+      pulses.push(Pulse { time: time + delay, height: own_rng.between(80, 230) })
     }
   }
 
-  for time in arrivals(edit noise_rng, @noise, span.start, span.end) {
-    pulses.push(Pulse { time, height: noise_rng.between(20, 50) })
+  for time in arrivals(edit own_rng, @noise, span.start, span.end) {
+    pulses.push(Pulse { time, height: own_rng.between(20, 50) })
   }
 
   pulses.sort_by_int(pulse => pulse.time)
