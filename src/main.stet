@@ -40,6 +40,10 @@ fn observe(folder: Path, plan: Plan) -> u8 {
     }
 
     Console.print(outcome.summary.headline())
+    if outcome.has_overflowed {
+      return io.report(1, "flash: stopped, since the hits waiting to be written outgrew --buffer")
+    }
+
     if outcome.failed_strings > 0 { 1 } else { 0 }
   }
 }

@@ -81,6 +81,9 @@ pub fn Observatory.is_done(self) -> Bool { @has_reached_end and @candidates.is_e
 // The size of the readings that have come but aren't in an event yet.
 pub fn Observatory.held_bytes(self) -> Int { @readouts.sum(readout => readout.held_bytes) }
 
+// How many hits may yet be part of an event that isn't over.
+pub fn Observatory.held_hits(self) -> Size { @trigger.held_hits() }
+
 // Acts on what has been heard. Pass it all that had arrived by `now` first, so that no string is
 // blamed for a delay of this program's own.
 pub fn Observatory.step(edit self, now: Micros) -> Findings {

@@ -12,10 +12,11 @@ const posted = tasks.Notify.new()
 // `summary` counts nothing that isn't in these findings or in earlier ones.
 data Batch { findings: Findings = Findings {}, summary: Summary? = none }
 
-pub shared port Outbox = Tray { post, take_batch, mark_written, held_bytes }
+pub shared port Outbox = Tray { post, take_batch, mark_written, held_bytes, held_hits }
 
-// What's waiting to be written. `bytes` is the size of its samples, and of those being written.
-pub type Tray { waiting: Batch? = none, bytes: Int = 0 }
+// What's waiting to be written. The counts of sample bytes and hits include the batch that's being
+// written.
+pub type Tray { waiting: Batch? = none, bytes: Int = 0, hits: Int = 0 }
 
 pub fn Tray.new() -> Tray { Tray {} }
 
@@ -24,6 +25,7 @@ fn Tray.post(edit self, take findings: Findings, take summary: Summary?) {
 
   var batch = @waiting.take() else Batch {}
   @bytes += sample_bytes(findings)
+  @hits += hit_count(findings)
   batch.findings.events.append(take findings.events)
   batch.findings.periods.append(take findings.periods)
   if summary is not none { batch.summary = summary }
@@ -32,10 +34,16 @@ fn Tray.post(edit self, take findings: Findings, take summary: Summary?) {
 }
 
 fn Tray.take_batch(edit self) -> Batch? { @waiting.take() }
-fn Tray.mark_written(edit self, bytes: Int) { @bytes -= bytes }
 fn Tray.held_bytes(self) -> Int { @bytes }
+fn Tray.held_hits(self) -> Int { @hits }
+
+fn Tray.mark_written(edit self, findings: Findings) {
+  @bytes -= sample_bytes(findings)
+  @hits -= hit_count(findings)
+}
 
 fn sample_bytes(findings: Findings) -> Int { findings.events.sum(event => event.sample_bytes()) }
+fn hit_count(findings: Findings) -> Int { findings.events.sum(event => event.hits.size) }
 
 // Makes the folder and its empty logs. Fails with `exists` if another run has used it.
 pub fn create(folder: Path) {
@@ -55,7 +63,7 @@ pub fn write_until_finished(folder: Path) {
       return
     }
 
-    Outbox.mark_written(sample_bytes(batch.findings))
+    Outbox.mark_written(batch.findings)
     if batch.summary?.finished == true { return }
   }
 }

@@ -72,6 +72,8 @@ pub fn Trigger.new(rule: Rule) -> Trigger { Trigger { rule } }
 // The span so far of the candidate that's still growing. Its start won't change.
 pub fn Trigger.growing_span(self) -> Span? { @growing?.span }
 
+pub fn Trigger.held_hits(self) -> Size { @held.size }
+
 // No candidate that's still to be returned begins before this.
 pub fn Trigger.earliest_start(self) -> Micros {
   @growing_span()?.start else max(@now - @rule.lookback(), 0)

@@ -18,11 +18,15 @@ const idle_round = 5ms
 // How often the account is saved while the run goes on.
 const summary_interval = 1_000_000
 
+// The memory that a hit takes.
+const hit_bytes = 16
+
 // With no `length`, the run goes on until it's asked to stop. Once `buffer` bytes of readings are
-// waiting to be written, further ones are dropped.
+// waiting to be written, further ones are dropped. If the hits alone take that much, as when an
+// event never ends, the run stops while it can still write them.
 pub data Plan { settings: Settings, design: Design, length: Micros?, buffer: Int }
 
-pub data Outcome { summary: Summary, failed_strings: Size }
+pub data Outcome { summary: Summary, failed_strings: Size, has_overflowed: Bool }
 
 type Link {
   string: StringNumber,
@@ -41,7 +45,7 @@ pub fn run(plan: Plan, pipes: [Pipes], should_stop: fn() -> Bool) -> Outcome {
   var links = List.filled_by(pipes.size, string => Link.new(string, pipes[string]))
   for edit link in links { link.requests.send(Setup { design: plan.design, clock }) }
 
-  var observatory = Observatory.new(plan.settings), next_summary = 0
+  var observatory = Observatory.new(plan.settings), next_summary = 0, has_overflowed = false
   if plan.length is some(length) { observatory.stop_at(length) }
 
   loop {
@@ -51,14 +55,20 @@ pub fn run(plan: Plan, pipes: [Pipes], should_stop: fn() -> Bool) -> Outcome {
     has_room = observatory.held_bytes() + Outbox.held_bytes() < plan.buffer
     for edit link in links { link.hear_replies(edit observatory, now, has_room) }
 
-    if should_stop() or not links.any(link => link.is_open) { observatory.stop_at(now + 1) }
+    hits = observatory.held_hits() + Outbox.held_hits()
+    if hits * hit_bytes > plan.buffer { has_overflowed = true }
+    if should_stop() or has_overflowed or not links.any(link => link.is_open) {
+      observatory.stop_at(now + 1)
+    }
+
     findings = observatory.step(now)
     for edit link in links { link.send_requests(edit observatory, now) }
 
     if observatory.is_done() {
       summary = Summary.of(observatory, began)
       Outbox.post(findings, summary)
-      return Outcome { summary, failed_strings: links.count(link => not link.is_open) }
+      failed_strings = links.count(link => not link.is_open)
+      return Outcome { summary, failed_strings, has_overflowed }
     }
 
     if now < next_summary {

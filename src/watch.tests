@@ -147,12 +147,30 @@ test "the run ends when no string is left" with scenarios {
 
 test "a stalled disk costs readings once the buffer is full, but never a notice" with scenarios {
   rig.on_a_machine(() => {
-    plan = Plan { ..one_second, buffer: 300 }
+    plan = Plan { ..one_second, design: Design { ..one_second.design, samples: 512 }, buffer: 4800 }
     written =
       observe(plan, disk_stall: 600ms, play: (string, pipes) => station.serve(string, pipes))
     summary = written.outcome.summary
     expect summary.lost > 0 and summary.lost_by_cause["no_room"] == summary.lost
     expect written.events[0].complete
     expect written.events.any(found => found.complete and found.span.start > 700_000)
+  })
+}
+
+test "an event that never ends stops the run, and is written" with scenarios {
+  rig.on_a_machine(() => {
+    settings = Settings {
+      ..one_second.settings,
+      rule: Rule { ..rule, margin: 40_000, threshold: 1 },
+    }
+
+    plan = Plan { ..one_second, settings, design: Design { ..one_second.design, samples: 1 } }
+    written = observe(
+      Plan { ..plan, length: none, buffer: 16_000 },
+      play: (string, pipes) => station.serve(string, pipes),
+    )
+
+    expect written.outcome.has_overflowed and written.events.size == 1
+    written.expect_everything(plan)
   })
 }
