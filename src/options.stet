@@ -27,7 +27,9 @@ pub data Options {
 }
   where threshold <= strings, "--threshold is above --strings, so there could be no event",
     window + margin <= memory / 4,
-    "--window and --margin add up to over a quarter of --memory, which leaves too little time"
+    "--window and --margin add up to over a quarter of --memory, which leaves too little time",
+    strings * (noise + flashes) <= 10_000_000,
+    "--strings times --noise and --flashes is over 10 million hits a second, too many to simulate"
 
 pub Command is cli.Cli
 pub Options is cli.Cli { length as "--for DURATION" }

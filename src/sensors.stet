@@ -23,7 +23,11 @@ pub type Sensors {
 
 pub fn Sensors.new(design: Design, string: StringNumber) -> Sensors { Sensors { design, string } }
 
-pub fn Sensors.next_notice_due(self) -> Micros { light.frame_span(@next_frame).end }
+// Waking for every frame costs more than all the rest, so a longer memory lets a few go by.
+pub fn Sensors.next_notice_due(self) -> Micros {
+  extra_frames = min(@design.memory / 250_000, 4)
+  light.frame_span(@next_frame + extra_frames).end
+}
 
 // Lets time pass, and returns the notice of the next frame that has ended. Call it until there's
 // none. After a long stall, the frames that would be overwritten already are skipped.

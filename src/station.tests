@@ -39,11 +39,11 @@ fn read_for<T: Bytes<bytes.Anywhere> + Owned>(time: Duration, edit receiver: Rec
 
 test "notices keep coming while a bulky reply is stuck in its pipe" with scenarios {
   rig.on_a_machine(() => with_string(2000, (edit requests, edit notices, edit replies) => {
-    noticed = read_for<Notice>(52ms, edit notices).flat_map(notice => notice.times)
-    span = Span { start: 0, end: 50_000 }
+    noticed = read_for<Notice>(62ms, edit notices).flat_map(notice => notice.times)
+    span = Span { start: 0, end: 60_000 }
     requests.send(Request { span })
     expect requests.flush()
-    expect read_for<Notice>(500ms, edit notices).size == 100
+    expect read_for<Notice>(450ms, edit notices).size == 90
 
     pieces = read_for<Reply>(100ms, edit replies)
     expect noticed.size > 80 and pieces.last() == :done(span)
