@@ -18,8 +18,8 @@ const idle_round = 5ms
 // How often the account is saved while the run goes on.
 const summary_interval = 1_000_000
 
-// The memory that a hit takes.
-const hit_bytes = 16
+// About how much memory a hit takes by the time that it's written, apart from its samples.
+const hit_bytes = 128
 
 // With no `length`, the run goes on until it's asked to stop. Once `buffer` bytes of readings are
 // waiting to be written, further ones are dropped. If the hits alone take that much, as when an

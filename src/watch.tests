@@ -147,7 +147,12 @@ test "the run ends when no string is left" with scenarios {
 
 test "a stalled disk costs readings once the buffer is full, but never a notice" with scenarios {
   rig.on_a_machine(() => {
-    plan = Plan { ..one_second, design: Design { ..one_second.design, samples: 512 }, buffer: 4800 }
+    plan = Plan {
+      ..one_second,
+      design: Design { ..one_second.design, samples: 4096 },
+      buffer: 38_400,
+    }
+
     written =
       observe(plan, disk_stall: 600ms, play: (string, pipes) => station.serve(string, pipes))
     summary = written.outcome.summary
@@ -166,7 +171,7 @@ test "an event that never ends stops the run, and is written" with scenarios {
 
     plan = Plan { ..one_second, settings, design: Design { ..one_second.design, samples: 1 } }
     written = observe(
-      Plan { ..plan, length: none, buffer: 16_000 },
+      Plan { ..plan, length: none, buffer: 128_000 },
       play: (string, pipes) => station.serve(string, pipes),
     )
 
