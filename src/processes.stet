@@ -1,6 +1,7 @@
 // Starts each string as another copy of this program. It reads requests on its standard input, and
 // writes notices to its standard output and replies to descriptor 3.
 import exec
+import unix
 import ./station { Pipes }
 import ./timeline { StringNumber }
 
@@ -15,7 +16,12 @@ pub fn start(string: StringNumber) -> StringProcess {
     :failed(cause) => fail CannotStart { reason: "string {string}: {cause}" }
   }
 
+  // Hundreds of busy strings would leave the watcher almost no processor time. So they stay off one
+  // processor, or if there's only one, they have the lowest priority.
+  spare_cpus = copy Process.cpus()[1..]
   options = exec.Start {
+    cpus: if spare_cpus.is_empty() { none } else { spare_cpus },
+    priority: if spare_cpus.is_empty() { 19 } else { none },
     input: :pipe,
     output: :pipe,
     error: :inherit,
