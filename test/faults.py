@@ -1,0 +1,123 @@
+#!/usr/bin/env python3
+"""Stops and kills the real processes, and checks that the account shows it."""
+import json
+import os
+import resource
+import signal
+import time
+
+import runs
+
+
+def wait_until(condition):
+    deadline = time.monotonic() + 30
+    while not condition():
+        assert time.monotonic() < deadline
+        time.sleep(0.02)
+
+
+def start_watching(folder, memory):
+    """Returns a run that's under way, and the process ids of its four strings."""
+    options = f"--for 45s --strings 4 --threshold 3 --flashes 100 --memory {memory}"
+    process = runs.start(folder, options, start_new_session=True)
+    wait_until(lambda: os.path.exists(f"{folder}/account.json"))
+    with open(f"/proc/{process.pid}/task/{process.pid}/children") as file:
+        return process, [int(pid) for pid in file.read().split()]
+
+
+def wait_for_event(folder, after, complete=True):
+    def has_come():
+        with open(f"{folder}/events.jsonl") as file:
+            events = [json.loads(line) for line in file if line.endswith("\n")]
+        return any(e["complete"] == complete and e["span"]["start"] > after for e in events)
+
+    wait_until(has_come)
+
+
+def is_running(pid):
+    try:
+        with open(f"/proc/{pid}/stat") as file:
+            return file.read().rsplit(") ", 1)[1][0] != "Z"
+    except (FileNotFoundError, ProcessLookupError):
+        return False
+
+
+def freeze(pids, seconds):
+    for pid in pids:
+        os.kill(pid, signal.SIGSTOP)
+    time.sleep(seconds)
+    for pid in pids:
+        os.kill(pid, signal.SIGCONT)
+
+
+def ctrl_c_finishes_the_last_events():
+    process, strings = start_watching("interrupted", "40s")
+    wait_for_event("interrupted", after=0)
+    os.killpg(process.pid, signal.SIGINT)
+    assert runs.finish(process) == ""
+    events, account = runs.check("interrupted")
+    assert events and account["lost"] == 0
+    wait_until(lambda: not any(map(is_running, strings)))
+
+
+def two_frozen_strings_lose_their_time_once():
+    process, strings = start_watching("frozen", "1s")
+    freeze(strings[:2], 1.5)
+    wait_for_event("frozen", after=1_500_000)
+    process.terminate()
+    runs.finish(process)
+    _, account = runs.check("frozen")
+    by_string = account["lost_by_string"]
+    assert min(by_string[:2]) > 1_000_000 and account["blind"] > 1_000_000
+    assert account["lost"] <= sum(by_string) - account["blind"]
+
+
+def a_frozen_watcher_still_finds_the_events_whose_readings_are_gone():
+    process, _ = start_watching("late", "1s")
+    freeze([process.pid], 2)
+    wait_for_event("late", after=2_000_000)
+    process.terminate()
+    runs.finish(process)
+    events, account = runs.check("late")
+    assert account["lost_by_cause"]["overwritten"] > 0
+    assert any(event["hits"] and not event["readings"] for event in events)
+
+
+def a_killed_string_is_lost_from_then_on():
+    process, strings = start_watching("killed", "40s")
+    os.kill(strings[2], signal.SIGKILL)
+    time.sleep(1)
+    wait_for_event("killed", after=0, complete=False)
+    process.terminate()
+    assert runs.finish(process, exit_code=1) == "flash: string 2 has ended\n"
+    events, account = runs.check("killed")
+    assert account["lost_by_string"] == [0, 0, account["lost"], 0] and account["blind"] == 0
+    assert account["lost_by_cause"]["ended"] > 500_000 and not events[-1]["complete"]
+
+
+def a_killed_watcher_leaves_an_unfinished_account_and_no_process():
+    process, strings = start_watching("cut", "40s")
+    wait_until(lambda: runs.read_account("cut")["events"] > 0)
+    process.kill()
+    runs.finish(process, exit_code=-signal.SIGKILL)
+    wait_until(lambda: not any(map(is_running, strings)))
+    account = runs.read_account("cut")
+    with open("cut/events.jsonl") as file:
+        assert not account["finished"] and file.read().count("\n") >= account["events"]
+
+
+def a_full_disk_ends_the_run():
+    def limit_file_size():
+        resource.setrlimit(resource.RLIMIT_FSIZE, (100_000, 100_000))
+
+    process = runs.start("full", "--for 45s --flashes 100", preexec_fn=limit_file_size)
+    assert "output was lost" in runs.finish(process, exit_code=3)
+    assert not runs.read_account("full")["finished"]
+
+
+ctrl_c_finishes_the_last_events()
+two_frozen_strings_lose_their_time_once()
+a_frozen_watcher_still_finds_the_events_whose_readings_are_gone()
+a_killed_string_is_lost_from_then_on()
+a_killed_watcher_leaves_an_unfinished_account_and_no_process()
+a_full_disk_ends_the_run()

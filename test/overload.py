@@ -1,0 +1,23 @@
+#!/usr/bin/env python3
+"""Runs at the largest sizes, with more readings than the pipes and the disk can carry."""
+import runs
+
+# The replies add up to about 6 GB a second. Readings are lost, but no notice is, so the events are
+# the same as those of a run with tiny replies.
+options = "--for 300ms --flashes 20000 --memory 4s"
+runs.finish(runs.start("bulky", options + " --samples 65536 --buffer 1"))
+runs.finish(runs.start("tiny", options + " --samples 1"))
+bulky, account = runs.check("bulky")
+tiny, _ = runs.check("tiny")
+assert account["incomplete_events"] > 0 and account["lost_by_cause"]["unheard"] == 0
+assert [event["hits"] for event in bulky] == [event["hits"] for event in tiny]
+
+runs.finish(runs.start("wide", "--for 1s --strings 1000 --threshold 30 --memory 40s"))
+events, account = runs.check("wide")
+assert events and account["lost"] == 0
+
+# With this much noise, the first event never ends.
+endless = runs.start("endless", "--noise 100000 --threshold 1 --samples 1 --buffer 8 --memory 40s")
+assert "outgrew --buffer" in runs.finish(endless, exit_code=1)
+events, account = runs.check("endless")
+assert len(events) == 1 and events[0]["complete"]
