@@ -1,3 +1,4 @@
+import sim
 import system { FakeDisk }
 import ./notices { Notice }
 import ./observatory { Observatory, Settings }
@@ -60,4 +61,19 @@ test "an earlier run's folder isn't used again" {
   io.append_lines("run/events.jsonl", "precious\n")
   expect create("run") fails io.Error { reason: :exists, .. }
   expect io.read_text("run/events.jsonl") == "precious\n"
+}
+
+test "whatever fails, the account counts nothing that isn't on the disk" {
+  create("run")
+  post_a_short_run()
+  simulate(() => sim.with_crashes(() => {
+    _ = tasks.within(1m, () => write_until_finished("run") catch _ {})
+  }))
+
+  Disk.restart(Sim.below(9))
+  if io.exists("run/account.json") {
+    expect json.decode<Summary>(io.read("run/account.json")).events == 1
+    expect io.read_text("run/events.jsonl").count("\n") == 1
+    expect io.read_text("run/lost.jsonl").count("\n") == 2
+  }
 }
