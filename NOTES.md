@@ -18,3 +18,25 @@
 
 ## Other rules
 - The window includes both its ends: with a window of 5 µs, hits at 100 and 105 coincide.
+- The hit that completes a coincidence opens a span from `--window` plus `--margin` before it to
+  `--margin` after it. Spans that overlap are one event, however long, and those that only touch
+  aren't. An event has every hit in its span, and is cut off at the start and end of the run.
+- Every string is asked for every event, even one that had no hit in it. A long event is asked for
+  in pieces of an eighth of `--memory`, and a piece comes whole or is missing.
+- An event whose replies all came is complete, even if a string's notices for that time were lost.
+  That string's readings are then there without their hits.
+- A string's notices are waited for up to a quarter of `--memory`. Later ones are dropped, and their
+  time is lost.
+- A string has to begin a reply before `--memory` has passed, and then has as long again to finish.
+  Once that first deadline has passed, a silence of a quarter of `--memory` ends the wait.
+- A string that sends something garbled is treated as dead. The run ends when no string is left.
+- The run also stops early, with everything written, if the hits that are waiting to be written
+  outgrow `--buffer` at 128 bytes each. An event that never ends does that, as does a hung disk.
+- A folder that has an earlier run is refused.
+- account.json never counts an event that isn't on the disk. After a kill, the logs may have more
+  than it counts, and lost.jsonl lacks a period that was still going on.
+- Settings are refused if they leave no time to fetch readings, or call for over 10 million hits a
+  second. Strings that the machine can't keep up with lose time like any others.
+- The strings keep off one processor, which leaves it for the watcher. If there's only one, they run
+  at the lowest priority.
+- A seed gives the same events in every run with the same settings that loses nothing.
