@@ -139,7 +139,6 @@ proof fn steady_stretch(losses: [Loss], from: Micros, span: Span) {
     == lost_time(losses, from, span.start)
       + if is_lost(losses, span.start) { span.end - span.start } else { 0 }
 
-  range_list_join(from, span.start, span.end)
   prove every time in span.start..span.end { is_lost(losses, time) == is_lost(losses, span.start) }
 }
 
