@@ -47,6 +47,7 @@ pub fn Account.new(spare_strings: Size) -> Account { Account { spare_strings } }
 
 pub fn Account.add(edit self, loss: Loss) {
   require loss.span.start >= @settled_until
+  claim @totals.lost == old @totals.lost and @settled_until == old @settled_until
   claim every time: Micros {
     is_lost(@unsettled, time) == (is_lost(old @unsettled, time) or loss.span.has(time))
   }
