@@ -22,7 +22,8 @@ const one_second = Plan {
 
 data Written { outcome: Outcome, events: List<Event> }
 
-// `play` is each string's process. The output's task starts after `disk_stall`.
+// `play` is each string's process. The disk hangs for the first `disk_stall`, and a call that
+// meets it then doesn't return.
 fn observe(
   plan: Plan,
   stop_after: Duration = forever,
@@ -32,17 +33,19 @@ fn observe(
   ends = List.filled_by(plan.settings.strings, _ => rig.connect())
   start = Clock.monotonic()
   output.create("run")
+  if disk_stall > 0s { scenarios.set_disk_fault(:stalled("run")) }
   with Outbox = Tray.new() {
-    (outcome, _, _) = tasks.all(
+    (outcome, _, _, _) = tasks.all(
       () => {
         result = run(plan, ends.map(pair => pair.0), () => Clock.monotonic() - start >= stop_after)
         for (near, _) in ends { Net.close(near.requests) }
         result
       },
       () => tasks.each_index(ends.size, string => play(Size(string), ends[string].1)),
+      () => output.write_until_finished("run"),
       () => {
         _ = tasks.sleep(disk_stall)
-        output.write_until_finished("run")
+        scenarios.set_disk_fault(:ok)
       },
     )
 
