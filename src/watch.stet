@@ -41,6 +41,13 @@ type Link {
 pub fn run(plan: Plan, pipes: [Pipes], should_stop: fn() -> Bool) -> Outcome {
   require pipes.size == plan.settings.strings
 
+  // It never uses the disk, or a call that waits for one string.
+  claim never uses files except [should_stop]
+  claim never uses Net except [Net.read_some, Net.write_some, Net.wait_for_any, Net.close]
+
+  // Replies are never read more often than notices.
+  claim before Link.hear_replies(_) { Link.hear_replies.calls.size < Link.hear_notices.calls.size }
+
   (clock, began) = (RunClock.start(), Clock.now())
   var links = List.filled_by(pipes.size, string => Link.new(string, pipes[string]))
   for edit link in links { link.requests.send(Setup { design: plan.design, clock }) }
@@ -114,6 +121,8 @@ fn Link.hear_notices(edit self, edit observatory: Observatory) {
 }
 
 fn Link.hear_replies(edit self, edit observatory: Observatory, now: Micros, has_room: Bool) {
+  claim Receiver.fill.calls.size <= 1
+
   if not @is_open { return }
 
   has_more = @replies.fill()

@@ -37,6 +37,9 @@ pub fn Receiver.new(pipe: net.ConnId) -> Receiver { Receiver { pipe } }
 // Reads what has arrived, up to one chunk. Returns false once the other end has closed. There may
 // still be messages for `next` then.
 pub fn Receiver.fill(edit self) -> Bool {
+  // However fast the other end writes, one call reads no more than 64 KB.
+  claim if result { @received.size <= old (@received.size - @used) + 65_536 }
+
   @received.remove_range(0, @used)
   @used = 0
 

@@ -42,3 +42,15 @@ test "a notice whose hits are out of order or outside its span is garbled" with 
     expect receiver.next<Notice>() fails Garbled {}
   })
 }
+
+test "after 64 KB of a bulky reply, the pipe isn't read again" with scenarios {
+  rig.on_a_machine(() => {
+    (near, far) = rig.connect()
+    var receiver = Receiver.new(near.replies)
+    expect Net.write(far.replies, List.filled(65_536, u8(0))) is :sent
+    expect receiver.fill_soon() and receiver.received.size == 65_536
+
+    // A real string could have filled its pipe again by now.
+    expect Net.read_some.calls.size == 1
+  })
+}
