@@ -48,6 +48,15 @@ pub fn run(plan: Plan, pipes: [Pipes], should_stop: fn() -> Bool) -> Outcome {
   // Replies are never read more often than notices.
   claim before Link.hear_replies(_) { Link.hear_replies.calls.size < Link.hear_notices.calls.size }
 
+  // No string is blamed for the watcher's own delay. Each round reads the clock once, before any
+  // pipe, and judges the strings by that time.
+  claim before Receiver.fill(_) { RunClock.now.calls.size == Observatory.step.calls.size + 1 }
+  claim before Observatory.step(_, judged_at) {
+    RunClock.now.calls.size == Observatory.step.calls.size + 1
+      and last RunClock.now returned now
+      and judged_at == now
+  }
+
   (clock, began) = (RunClock.start(), Clock.now())
   var links = List.filled_by(pipes.size, string => Link.new(string, pipes[string]))
   for edit link in links { link.requests.send(Setup { design: plan.design, clock }) }
@@ -56,11 +65,22 @@ pub fn run(plan: Plan, pipes: [Pipes], should_stop: fn() -> Bool) -> Outcome {
   if plan.length is some(length) { observatory.stop_at(length) }
 
   loop {
+    invariant RunClock.now.calls.size == Observatory.step.calls.size
+    invariant Link.hear_replies.calls.size == Link.hear_notices.calls.size
+
     now = clock.now()
-    for edit link in links { link.hear_notices(edit observatory) }
+    for at, edit link in links {
+      invariant Link.hear_notices.calls.size == Link.hear_replies.calls.size + at
+
+      link.hear_notices(edit observatory)
+    }
 
     has_room = observatory.held_bytes() + Outbox.held_bytes() < plan.buffer
-    for edit link in links { link.hear_replies(edit observatory, now, has_room) }
+    for at, edit link in links {
+      invariant Link.hear_notices.calls.size == Link.hear_replies.calls.size + links.size - at
+
+      link.hear_replies(edit observatory, now, has_room)
+    }
 
     hits = observatory.held_hits() + Outbox.held_hits()
     if hits * hit_bytes > plan.buffer { has_overflowed = true }

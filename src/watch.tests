@@ -1,13 +1,15 @@
 // These run the real loops of the watcher, the strings and the output together, in simulated time.
 import io
 import json
+import sim
+import unix
 import server/scenarios
 import ./event { Event }
 import ./light { Light }
 import ./model
 import ./output { Tray }
 import ./rig
-import ./timeline { Hit }
+import ./timeline { Hit, Span }
 import ./trigger { Rule }
 
 const rule = Rule { threshold: 2, window: 5, margin: 100 }
@@ -180,5 +182,37 @@ test "an event that never ends stops the run, and is written" with scenarios {
 
     expect written.outcome.has_overflowed and written.events.size == 1
     written.expect_everything(plan)
+  })
+}
+
+// Holds up the watcher for 80 ms whenever it's about to read the clock. That's longer than it waits
+// for a notice. Meanwhile a punctual string sends its notice of that time.
+type HeldUp { notices: Sender, reads: Int = 0 }
+
+HeldUp is Process {
+  forward pid, user, group, identity, groups, is_alive, resource_limit, priority, host_name
+  forward program_name, program_path, system, uname, cpu_count, cpus, resource_usage
+
+  fn read_clock(edit self, _which: unix.SystemClock) -> Int {
+    now = @reads * 80_000
+    @reads += 1
+    if now > 0 {
+      @notices.send(Notice { span: Span { start: now - 80_000, end: now }, times: [] })
+      expect @notices.flush()
+      Sim.delay(80)
+    }
+
+    now * 1000
+  }
+}
+
+test "no string is blamed for the watcher's own delay" with scenarios {
+  rig.on_a_machine(() => {
+    (near, far) = rig.connect()
+    settings = Settings { strings: 1, rule: Rule { ..rule, threshold: 1 }, memory: 200_000 }
+    with Outbox = Tray.new(), Process = HeldUp { notices: Sender.new(far.notices) } {
+      summary = run(Plan { ..one_second, settings }, [near], () => false).summary
+      expect summary.until == 1_000_000 and summary.lost == 0
+    }
   })
 }
