@@ -1,10 +1,16 @@
 """Starts the built program, $PROGRAM, and checks what it wrote against the rules in NOTES.md."""
+import bisect
 import json
 import os
+import re
 import subprocess
+
+# The options of the first run in each folder.
+asked_for = {}
 
 
 def start(folder, options, **popen_options):
+    asked_for.setdefault(folder, options)
     return subprocess.Popen(
         [os.environ["PROGRAM"], "run", folder, *options.split()],
         stdout=subprocess.PIPE, stderr=subprocess.PIPE, text=True, **popen_options)
@@ -34,11 +40,43 @@ def has(span, time):
     return span["start"] <= time < span["end"]
 
 
+def settings_of(options):
+    """The settings that a command line asks for, as account.json should give them."""
+    def value(name, default):
+        given = re.search(rf"--{name} (\d+)([a-z]*)", options)
+        if not given:
+            return default
+        return int(given[1]) * {"": 1, "us": 1, "ms": 1000, "s": 1_000_000}[given[2]]
+
+    rule = {"threshold": value("threshold", 3), "window": value("window", 5),
+            "margin": value("margin", 10)}
+    return {"strings": value("strings", 8), "rule": rule, "memory": value("memory", 1_000_000)}
+
+
+def event_spans(hits, rule, until):
+    """The spans of the events that these hits call for. The hits are in order of time."""
+    times, spans = [hit["time"] for hit in hits], []
+    for time in times:
+        first, after = bisect.bisect_left(times, time - rule["window"]), bisect.bisect(times, time)
+        if len({hit["string"] for hit in hits[first:after]}) < rule["threshold"]:
+            continue
+        start = max(time - rule["window"] - rule["margin"], 0)
+        if spans and start < spans[-1]["end"]:
+            start = spans.pop()["start"]
+        spans.append({"start": start, "end": min(time + rule["margin"] + 1, until)})
+    return spans
+
+
 def check(folder):
     """Checks the rules that hold for any finished run, and returns its events and its account."""
     events, account = read_lines(f"{folder}/events.jsonl"), read_account(folder)
     periods = [period["span"] for period in read_lines(f"{folder}/lost.jsonl")]
-    rule = account["settings"]["rule"]
+    period_starts = [period["start"] for period in periods]
+    settings = settings_of(asked_for[folder])
+    assert account["settings"] == settings
+
+    rule, hits = settings["rule"], [hit for event in events for hit in event["hits"]]
+    assert [event["span"] for event in events] == event_spans(hits, rule, account["until"])
 
     last_end = 0
     for event in events:
@@ -56,6 +94,8 @@ def check(folder):
         missing = {}
         for loss in event["missing"]:
             missing.setdefault(loss["string"], []).append(loss["span"])
+            period = periods[bisect.bisect(period_starts, loss["span"]["start"]) - 1]
+            assert has(period, loss["span"]["start"]) and has(period, loss["span"]["end"] - 1)
         for hit in event["hits"]:
             is_missing = any(has(lost, hit["time"]) for lost in missing.get(hit["string"], []))
             assert ((hit["string"], hit["time"]) in read) != is_missing

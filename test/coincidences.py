@@ -1,0 +1,29 @@
+#!/usr/bin/env python3
+"""Checks that the real program finds every coincidence in its light, by the rule it was given."""
+import runs
+
+# The light depends only on these options, and not on the rule. The memory is long, so that a busy
+# machine doesn't make a string late.
+light = "--for 500ms --strings 6 --noise 4000 --flashes 200 --seed 7 --samples 1 --memory 40s"
+
+
+def observe(folder, rule):
+    assert runs.finish(runs.start(folder, f"{light} {rule}")) == ""
+    events, account = runs.check(folder)
+    assert account["lost"] == 0
+    return events
+
+
+# Each hit is a coincidence by this rule, so the run lists them all. There should be 12,000 of noise
+# and about 350 from flashes.
+hits = [hit for event in observe("all", "--threshold 1") for hit in event["hits"]]
+assert 11_800 < len(hits) < 12_900
+
+for threshold, window, margin in [(3, 5, 10), (2, 0, 0), (4, 60, 300), (6, 3, 1)]:
+    folder = f"threshold-{threshold}"
+    events = observe(folder, f"--threshold {threshold} --window {window}us --margin {margin}us")
+    spans = runs.event_spans(hits, {"threshold": threshold, "window": window, "margin": margin},
+                             until=500_000)
+    assert spans and [event["span"] for event in events] == spans
+    for event in events:
+        assert event["hits"] == [hit for hit in hits if runs.has(event["span"], hit["time"])]
