@@ -50,13 +50,15 @@ def freeze(pids, seconds):
         os.kill(pid, signal.SIGCONT)
 
 
-def ctrl_c_finishes_the_last_events():
-    process, strings = start_watching("interrupted", "40s")
-    wait_for_event("interrupted", after=0)
-    os.killpg(process.pid, signal.SIGINT)
+def a_signal_finishes_the_last_events(sent):
+    # The run would inherit a signal that's ignored here, as SIGHUP is under nohup.
+    signal.signal(sent, signal.SIG_DFL)
+    process, strings = start_watching(sent.name, "40s")
+    wait_for_event(sent.name, after=0)
+    os.killpg(process.pid, sent)
     assert runs.finish(process) == ""
-    events, account = runs.check("interrupted")
-    assert events and account["lost"] == 0
+    events, account = runs.check(sent.name)
+    assert events and account["lost"] == 0 and account["until"] < 45_000_000
     wait_until(lambda: not any(map(is_running, strings)))
 
 
@@ -115,7 +117,9 @@ def a_full_disk_ends_the_run():
     assert not runs.read_account("full")["finished"]
 
 
-ctrl_c_finishes_the_last_events()
+a_signal_finishes_the_last_events(signal.SIGINT)
+a_signal_finishes_the_last_events(signal.SIGTERM)
+a_signal_finishes_the_last_events(signal.SIGHUP)
 two_frozen_strings_lose_their_time_once()
 a_frozen_watcher_still_finds_the_events_whose_readings_are_gone()
 a_killed_string_is_lost_from_then_on()
