@@ -20,6 +20,15 @@ pub spec fn is_coincidence(hits: [Hit], rule: Rule) -> Bool {
   }
 }
 
+// Whether `group` is a coincidence that's made of some of the `hits`.
+pub spec fn is_coincidence_among(group: [Hit], hits: [Hit], rule: Rule) -> Bool {
+  group.size > 0 and is_coincidence(group, rule) and every hit in group { hits.has(hit) }
+}
+
+pub spec fn lies_in(group: [Hit], span: Span) -> Bool {
+  every hit in group { span.has(hit.time) }
+}
+
 // An event before its readings have been fetched. `coincidence` has the hits that set it off.
 pub type Candidate {
   pub readonly span: Span,
@@ -28,6 +37,13 @@ pub type Candidate {
 }
   claim every hit in @hits { @span.has(hit.time) }
   claim every hit in @coincidence { @hits.has(hit) }
+
+// Whether a candidate has a coincidence, all of the `hits` that are in its span, and no others.
+pub spec fn is_drawn_from(candidate: Candidate, hits: [Hit], rule: Rule) -> Bool {
+  is_coincidence(candidate.coincidence, rule) and every hit: Hit {
+    candidate.hits.has(hit) == (hits.has(hit) and candidate.span.has(hit.time))
+  }
+}
 
 // A candidate that a later coincidence could still extend.
 data Growing { span: Span, coincidence: List<Hit> }
@@ -43,7 +59,30 @@ pub type Trigger {
   // The latest hit of each string that had one in the window of the last hit.
   recent: List<Hit> = [],
   growing: Growing? = none,
+  // For proofs: every hit that has been added, and every candidate that has been returned.
+  pub readonly added: ProofOnly<List<Hit>> = proof_only([]),
+  pub readonly returned: ProofOnly<List<Candidate>> = proof_only([]),
 }
+  // No coincidence is missed. Each is inside a candidate that was returned, or the growing one.
+  claim every group: List<Hit> {
+    if is_coincidence_among(group, @added, @rule) {
+      (@growing is some(open) and lies_in(group, open.span))
+        or any candidate in @returned { lies_in(group, candidate.span) }
+    }
+  }
+  claim every candidate in @returned {
+    is_drawn_from(candidate, @added, @rule) and candidate.span.end <= @closed_until
+  }
+  // The rest is what those two rely on.
+  claim every hit in @added { 0 <= hit.time <= @now }
+  claim every hit in @held { @added.has(hit) }
+  claim every hit in @added {
+    if hit.time >= (@growing?.span.start else @now - @rule.window - @rule.margin) { @held.has(hit) }
+  }
+  claim every hit in @added {
+    hit.time < @now - @rule.window
+      or any latest in @recent { latest.string == hit.string and latest.time >= hit.time }
+  }
   claim 0 <= @closed_until <= max(@now - @rule.window - @rule.margin, 0) and @now >= 0
   claim are_on_different_strings(@recent)
   claim every hit in @recent { 0 <= hit.time <= @now }
@@ -63,7 +102,8 @@ pub spec fn follows(before: Trigger, found: Candidate?, after: Trigger) -> Bool 
     some(candidate) => is_coincidence(candidate.coincidence, before.rule)
       and before.closed_until <= candidate.span.start
       and after.closed_until == candidate.span.end
-    none => after.closed_until == before.closed_until
+      and after.returned == before.returned + [candidate]
+    none => after.closed_until == before.closed_until and after.returned == before.returned
   }
 }
 
@@ -82,13 +122,30 @@ pub fn Trigger.earliest_start(self) -> Micros {
 // Takes the next hit, and returns the candidate that it has left behind, if there is one.
 pub fn Trigger.add(edit self, hit: Hit) -> Candidate? {
   require hit.time >= @now
-  claim follows(old self, result, self)
+  claim follows(old self, result, self) and @added == old @added + [hit]
 
   found = @move_to(hit.time)
+  spec earlier = @added
+  @added = proof_only(@added + [hit])
   window_start = hit.time - @rule.window
   @held.push(hit)
   @recent.retain(other => other.string != hit.string and other.time >= window_start)
   @recent.push(hit)
+  prove every other in @added {
+    other.time < window_start
+      or any latest in @recent { latest.string == other.string and latest.time >= other.time }
+  }
+
+  prove every group: List<Hit> {
+    if is_coincidence_among(group, @added, @rule) {
+      is_coincidence_among(group, earlier, @rule)
+        or (@recent.size >= @rule.threshold
+          and every member in group { window_start <= member.time <= hit.time })
+    }
+  } by {
+    if group.has(hit) { needs_as_many_strings(group, @recent) }
+  }
+
   if @recent.size < @rule.threshold { return found }
 
   end = hit.time + @rule.margin + 1
@@ -105,7 +162,7 @@ pub fn Trigger.add(edit self, hit: Hit) -> Candidate? {
 // Notes that every hit before `time` has been added, and returns the candidate that this completes.
 pub fn Trigger.advance(edit self, time: Micros) -> Candidate? {
   require time >= @now
-  claim follows(old self, result, self)
+  claim follows(old self, result, self) and @added == old @added
 
   found = @move_to(time)
   if @growing is none {
@@ -119,7 +176,7 @@ pub fn Trigger.advance(edit self, time: Micros) -> Candidate? {
 // Ends the run at `end`, and returns the last candidate, which is cut off there.
 pub fn Trigger.finish(edit self, end: Micros) -> Candidate? {
   require end > @now
-  claim follows(old self, result, self)
+  claim follows(old self, result, self) and @added == old @added
 
   if edit @growing is some(open) {
     open.span = Span { start: open.span.start, end: min(open.span.end, end) }
@@ -131,7 +188,7 @@ pub fn Trigger.finish(edit self, end: Micros) -> Candidate? {
 // Closes the growing candidate if no coincidence from `time` on could overlap it.
 fn Trigger.move_to(edit self, time: Micros) -> Candidate? {
   require time >= @now
-  claim follows(old self, result, self) and @now == time
+  claim follows(old self, result, self) and @now == time and @added == old @added
 
   @now = time
   span = try @growing_span()
@@ -141,5 +198,19 @@ fn Trigger.move_to(edit self, time: Micros) -> Candidate? {
   hits = @held.filter(hit => span.has(hit.time))
   @held.retain(hit => hit.time >= span.end)
   @closed_until = span.end
-  Candidate { span, coincidence, hits }
+  candidate = Candidate { span, coincidence, hits }
+  @returned = proof_only(@returned + [candidate])
+  candidate
+}
+
+// If each of a group's different strings has a hit in `recent`, that's no smaller than the group.
+proof fn needs_as_many_strings(group: [Hit], recent: [Hit]) {
+  require are_on_different_strings(group)
+  require every hit in group {
+    any latest in recent { latest.string == hit.string }
+  }
+
+  claim group.size <= recent.size
+
+  pigeonhole(group, hit => hit.string, recent.map(hit => hit.string))
 }
