@@ -1,6 +1,7 @@
 // Puts the notices of all the strings into one order of time, without waiting long for any string.
 import bytes { Bytes }
-import ./account { Loss }
+import ./account { Loss, is_lost }
+import ./heard { Heard }
 import ./timeline { Hit, Micros, Span, StringNumber }
 
 // Lists all of a string's hits in a span. One with no hits still shows that the string was
@@ -12,6 +13,10 @@ pub Notice is Bytes
 
 // What's known of one string. All its time before `known_until` was either heard or reported lost.
 type Feed { known_until: Micros = 0, times: Deque<Micros> = Deque(), has_ended: Bool = false }
+  claim @known_until >= 0 and every time in @times { time < @known_until }
+  claim every j in 0..@times.size {
+    every i in 0..j { @times[i] < @times[j] }
+  }
 
 // Returns the time that the notice skipped over. Any part of it that's already known is ignored.
 fn Feed.receive(edit self, notice: Notice) -> Span? {
@@ -20,10 +25,24 @@ fn Feed.receive(edit self, notice: Notice) -> Span? {
     notice.span.has(time) != (result is some(skipped) and skipped.has(time))
   }
 
+  claim if result is some(skipped) {
+    skipped.start == old @known_until and skipped.end <= @known_until
+  }
+
+  claim every time: Micros {
+    @times.has(time)
+      == ((old @times).has(time) or (notice.times.has(time) and time >= old @known_until))
+  }
+
   start = copy @known_until
-  for time in notice.times {
+  for at, time in notice.times {
+    invariant @times.items()
+      == (old @times).items() + notice.times[..at].filter(each => each >= start)
+
     if time >= start { @times.push_back(time) }
   }
+
+  prove notice.times.is_sorted()
 
   @known_until = max(start, notice.span.end)
   if start < notice.span.start { Span { start, end: notice.span.start } } else { none }
@@ -40,7 +59,71 @@ fn Feed.give_up(edit self, end: Micros) -> Span? {
   Span { start: replace(edit @known_until, end), end }
 }
 
-pub type Notices { patience: Micros, feeds: List<Feed> } where feeds.size > 0
+// Moves the hits before `end` to `hits`.
+fn Feed.take_before(edit self, end: Micros, string: StringNumber, edit hits: List<Hit>) {
+  claim every time: Micros { @times.has(time) == ((old @times).has(time) and time >= end) }
+  claim every hit: Hit {
+    hits.has(hit)
+      == ((old hits).has(hit)
+        or (hit.string == string and (old @times).has(hit.time) and hit.time < end))
+  }
+
+  spec all = @times.items()
+  spec var taken = 0
+  while @times.first() is some(time) and time < end {
+    invariant 0 <= taken <= all.size and @times.items() == all[taken..]
+    invariant hits == old hits + all[..taken].map(each => Hit { string, time: each })
+    invariant every i in 0..taken { all[i] < end }
+
+    hits.push(Hit { string, time })
+    @times.pop_front()
+    spec taken += 1
+  }
+
+  proof splits_at(all, taken, end)
+}
+
+proof fn splits_at(times: [Micros], at: Int, end: Micros) {
+  require every j in 0..times.size {
+    every i in 0..j { times[i] < times[j] }
+  }
+
+  require 0 <= at <= times.size and (at == times.size or times[at] >= end)
+  require every i in 0..at { times[i] < end }
+  claim every time: Micros { times[..at].has(time) == (times.has(time) and time < end) }
+  claim every time: Micros { times[at..].has(time) == (times.has(time) and time >= end) }
+}
+
+pub type Notices {
+  patience: Micros,
+  feeds: List<Feed>,
+  pub readonly heard: ProofOnly<Heard> = proof_only(Heard {}),
+  pub readonly taken_until: ProofOnly<Micros> = proof_only(0),
+} where feeds.size > 0
+  // A hit that came in time is kept until it's taken.
+  claim every hit: Hit {
+    (@feeds.get(hit.string) is some(feed) and feed.times.has(hit.time))
+      == (@heard.hits.has(hit) and hit.time >= @taken_until)
+  }
+  claim every hit in @heard.hits { hit.time >= 0 }
+  claim every feed in @feeds { 0 <= @taken_until <= feed.known_until }
+  claim every seen in @heard.watched {
+    @feeds.get(seen.string) is some(feed) and seen.end <= feed.known_until
+  }
+
+pub spec fn Notices.strings(self) -> Int { @feeds.size }
+
+// A string's notice of any time from here on would still be in time.
+pub spec fn Notices.awaited_from(self, string: Int) -> Int {
+  @feeds.get(string)?.known_until else 0
+}
+
+// Whether some string's notice of this time hasn't come, and is no longer awaited.
+pub spec fn Notices.has_missed(self, time: Int) -> Bool {
+  any string in 0..@feeds.size {
+    0 <= time < @feeds[string].known_until and not @heard.covers(string, time)
+  }
+}
 
 // `patience` is how long a string's notices may lag before it's taken to be out.
 pub fn Notices.new(strings: Size, patience: Micros) -> Notices {
@@ -50,6 +133,17 @@ pub fn Notices.new(strings: Size, patience: Micros) -> Notices {
 }
 
 pub fn Notices.receive(edit self, string: StringNumber, notice: Notice) -> Loss? {
+  spec from = old @awaited_from(string)
+  claim @heard == (old @heard).with_notice(string, notice, from)
+  claim @awaited_from(string) == max(from, notice.span.end) and @strings() == old @strings()
+
+  // The time that it skipped over is returned as lost, and no other.
+  claim every time: Micros {
+    @has_missed(time)
+      == ((old self).has_missed(time) or (result is some(loss) and loss.span.has(time)))
+  }
+
+  @heard = proof_only(@heard.with_notice(string, notice, @awaited_from(string)))
   Loss { string, cause: :unheard, span: try @feeds[string].receive(notice) }
 }
 
@@ -58,6 +152,17 @@ pub fn Notices.end(edit self, string: StringNumber) { @feeds[string].has_ended =
 
 // Gives up on the notices that are overdue, and returns the time that's lost with them.
 pub fn Notices.give_up(edit self, now: Micros) -> List<Loss> {
+  // A string that's still there is waited for as long as `patience`, and no longer.
+  claim every string, feed in old @feeds {
+    @awaited_from(string)
+      == max(feed.known_until, if feed.has_ended { now } else { now - @patience })
+  }
+
+  claim @strings() == old @strings()
+  claim every time: Micros {
+    @has_missed(time) == ((old self).has_missed(time) or is_lost(result, time))
+  }
+
   var losses = List<Loss>()
   for string, edit feed in @feeds {
     span = feed.give_up(if feed.has_ended { now } else { now - @patience }) else continue
@@ -69,19 +174,33 @@ pub fn Notices.give_up(edit self, now: Micros) -> List<Loss> {
 
 // No hit or loss that's still to be reported is earlier than this.
 pub fn Notices.horizon(self) -> Micros {
+  claim every string in 0..@strings() { result <= @awaited_from(string) }
+  claim any string in 0..@strings() { result == @awaited_from(string) }
+
   @feeds.map(feed => feed.known_until).min() else panic("there's at least one string")
 }
 
 // Removes and returns the hits before `end`, in order of time and then of string.
 pub fn Notices.take_before(edit self, end: Micros) -> List<Hit> {
-  var hits = List<Hit>()
-  for string, edit feed in @feeds {
-    while feed.times.first() is some(time) and time < end {
-      hits.push(Hit { string, time })
-      feed.times.pop_front()
-    }
+  proved require every string in 0..@strings() { end <= @awaited_from(string) }
+  claim every hit: Hit {
+    result.has(hit) == (@heard.hits.has(hit) and old @taken_until <= hit.time < end)
   }
 
+  claim @taken_until == max(old @taken_until, end) and @strings() == old @strings()
+  claim every time: Micros { @has_missed(time) == (old self).has_missed(time) }
+
+  var hits = List<Hit>()
+  for string, edit feed in @feeds {
+    invariant every hit: Hit {
+      hits.has(hit)
+        == (hit.string < string and @heard.hits.has(hit) and @taken_until <= hit.time < end)
+    }
+
+    feed.take_before(end, string, edit hits)
+  }
+
+  @taken_until = proof_only(max(@taken_until, end))
   hits.sort_by_int(hit => hit.time)
   hits
 }

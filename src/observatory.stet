@@ -109,6 +109,8 @@ pub fn Observatory.step(edit self, now: Micros) -> Findings {
 }
 
 fn Observatory.find_candidates(edit self, horizon: Micros) {
+  proved require every string in 0..@notices.strings() { horizon <= @notices.awaited_from(string) }
+
   until = min(horizon, @end else horizon)
   for hit in @notices.take_before(until) { @fetch(@trigger.add(hit)) }
 
