@@ -20,14 +20,20 @@ fn Settings.longest_request(self) -> Micros { @memory / 8 }
 // What's ready to be written.
 pub data Findings { events: List<Event> = [], periods: List<Period> = [] }
 
-pub type Observatory {
-  pub readonly settings: Settings,
-  notices: Notices,
-  trigger: Trigger,
+// Has every string asked for each candidate's span, and puts the replies together.
+type Fetcher {
+  longest_request: Micros,
   readouts: List<Readout>,
   // The candidates whose replies are awaited, in order.
   candidates: Deque<Candidate> = Deque(),
   wanted_until: Micros = 0,
+}
+
+pub type Observatory {
+  pub readonly settings: Settings,
+  notices: Notices,
+  trigger: Trigger,
+  fetcher: Fetcher,
   // When the run ends, if that's known yet.
   end: Micros? = none,
   has_reached_end: Bool = false,
@@ -41,7 +47,10 @@ pub fn Observatory.new(settings: Settings) -> Observatory {
     settings,
     notices: Notices.new(settings.strings, settings.patience()),
     trigger: Trigger.new(settings.rule),
-    readouts: List.filled(settings.strings, Readout.new(settings.memory, settings.patience())),
+    fetcher: Fetcher {
+      longest_request: settings.longest_request(),
+      readouts: List.filled(settings.strings, Readout.new(settings.memory, settings.patience())),
+    },
     account: Account.new(spare_strings: settings.strings - settings.rule.threshold),
   }
 }
@@ -58,16 +67,16 @@ pub fn Observatory.hear_reply(
   now: Micros,
   has_room: Bool,
 ) {
-  @readouts[string].receive(reply, now, has_room)
+  @fetcher.readouts[string].receive(reply, now, has_room)
 }
 
 pub fn Observatory.end_string(edit self, string: StringNumber) {
   @notices.end(string)
-  @readouts[string].end()
+  @fetcher.readouts[string].end()
 }
 
 pub fn Observatory.next_request(edit self, string: StringNumber, now: Micros) -> Span? {
-  @readouts[string].next_request(now)
+  @fetcher.readouts[string].next_request(now)
 }
 
 // Ends the run at `end`, unless it's to end sooner. That time can't have been reached yet.
@@ -76,10 +85,10 @@ pub fn Observatory.stop_at(edit self, end: Micros) {
 }
 
 // Whether the run has ended, and all its findings have been returned.
-pub fn Observatory.is_done(self) -> Bool { @has_reached_end and @candidates.is_empty() }
+pub fn Observatory.is_done(self) -> Bool { @has_reached_end and @fetcher.candidates.is_empty() }
 
 // The size of the readings that have come but aren't in an event yet.
-pub fn Observatory.held_bytes(self) -> Int { @readouts.sum(readout => readout.held_bytes) }
+pub fn Observatory.held_bytes(self) -> Int { @fetcher.readouts.sum(readout => readout.held_bytes) }
 
 // How many hits may yet be part of an event that isn't over.
 pub fn Observatory.held_hits(self) -> Size { @trigger.held_hits() }
@@ -92,17 +101,19 @@ pub fn Observatory.step(edit self, now: Micros) -> Findings {
     @find_candidates(min(@notices.horizon(), now))
   }
 
-  for edit readout in @readouts { readout.give_up(now) }
+  for edit readout in @fetcher.readouts { readout.give_up(now) }
 
   var findings = Findings {}
-  while @next_event() is some(assembled) {
+  while @fetcher.next_event(number: @event_count + 1) is some(assembled) {
+    @event_count += 1
+    if not assembled.complete { @incomplete_count += 1 }
     for loss in assembled.missing { @account.add(loss) }
     findings.periods.append(@account.settle(assembled.span.end))
     findings.events.push(assembled)
   }
 
   // Time that may yet be part of an event isn't settled, since its readings could still be lost.
-  undecided_from = @candidates.first()?.span.start else @trigger.earliest_start()
+  undecided_from = @fetcher.candidates.first()?.span.start else @trigger.earliest_start()
   findings.periods.append(@account.settle(undecided_from))
   if @is_done() and @account.finish() is some(period) { findings.periods.push(period) }
   findings
@@ -112,47 +123,44 @@ fn Observatory.find_candidates(edit self, horizon: Micros) {
   proved require every string in 0..@notices.strings() { horizon <= @notices.awaited_from(string) }
 
   until = min(horizon, @end else horizon)
-  for hit in @notices.take_before(until) { @fetch(@trigger.add(hit)) }
+  for hit in @notices.take_before(until) { @fetcher.fetch(@trigger.add(hit)) }
 
   if until == @end {
     @has_reached_end = true
-    return @fetch(@trigger.finish(until))
+    return @fetcher.fetch(@trigger.finish(until))
   }
 
-  @fetch(@trigger.advance(until))
+  @fetcher.fetch(@trigger.advance(until))
   if @trigger.growing_span() is some(span) {
     certain_until = min(span.end, until)
-    if certain_until - max(span.start, @wanted_until) >= @settings.longest_request() {
-      @want(Span { start: span.start, end: certain_until })
+    if certain_until - max(span.start, @fetcher.wanted_until) >= @fetcher.longest_request {
+      @fetcher.want(Span { start: span.start, end: certain_until })
     }
   }
 }
 
-fn Observatory.fetch(edit self, take found: Candidate?) {
+fn Fetcher.fetch(edit self, take found: Candidate?) {
   candidate = take found else return
   @want(candidate.span)
   @candidates.push_back(candidate)
 }
 
 // Has every string asked for the part of the span that isn't wanted already.
-fn Observatory.want(edit self, span: Span) {
+fn Fetcher.want(edit self, span: Span) {
   while @wanted_until < span.end {
     start = max(span.start, @wanted_until)
-    piece = Span { start, end: min(start + @settings.longest_request(), span.end) }
+    piece = Span { start, end: min(start + @longest_request, span.end) }
     for edit readout in @readouts { readout.want(piece) }
     @wanted_until = piece.end
   }
 }
 
 // Assembles the oldest candidate, if all its replies have come or been given up.
-fn Observatory.next_event(edit self) -> Event? {
+fn Fetcher.next_event(edit self, number: Int) -> Event? {
   end = (try @candidates.first()).span.end
   if not @readouts.all(readout => readout.is_finished_until(end)) { return none }
 
   candidate = @candidates.pop_front() else panic("there's a first candidate")
   replies = List.filled_by(@readouts.size, string => @readouts[string].take_before(end))
-  @event_count += 1
-  assembled = event.assemble(@event_count, candidate, replies)
-  if not assembled.complete { @incomplete_count += 1 }
-  assembled
+  event.assemble(number, candidate, replies)
 }
