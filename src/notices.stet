@@ -95,7 +95,7 @@ proof fn splits_at(times: [Micros], at: Int, end: Micros) {
 }
 
 pub type Notices {
-  patience: Micros,
+  pub readonly patience: Micros,
   feeds: List<Feed>,
   pub readonly heard: ProofOnly<Heard> = proof_only(Heard {}),
   pub readonly taken_until: ProofOnly<Micros> = proof_only(0),
@@ -112,6 +112,8 @@ pub type Notices {
   }
 
 pub spec fn Notices.strings(self) -> Int { @feeds.size }
+
+pub spec fn Notices.has_ended(self, string: Int) -> Bool { @feeds.get(string)?.has_ended == true }
 
 // A string's notice of any time from here on would still be in time.
 pub spec fn Notices.awaited_from(self, string: Int) -> Int {
@@ -153,9 +155,10 @@ pub fn Notices.end(edit self, string: StringNumber) { @feeds[string].has_ended =
 // Gives up on the notices that are overdue, and returns the time that's lost with them.
 pub fn Notices.give_up(edit self, now: Micros) -> List<Loss> {
   // A string that's still there is waited for as long as `patience`, and no longer.
-  claim every string, feed in old @feeds {
-    @awaited_from(string)
-      == max(feed.known_until, if feed.has_ended { now } else { now - @patience })
+  claim every string in 0..@strings() {
+    @has_ended(string) == old @has_ended(string)
+      and @awaited_from(string)
+        == max(old @awaited_from(string), if @has_ended(string) { now } else { now - @patience })
   }
 
   claim @strings() == old @strings()
@@ -189,6 +192,10 @@ pub fn Notices.take_before(edit self, end: Micros) -> List<Hit> {
 
   claim @taken_until == max(old @taken_until, end) and @strings() == old @strings()
   claim every time: Micros { @has_missed(time) == (old self).has_missed(time) }
+  claim every string in 0..@strings() {
+    @has_ended(string) == old @has_ended(string)
+      and @awaited_from(string) == old @awaited_from(string)
+  }
 
   var hits = List<Hit>()
   for string, edit feed in @feeds {

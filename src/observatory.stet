@@ -1,11 +1,13 @@
 // The whole of the watcher's logic. It's told what the strings have sent and what the time is, and
 // says what to request and what to write. It uses no ports.
+part proofs/observatory
+
 import ./account { Account, Period }
 import ./event { Event }
 import ./notices { Notice, Notices }
 import ./readout { Readout, Reply }
-import ./timeline { Micros, Span, StringNumber }
-import ./trigger { Candidate, Rule, Trigger }
+import ./timeline { Hit, Micros, Span, StringNumber }
+import ./trigger { Candidate, Rule, Trigger, is_coincidence, is_coincidence_among, lies_in }
 
 // `memory` is how long a string keeps a reading.
 pub data Settings { strings: Size, rule: Rule, memory: Micros }
@@ -41,6 +43,61 @@ pub type Observatory {
   pub readonly event_count: Int = 0,
   pub readonly incomplete_count: Int = 0,
 }
+  claim @trigger.rule == @settings.rule and @notices.strings() == @settings.strings
+  claim @notices.patience == @settings.memory / 4
+  // The trigger has had every hit that was heard, as far as the notices have been taken.
+  claim every hit: Hit {
+    @trigger.added.has(hit) == (@notices.heard.hits.has(hit) and hit.time < @notices.taken_until)
+  }
+  claim if @has_reached_end {
+    @end == @notices.taken_until
+      and @trigger.earliest_start() == @notices.taken_until
+      and @trigger.growing_span() is none
+  } else {
+    @trigger.now == @notices.taken_until
+  }
+  claim is_tracked(@trigger, @fetcher.candidates.items(), @event_count, @account.settled_until)
+  claim every pub method except [hear_notice] { @notices.heard == old @notices.heard }
+  claim every pub method except [step] { @account.settled_until == old @account.settled_until }
+
+// Whether the events lie one after another, with no overlap, in the time from `start` to `end`.
+spec fn are_in_order(events: [Event], start: Int, end: Int) -> Bool {
+  start <= end and every j, later in events {
+    start <= later.span.start
+      and later.span.end <= end
+      and every i in 0..j { events[i].span.end <= later.span.start }
+  }
+}
+
+spec fn has_all(found: Event, hits: [Hit]) -> Bool {
+  every hit in hits { found.hits.has(hit) }
+}
+
+// Whether an event has a coincidence, and exactly the hits that were heard in its span.
+spec fn Observatory.bears_out(self, found: Event) -> Bool {
+  is_coincidence(found.coincidence, @settings.rule)
+    and has_all(found, found.coincidence)
+    and every hit: Hit {
+      found.hits.has(hit) == (@notices.heard.hits.has(hit) and found.span.has(hit.time))
+    }
+}
+
+// Whether `group` is a coincidence among the hits that were heard before the end of the run, and
+// has a hit in the time from `from` on that's settled.
+spec fn Observatory.has_heard_coincidence(self, group: [Hit], from: Int) -> Bool {
+  is_coincidence_among(group, @notices.heard.hits, @settings.rule)
+    and (every hit in group { @end is not some(end) or hit.time < end })
+    and any hit in group { from <= hit.time < @account.settled_until }
+}
+
+// Whether each of those coincidences is wholly in one of the events.
+spec fn Observatory.has_found_all(self, events: [Event], from: Int) -> Bool {
+  every group: List<Hit> {
+    if @has_heard_coincidence(group, from) {
+      any found in events { has_all(found, group) }
+    }
+  }
+}
 
 pub fn Observatory.new(settings: Settings) -> Observatory {
   Observatory {
@@ -56,6 +113,17 @@ pub fn Observatory.new(settings: Settings) -> Observatory {
 }
 
 pub fn Observatory.hear_notice(edit self, string: StringNumber, notice: Notice) {
+  spec awaited_from = old @notices.awaited_from(string)
+
+  // Until the run's end, all of a notice is heard but for any part that's no longer awaited. That
+  // never changes what was heard of the settled time.
+  claim if @has_reached_end {
+    @notices.heard == old @notices.heard
+  } else {
+    @notices.heard == (old @notices.heard).with_notice(string, notice, awaited_from)
+      and awaited_from >= @account.settled_until
+  }
+
   if @has_reached_end { return }
   if @notices.receive(string, notice) is some(loss) { @account.add(loss) }
 }
@@ -81,6 +149,8 @@ pub fn Observatory.next_request(edit self, string: StringNumber, now: Micros) ->
 
 // Ends the run at `end`, unless it's to end sooner. That time can't have been reached yet.
 pub fn Observatory.stop_at(edit self, end: Micros) {
+  require end >= @trigger.earliest_start()
+
   if @end is not some(planned) or end < planned { @end = end }
 }
 
@@ -96,6 +166,26 @@ pub fn Observatory.held_hits(self) -> Size { @trigger.held_hits() }
 // Acts on what has been heard. Pass it all that had arrived by `now` first, so that no string is
 // blamed for a delay of this program's own.
 pub fn Observatory.step(edit self, now: Micros) -> Findings {
+  spec from = old @account.settled_until
+
+  // Each step settles the time after the last one's, and its events lie apart in that time. So no
+  // hit belongs to two events, even of different steps.
+  claim are_in_order(result.events, from, @account.settled_until)
+
+  // Every event has a coincidence, and every coincidence in that time is in an event.
+  claim every found in result.events { @bears_out(found) }
+  claim @has_found_all(result.events, from)
+
+  // A string that's still there has a quarter of `memory` to send a notice.
+  claim every string in 0..@settings.strings {
+    @notices.has_ended(string)
+      or @notices.awaited_from(string)
+        <= max(old @notices.awaited_from(string), now - @settings.memory / 4)
+  }
+
+  // Once the run is done, all its time has been settled.
+  claim if @is_done() { @end == @account.settled_until }
+
   if not @has_reached_end {
     for loss in @notices.give_up(now) { @account.add(loss) }
     @find_candidates(min(@notices.horizon(), now))
@@ -103,8 +193,18 @@ pub fn Observatory.step(edit self, now: Micros) -> Findings {
 
   for edit readout in @fetcher.readouts { readout.give_up(now) }
 
+  prove is_tracked(@trigger, @fetcher.candidates.items(), old @event_count, from)
   var findings = Findings {}
   while @fetcher.next_event(number: @event_count + 1) is some(assembled) {
+    invariant @event_count == old @event_count + findings.events.size
+    invariant is_tracked(
+      @trigger,
+      @fetcher.candidates.items(),
+      @event_count,
+      @account.settled_until,
+    )
+    invariant are_made_from(findings.events, @trigger.returned, old @event_count)
+
     @event_count += 1
     if not assembled.complete { @incomplete_count += 1 }
     for loss in assembled.missing { @account.add(loss) }
@@ -116,14 +216,28 @@ pub fn Observatory.step(edit self, now: Micros) -> Findings {
   undecided_from = @fetcher.candidates.first()?.span.start else @trigger.earliest_start()
   findings.periods.append(@account.settle(undecided_from))
   if @is_done() and @account.finish() is some(period) { findings.periods.push(period) }
+  proof latest_events(self, findings.events, from)
   findings
 }
 
 fn Observatory.find_candidates(edit self, horizon: Micros) {
   proved require every string in 0..@notices.strings() { horizon <= @notices.awaited_from(string) }
+  proved require not @has_reached_end
 
   until = min(horizon, @end else horizon)
-  for hit in @notices.take_before(until) { @fetcher.fetch(@trigger.add(hit)) }
+  hits = @notices.take_before(until)
+  for at, hit in hits {
+    invariant @trigger.added == old @trigger.added + hits[..at] and @trigger.rule == @settings.rule
+    invariant @trigger.now >= old @trigger.now
+    invariant is_tracked(
+      @trigger,
+      @fetcher.candidates.items(),
+      @event_count,
+      @account.settled_until,
+    )
+
+    @fetcher.fetch(@trigger.add(hit))
+  }
 
   if until == @end {
     @has_reached_end = true
@@ -140,6 +254,9 @@ fn Observatory.find_candidates(edit self, horizon: Micros) {
 }
 
 fn Fetcher.fetch(edit self, take found: Candidate?) {
+  claim @candidates.items()
+    == (old @candidates).items() + if found is some(candidate) { [candidate] } else { [] }
+
   candidate = take found else return
   @want(candidate.span)
   @candidates.push_back(candidate)
@@ -157,6 +274,13 @@ fn Fetcher.want(edit self, span: Span) {
 
 // Assembles the oldest candidate, if all its replies have come or been given up.
 fn Fetcher.next_event(edit self, number: Int) -> Event? {
+  claim match result {
+    some(found) => (old @candidates).first() is some(first)
+      and is_made_from(found, first)
+      and @candidates.items() == (old @candidates).items()[1..]
+    none => @candidates.items() == (old @candidates).items()
+  }
+
   end = (try @candidates.first()).span.end
   if not @readouts.all(readout => readout.is_finished_until(end)) { return none }
 

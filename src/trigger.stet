@@ -73,7 +73,10 @@ pub type Trigger {
   claim every candidate in @returned {
     is_drawn_from(candidate, @added, @rule) and candidate.span.end <= @closed_until
   }
-  // The rest is what those two rely on.
+  claim every j in 0..@returned.size {
+    every i in 0..j { @returned[i].span.end <= @returned[j].span.start }
+  }
+  // The rest is what those rely on.
   claim every hit in @added { 0 <= hit.time <= @now }
   claim every hit in @held { @added.has(hit) }
   claim every hit in @added {
@@ -98,9 +101,10 @@ pub type Trigger {
 // Says what every step of a trigger promises. A candidate has a coincidence, and begins only after
 // the one before it has ended. Its hits are all in its span, so no hit is in two candidates.
 pub spec fn follows(before: Trigger, found: Candidate?, after: Trigger) -> Bool {
-  after.rule == before.rule and match found {
+  after.rule == before.rule and before.earliest_start() <= after.earliest_start() and match found {
     some(candidate) => is_coincidence(candidate.coincidence, before.rule)
       and before.closed_until <= candidate.span.start
+      and before.earliest_start() <= candidate.span.start
       and after.closed_until == candidate.span.end
       and after.returned == before.returned + [candidate]
     none => after.closed_until == before.closed_until and after.returned == before.returned
@@ -122,7 +126,7 @@ pub fn Trigger.earliest_start(self) -> Micros {
 // Takes the next hit, and returns the candidate that it has left behind, if there is one.
 pub fn Trigger.add(edit self, hit: Hit) -> Candidate? {
   require hit.time >= @now
-  claim follows(old self, result, self) and @added == old @added + [hit]
+  claim follows(old self, result, self) and @added == old @added + [hit] and @now == hit.time
 
   found = @move_to(hit.time)
   spec earlier = @added
@@ -162,7 +166,7 @@ pub fn Trigger.add(edit self, hit: Hit) -> Candidate? {
 // Notes that every hit before `time` has been added, and returns the candidate that this completes.
 pub fn Trigger.advance(edit self, time: Micros) -> Candidate? {
   require time >= @now
-  claim follows(old self, result, self) and @added == old @added
+  claim follows(old self, result, self) and @added == old @added and @now == time
 
   found = @move_to(time)
   if @growing is none {
@@ -177,6 +181,7 @@ pub fn Trigger.advance(edit self, time: Micros) -> Candidate? {
 pub fn Trigger.finish(edit self, end: Micros) -> Candidate? {
   require end > @now
   claim follows(old self, result, self) and @added == old @added
+  claim @growing_span() is none and @earliest_start() == end
 
   if edit @growing is some(open) {
     open.span = Span { start: open.span.start, end: min(open.span.end, end) }

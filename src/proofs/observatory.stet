@@ -1,0 +1,78 @@
+// What the proofs of the observatory's claims rely on.
+part of observatory
+
+// Each of the trigger's candidates is either one of the events so far, which are in the settled
+// time, or is being fetched and comes after that time.
+spec fn is_tracked(
+  trigger: Trigger,
+  fetching: [Candidate],
+  event_count: Int,
+  settled_until: Int,
+) -> Bool {
+  0 <= event_count <= trigger.returned.size
+    and fetching == trigger.returned[event_count..]
+    and settled_until <= trigger.earliest_start()
+    and every at, candidate in trigger.returned {
+      if at < event_count {
+        candidate.span.end <= settled_until
+      } else {
+        settled_until <= candidate.span.start
+      }
+    }
+}
+
+spec fn is_made_from(found: Event, candidate: Candidate) -> Bool {
+  found.span == candidate.span
+    and found.hits == candidate.hits
+    and found.coincidence == candidate.coincidence
+}
+
+// Whether `events` are made from the candidates that follow the first `earlier` ones.
+spec fn are_made_from(events: [Event], candidates: [Candidate], earlier: Int) -> Bool {
+  0 <= earlier
+    and earlier + events.size <= candidates.size
+    and every at, found in events { is_made_from(found, candidates[earlier + at]) }
+}
+
+// `events` are the latest ones, which are all those after the time `from`.
+proof fn latest_events(observatory: Observatory, events: [Event], from: Micros) {
+  spec candidates = observatory.trigger.returned
+  spec earlier = observatory.event_count - events.size
+
+  require are_made_from(events, candidates, earlier) and from <= observatory.account.settled_until
+  require every at, candidate in candidates {
+    if at < earlier { candidate.span.end <= from } else { from <= candidate.span.start }
+  }
+
+  claim are_in_order(events, from, observatory.account.settled_until)
+  claim every found in events { observatory.bears_out(found) }
+  claim observatory.has_found_all(events, from)
+
+  prove every at in earlier..observatory.event_count {
+    events[at - earlier].hits == candidates[at].hits
+  }
+
+  prove every group: List<Hit> {
+    if observatory.has_heard_coincidence(group, from) {
+      any found in events { has_all(found, group) }
+    }
+  } by {
+    settled_coincidence(observatory, group, from)
+  }
+}
+
+// A coincidence that has a hit in the settled time is all in a candidate that has become an event.
+proof fn settled_coincidence(observatory: Observatory, group: List<Hit>, from: Micros) {
+  spec trigger = observatory.trigger
+
+  require observatory.has_heard_coincidence(group, from)
+
+  claim any at in 0..observatory.event_count {
+    trigger.returned[at].span.end > from
+      and every hit in group { trigger.returned[at].hits.has(hit) }
+  }
+
+  prove every hit in group { hit.time < observatory.notices.taken_until }
+  prove is_coincidence_among(group, trigger.added, trigger.rule)
+  prove any candidate in trigger.returned { lies_in(group, candidate.span) }
+}
