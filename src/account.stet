@@ -66,6 +66,15 @@ pub fn Account.add(edit self, loss: Loss) {
   }
 }
 
+pub fn Account.add_all(edit self, losses: [Loss]) {
+  claim @totals.lost == old @totals.lost and @settled_until == old @settled_until
+  claim every time: Micros {
+    is_lost(@unsettled, time) == (is_lost(old @unsettled, time) or is_lost(losses, time))
+  }
+
+  for loss in losses { @add(loss) }
+}
+
 // Counts the time up to `end`, for which every loss must have been added. Returns the periods that
 // are now over.
 pub fn Account.settle(edit self, end: Micros) -> List<Period> {

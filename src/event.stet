@@ -22,6 +22,12 @@ pub type Event {
 
 pub Event is Json { is_saved = true }
 
+pub spec fn Event.misses_only_its_own(self) -> Bool {
+  every loss in @missing {
+    @span.start <= loss.span.start and loss.span.end <= @span.end
+  }
+}
+
 // Whether the parts make up the whole of the span, and no more.
 fn covers(parts: [Part], span: Span) -> Bool {
   parts.first()?.span.start == span.start
@@ -40,6 +46,7 @@ pub fn assemble(number: Int, candidate: Candidate, take replies: List<List<Part>
 
   claim result.span == candidate.span and result.hits == candidate.hits
   claim result.coincidence == candidate.coincidence
+  claim result.misses_only_its_own()
 
   var missing = List<Loss>(), readings = List<Waveform>()
   for string, parts in take replies {

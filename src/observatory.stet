@@ -2,8 +2,9 @@
 // says what to request and what to write. It uses no ports.
 part proofs/observatory
 
-import ./account { Account, Period }
+import ./account { Account, Loss, Period, is_lost, lost_time }
 import ./event { Event }
+import ./heard { Heard }
 import ./notices { Notice, Notices }
 import ./readout { Readout, Reply }
 import ./timeline { Hit, Micros, Span, StringNumber }
@@ -57,8 +58,13 @@ pub type Observatory {
     @trigger.now == @notices.taken_until
   }
   claim is_tracked(@trigger, @fetcher.candidates.items(), @event_count, @account.settled_until)
+  // The account knows of all the notices that were missed in the time that it has yet to settle.
+  claim is_told(@account, @notices)
   claim every pub method except [hear_notice] { @notices.heard == old @notices.heard }
-  claim every pub method except [step] { @account.settled_until == old @account.settled_until }
+  claim every pub method except [step] {
+    @account.settled_until == old @account.settled_until
+      and @account.totals.lost == old @account.totals.lost
+  }
 
 // Whether the events lie one after another, with no overlap, in the time from `start` to `end`.
 spec fn are_in_order(events: [Event], start: Int, end: Int) -> Bool {
@@ -99,7 +105,26 @@ spec fn Observatory.has_found_all(self, events: [Event], from: Int) -> Bool {
   }
 }
 
+// Whether some string's notice of this time didn't come in time, or an event lacks a reply for it.
+spec fn is_unobserved(heard: Heard, strings: Int, events: [Event], time: Micros) -> Bool {
+  (any string in 0..strings { not heard.covers(string, time) })
+    or any found in events { is_lost(found.missing, time) }
+}
+
+// How many such microseconds there are from `start` to `end`.
+spec fn unobserved_time(
+  heard: Heard,
+  strings: Int,
+  events: [Event],
+  start: Micros,
+  end: Micros,
+) -> Int {
+  range_list(start, end).count(time => is_unobserved(heard, strings, events, time))
+}
+
 pub fn Observatory.new(settings: Settings) -> Observatory {
+  claim result.account.settled_until == 0 and result.notices.heard == Heard {}
+
   Observatory {
     settings,
     notices: Notices.new(settings.strings, settings.patience()),
@@ -176,6 +201,12 @@ pub fn Observatory.step(edit self, now: Micros) -> Findings {
   claim every found in result.events { @bears_out(found) }
   claim @has_found_all(result.events, from)
 
+  // Every loss in that time reaches the account, where each microsecond counts once.
+  claim @account.totals.lost
+    == old @account.totals.lost + unobserved_time(
+      @notices.heard, @settings.strings, result.events, from, @account.settled_until,
+    )
+
   // A string that's still there has a quarter of `memory` to send a notice.
   claim every string in 0..@settings.strings {
     @notices.has_ended(string)
@@ -187,7 +218,7 @@ pub fn Observatory.step(edit self, now: Micros) -> Findings {
   claim if @is_done() { @end == @account.settled_until }
 
   if not @has_reached_end {
-    for loss in @notices.give_up(now) { @account.add(loss) }
+    @account.add_all(@notices.give_up(now))
     @find_candidates(min(@notices.horizon(), now))
   }
 
@@ -204,16 +235,24 @@ pub fn Observatory.step(edit self, now: Micros) -> Findings {
       @account.settled_until,
     )
     invariant are_made_from(findings.events, @trigger.returned, old @event_count)
+    invariant is_told(@account, @notices) and from <= @account.settled_until
+    invariant every found in findings.events { found.span.end <= @account.settled_until }
+    invariant @account.totals.lost
+      == old @account.totals.lost + unobserved_time(
+        @notices.heard, @settings.strings, findings.events, from, @account.settled_until,
+      )
 
     @event_count += 1
     if not assembled.complete { @incomplete_count += 1 }
-    for loss in assembled.missing { @account.add(loss) }
+    @account.add_all(assembled.missing)
+    proof counts_on(@account, @notices, findings.events, [assembled], from, assembled.span.end)
     findings.periods.append(@account.settle(assembled.span.end))
     findings.events.push(assembled)
   }
 
   // Time that may yet be part of an event isn't settled, since its readings could still be lost.
   undecided_from = @fetcher.candidates.first()?.span.start else @trigger.earliest_start()
+  proof counts_on(@account, @notices, findings.events, [], from, undecided_from)
   findings.periods.append(@account.settle(undecided_from))
   if @is_done() and @account.finish() is some(period) { findings.periods.push(period) }
   proof latest_events(self, findings.events, from)

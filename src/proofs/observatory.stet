@@ -25,6 +25,7 @@ spec fn is_made_from(found: Event, candidate: Candidate) -> Bool {
   found.span == candidate.span
     and found.hits == candidate.hits
     and found.coincidence == candidate.coincidence
+    and found.misses_only_its_own()
 }
 
 // Whether `events` are made from the candidates that follow the first `earlier` ones.
@@ -75,4 +76,47 @@ proof fn settled_coincidence(observatory: Observatory, group: List<Hit>, from: M
   prove every hit in group { hit.time < observatory.notices.taken_until }
   prove is_coincidence_among(group, trigger.added, trigger.rule)
   prove any candidate in trigger.returned { lies_in(group, candidate.span) }
+}
+
+spec fn is_told(account: Account, notices: Notices) -> Bool {
+  every time: Micros {
+    if time >= account.settled_until {
+      is_lost(account.unsettled, time) == notices.has_missed(time)
+    }
+  }
+}
+
+// The `earlier` events are in the settled time, and the account has been given the losses of the
+// `later` ones. Settling it up to `end` then adds just the time that was unobserved.
+proof fn counts_on(
+  account: Account,
+  notices: Notices,
+  earlier: [Event],
+  later: [Event],
+  from: Micros,
+  end: Micros,
+) {
+  spec settled = account.settled_until
+  spec strings = notices.strings()
+
+  require from <= settled <= end <= notices.taken_until
+  require every found in earlier { found.misses_only_its_own() and found.span.end <= settled }
+  require every found in later { found.misses_only_its_own() and settled <= found.span.start }
+  require every time in settled..end {
+    is_lost(account.unsettled, time)
+      == (notices.has_missed(time) or any found in later { is_lost(found.missing, time) })
+  }
+
+  claim unobserved_time(notices.heard, strings, earlier + later, from, end)
+    == unobserved_time(notices.heard, strings, earlier, from, settled)
+      + lost_time(account.unsettled, settled, end)
+
+  prove every time in from..settled {
+    is_unobserved(notices.heard, strings, earlier + later, time)
+      == is_unobserved(notices.heard, strings, earlier, time)
+  }
+
+  prove every time in settled..end {
+    is_unobserved(notices.heard, strings, earlier + later, time) == is_lost(account.unsettled, time)
+  }
 }
