@@ -22,6 +22,12 @@ pub type Event {
 
 pub Event is Json { is_saved = true }
 
+pub spec fn Event.lacks(self, string: Int, time: Int) -> Bool {
+  any loss in @missing {
+    loss.string == string and loss.span.start <= time < loss.span.end
+  }
+}
+
 pub spec fn Event.misses_only_its_own(self) -> Bool {
   every loss in @missing {
     @span.start <= loss.span.start and loss.span.end <= @span.end
@@ -44,13 +50,38 @@ pub fn assemble(number: Int, candidate: Candidate, take replies: List<List<Part>
     every part in parts { part.answer is :readings(_) }
   }
 
+  // At each moment of the span, each string either has a reply or is listed as missing.
+  claim every string, parts in old replies {
+    every time in candidate.span.start..candidate.span.end {
+      result.lacks(string, time)
+        or any part in parts { part.span.has(time) and part.answer is :readings(_) }
+    }
+  }
+
   claim result.span == candidate.span and result.hits == candidate.hits
   claim result.coincidence == candidate.coincidence
   claim result.misses_only_its_own()
 
+  prove every parts in replies { leaves_no_gap(parts, candidate.span) } by {
+    covering(parts, candidate.span)
+  }
+
   var missing = List<Loss>(), readings = List<Waveform>()
   for string, parts in take replies {
-    for part in take parts {
+    invariant every loss in missing {
+      candidate.span.start <= loss.span.start and loss.span.end <= candidate.span.end
+    }
+
+    invariant every done in 0..string { are_listed((old replies)[done], done, missing) }
+
+    for at, part in take parts {
+      invariant every loss in missing {
+        candidate.span.start <= loss.span.start and loss.span.end <= candidate.span.end
+      }
+
+      invariant every done in 0..string { are_listed((old replies)[done], done, missing) }
+      invariant are_listed((old replies)[string][..at], string, missing)
+
       span = copy part.span
       match part.into_answer() {
         :missing(cause) => missing.push(Loss { string, cause, span })
@@ -66,3 +97,28 @@ pub fn assemble(number: Int, candidate: Candidate, take replies: List<List<Part>
 }
 
 pub fn Event.sample_bytes(self) -> Int { @readings.sum(reading => reading.samples.size) }
+
+// Whether each of a string's parts that has no readings is among the `missing`.
+spec fn are_listed(parts: [Part], string: Int, missing: [Loss]) -> Bool {
+  every part in parts {
+    part.answer is :readings(_)
+      or any loss in missing { loss.string == string and loss.span == part.span }
+  }
+}
+
+spec fn leaves_no_gap(parts: [Part], span: Span) -> Bool {
+  every time in span.start..span.end {
+    any part in parts { part.span.has(time) }
+  }
+}
+
+proof fn covering(parts: [Part], span: Span) {
+  require covers(parts, span)
+  claim leaves_no_gap(parts, span)
+
+  prove every last in 0..parts.size {
+    every time in span.start..parts[last].span.end {
+      any part in parts { part.span.has(time) }
+    }
+  }
+}

@@ -32,6 +32,15 @@ type Fetcher {
   wanted_until: Micros = 0,
 }
 
+// Whether each string has sent a whole reply for all of an event that it isn't listed as lacking.
+spec fn Fetcher.has_had_the_rest(self, found: Event) -> Bool {
+  every string, readout in @readouts {
+    every time in found.span.start..found.span.end {
+      found.lacks(string, time) or any span in readout.answered { span.has(time) }
+    }
+  }
+}
+
 pub type Observatory {
   pub readonly settings: Settings,
   notices: Notices,
@@ -45,7 +54,7 @@ pub type Observatory {
   pub readonly incomplete_count: Int = 0,
 }
   claim @trigger.rule == @settings.rule and @notices.strings() == @settings.strings
-  claim @notices.patience == @settings.memory / 4
+  claim @fetcher.readouts.size == @settings.strings and @notices.patience == @settings.memory / 4
   // The trigger has had every hit that was heard, as far as the notices have been taken.
   claim every hit: Hit {
     @trigger.added.has(hit) == (@notices.heard.hits.has(hit) and hit.time < @notices.taken_until)
@@ -201,6 +210,9 @@ pub fn Observatory.step(edit self, now: Micros) -> Findings {
   claim every found in result.events { @bears_out(found) }
   claim @has_found_all(result.events, from)
 
+  // Whatever an event doesn't list as missing, every string has answered in full.
+  claim every found in result.events { @fetcher.has_had_the_rest(found) }
+
   // Every loss in that time reaches the account, where each microsecond counts once.
   claim @account.totals.lost
     == old @account.totals.lost + unobserved_time(
@@ -235,6 +247,8 @@ pub fn Observatory.step(edit self, now: Micros) -> Findings {
       @account.settled_until,
     )
     invariant are_made_from(findings.events, @trigger.returned, old @event_count)
+    invariant @fetcher.readouts.size == @settings.strings
+    invariant every found in findings.events { @fetcher.has_had_the_rest(found) }
     invariant is_told(@account, @notices) and from <= @account.settled_until
     invariant every found in findings.events { found.span.end <= @account.settled_until }
     invariant @account.totals.lost
@@ -313,6 +327,9 @@ fn Fetcher.want(edit self, span: Span) {
 
 // Assembles the oldest candidate, if all its replies have come or been given up.
 fn Fetcher.next_event(edit self, number: Int) -> Event? {
+  claim @readouts.size == old @readouts.size
+  claim every string, readout in @readouts { readout.answered == (old @readouts)[string].answered }
+  claim if result is some(found) { @has_had_the_rest(found) }
   claim match result {
     some(found) => (old @candidates).first() is some(first)
       and is_made_from(found, first)

@@ -26,6 +26,11 @@ pub type Part { pub readonly span: Span, pub readonly answer: Answer }
     every reading in readings { @span.has(reading.time) }
   }
 
+// A part counts as a reply only if the string has sent that reply to its end.
+pub spec fn Part.is_honest(self, answered: [Span]) -> Bool {
+  @answer is :missing(_) or answered.has(@span)
+}
+
 pub fn Part.into_answer(take self) -> Answer { take @answer }
 
 pub type Readout {
@@ -45,7 +50,11 @@ pub type Readout {
   finished: Deque<Part> = Deque(),
   // The size of all the samples in `arriving` and `finished`.
   pub readonly held_bytes: Int = 0,
+  // For proofs: the spans whose replies the string has sent to their end.
+  pub readonly answered: ProofOnly<List<Span>> = proof_only([]),
 }
+  claim every part in @finished { part.is_honest(@answered) }
+  claim every pub method except [receive] { @answered == old @answered }
   claim @asked <= @pending.size
   claim every span in @pending { span.end <= @wanted_until }
   claim every j in 0..@pending.size {
@@ -90,6 +99,8 @@ fn Readout.owes_reply(self) -> Bool { @asked > 0 or @abandoned > 0 }
 
 // Takes the next piece of a reply. Without `has_room`, a reply that has readings is given up.
 pub fn Readout.receive(edit self, take reply: Reply, now: Micros, has_room: Bool) {
+  claim @answered == old @answered or (reply is :done(span) and @answered == old @answered + [span])
+
   @silent_since = now
   if @abandoned > 0 {
     if reply is not :reading(_) { @abandoned -= 1 }
@@ -106,7 +117,11 @@ pub fn Readout.receive(edit self, take reply: Reply, now: Micros, has_room: Bool
       @held_bytes += reading.samples.size
       @arriving.push(reading)
     }
-    :done(answered) => if answered == span { @finish_first(none) } else { fail UnexpectedReply {} }
+    :done(answered) => {
+      if answered != span { fail UnexpectedReply {} }
+      @answered = proof_only(@answered + [answered])
+      @finish_first(none)
+    }
     :overwritten(answered) => if answered == span {
       @finish_first(:overwritten)
     } else {
@@ -143,6 +158,7 @@ fn Readout.abandon_first(edit self, cause: Cause) {
 
 fn Readout.finish_first(edit self, failure: Cause?) {
   require @pending.size > 0
+  proved require failure is not none or @answered.has(@pending[0])
 
   span = @pending.pop_front() else panic("a span is pending")
   prove every i in 0..@pending.size { @pending[i] == (old @pending)[i + 1] }
@@ -163,6 +179,8 @@ pub fn Readout.is_finished_until(self, end: Micros) -> Bool {
 
 // Removes and returns the parts that begin before `end`, in order.
 pub fn Readout.take_before(edit self, end: Micros) -> List<Part> {
+  claim every part in result { part.is_honest(@answered) }
+
   var parts = List<Part>()
   while @finished.first() is some(first) and first.span.start < end {
     part = @finished.pop_front() else panic("there's a first part")
