@@ -33,6 +33,11 @@ pub type Account {
   ongoing: Period? = none,
 }
   claim 0 <= @totals.lost <= @settled_until
+  claim if @ongoing is some(period) { period.span.end == @settled_until }
+
+pub spec fn is_listed(periods: [Period], ongoing: Period?, time: Micros) -> Bool {
+  (ongoing is some(last) and last.span.has(time)) or any period in periods { period.span.has(time) }
+}
 
 pub spec fn is_lost(losses: [Loss], time: Micros) -> Bool {
   any loss in losses { loss.span.has(time) }
@@ -84,6 +89,13 @@ pub fn Account.settle(edit self, end: Micros) -> List<Period> {
   claim @totals.lost == old @totals.lost + lost_time(old @unsettled, old @settled_until, end)
   claim @settled_until == end
 
+  // The periods, with the one that's still going on, gain exactly the time that was lost.
+  claim every time: Micros {
+    is_listed(result, @ongoing, time)
+      == (is_listed([], old @ongoing, time)
+        or (old @settled_until <= time < end and is_lost(old @unsettled, time)))
+  }
+
   // No later loss is forgotten.
   claim every time: Micros {
     if time >= end { is_lost(@unsettled, time) == is_lost(old @unsettled, time) }
@@ -93,6 +105,12 @@ pub fn Account.settle(edit self, end: Micros) -> List<Period> {
   while start < end {
     invariant old @settled_until <= start <= end
     invariant @totals.lost == old @totals.lost + lost_time(@unsettled, old @settled_until, start)
+    invariant if @ongoing is some(period) { period.span.end == start }
+    invariant every time: Micros {
+      is_listed(periods, @ongoing, time)
+        == (is_listed([], old @ongoing, time)
+          or (old @settled_until <= time < start and is_lost(@unsettled, time)))
+    }
 
     span = Span { start, end: next_change(@unsettled, start, end) }
     losses = @unsettled.filter(loss => loss.span.has(start))
@@ -148,6 +166,8 @@ proof fn steady_stretch(losses: [Loss], from: Micros, span: Span) {
   claim lost_time(losses, from, span.end)
     == lost_time(losses, from, span.start)
       + if is_lost(losses, span.start) { span.end - span.start } else { 0 }
+
+  claim every time in span.start..span.end { is_lost(losses, time) == is_lost(losses, span.start) }
 
   prove every time in span.start..span.end { is_lost(losses, time) == is_lost(losses, span.start) }
 }

@@ -22,6 +22,10 @@ pub data Summary {
 pub Summary is Json { is_saved = true }
 
 pub fn Summary.of(observatory: Observatory, began: Moment) -> Summary {
+  claim result.lost == observatory.account.totals.lost
+    and result.until == observatory.account.settled_until
+  claim result.finished == observatory.is_done()
+
   totals = observatory.account.totals
   settings = observatory.settings
   Summary {

@@ -57,6 +57,18 @@ pub fn run(plan: Plan, pipes: [Pipes], should_stop: fn() -> Bool) -> Outcome {
       and judged_at == now
   }
 
+  // All that each step finds is posted, and it returns only once the whole run has been settled.
+  claim before Observatory.step(_) { Outbox.post.calls.size == Observatory.step.calls.size }
+  claim before Outbox.post(posted, _) {
+    Outbox.post.calls.size + 1 == Observatory.step.calls.size
+      and last Observatory.step returned found
+      and identical(found, posted)
+  }
+
+  claim if succeeds {
+    Outbox.post.calls.size == Observatory.step.calls.size and result.summary.finished
+  }
+
   (clock, began) = (RunClock.start(), Clock.now())
   var links = List.filled_by(pipes.size, string => Link.new(string, pipes[string]))
   for edit link in links { link.requests.send(Setup { design: plan.design, clock }) }
@@ -66,6 +78,7 @@ pub fn run(plan: Plan, pipes: [Pipes], should_stop: fn() -> Bool) -> Outcome {
 
   loop {
     invariant RunClock.now.calls.size == Observatory.step.calls.size
+    invariant Outbox.post.calls.size == Observatory.step.calls.size
     invariant Link.hear_replies.calls.size == Link.hear_notices.calls.size
 
     now = clock.now()
