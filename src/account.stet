@@ -30,7 +30,7 @@ pub type Account {
   pub readonly totals: Totals = Totals {},
   pub readonly unsettled: List<Loss> = [],
   // The period that reaches `settled_until`, and so may go on.
-  ongoing: Period? = none,
+  pub readonly ongoing: Period? = none,
 }
   claim 0 <= @totals.lost <= @settled_until
   claim if @ongoing is some(period) { period.span.end == @settled_until }

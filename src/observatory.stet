@@ -2,7 +2,7 @@
 // says what to request and what to write. It uses no ports.
 part proofs/observatory
 
-import ./account { Account, Loss, Period, is_lost, lost_time }
+import ./account { Account, Loss, Period, is_listed, is_lost, lost_time }
 import ./event { Event }
 import ./heard { Heard }
 import ./notices { Notice, Notices }
@@ -73,6 +73,7 @@ pub type Observatory {
   claim every pub method except [step] {
     @account.settled_until == old @account.settled_until
       and @account.totals.lost == old @account.totals.lost
+      and @account.ongoing?.span == old @account.ongoing?.span
   }
 
 // Whether the events lie one after another, with no overlap, in the time from `start` to `end`.
@@ -115,20 +116,31 @@ spec fn Observatory.has_found_all(self, events: [Event], from: Int) -> Bool {
 }
 
 // Whether some string's notice of this time didn't come in time, or an event lacks a reply for it.
-spec fn is_unobserved(heard: Heard, strings: Int, events: [Event], time: Micros) -> Bool {
-  (any string in 0..strings { not heard.covers(string, time) })
+spec fn is_unobserved(notices: Notices, events: [Event], time: Micros) -> Bool {
+  (any string in 0..notices.strings() { not notices.heard.covers(string, time) })
     or any found in events { is_lost(found.missing, time) }
 }
 
 // How many such microseconds there are from `start` to `end`.
-spec fn unobserved_time(
-  heard: Heard,
-  strings: Int,
-  events: [Event],
-  start: Micros,
-  end: Micros,
-) -> Int {
-  range_list(start, end).count(time => is_unobserved(heard, strings, events, time))
+spec fn unobserved_time(notices: Notices, events: [Event], start: Micros, end: Micros) -> Int {
+  range_list(start, end).count(time => is_unobserved(notices, events, time))
+}
+
+// Whether the lost time has grown by just those of them that were settled meanwhile.
+spec fn is_counted(before: Account, after: Account, notices: Notices, events: [Event]) -> Bool {
+  after.totals.lost
+    == before.totals.lost
+      + unobserved_time(notices, events, before.settled_until, after.settled_until)
+}
+
+// Whether the periods, with the one that's still going on, have gained just those too.
+spec fn is_in_periods(before: Account, after: Account, notices: Notices, found: Findings) -> Bool {
+  every time: Micros {
+    is_listed(found.periods, after.ongoing, time)
+      == (is_listed([], before.ongoing, time)
+        or (before.settled_until <= time < after.settled_until
+          and is_unobserved(notices, found.events, time)))
+  }
 }
 
 pub fn Observatory.new(settings: Settings) -> Observatory {
@@ -214,10 +226,8 @@ pub fn Observatory.step(edit self, now: Micros) -> Findings {
   claim every found in result.events { @fetcher.has_had_the_rest(found) }
 
   // Every loss in that time reaches the account, where each microsecond counts once.
-  claim @account.totals.lost
-    == old @account.totals.lost + unobserved_time(
-      @notices.heard, @settings.strings, result.events, from, @account.settled_until,
-    )
+  claim is_counted(old @account, @account, @notices, result.events)
+  claim is_in_periods(old @account, @account, @notices, result)
 
   // A string that's still there has a quarter of `memory` to send a notice.
   claim every string in 0..@settings.strings {
@@ -227,7 +237,7 @@ pub fn Observatory.step(edit self, now: Micros) -> Findings {
   }
 
   // Once the run is done, all its time has been settled.
-  claim if @is_done() { @end == @account.settled_until }
+  claim if @is_done() { @end == @account.settled_until and @account.ongoing is none }
 
   if not @has_reached_end {
     @account.add_all(@notices.give_up(now))
@@ -251,10 +261,8 @@ pub fn Observatory.step(edit self, now: Micros) -> Findings {
     invariant every found in findings.events { @fetcher.has_had_the_rest(found) }
     invariant is_told(@account, @notices) and from <= @account.settled_until
     invariant every found in findings.events { found.span.end <= @account.settled_until }
-    invariant @account.totals.lost
-      == old @account.totals.lost + unobserved_time(
-        @notices.heard, @settings.strings, findings.events, from, @account.settled_until,
-      )
+    invariant is_counted(old @account, @account, @notices, findings.events)
+    invariant is_in_periods(old @account, @account, @notices, findings)
 
     @event_count += 1
     if not assembled.complete { @incomplete_count += 1 }

@@ -97,7 +97,6 @@ proof fn counts_on(
   end: Micros,
 ) {
   spec settled = account.settled_until
-  spec strings = notices.strings()
 
   require from <= settled <= end <= notices.taken_until
   require every found in earlier { found.misses_only_its_own() and found.span.end <= settled }
@@ -107,16 +106,14 @@ proof fn counts_on(
       == (notices.has_missed(time) or any found in later { is_lost(found.missing, time) })
   }
 
-  claim unobserved_time(notices.heard, strings, earlier + later, from, end)
-    == unobserved_time(notices.heard, strings, earlier, from, settled)
-      + lost_time(account.unsettled, settled, end)
-
-  prove every time in from..settled {
-    is_unobserved(notices.heard, strings, earlier + later, time)
-      == is_unobserved(notices.heard, strings, earlier, time)
+  claim every time in from..settled {
+    is_unobserved(notices, earlier + later, time) == is_unobserved(notices, earlier, time)
   }
 
-  prove every time in settled..end {
-    is_unobserved(notices.heard, strings, earlier + later, time) == is_lost(account.unsettled, time)
+  claim every time in settled..end {
+    is_unobserved(notices, earlier + later, time) == is_lost(account.unsettled, time)
   }
+
+  claim unobserved_time(notices, earlier + later, from, end)
+    == unobserved_time(notices, earlier, from, settled) + lost_time(account.unsettled, settled, end)
 }
