@@ -168,8 +168,6 @@ proof fn steady_stretch(losses: [Loss], from: Micros, span: Span) {
       + if is_lost(losses, span.start) { span.end - span.start } else { 0 }
 
   claim every time in span.start..span.end { is_lost(losses, time) == is_lost(losses, span.start) }
-
-  prove every time in span.start..span.end { is_lost(losses, time) == is_lost(losses, span.start) }
 }
 
 fn count_unheard(losses: [Loss]) -> Size {

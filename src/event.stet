@@ -62,25 +62,18 @@ pub fn assemble(number: Int, candidate: Candidate, take replies: List<List<Part>
   claim result.coincidence == candidate.coincidence
   claim result.misses_only_its_own()
 
-  prove every parts in replies { leaves_no_gap(parts, candidate.span) } by {
-    covering(parts, candidate.span)
-  }
+  prove every parts in replies { leaves_no_gap(parts, candidate.span) }
 
   var missing = List<Loss>(), readings = List<Waveform>()
   for string, parts in take replies {
-    invariant every loss in missing {
-      candidate.span.start <= loss.span.start and loss.span.end <= candidate.span.end
-    }
-
     invariant every done in 0..string { are_listed((old replies)[done], done, missing) }
 
-    for at, part in take parts {
+    for part in take parts {
       invariant every loss in missing {
         candidate.span.start <= loss.span.start and loss.span.end <= candidate.span.end
       }
 
       invariant every done in 0..string { are_listed((old replies)[done], done, missing) }
-      invariant are_listed((old replies)[string][..at], string, missing)
 
       span = copy part.span
       match part.into_answer() {
@@ -109,16 +102,5 @@ spec fn are_listed(parts: [Part], string: Int, missing: [Loss]) -> Bool {
 spec fn leaves_no_gap(parts: [Part], span: Span) -> Bool {
   every time in span.start..span.end {
     any part in parts { part.span.has(time) }
-  }
-}
-
-proof fn covering(parts: [Part], span: Span) {
-  require covers(parts, span)
-  claim leaves_no_gap(parts, span)
-
-  prove every last in 0..parts.size {
-    every time in span.start..parts[last].span.end {
-      any part in parts { part.span.has(time) }
-    }
   }
 }

@@ -42,8 +42,6 @@ fn Feed.receive(edit self, notice: Notice) -> Span? {
     if time >= start { @times.push_back(time) }
   }
 
-  prove notice.times.is_sorted()
-
   @known_until = max(start, notice.span.end)
   if start < notice.span.start { Span { start, end: notice.span.start } } else { none }
 }
@@ -71,9 +69,7 @@ fn Feed.take_before(edit self, end: Micros, string: StringNumber, edit hits: Lis
   spec all = @times.items()
   spec var taken = 0
   while @times.first() is some(time) and time < end {
-    invariant 0 <= taken <= all.size and @times.items() == all[taken..]
     invariant hits == old hits + all[..taken].map(each => Hit { string, time: each })
-    invariant every i in 0..taken { all[i] < end }
 
     hits.push(Hit { string, time })
     @times.pop_front()

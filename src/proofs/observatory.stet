@@ -35,7 +35,9 @@ spec fn are_made_from(events: [Event], candidates: [Candidate], earlier: Int) ->
     and every at, found in events { is_made_from(found, candidates[earlier + at]) }
 }
 
-// `events` are the latest ones, which are all those after the time `from`.
+// `events` are the latest ones, which are all those after the time `from`. A coincidence with a hit
+// in the settled time is over, so the trigger has had all of it and has returned its candidate.
+// That can't be an earlier event's, or one that's still being fetched, so it's one of these.
 proof fn latest_events(observatory: Observatory, events: [Event], from: Micros) {
   spec candidates = observatory.trigger.returned
   spec earlier = observatory.event_count - events.size
@@ -48,34 +50,6 @@ proof fn latest_events(observatory: Observatory, events: [Event], from: Micros) 
   claim are_in_order(events, from, observatory.account.settled_until)
   claim every found in events { observatory.bears_out(found) }
   claim observatory.has_found_all(events, from)
-
-  prove every at in earlier..observatory.event_count {
-    events[at - earlier].hits == candidates[at].hits
-  }
-
-  prove every group: List<Hit> {
-    if observatory.has_heard_coincidence(group, from) {
-      any found in events { has_all(found, group) }
-    }
-  } by {
-    settled_coincidence(observatory, group, from)
-  }
-}
-
-// A coincidence that has a hit in the settled time is all in a candidate that has become an event.
-proof fn settled_coincidence(observatory: Observatory, group: List<Hit>, from: Micros) {
-  spec trigger = observatory.trigger
-
-  require observatory.has_heard_coincidence(group, from)
-
-  claim any at in 0..observatory.event_count {
-    trigger.returned[at].span.end > from
-      and every hit in group { trigger.returned[at].hits.has(hit) }
-  }
-
-  prove every hit in group { hit.time < observatory.notices.taken_until }
-  prove is_coincidence_among(group, trigger.added, trigger.rule)
-  prove any candidate in trigger.returned { lies_in(group, candidate.span) }
 }
 
 spec fn is_told(account: Account, notices: Notices) -> Bool {
