@@ -197,8 +197,10 @@ pub fn Observatory.next_request(edit self, string: StringNumber, now: Micros) ->
 pub fn Observatory.stop_at(edit self, end: Micros) {
   require end >= @trigger.earliest_start()
 
-  if @end is not some(planned) or end < planned { @end = end }
+  if @goes_on_after(end) { @end = end }
 }
+
+pub fn Observatory.goes_on_after(self, time: Micros) -> Bool { @end is not some(end) or time < end }
 
 // Whether the run has ended, and all its findings have been returned.
 pub fn Observatory.is_done(self) -> Bool { @has_reached_end and @fetcher.candidates.is_empty() }

@@ -96,7 +96,10 @@ pub fn run(plan: Plan, pipes: [Pipes], should_stop: fn() -> Bool) -> Outcome {
     }
 
     hits = observatory.held_hits() + Outbox.held_hits()
-    if hits * hit_bytes > plan.buffer { has_overflowed = true }
+    if hits * hit_bytes > plan.buffer and observatory.goes_on_after(now + 1) {
+      has_overflowed = true
+    }
+
     if should_stop() or has_overflowed or not links.any(link => link.is_open) {
       observatory.stop_at(now + 1)
     }

@@ -167,6 +167,40 @@ test "a stalled disk costs readings once the buffer is full, but never a notice"
   })
 }
 
+test "a hung disk stops the run once its hits outgrow the buffer, and they're written"
+    with scenarios {
+  rig.on_a_machine(() => {
+    plan = Plan {
+      ..one_second,
+      design: Design { ..one_second.design, samples: 1 },
+      buffer: 30 * 128,
+    }
+
+    written = observe(plan, disk_stall: 2s, play: (string, pipes) => station.serve(string, pipes))
+    expect written.outcome.has_overflowed and written.outcome.summary.until < 1_000_000
+    written.expect_everything(plan)
+  })
+}
+
+test "hits that outgrow the buffer only after the run's end didn't stop it" with scenarios {
+  rig.on_a_machine(() => {
+    // The events wait for the silent string until after the end, and then reach the disk together.
+    plan = Plan {
+      ..one_second,
+      design: Design { ..one_second.design, samples: 1, light: Light { ..bright, flashes: 2000 } },
+      length: 100_000,
+      buffer: 150 * 128,
+    }
+
+    written = observe(plan, disk_stall: 2s, play: (string, pipes) => if string != 2 {
+      station.serve(string, pipes)
+    })
+
+    expect written.events.sum(found => found.hits.size) > 150
+    expect written.outcome.summary.until == 100_000 and not written.outcome.has_overflowed
+  })
+}
+
 test "an event that never ends stops the run, and is written" with scenarios {
   rig.on_a_machine(() => {
     settings = Settings {
