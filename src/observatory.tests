@@ -124,6 +124,50 @@ test "a stalled string doesn't cost the others their readings" {
   expect stage.observatory.account.totals.blind == 0
 }
 
+// Strings 0 and 1 are hit at time 20, which calls for the span from 15 to 23. Every string sends
+// its notices, and none answers.
+fn stage_with_requests() -> Stage {
+  var stage = Stage.new(two_in_three)
+  stage.pass(20)
+  for string in 0..2 { stage.hit(string) }
+  stage.serve([0, 1, 2])
+  stage.pass(9)
+  stage.pass_unanswered(until: 30)
+  stage
+}
+
+fn Stage.pass_unanswered(edit self, until: Int) {
+  while @now < until {
+    for string in 0..string_count { @notify(string) }
+    @pass(1)
+  }
+}
+
+test "readings are asked for in pieces of an eighth of the memory" {
+  for puppet in stage_with_requests().puppets {
+    expect puppet.requests.map(span => (span.start, span.end)) == [(15, 20), (20, 23)]
+  }
+}
+
+test "a reply is waited for until its readings are overwritten, and no longer" {
+  var stage = stage_with_requests()
+  stage.pass_unanswered(until: 20 + memory + 1)
+  expect stage.findings.events.is_empty()
+  stage.pass_unanswered(until: 20 + memory + 2)
+  expect stage.findings.events[0].missing.size == 2 * string_count
+}
+
+test "after that deadline, a string that was replying may be silent for a quarter of the memory" {
+  var stage = stage_with_requests()
+  for string in 1..string_count { stage.answer(string) }
+  stage.pass_unanswered(until: 55)
+  stage.observatory.hear_reply(0, :done(Span { start: 15, end: 20 }), 55, has_room: true)
+  stage.pass_unanswered(until: 55 + patience + 1)
+  expect stage.findings.events.is_empty()
+  stage.pass_unanswered(until: 55 + patience + 2)
+  expect stage.findings.events[0].missing.map(loss => loss.span.start) == [20]
+}
+
 type Which = Int where 0 <= it < 3
 type Gap = Int where 1 <= it <= 6
 

@@ -1,5 +1,6 @@
 import sim
 import system { FakeDisk }
+import ./account { Period }
 import ./notices { Notice }
 import ./observatory { Observatory, Settings }
 import ./readout { Reading }
@@ -54,6 +55,28 @@ test "a run's three files" {
       + `"settings":{"strings":2,"rule":{"threshold":2,"window":2,"margin":1},"memory":1000}}`
   expect json.decode<Summary>(account).headline()
     == "1 event (1 incomplete) in 0.1ms; lost 0.045ms, blind for 0.04ms"
+}
+
+test "nothing that's posted while the disk is behind is dropped" {
+  summary = Summary.of(
+    Observatory.new(Settings {
+      strings: 1,
+      rule: Rule { threshold: 1, window: 0, margin: 0 },
+      memory: 8,
+    }),
+    Moment.epoch(),
+  )
+  periods = [1, 5].map(start => Period {
+    span: Span { start, end: start + 1 },
+    strings: Set(),
+    causes: Set(),
+  })
+
+  Outbox.post(Findings {}, summary)
+  for period in periods { Outbox.post(Findings { periods: [period] }, none) }
+
+  batch = Outbox.take_batch() else panic("something was posted")
+  expect batch.findings.periods == periods and batch.summary == summary
 }
 
 test "an earlier run's folder isn't used again" {

@@ -61,6 +61,15 @@ test "a reply that keeps coming is waited for past its deadline" {
   expect readout.held_bytes == 0
 }
 
+test "a string's silence counts from the first request that it owes a reply to" {
+  var readout = wanting_both()
+  expect readout.next_request(1000) == early and readout.next_request(1090) == late
+  readout.give_up(1100)
+  expect readout.answers().is_empty()
+  readout.give_up(1101)
+  expect readout.answers() == [Answer.missing(:unanswered), Answer.missing(:unanswered)]
+}
+
 test "a reply that was given up isn't taken for the next one" {
   var readout = asked_for_both(50)
   readout.give_up(1011)

@@ -52,6 +52,19 @@ test "notices keep coming while a bulky reply is stuck in its pipe" with scenari
   }))
 }
 
+test "a reply that stays stuck in its pipe is overwritten, and not queued whole" with scenarios {
+  rig.on_a_machine(() => with_string(2000, (edit requests, edit notices, edit replies) => {
+    _ = read_for<Notice>(62ms, edit notices)
+    span = Span { start: 0, end: 60_000 }
+    requests.send(Request { span })
+    expect requests.flush()
+    _ = read_for<Notice>(1s, edit notices)
+
+    pieces = read_for<Reply>(100ms, edit replies)
+    expect pieces.size < 10 and pieces.last() == :overwritten(span)
+  }))
+}
+
 test "notices that nobody reads are dropped, and leave a gap that shows it" with scenarios {
   rig.on_a_machine(() => with_string(100_000, (edit _, edit notices, edit _) => {
     _ = tasks.sleep(3s)

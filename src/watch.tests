@@ -107,15 +107,20 @@ test "a run that's asked to stop finishes the events it has" with scenarios {
 
 test "a string that dies or talks nonsense is lost from then on" with scenarios {
   rig.on_a_machine(() => {
-    fault = each("dies", "garbles a notice", "garbles a reply")
+    fault = each("dies", "closes its replies", "garbles a notice", "garbles a reply")
     written = observe(one_second, play: (string, pipes) => {
       if string != 1 { return station.serve(string, pipes) }
       serve_for(402ms, string, pipes)
       match fault {
         "dies" => Net.close(pipes.notices)
+        "closes its replies" => Net.close(pipes.replies)
         "garbles a notice" => _ = Net.write(pipes.notices, [0, 0, 0, 1, 255])
         else => _ = Net.write(pipes.replies, [0, 0, 0, 1, 255])
       }
+
+      // Its requests end at once, so that it exits if it's still there.
+      _ = tasks.sleep(20ms)
+      expect not Receiver.new(pipes.requests).fill()
     })
 
     summary = written.outcome.summary
@@ -164,6 +169,42 @@ test "a stalled disk costs readings once the buffer is full, but never a notice"
     expect summary.lost > 0 and summary.lost_by_cause["no_room"] == summary.lost
     expect written.events[0].complete
     expect written.events.any(found => found.complete and found.span.start > 700_000)
+  })
+}
+
+test "readings that wait for a silent string's reply count against the buffer" with scenarios {
+  rig.on_a_machine(() => {
+    // The first event is waited for until after the end, so none is on its way to the disk.
+    plan = Plan {
+      ..one_second,
+      design: Design {
+        ..one_second.design,
+        samples: 4096,
+        light: Light { ..bright, flashes: 400 },
+      },
+      length: 100_000,
+      buffer: 38_400,
+    }
+
+    written =
+      observe(plan, play: (string, pipes) => if string != 2 { station.serve(string, pipes) })
+    expect written.outcome.summary.lost_by_cause["no_room"] > 0
+    expect written.events.sum(found => found.sample_bytes()) < 2 * plan.buffer
+  })
+}
+
+test "the account is saved every second" with scenarios {
+  rig.on_a_machine(() => {
+    _ = observe(Plan { ..one_second, length: 3_000_000 }, play: (string, pipes) => {
+      _ = tasks.all(
+        () => station.serve(string, pipes),
+        () => for second in 1..=2 {
+          _ = tasks.sleep(1100ms)
+          saved = json.decode<Summary>(io.read("run/account.json"))
+          expect (saved.until - second * 1_000_000).abs() < 50_000 and not saved.finished
+        },
+      )
+    })
   })
 }
 

@@ -62,6 +62,18 @@ def a_signal_finishes_the_last_events(sent):
     wait_until(lambda: not any(map(is_running, strings)))
 
 
+def the_strings_leave_the_watcher_a_processor():
+    process, strings = start_watching("spared", "40s")
+    cpus = os.sched_getaffinity(process.pid)
+    for pid in strings:
+        if len(cpus) > 1:
+            assert os.sched_getaffinity(pid) == cpus - {min(cpus)}
+        else:
+            assert os.getpriority(os.PRIO_PROCESS, pid) == 19
+    process.terminate()
+    runs.finish(process)
+
+
 def two_frozen_strings_lose_their_time_once():
     process, strings = start_watching("frozen", "1s")
     freeze(strings[:2], 1.5)
@@ -120,6 +132,7 @@ def a_full_disk_ends_the_run():
 a_signal_finishes_the_last_events(signal.SIGINT)
 a_signal_finishes_the_last_events(signal.SIGTERM)
 a_signal_finishes_the_last_events(signal.SIGHUP)
+the_strings_leave_the_watcher_a_processor()
 two_frozen_strings_lose_their_time_once()
 a_frozen_watcher_still_finds_the_events_whose_readings_are_gone()
 a_killed_string_is_lost_from_then_on()
