@@ -2,13 +2,13 @@
 // says what to request and what to write. It uses no ports.
 part proofs/observatory
 
-import ./account { Account, Loss, Period, is_listed, is_lost, lost_time }
+import ./account { Account, Period, is_listed, is_lost, lost_time }
 import ./event { Event }
 import ./heard { Heard }
 import ./notices { Notice, Notices }
 import ./readout { Readout, Reply }
 import ./timeline { Hit, Micros, Span, StringNumber }
-import ./trigger { Candidate, Rule, Trigger, is_coincidence, is_coincidence_among, lies_in }
+import ./trigger { Candidate, Rule, Trigger, is_coincidence, is_coincidence_among }
 
 // `memory` is how long a string keeps a reading.
 pub data Settings { strings: Size, rule: Rule, memory: Micros }
@@ -233,7 +233,7 @@ pub fn Observatory.step(edit self, now: Micros) -> Findings {
 
   // A string that's still there has a quarter of `memory` to send a notice.
   claim every string in 0..@settings.strings {
-    @notices.has_ended(string)
+    old @notices.has_ended(string)
       or @notices.awaited_from(string)
         <= max(old @notices.awaited_from(string), now - @settings.memory / 4)
   }
