@@ -22,7 +22,7 @@
   `--margin` after it. Spans that overlap are one event, however long, and those that only touch
   aren't. An event has every hit in its span, and is cut off at the start and end of the run.
 - Every string is asked for every event, even one that had no hit in it. A long event is asked for
-  in pieces of an eighth of `--memory`, and a piece comes whole or is missing.
+  in pieces of at most an eighth of `--memory`, and a piece comes whole or is missing.
 - An event whose replies all came is complete, even if a string's notices for that time were lost.
   That string's readings are then there without their hits.
 - A string's notices are waited for up to a quarter of `--memory`. Later ones are dropped, and their

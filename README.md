@@ -46,17 +46,51 @@ On four cores, 86 strings with 1,700 events a second lose nothing. When the disk
 watcher takes up to about three times `--buffer` of memory.
 
 ## What's proved
-- Every event that the trigger finds has hits on the set number of different strings within the
-  window. That it finds every coincidence, and merges just the windows that overlap, is only tested.
-- The trigger's events never overlap, and an event's hits and readings are all inside its span. So
-  no hit belongs to two events.
-- An event is marked complete exactly when none of the replies that it's built from is missing. That
-  those cover its whole span is checked on every event. That there are some from every string, and
-  that a reply counts only once all of it has come, is only tested.
-- The account's `lost` counts each microsecond of the losses that it's given exactly once. That it's
-  given every loss is only tested, and so are its other totals and its periods.
-- Of a string's waiting requests, the one that's sent next is the one with the oldest readings.
+These are claims of `Observatory.step`, which joins the parts, and of the parts themselves. They
+hold for any notices and replies, in any order and with any timing. A notice is *in time* unless
+that moment was already heard or given up, and a live string gets a quarter of `--memory`.
 
-The rest is tested: against slow models, with strings that stall, drop notices and die, with disk
-faults, and by the scripts in test/, which signal and overload the real processes. That includes the
-rule that nothing holds up the notices. The scripts need Python 3.
+- **Every coincidence is found.** Any hits on the set number of different strings within the window,
+  whose notices came in time and which are before the run's end, are all in one event.
+- **Every event has a coincidence,** and exactly the hits in its span whose notices came in time.
+  That a span has the right margins, and merges just the windows that overlap, is only tested.
+- **No hit belongs to two events.** No two events of a run overlap, and an event's hits and readings
+  are all inside its span.
+- **An event that lacks a reply is marked incomplete.** For each string and each moment of an event,
+  either that string sent a reply to its end, or the event lists it as missing. It's complete
+  exactly when it lists nothing. That a reply is only given up when it has to be, and that all of
+  its readings are kept, is only tested.
+- **Every loss reaches the account, and is counted once.** `lost` is exactly the number of
+  microseconds for which some string's notice didn't come in time, or an event lists a reply as
+  missing. The periods cover exactly those microseconds, and a finished run's account reaches its
+  end. Only tested are `blind`, the totals by string and by cause, the strings and causes that a
+  period names, and that periods never overlap or touch.
+- **Of a string's waiting requests, the one that's sent next has the oldest readings.**
+
+Of the watcher's loop, this much is proved:
+- It hands the output all that each step finds, once, and returns only when the run is finished.
+- It opens and writes no file, and makes no call that waits for one string's pipe. That leaves out
+  its line on standard error when a string dies.
+- It reads replies no more often than notices, and at most 64 KB at a time from a pipe that's open.
+- Each round reads the clock before any pipe, and judges the strings by that time.
+
+## What's checked as it runs
+The program panics if an event's replies don't cover its span, if a hit or a loss turns up for time
+that's already been decided, or if it's asked to stop at such a time. The proofs don't rule those
+out, or any other panic. They're about the steps that return.
+
+## What's only tested
+The proofs begin at a decoded notice or reply, and end where findings are handed to the output. So
+these are only tested:
+- that the options become the settings, and that messages cross the pipes unchanged
+- that what's handed to the output reaches the three files, even with disk faults and a power cut
+- that a slow disk or a bulky reply doesn't hold up the notices, and that a run gets to its end
+- that a string whose notices fit in its pipe isn't blamed for the watcher's own delay
+- `--buffer`, the signals, the exit codes and the simulated strings
+
+The tests compare with slow models, and have strings that stall, drop notices and die, and a disk
+that hangs. The scripts in test/ signal and overload the real processes, and check that they find
+every coincidence by the rule on their command line. The scripts need Python 3.
+
+Nothing checks that events are encoded on another thread, or that the watcher gives the output a
+turn while replies pour in. Without those, an overloaded run could lose more time.

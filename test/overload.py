@@ -3,8 +3,8 @@
 import runs
 
 # The replies add up to about 6 GB a second. Readings are lost, but no notice is, so the events are
-# the same as those of a run with tiny replies. The buffer has room for all the hits, or else the run
-# would rightly stop whenever the disk fell behind.
+# the same as those of a run with tiny replies. The buffer has room for all the hits, or else the
+# run would rightly stop whenever the disk fell behind.
 options = "--for 300ms --flashes 20000 --memory 4s"
 runs.finish(runs.start("bulky", options + " --samples 65536 --buffer 4"))
 runs.finish(runs.start("tiny", options + " --samples 1"))
