@@ -66,8 +66,6 @@ pub fn assemble(number: Int, candidate: Candidate, take replies: List<List<Part>
 
   var missing = List<Loss>(), readings = List<Waveform>()
   for string, parts in take replies {
-    invariant every done in 0..string { are_listed((old replies)[done], done, missing) }
-
     for part in take parts {
       invariant every loss in missing {
         candidate.span.start <= loss.span.start and loss.span.end <= candidate.span.end
