@@ -86,6 +86,12 @@ test "an earlier run's folder isn't used again" {
   expect io.read_text("run/events.jsonl") == "precious\n"
 }
 
+test "a run whose logs were compressed keeps its account" {
+  io.make_folders("run")
+  for name in ["events.jsonl.gz", "lost.jsonl.gz", "account.json"] { io.save("run/{name}", "old") }
+  expect create("run") fails io.Error { reason: :exists, .. }
+}
+
 test "whatever fails, the account counts nothing that isn't on the disk" {
   create("run")
   post_a_short_run()
