@@ -92,6 +92,24 @@ test "a run whose logs were compressed keeps its account" {
   expect create("run") fails io.Error { reason: :exists, .. }
 }
 
+fn contents() -> List<(Text, Text)> {
+  io.list_names("run").map(name => (name, io.read_text("run/{name}")))
+}
+
+test "a folder with any part of an earlier run is refused, and left as it was" {
+  create("run")
+  post_a_short_run()
+  write_until_finished("run")
+  for name in io.list_names("run") {
+    if each(true, false) { io.remove("run/{name}") }
+  }
+
+  earlier = contents()
+  if earlier.is_empty() { return create("run") }
+  expect create("run") fails io.Error { reason: :exists, .. }
+  expect contents() == earlier
+}
+
 test "whatever fails, the account counts nothing that isn't on the disk" {
   create("run")
   post_a_short_run()
