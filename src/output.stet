@@ -45,8 +45,14 @@ fn Tray.mark_written(edit self, findings: Findings) {
 fn sample_bytes(findings: Findings) -> Int { findings.events.sum(event => event.sample_bytes()) }
 fn hit_count(findings: Findings) -> Int { findings.events.sum(event => event.hits.size) }
 
-// Makes the folder and its empty logs. Fails with `exists` if another run has used it.
+// Makes the folder and its empty logs. Fails with `exists`, and changes nothing, if it has any file
+// of another run.
 pub fn create(folder: Path) {
+  for name in ["events.jsonl", "lost.jsonl", "account.json"] {
+    if io.exists("{folder}/{name}") { fail io.error("{folder}/{name}", :exists) }
+  }
+
+  // Of two runs that get this far together, only one can save the first file.
   io.make_folders(folder)
   io.save_new("{folder}/events.jsonl", "")
   io.save_new("{folder}/lost.jsonl", "")
