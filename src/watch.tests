@@ -107,7 +107,7 @@ test "a run that's asked to stop finishes the events it has" with scenarios {
 
 test "a string that dies or talks nonsense is lost from then on" with scenarios {
   rig.on_a_machine(() => {
-    fault = each("dies", "closes its replies", "garbles a notice", "garbles a reply")
+    fault = each("dies", "closes its replies", "garbles a notice", "garbles a reply", "prints")
     written = observe(one_second, play: (string, pipes) => {
       if string != 1 { return station.serve(string, pipes) }
       serve_for(402ms, string, pipes)
@@ -115,6 +115,7 @@ test "a string that dies or talks nonsense is lost from then on" with scenarios 
         "dies" => Net.close(pipes.notices)
         "closes its replies" => Net.close(pipes.replies)
         "garbles a notice" => _ = Net.write(pipes.notices, [0, 0, 0, 1, 255])
+        "prints" => _ = Net.write(pipes.notices, "warning: too hot\n")
         else => _ = Net.write(pipes.replies, [0, 0, 0, 1, 255])
       }
 
