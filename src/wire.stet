@@ -55,6 +55,9 @@ pub fn Receiver.fill(edit self) -> Bool {
 
 // Returns the next message, if all of it has been read.
 pub fn Receiver.next<T: Bytes<bytes.Anywhere> + Owned>(edit self) -> T? {
+  // Whatever the other end sends, it can't make this keep more than 128 KB while it waits.
+  claim if succeeds and result is none { @received.size - @used < 4 + 131_072 }
+
   size = Int(try @received.be32(@used))
   start = @used + header_size
   body = try @received.slice(start, start + size)
