@@ -7,6 +7,9 @@ pub const chunk_size = 64 << 10
 
 const header_size = 4
 
+// The largest message is a reading of one chunk, with its time.
+const max_message_size = 2 * chunk_size
+
 // The other end sent bytes that aren't a message.
 pub data Garbled {}
 
@@ -59,6 +62,8 @@ pub fn Receiver.next<T: Bytes<bytes.Anywhere> + Owned>(edit self) -> T? {
   claim if succeeds and result is none { @received.size - @used < 4 + 131_072 }
 
   size = Int(try @received.be32(@used))
+  if size > max_message_size { fail Garbled {} }
+
   start = @used + header_size
   body = try @received.slice(start, start + size)
   message = bytes.try_decode<T>(body) else fail Garbled {}

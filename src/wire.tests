@@ -1,6 +1,8 @@
 import tasks
 import server/scenarios
+import ./light
 import ./notices { Notice }
+import ./readout { Reading, Reply }
 import ./rig
 import ./timeline { Span }
 
@@ -53,4 +55,12 @@ test "after 64 KB of a bulky reply, the pipe isn't read again" with scenarios {
     // A real string could have filled its pipe again by now.
     expect Net.read_some.calls.size == 1
   })
+}
+
+test "the largest notice and the largest reading aren't too large" {
+  span = light.frame_span(1 << 48)
+  notice = Notice { span, times: List.filled_by(light.frame_length, at => span.start + at) }
+  reply = Reply.reading(Reading { time: span.start, samples: List.filled(65_536, u8(255)) })
+  expect bytes.encode(notice).size <= max_message_size
+  expect bytes.encode(reply).size <= max_message_size
 }
