@@ -8,6 +8,7 @@ import ./event { Event }
 import ./light { Light }
 import ./model
 import ./output { Tray }
+import ./readout { Reading }
 import ./rig
 import ./timeline { Hit, Span }
 import ./trigger { Rule }
@@ -129,6 +130,33 @@ test "a string that dies or talks nonsense is lost from then on" with scenarios 
     expect summary.lost_by_string == [0, summary.lost, 0] and summary.blind == 0
     expect summary.incomplete_events > 0
     expect written.events.all(found => found.complete == (found.span.end < 400_000))
+  })
+}
+
+const one_string = Plan {
+  ..one_second,
+  settings: Settings { strings: 1, rule: Rule { ..rule, threshold: 1 }, memory: 200_000 },
+}
+
+// Plays a string that has one hit, and answers the request for it.
+fn answer_once(pipes: Pipes) {
+  var notices = Sender.new(pipes.notices), replies = Sender.new(pipes.replies)
+  notices.send(Notice { span: Span { start: 0, end: 5000 }, times: [1000] })
+  expect notices.flush()
+  _ = tasks.sleep(22ms)
+  replies.send(Reply.reading(Reading { time: 1000, samples: [7] }))
+  replies.send(Reply.done(Span { start: 895, end: 1101 }))
+  expect replies.flush()
+}
+
+test "an event is complete if a string answered just before it died" with scenarios {
+  rig.on_a_machine(() => {
+    written = observe(one_string, play: (_, pipes) => {
+      answer_once(pipes)
+      for pipe in [pipes.notices, pipes.replies, pipes.requests] { Net.close(pipe) }
+    })
+
+    expect written.outcome.failed_strings == 1 and written.events[0].complete
   })
 }
 
