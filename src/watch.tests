@@ -160,6 +160,26 @@ test "an event is complete if a string answered just before it died" with scenar
   })
 }
 
+test "all that a string sent counts, whenever it ends and whichever pipe shows it" with scenarios {
+  rig.on_a_machine(() => {
+    (pause, closed) = (1ms * each(0..6), each("notices", "replies", "all"))
+    written = observe(one_string, play: (_, pipes) => {
+      answer_once(pipes)
+      if pause > 0s { _ = tasks.sleep(pause) }
+      var notices = Sender.new(pipes.notices)
+      notices.send(Notice { span: Span { start: 5000, end: 10_000 }, times: [] })
+      expect notices.flush()
+      if closed != "replies" { Net.close(pipes.notices) }
+      if closed != "notices" { Net.close(pipes.replies) }
+      if closed == "all" { Net.close(pipes.requests) }
+    })
+
+    summary = written.outcome.summary
+    expect written.events.map(found => (found.complete, found.sample_bytes())) == [(true, 1)]
+    expect summary.lost == summary.until - 10_000 and written.outcome.failed_strings == 1
+  })
+}
+
 test "two strings that are out together lose their time once" with scenarios {
   rig.on_a_machine(() => {
     written = observe(one_second, play: (string, pipes) => {
