@@ -33,6 +33,8 @@ type Link {
   requests: Sender,
   notices: Receiver,
   replies: Receiver,
+  // One of its pipes has ended, but the others may still hold what it sent before that.
+  is_ending: Bool = false,
   is_open: Bool = true,
 }
 
@@ -153,7 +155,7 @@ fn Link.hear_notices(edit self, edit observatory: Observatory) {
     return @close(edit observatory, "sent a garbled notice")
   }
 
-  if not has_more { @close(edit observatory, "has ended") }
+  if not has_more { @is_ending = true }
 }
 
 fn Link.hear_replies(edit self, edit observatory: Observatory, now: Micros, has_room: Bool) {
@@ -170,14 +172,16 @@ fn Link.hear_replies(edit self, edit observatory: Observatory, now: Micros, has_
     return @close(edit observatory, "sent a garbled reply")
   }
 
-  if not has_more { @close(edit observatory, "has ended") }
+  // A string is closed only when both its pipes have been read since its end was first seen.
+  if @is_ending { @close(edit observatory, "has ended") }
+  if not has_more { @is_ending = true }
 }
 
 fn Link.send_requests(edit self, edit observatory: Observatory, now: Micros) {
   if not @is_open { return }
 
   while observatory.next_request(@string, now) is some(span) { @requests.send(Request { span }) }
-  if not @requests.flush() { @close(edit observatory, "has ended") }
+  if not @requests.flush() { @is_ending = true }
 }
 
 // The run goes on without this string. If it's still there, it exits when its requests end.
