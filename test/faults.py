@@ -1,5 +1,6 @@
 #!/usr/bin/env python3
 """Stops and kills the real processes, and checks that the account shows it."""
+import fcntl
 import json
 import os
 import resource
@@ -16,10 +17,10 @@ def wait_until(condition):
         time.sleep(0.02)
 
 
-def start_watching(folder, memory):
+def start_watching(folder, memory, **popen_options):
     """Returns a run that's under way, and the process ids of its four strings."""
     options = f"--for 45s --strings 4 --threshold 3 --flashes 100 --memory {memory}"
-    process = runs.start(folder, options, start_new_session=True)
+    process = runs.start(folder, options, start_new_session=True, **popen_options)
     wait_until(lambda: os.path.exists(f"{folder}/account.json"))
     with open(f"/proc/{process.pid}/task/{process.pid}/children") as file:
         return process, [int(pid) for pid in file.read().split()]
@@ -109,6 +110,23 @@ def a_killed_string_is_lost_from_then_on():
     assert account["lost_by_cause"]["ended"] > 500_000 and not events[-1]["complete"]
 
 
+def a_full_standard_error_holds_up_nothing_but_its_line():
+    reader, writer = os.pipe()
+    filled = os.write(writer, b"x" * fcntl.fcntl(writer, fcntl.F_GETPIPE_SZ))
+    process, strings = start_watching("unread", "40s", stderr=writer)
+    os.close(writer)
+    os.kill(strings[2], signal.SIGKILL)
+    try:
+        wait_until(lambda: runs.read_account("unread")["lost"] > 500_000)
+    finally:
+        process.terminate()
+        with open(reader) as file:
+            errors = file.read()[filled:]
+    runs.finish(process, exit_code=1)
+    assert errors == "flash: string 2 has ended\n"
+    runs.check("unread")
+
+
 def a_killed_watcher_leaves_an_unfinished_account_and_no_process():
     process, strings = start_watching("cut", "40s")
     wait_until(lambda: runs.read_account("cut")["events"] > 0)
@@ -136,5 +154,6 @@ the_strings_leave_the_watcher_a_processor()
 two_frozen_strings_lose_their_time_once()
 a_frozen_watcher_still_finds_the_events_whose_readings_are_gone()
 a_killed_string_is_lost_from_then_on()
+a_full_standard_error_holds_up_nothing_but_its_line()
 a_killed_watcher_leaves_an_unfinished_account_and_no_process()
 a_full_disk_ends_the_run()

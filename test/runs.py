@@ -11,9 +11,9 @@ asked_for = {}
 
 def start(folder, options, **popen_options):
     asked_for.setdefault(folder, options)
-    return subprocess.Popen(
-        [os.environ["PROGRAM"], "run", folder, *options.split()],
-        stdout=subprocess.PIPE, stderr=subprocess.PIPE, text=True, **popen_options)
+    streams = {"stdout": subprocess.PIPE, "stderr": subprocess.PIPE}
+    return subprocess.Popen([os.environ["PROGRAM"], "run", folder, *options.split()],
+                            text=True, **(streams | popen_options))
 
 
 def finish(process, exit_code=0):
