@@ -2,6 +2,7 @@
 // round reads the notices first and then at most a chunk of each reply, and nothing in it waits for
 // a string or for the disk.
 import tasks
+import unix
 import ./notices { Notice }
 import ./observatory { Observatory, Settings }
 import ./output { Outbox }
@@ -43,8 +44,12 @@ type Link {
 pub fn run(plan: Plan, pipes: [Pipes], should_stop: fn() -> Bool) -> Outcome {
   require pipes.size == plan.settings.strings
 
-  // It never uses the disk, or a call that waits for one string.
+  // It never uses the disk, a standard stream or a call that waits for one string.
   claim never uses files except [should_stop]
+  claim never uses Log
+  claim never uses Console
+  claim never uses Stdout
+  claim never uses unix.Stderr
   claim never uses Net except [Net.read_some, Net.write_some, Net.wait_for_any, Net.close]
 
   // Replies are never read more often than notices.
