@@ -6,6 +6,7 @@ import io
 import sockets
 import system
 import tasks
+import ./alerts { Alerts }
 import ./options { Command }
 import ./output { Outbox, Tray }
 import ./processes { StringProcess }
@@ -16,8 +17,11 @@ import ./watch { Outcome, Plan }
 // The first signal ends the run in good order. Once the watching is over, signals work as usual, so
 // another one gets out of waiting for a disk that has hung.
 fn watch_until_signal(plan: Plan, strings: [StringProcess]) -> Outcome {
+  pipes = strings.map(string => string.pipes)
   sockets.receive_signals([:int, :term, :hup], signals => {
-    watch.run(plan, strings.map(string => string.pipes), () => signals.next(0s) is not none)
+    with Alerts = alerts.new_queue(pipes.size) {
+      alerts.write_during(() => watch.run(plan, pipes, () => signals.next(0s) is not none))
+    }
   })
 }
 

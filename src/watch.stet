@@ -3,6 +3,7 @@
 // a string or for the disk.
 import tasks
 import unix
+import ./alerts { Fault }
 import ./notices { Notice }
 import ./observatory { Observatory, Settings }
 import ./output { Outbox }
@@ -157,7 +158,7 @@ fn Link.hear_notices(edit self, edit observatory: Observatory) {
   {
     while @notices.next<Notice>() is some(notice) { observatory.hear_notice(@string, notice) }
   } catch wire.Garbled(_) {
-    return @close(edit observatory, "sent a garbled notice")
+    return @close(edit observatory, :garbled_notice)
   }
 
   if not has_more { @is_ending = true }
@@ -174,11 +175,11 @@ fn Link.hear_replies(edit self, edit observatory: Observatory, now: Micros, has_
       observatory.hear_reply(@string, reply, now, has_room)
     }
   } catch _ {
-    return @close(edit observatory, "sent a garbled reply")
+    return @close(edit observatory, :garbled_reply)
   }
 
   // A string is closed only when both its pipes have been read since its end was first seen.
-  if @is_ending { @close(edit observatory, "has ended") }
+  if @is_ending { @close(edit observatory, :ended) }
   if not has_more { @is_ending = true }
 }
 
@@ -190,8 +191,8 @@ fn Link.send_requests(edit self, edit observatory: Observatory, now: Micros) {
 }
 
 // The run goes on without this string. If it's still there, it exits when its requests end.
-fn Link.close(edit self, edit observatory: Observatory, reason: LogLine) {
-  Log.line("flash: string {@string} {reason}")
+fn Link.close(edit self, edit observatory: Observatory, fault: Fault) {
+  alerts.post(@string, fault)
   Net.close(@requests.pipe)
   @is_open = false
   observatory.end_string(@string)

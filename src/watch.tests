@@ -1,9 +1,11 @@
 // These run the real loops of the watcher, the strings and the output together, in simulated time.
 import io
 import json
+import queue
 import sim
 import unix
 import server/scenarios
+import ./alerts { Alert, Alerts }
 import ./event { Event }
 import ./light { Light }
 import ./model
@@ -23,7 +25,7 @@ const one_second = Plan {
   buffer: 1 << 20,
 }
 
-data Written { outcome: Outcome, events: List<Event> }
+data Written { outcome: Outcome, events: List<Event>, alerts: List<Alert> }
 
 // `play` is each string's process. The disk hangs for the first `disk_stall`, and a call that
 // meets it then doesn't return.
@@ -37,7 +39,7 @@ fn observe(
   start = Clock.monotonic()
   output.create("run")
   if disk_stall > 0s { scenarios.set_disk_fault(:stalled("run")) }
-  with Outbox = Tray.new() {
+  with Outbox = Tray.new(), Alerts = alerts.new_queue(plan.settings.strings) {
     (outcome, _, _, _) = tasks.all(
       () => {
         result = run(plan, ends.map(pair => pair.0), () => Clock.monotonic() - start >= stop_after)
@@ -55,7 +57,7 @@ fn observe(
     events = io.read_text("run/events.jsonl").lines().map(line => json.decode<Event>(line))
     saved = json.decode<Summary>(io.read("run/account.json"))
     expect saved == outcome.summary and saved.finished and saved.events == events.size
-    Written { outcome, events }
+    Written { outcome, events, alerts: queue.drain(alerts.waiting) }
   }
 }
 
@@ -129,6 +131,14 @@ test "a string that dies or talks nonsense is lost from then on" with scenarios 
     expect written.outcome.failed_strings == 1 and summary.lost_by_cause["ended"] == 600_000
     expect summary.lost_by_string == [0, summary.lost, 0] and summary.blind == 0
     expect summary.incomplete_events > 0
+
+    reported: Fault = match fault {
+      "dies" | "closes its replies" => :ended
+      "garbles a reply" => :garbled_reply
+      else => :garbled_notice
+    }
+
+    expect written.alerts == [Alert { string: 1, fault: reported }]
     expect written.events.all(found => found.complete == (found.span.end < 400_000))
   })
 }
@@ -334,7 +344,9 @@ test "no string is blamed for the watcher's own delay" with scenarios {
   rig.on_a_machine(() => {
     (near, far) = rig.connect()
     settings = Settings { strings: 1, rule: Rule { ..rule, threshold: 1 }, memory: 200_000 }
-    with Outbox = Tray.new(), Process = HeldUp { notices: Sender.new(far.notices) } {
+    with Outbox = Tray.new(),
+        Alerts = alerts.new_queue(1),
+        Process = HeldUp { notices: Sender.new(far.notices) } {
       summary = run(Plan { ..one_second, settings }, [near], () => false).summary
       expect summary.until == 1_000_000 and summary.lost == 0
     }
