@@ -5,6 +5,7 @@ import json
 import os
 import resource
 import signal
+import termios
 import time
 
 import runs
@@ -61,6 +62,16 @@ def a_signal_finishes_the_last_events(sent):
     events, account = runs.check(sent.name)
     assert events and account["lost"] == 0 and account["until"] < 45_000_000
     wait_until(lambda: not any(map(is_running, strings)))
+
+
+def closing_the_terminal_is_a_normal_end():
+    window, terminal = os.openpty()
+    process, _ = start_watching("hung-up", "40s", stdout=terminal,
+                                preexec_fn=lambda: fcntl.ioctl(terminal, termios.TIOCSCTTY, 0))
+    os.close(terminal)
+    os.close(window)
+    assert runs.finish(process) == ""
+    runs.check("hung-up")
 
 
 def the_strings_leave_the_watcher_a_processor():
@@ -150,6 +161,7 @@ def a_full_disk_ends_the_run():
 a_signal_finishes_the_last_events(signal.SIGINT)
 a_signal_finishes_the_last_events(signal.SIGTERM)
 a_signal_finishes_the_last_events(signal.SIGHUP)
+closing_the_terminal_is_a_normal_end()
 the_strings_leave_the_watcher_a_processor()
 two_frozen_strings_lose_their_time_once()
 a_frozen_watcher_still_finds_the_events_whose_readings_are_gone()
