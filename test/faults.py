@@ -74,6 +74,18 @@ def closing_the_terminal_is_a_normal_end():
     runs.check("hung-up")
 
 
+def the_exit_code_is_a_documented_one_wherever_the_last_line_goes():
+    reader, nobody_reads = os.pipe()
+    os.close(reader)
+    full = os.open("/dev/full", os.O_WRONLY)
+    never_ends = "--noise 100000 --threshold 1 --samples 1 --buffer 1 --memory 40s"
+    cases = [(nobody_reads, "--for 1ms", 0, ""), (nobody_reads, never_ends, 1, "outgrew --buffer"),
+             (full, "--for 1ms", 3, "output was lost"), (full, never_ends, 3, "outgrew --buffer")]
+    for at, (stdout, options, exit_code, message) in enumerate(cases):
+        assert message in runs.finish(runs.start(f"print-{at}", options, stdout=stdout), exit_code)
+        assert runs.read_account(f"print-{at}")["finished"]
+
+
 def the_strings_leave_the_watcher_a_processor():
     process, strings = start_watching("spared", "40s")
     cpus = os.sched_getaffinity(process.pid)
@@ -161,6 +173,7 @@ def a_full_disk_ends_the_run():
 a_signal_finishes_the_last_events(signal.SIGINT)
 a_signal_finishes_the_last_events(signal.SIGTERM)
 a_signal_finishes_the_last_events(signal.SIGHUP)
+the_exit_code_is_a_documented_one_wherever_the_last_line_goes()
 closing_the_terminal_is_a_normal_end()
 the_strings_leave_the_watcher_a_processor()
 two_frozen_strings_lose_their_time_once()
