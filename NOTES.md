@@ -34,6 +34,8 @@
   outgrow `--buffer` at 128 bytes each. An event that never ends does that, as does a hung disk.
   Hits that outgrow it only after the run's end haven't stopped it, so that run exits as usual.
 - A folder that has any of the three files of an earlier run is refused, and left as it was.
+- The line that a run prints last only repeats account.json. If its terminal or reader has gone, it's
+  dropped, and the exit code is the same.
 - account.json never counts an event that isn't on the disk. After a kill, the logs may have more
   than it counts, and lost.jsonl lacks a period that was still going on.
 - Settings are refused if they leave no time to fetch readings, or call for over 10 million hits a
