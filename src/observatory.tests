@@ -124,6 +124,36 @@ test "a stalled string doesn't cost the others their readings" {
   expect stage.observatory.account.totals.blind == 0
 }
 
+// Three strings with a memory of 40 s. The first two are hit together in every millisecond.
+type Steady { observatory: Observatory, now: Int = 0, heard_until: List<Int> = [0, 0, 0] }
+
+fn Steady.new() -> Steady {
+  Steady {
+    observatory: Observatory.new(Settings { strings: 3, rule: two_in_three, memory: 40_000_000 }),
+  }
+}
+
+// Lets some milliseconds pass, hears of them from these strings, and steps. Returns how many
+// milliseconds' hits the step dealt with.
+fn Steady.pass(edit self, ms: Int, strings: [Size]) -> Int {
+  @now += ms * 1000
+  for string in strings {
+    span = Span { start: replace(edit @heard_until[string], @now), end: @now }
+    times = List.filled_by((span.end - span.start) / 1000, at => span.start + at * 1000 + 500)
+    @observatory.hear_notice(string, Notice { span, times: if string < 2 { times } else { [] } })
+  }
+
+  before = @observatory.fetcher.candidates.size
+  _ = @observatory.step(@now)
+  @observatory.fetcher.candidates.size - before
+}
+
+test "the hits that waited for a stalled string aren't all dealt with in one step" {
+  var steady = Steady.new()
+  for _ in 0..1800 { _ = steady.pass(5, [0, 1]) }
+  expect steady.pass(5, [0, 1, 2]) < 100
+}
+
 // Strings 0 and 1 are hit at time 20, which calls for the span from 15 to 23. Every string sends
 // its notices, and none answers.
 fn stage_with_requests() -> Stage {
