@@ -154,6 +154,34 @@ test "the hits that waited for a stalled string aren't all dealt with in one ste
   expect steady.pass(5, [0, 1, 2]) < 100
 }
 
+type Pause = Int where 1 <= it <= 12
+type Round { pause: Pause, is_long: Bool, third: Third }
+type Third = is_heard | is_silent | dies
+
+test "a step's work is in proportion to the time since the last, and it catches up" (
+  rounds: List<Round>,
+) {
+  var steady = Steady.new(), is_alive = true
+  for round in rounds.first_items(12) {
+    if round.third is :dies {
+      steady.observatory.end_string(2)
+      is_alive = false
+    }
+
+    ms = if round.is_long { round.pause * 100 } else { round.pause }
+    strings: List<Size> = if is_alive and round.third is :is_heard { [0, 1, 2] } else { [0, 1] }
+    expect steady.pass(ms, strings) <= ms + 50
+    expect steady.observatory.trigger.now >= steady.now - 10_000_000
+  }
+
+  // Two and a half seconds of rounds make up for the longest wait.
+  for _ in 0..500 {
+    expect steady.pass(5, if is_alive { [0, 1, 2] } else { [0, 1] }) <= 55
+  }
+
+  expect steady.observatory.trigger.now == steady.now
+}
+
 // Strings 0 and 1 are hit at time 20, which calls for the span from 15 to 23. Every string sends
 // its notices, and none answers.
 fn stage_with_requests() -> Stage {
