@@ -20,6 +20,10 @@ fn Settings.patience(self) -> Micros { @memory / 4 }
 // An event that lasts longer is requested in pieces as it grows, before its start is overwritten.
 fn Settings.longest_request(self) -> Micros { @memory / 8 }
 
+// How much of the time that waited for a late string is made up in one step. Seconds of hits at
+// once would keep the other strings' notices unread for too long.
+const catch_up = 25_000
+
 // What's ready to be written.
 pub data Findings { events: List<Event> = [], periods: List<Period> = [] }
 
@@ -49,6 +53,8 @@ pub type Observatory {
   // When the run ends, if that's known yet.
   end: Micros? = none,
   has_reached_end: Bool = false,
+  // How far the trigger was behind the clock after the last step.
+  lag: Micros = 0,
   pub readonly account: Account,
   pub readonly event_count: Int = 0,
   pub readonly incomplete_count: Int = 0,
@@ -243,7 +249,8 @@ pub fn Observatory.step(edit self, now: Micros) -> Findings {
 
   if not @has_reached_end {
     @account.add_all(@notices.give_up(now))
-    @find_candidates(min(@notices.horizon(), now))
+    @find_candidates(min(@notices.horizon(), now - max(@lag - catch_up, 0)))
+    @lag = now - @trigger.now
   }
 
   for edit readout in @fetcher.readouts { readout.give_up(now) }
