@@ -282,6 +282,34 @@ test "a hung disk stops the run once its hits outgrow the buffer, and they're wr
   })
 }
 
+// Each hit is an event, for which all 30 strings are asked.
+const wide = Plan {
+  settings: Settings {
+    strings: 30,
+    rule: Rule { threshold: 1, window: 0, margin: 0 },
+    memory: 200_000,
+  },
+  design: Design {
+    light: Light { seed: 3, strings: 30, noise: 200, flashes: 0 },
+    memory: 200_000,
+    samples: 1,
+  },
+  length: 1_000_000,
+  buffer: 100_000,
+}
+
+test "events that mostly list missing replies can outgrow the buffer" with scenarios {
+  rig.on_a_machine(() => {
+    written = observe(wide, disk_stall: 2s, play: (string, pipes) => if string == 0 {
+      station.serve(string, pipes)
+    } else {
+      Net.close(pipes.notices)
+    })
+
+    expect written.outcome.has_overflowed
+  })
+}
+
 test "hits that outgrow the buffer only after the run's end didn't stop it" with scenarios {
   rig.on_a_machine(() => {
     // The events wait for the silent string until after the end, and then reach the disk together.
