@@ -310,6 +310,22 @@ test "events that mostly list missing replies can outgrow the buffer" with scena
   })
 }
 
+test "what piles up behind a hung disk is about the buffer's size, whatever it's made of"
+    with scenarios {
+  rig.on_a_machine(() => {
+    (healthy, are_others_dead) = (each(1, 3, 30), each(true, false))
+    plan = Plan { ..wide, length: 5_000_000, buffer: 400_000 }
+    written = observe(plan, disk_stall: 6s, play: (string, pipes) => if string < healthy {
+      station.serve(string, pipes)
+    } else if are_others_dead {
+      Net.close(pipes.notices)
+    })
+
+    expect plan.buffer / 2 < io.read("run/events.jsonl").size < 2 * plan.buffer
+    expect written.outcome.has_overflowed
+  })
+}
+
 test "hits that outgrow the buffer only after the run's end didn't stop it" with scenarios {
   rig.on_a_machine(() => {
     // The events wait for the silent string until after the end, and then reach the disk together.
