@@ -30,9 +30,11 @@
 - A string has to begin a reply before `--memory` has passed, and then has as long again to finish.
   Once that first deadline has passed, a silence of a quarter of `--memory` ends the wait.
 - A string that sends something garbled is treated as dead. The run ends when no string is left.
-- The run also stops early, with everything written, if the hits that are waiting to be written
-  outgrow `--buffer` at 128 bytes each. An event that never ends does that, as does a hung disk.
-  Hits that outgrow it only after the run's end haven't stopped it, so that run exits as usual.
+- The run also stops early if the events that are waiting to be written outgrow `--buffer`, at 128
+  bytes a hit and 64 for each reply that's awaited or missing. An event that never ends does that, as
+  do a hung disk and more events than the machine can fetch. The run then ends at the time up to
+  which it has looked for coincidences, and everything before that is written. Events that outgrow
+  it only after the run's end haven't stopped it, so that run exits as usual.
 - A folder that has any of the three files of an earlier run is refused, and left as it was.
 - The line that a run prints last only repeats account.json. If its terminal or reader has gone, it's
   dropped, and the exit code is the same.

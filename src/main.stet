@@ -50,7 +50,7 @@ fn observe(folder: Path, plan: Plan) -> u8 {
 fn report(outcome: Outcome) -> u8 {
   var code: u8 = if outcome.failed_strings > 0 { 1 } else { 0 }
   if outcome.has_overflowed {
-    code = io.report(1, "flash: stopped, since the hits waiting to be written outgrew --buffer")
+    code = io.report(1, "flash: stopped, since the events waiting to be written outgrew --buffer")
   }
 
   // The reader may have gone with the signal that ended the run, which is no failure. A terminal

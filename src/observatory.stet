@@ -217,6 +217,14 @@ pub fn Observatory.held_bytes(self) -> Int { @fetcher.readouts.sum(readout => re
 // How many hits may yet be part of an event that isn't over.
 pub fn Observatory.held_hits(self) -> Size { @trigger.held_hits() }
 
+// How many replies are still to be asked for or to come.
+pub fn Observatory.awaited_replies(self) -> Int {
+  @fetcher.readouts.sum(readout => readout.awaited_replies())
+}
+
+// The first time at which the run could be ended.
+pub fn Observatory.earliest_end(self) -> Micros { @trigger.now + 1 }
+
 // Acts on what has been heard. Pass it all that had arrived by `now` first, so that no string is
 // blamed for a delay of this program's own.
 pub fn Observatory.step(edit self, now: Micros) -> Findings {

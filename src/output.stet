@@ -12,11 +12,18 @@ const posted = tasks.Notify.new()
 // `summary` counts nothing that isn't in these findings or in earlier ones.
 data Batch { findings: Findings = Findings {}, summary: Summary? = none }
 
-pub shared port Outbox = Tray { post, take_batch, mark_written, held_bytes, held_hits }
+pub shared port Outbox = Tray {
+  post,
+  take_batch,
+  mark_written,
+  held_bytes,
+  held_hits,
+  missing_replies,
+}
 
-// What's waiting to be written. The counts of sample bytes and hits include the batch that's being
-// written.
-pub type Tray { waiting: Batch? = none, bytes: Int = 0, hits: Int = 0 }
+// What's waiting to be written. The counts of sample bytes, hits and missing replies include the
+// batch that's being written.
+pub type Tray { waiting: Batch? = none, bytes: Int = 0, hits: Int = 0, missing: Int = 0 }
 
 pub fn Tray.new() -> Tray { Tray {} }
 
@@ -26,6 +33,7 @@ fn Tray.post(edit self, take findings: Findings, take summary: Summary?) {
   var batch = @waiting.take() else Batch {}
   @bytes += sample_bytes(findings)
   @hits += hit_count(findings)
+  @missing += missing_count(findings)
   batch.findings.events.append(take findings.events)
   batch.findings.periods.append(take findings.periods)
   if summary is not none { batch.summary = summary }
@@ -36,14 +44,17 @@ fn Tray.post(edit self, take findings: Findings, take summary: Summary?) {
 fn Tray.take_batch(edit self) -> Batch? { @waiting.take() }
 fn Tray.held_bytes(self) -> Int { @bytes }
 fn Tray.held_hits(self) -> Int { @hits }
+fn Tray.missing_replies(self) -> Int { @missing }
 
 fn Tray.mark_written(edit self, findings: Findings) {
   @bytes -= sample_bytes(findings)
   @hits -= hit_count(findings)
+  @missing -= missing_count(findings)
 }
 
 fn sample_bytes(findings: Findings) -> Int { findings.events.sum(event => event.sample_bytes()) }
 fn hit_count(findings: Findings) -> Int { findings.events.sum(event => event.hits.size) }
+fn missing_count(findings: Findings) -> Int { findings.events.sum(event => event.missing.size) }
 
 // Makes the folder and its empty logs. Fails with `exists`, and changes nothing, if it has any file
 // of another run.

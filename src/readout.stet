@@ -95,6 +95,9 @@ pub fn Readout.next_request(edit self, now: Micros) -> Span? {
   span
 }
 
+// How many spans are wanted and have no Part yet.
+pub fn Readout.awaited_replies(self) -> Size { @pending.size }
+
 fn Readout.owes_reply(self) -> Bool { @asked > 0 or @abandoned > 0 }
 
 // Takes the next piece of a reply. Without `has_room`, a reply that has readings is given up.

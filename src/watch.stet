@@ -20,12 +20,15 @@ const idle_round = 5ms
 // How often the account is saved while the run goes on.
 const summary_interval = 1_000_000
 
-// About how much memory a hit takes by the time that it's written, apart from its samples.
+// About how much memory a hit takes by the time that it's written, apart from its samples, and how
+// much a reply does that's awaited or missing.
 const hit_bytes = 128
+const reply_bytes = 64
 
 // With no `length`, the run goes on until it's asked to stop. Once `buffer` bytes of readings are
-// waiting to be written, further ones are dropped. If the hits alone take that much, as when an
-// event never ends, the run stops while it can still write them.
+// waiting to be written, further ones are dropped. If the rest of the events take that much, as
+// when one never ends or they come faster than they can be fetched, the run stops while it can
+// still write them.
 pub data Plan { settings: Settings, design: Design, length: Micros?, buffer: Int }
 
 pub data Outcome { summary: Summary, failed_strings: Size, has_overflowed: Bool }
@@ -103,14 +106,14 @@ pub fn run(plan: Plan, pipes: [Pipes], should_stop: fn() -> Bool) -> Outcome {
       link.hear_replies(edit observatory, now, has_room)
     }
 
-    hits = observatory.held_hits() + Outbox.held_hits()
-    if hits * hit_bytes > plan.buffer and observatory.goes_on_after(now + 1) {
+    // It doesn't go on until now, since the hits that have come meanwhile could add far more.
+    soonest = observatory.earliest_end()
+    if backlog_bytes(observatory) > plan.buffer and observatory.goes_on_after(soonest) {
       has_overflowed = true
+      observatory.stop_at(soonest)
     }
 
-    if should_stop() or has_overflowed or not links.any(link => link.is_open) {
-      observatory.stop_at(now + 1)
-    }
+    if should_stop() or not links.any(link => link.is_open) { observatory.stop_at(now + 1) }
 
     findings = observatory.step(now)
     for edit link in links { link.send_requests(edit observatory, now) }
@@ -131,6 +134,13 @@ pub fn run(plan: Plan, pipes: [Pipes], should_stop: fn() -> Bool) -> Outcome {
 
     wait_for_replies(links)
   }
+}
+
+// What the events that aren't written yet take, apart from their samples.
+fn backlog_bytes(observatory: Observatory) -> Int {
+  hits = observatory.held_hits() + Outbox.held_hits()
+  replies = observatory.awaited_replies() + Outbox.missing_replies()
+  hits * hit_bytes + replies * reply_bytes
 }
 
 fn wait_for_replies(links: [Link]) {

@@ -326,6 +326,23 @@ test "what piles up behind a hung disk is about the buffer's size, whatever it's
   })
 }
 
+test "a run that outgrows the buffer doesn't take on the hits that are still waiting"
+    with scenarios {
+  rig.on_a_machine(() => {
+    // The silent string keeps a second of hits waiting, which would fill the buffer many times.
+    plan = Plan {
+      ..wide,
+      settings: Settings { ..wide.settings, memory: 4_000_000 },
+      design: Design { ..wide.design, memory: 4_000_000 },
+      length: none,
+      buffer: 50_000,
+    }
+
+    written = observe(plan, play: (string, pipes) => if string > 0 { station.serve(string, pipes) })
+    expect written.outcome.has_overflowed and written.outcome.summary.until < 500_000
+  })
+}
+
 test "hits that outgrow the buffer only after the run's end didn't stop it" with scenarios {
   rig.on_a_machine(() => {
     // The events wait for the silent string until after the end, and then reach the disk together.

@@ -3,14 +3,14 @@
 import runs
 
 # The replies add up to about 6 GB a second. Readings are lost, but no notice is, so the events are
-# the same as those of a run with tiny replies. The buffer has room for all the hits, or else the
-# run would rightly stop whenever the disk fell behind.
+# the same as those of a run with tiny replies. The buffer has room for all the hits and missing
+# replies, or else the run would rightly stop whenever the disk fell behind.
 options = "--for 300ms --flashes 20000 --memory 4s"
-runs.finish(runs.start("bulky", options + " --samples 65536 --buffer 4"))
+runs.finish(runs.start("bulky", options + " --samples 65536 --buffer 8"))
 runs.finish(runs.start("tiny", options + " --samples 1"))
 bulky, account = runs.check("bulky")
 tiny, _ = runs.check("tiny")
-assert sum(len(event["hits"]) for event in tiny) * 128 < 4 << 20
+assert sum(len(event["hits"]) * 128 + 8 * 64 for event in tiny) < 8 << 20
 assert account["incomplete_events"] > 0 and account["lost_by_cause"]["unheard"] == 0
 assert [event["hits"] for event in bulky] == [event["hits"] for event in tiny]
 
@@ -23,3 +23,10 @@ endless = runs.start("endless", "--noise 100000 --threshold 1 --samples 1 --buff
 assert "outgrew --buffer" in runs.finish(endless, exit_code=1)
 events, account = runs.check("endless")
 assert len(events) == 1 and events[0]["complete"]
+
+# This calls for 40 million replies a second, so the requests pile up although the events don't last.
+swamped = runs.start("swamped", "--strings 100 --noise 5000 --threshold 1 --window 0s --margin 0s "
+                                "--samples 1 --buffer 8 --memory 40s")
+assert "outgrew --buffer" in runs.finish(swamped, exit_code=1)
+events, account = runs.check("swamped")
+assert len(events) > 1000 and account["lost"] == 0
