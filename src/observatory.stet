@@ -76,6 +76,18 @@ pub type Observatory {
   // The account knows of all the notices that were missed in the time that it has yet to settle.
   claim is_told(@account, @notices)
   claim every pub method except [hear_notice] { @notices.heard == old @notices.heard }
+  // Nothing else can shorten the wait for a string's notices, or move the end of the run.
+  claim every pub method except [step, hear_notice] {
+    every string in 0..@settings.strings {
+      @notices.awaited_from(string) == old @notices.awaited_from(string)
+    }
+  }
+  claim every pub method except [end_string] {
+    every string in 0..@settings.strings {
+      @notices.has_ended(string) == old @notices.has_ended(string)
+    }
+  }
+  claim every pub method except [stop_at] { @end == old @end }
   claim every pub method except [step] {
     @account.settled_until == old @account.settled_until
       and @account.totals.lost == old @account.totals.lost

@@ -11,6 +11,11 @@ pub data CannotStart { reason: LogLine }
 pub type StringProcess { child: exec.Child, pub readonly pipes: Pipes }
 
 pub fn start(string: StringNumber) -> StringProcess {
+  // The string alone has the end of the pipe that it writes replies to.
+  claim if succeeds {
+    last Exec.pipe returned :ok(_, written_to) and Net.close(written_to) called
+  }
+
   (replies, far_replies) = match Exec.pipe() {
     :ok(read_end, write_end) => (read_end, write_end)
     :failed(cause) => fail CannotStart { reason: "string {string}: {cause}" }

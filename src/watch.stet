@@ -59,6 +59,9 @@ pub fn run(plan: Plan, pipes: [Pipes], should_stop: fn() -> Bool) -> Outcome {
   // Replies are never read more often than notices.
   claim before Link.hear_replies(_) { Link.hear_replies.calls.size < Link.hear_notices.calls.size }
 
+  // The output's task is given a turn between any two steps.
+  claim before Observatory.step(_) { wait_for_replies.calls.size == Observatory.step.calls.size }
+
   // No string is blamed for the watcher's own delay. Each round reads the clock once, before any
   // pipe, and judges the strings by that time.
   claim before Receiver.fill(_) { RunClock.now.calls.size == Observatory.step.calls.size + 1 }
@@ -90,6 +93,7 @@ pub fn run(plan: Plan, pipes: [Pipes], should_stop: fn() -> Bool) -> Outcome {
   loop {
     invariant RunClock.now.calls.size == Observatory.step.calls.size
     invariant Outbox.post.calls.size == Observatory.step.calls.size
+    invariant wait_for_replies.calls.size == Observatory.step.calls.size
     invariant Link.hear_replies.calls.size == Link.hear_notices.calls.size
 
     now = clock.now()
@@ -194,6 +198,9 @@ fn Link.hear_replies(edit self, edit observatory: Observatory, now: Micros, has_
 }
 
 fn Link.send_requests(edit self, edit observatory: Observatory, now: Micros) {
+  // No request that could be sent is left for the next round.
+  claim if old @is_open { last Observatory.next_request returned none }
+
   if not @is_open { return }
 
   while observatory.next_request(@string, now) is some(span) { @requests.send(Request { span }) }

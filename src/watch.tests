@@ -413,3 +413,22 @@ test "no string is blamed for the watcher's own delay" with scenarios {
     }
   })
 }
+
+test "other tasks get a turn even if a reply is always waiting" with scenarios {
+  rig.on_a_machine(() => {
+    (near, far) = rig.connect()
+    expect Net.write(far.replies, [0]) is :sent
+    _ = tasks.sleep(5ms)
+    start = Clock.monotonic()
+    _ = tasks.all(
+      () => {
+        for _ in 0..100 { wait_for_replies([Link.new(0, near)]) }
+        expect Clock.monotonic() == start and Net.close called
+      },
+      () => {
+        for _ in 0..10 { _ = tasks.yield_now() }
+        Net.close(far.notices)
+      },
+    )
+  })
+}
