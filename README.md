@@ -42,13 +42,16 @@ notices first and then at most 64 KB of each reply, and never waits for a string
 passes them to src/observatory.stet, which joins the parts that have the rules: notices, trigger,
 readout, event and account. A string is src/station.stet, sensors and light.
 
-On four cores, 86 strings with 1,700 events a second lose nothing. When the disk is behind, the
-watcher takes up to about three times `--buffer` of memory.
+On four cores, 86 strings with 1,700 events a second lose nothing. At the usual settings, 300 strings
+have more events than the watcher can fetch, and the run stops early. When it or the disk can't keep
+up, it takes up to about six times `--buffer` of memory. It can take more while a string stalls, or
+just after it was paused itself, since it then takes on all the notices of that time at once.
 
 ## What's proved
 These are claims of `Observatory.step`, which joins the parts, and of the parts themselves. They
 hold for any notices and replies, in any order and with any timing. A notice is *in time* unless
 that moment was already heard or given up, and a live string gets a quarter of `--memory`.
+They take a string's word for what it saw, and that a reply which it ends has all its readings.
 
 - **Every coincidence is found.** Any hits on the set number of different strings within the window,
   whose notices came in time and which are before the run's end, are all in one event.
@@ -69,9 +72,10 @@ that moment was already heard or given up, and a live string gets a quarter of `
 
 Of the watcher's loop, this much is proved:
 - It hands the output all that each step finds, once, and returns only when the run is finished.
-- It opens and writes no file, and makes no call that waits for one string's pipe. That leaves out
-  its line on standard error when a string dies.
+- It opens and writes no file, prints and logs nothing, and makes no read or write that waits. That
+  its wait between rounds is short, whatever the strings do, is only tested.
 - It reads replies no more often than notices, and at most 64 KB at a time from a pipe that's open.
+  It never waits for the rest of a message once it has more than 128 KB of it.
 - Each round reads the clock before any pipe, and judges the strings by that time.
 
 ## What's checked as it runs
@@ -84,7 +88,9 @@ The proofs begin at a decoded notice or reply, and end where findings are handed
 these are only tested:
 - that the options become the settings, and that messages cross the pipes unchanged
 - that what's handed to the output reaches the three files, even with disk faults and a power cut
-- that a slow disk or a bulky reply doesn't hold up the notices, and that a run gets to its end
+- that a slow disk, a bulky reply, a full standard error or a string that comes back from a stall
+  doesn't hold up the notices, and that a run gets to its end
+- that all a string sent before it died is read
 - that a string whose notices fit in its pipe isn't blamed for the watcher's own delay
 - `--buffer`, the signals, the exit codes and the simulated strings
 
@@ -92,5 +98,5 @@ The tests compare with slow models, and have strings that stall, drop notices an
 that hangs. The scripts in test/ signal and overload the real processes, and check that they find
 every coincidence by the rule on their command line. The scripts need Python 3.
 
-Nothing checks that events are encoded on another thread, or that the watcher gives the output a
-turn while replies pour in. Without those, an overloaded run could lose more time.
+Nothing checks that events are encoded on another thread. Without that, an overloaded run could lose
+more time.

@@ -63,8 +63,9 @@ pub fn create(folder: Path) {
     if io.exists("{folder}/{name}") { fail io.error("{folder}/{name}", :exists) }
   }
 
-  // Of two runs that get this far together, only one can save the first file.
   io.make_folders(folder)
+
+  // Of two runs that get this far together, only one can save this.
   io.save_new("{folder}/events.jsonl", "")
   io.save_new("{folder}/lost.jsonl", "")
 }

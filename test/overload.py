@@ -24,7 +24,7 @@ assert "outgrew --buffer" in runs.finish(endless, exit_code=1)
 events, account = runs.check("endless")
 assert len(events) == 1 and events[0]["complete"]
 
-# This calls for 40 million replies a second, so the requests pile up although the events don't last.
+# This calls for 40 million replies a second, so requests pile up though each event is short.
 swamped = runs.start("swamped", "--strings 100 --noise 5000 --threshold 1 --window 0s --margin 0s "
                                 "--samples 1 --buffer 8 --memory 40s")
 assert "outgrew --buffer" in runs.finish(swamped, exit_code=1)
