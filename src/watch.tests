@@ -282,6 +282,21 @@ test "a hung disk stops the run once its hits outgrow the buffer, and they're wr
   })
 }
 
+test "a disk that hangs for a while doesn't end the run" with scenarios {
+  rig.on_a_machine(() => {
+    plan = Plan {
+      ..one_second,
+      design: Design { ..one_second.design, samples: 1 },
+      buffer: 10 * 128,
+    }
+
+    written =
+      observe(plan, disk_stall: 600ms, play: (string, pipes) => station.serve(string, pipes))
+    expect written.outcome.summary.until == 1_000_000
+    expect written.events.any(found => found.complete and found.span.start > 700_000)
+  })
+}
+
 // Each hit is an event, for which all 30 strings are asked.
 const wide = Plan {
   settings: Settings {
