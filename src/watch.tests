@@ -12,6 +12,7 @@ import ./model
 import ./output { Tray }
 import ./readout { Reading }
 import ./rig
+import ./summary { LostLine }
 import ./timeline { Hit, Span }
 import ./trigger { Rule }
 
@@ -25,7 +26,7 @@ const one_second = Plan {
   buffer: 1 << 20,
 }
 
-data Written { outcome: Outcome, events: List<Event>, alerts: List<Alert> }
+data Written { outcome: Outcome, events: List<Event>, periods: List<LostLine>, alerts: List<Alert> }
 
 // `play` is each string's process. The disk hangs for the first `disk_stall`, and a call that
 // meets it then doesn't return.
@@ -55,9 +56,10 @@ fn observe(
     )
 
     events = io.read_text("run/events.jsonl").lines().map(line => json.decode<Event>(line))
+    periods = io.read_text("run/lost.jsonl").lines().map(line => json.decode<LostLine>(line))
     saved = json.decode<Summary>(io.read("run/account.json"))
     expect saved == outcome.summary and saved.finished and saved.events == events.size
-    Written { outcome, events, alerts: queue.drain(alerts.waiting) }
+    Written { outcome, events, periods, alerts: queue.drain(alerts.waiting) }
   }
 }
 
@@ -65,14 +67,15 @@ fn serve_for(time: Duration, string: StringNumber, pipes: Pipes) {
   _ = tasks.within(time, () => station.serve(string, pipes))
 }
 
-// The events should be just what the simulated light calls for, each with all its readings.
-fn Written.expect_everything(self, plan: Plan) {
+// The events should be just what the simulated light outside the lost periods calls for, each with
+// all its readings.
+fn Written.expect_all_but_the_lost(self, plan: Plan) {
   end = @outcome.summary.until
   var hits = List<Hit>()
   for string in 0..plan.settings.strings {
     for frame in 0..=end / light.frame_length {
       for pulse in plan.design.light.pulses(string, frame) {
-        if pulse.time < end { hits.push(Hit { string, time: pulse.time }) }
+        if @has_observed(pulse.time) { hits.push(Hit { string, time: pulse.time }) }
       }
     }
   }
@@ -82,11 +85,20 @@ fn Written.expect_everything(self, plan: Plan) {
   expect @events.map(found => (found.span, found.hits))
     == model.events(hits, plan.settings.rule, end)
   for found in @events {
-    read = found.readings.map(reading => Hit { string: reading.string, time: reading.time })
+    read = found.readings
+      .filter(reading => @has_observed(reading.time))
+      .map(reading => Hit { string: reading.string, time: reading.time })
     expect found.complete and read.sorted_by(hit => hit.time) == found.hits
     expect found.readings.all(reading => reading.samples.size == plan.design.samples)
   }
+}
 
+fn Written.has_observed(self, time: Micros) -> Bool {
+  time < @outcome.summary.until and not @periods.any(period => period.span.has(time))
+}
+
+fn Written.expect_everything(self, plan: Plan) {
+  @expect_all_but_the_lost(plan)
   expect @outcome.summary.lost == 0 and @outcome.failed_strings == 0
 }
 
@@ -294,6 +306,42 @@ test "a disk that hangs for a while doesn't end the run" with scenarios {
       observe(plan, disk_stall: 600ms, play: (string, pipes) => station.serve(string, pipes))
     expect written.outcome.summary.until == 1_000_000
     expect written.events.any(found => found.complete and found.span.start > 700_000)
+  })
+}
+
+type Few = Int where 1 <= it <= 3
+type Scale = Int where 0 <= it <= 7
+
+// With the widest margins an event never ends, or the hits that are kept for one fill the buffer.
+test "whatever overloads a run, it costs only the time that the account gives as lost" (
+  threshold: Few,
+  margin: Scale,
+  buffer: Scale,
+  disk_stall: Scale,
+) with scenarios {
+  rig.on_a_machine(() => {
+    plan = Plan {
+      ..one_second,
+      settings: Settings {
+        ..one_second.settings,
+        rule: Rule { ..rule, threshold, margin: 100 << margin },
+      },
+      design: Design { ..one_second.design, samples: 1 },
+      buffer: 3000 + 1000 * buffer,
+    }
+
+    written = observe(
+      plan,
+      disk_stall: 100ms * disk_stall,
+      play: (string, pipes) => station.serve(string, pipes),
+    )
+    expect written.outcome.summary.until == 1_000_000
+    written.expect_all_but_the_lost(plan)
+
+    // While the disk works, it's never blind for long.
+    for period in written.periods {
+      expect period.span.end < max(period.span.start, 100_000 * disk_stall) + 60_000
+    }
   })
 }
 
