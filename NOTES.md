@@ -1,30 +1,17 @@
 # Notes
 
 ## Open questions about the spec
-- **Is time lost when one string is out, or only when no event could be seen?** The account gives
-  both. `lost` counts time in which any string's notices or requested readings are missing.
-  `blind` counts the part of it in which fewer strings were heard than an event needs.
-- **Should a string that dies be started again?** The spec doesn't say so, and it isn't. The run
-  goes on without it, the rest of its time is lost, and every later event is incomplete.
-- **Should a run that outgrows `--buffer` stop, or go blind for a while?** It stops. It could
-  instead drop notices until it has caught up, count that time as lost, and go on.
-- **Should what waits for a stalled string count against `--buffer`?** The other strings' notices,
-  and the events' hits and finished replies, don't count until that string answers or is given up.
-  So only `--memory` bounds them: 9 s of 5 million hits a second take about 500 MB. If the string
-  comes back and they're over the buffer, the run stops. The alternative is to give the string up
-  sooner.
-- **Should a string keep more notices while the watcher is paused?** It drops them once its pipe and
-  64 KB more are full, which takes 10 s at the usual rates and 0.3 s at the highest, whatever
-  `--memory` is. That time is lost as `unheard`, though the string wasn't at fault.
+None.
 
 ## Rules that must always hold
 1. Every event has hits on the set number of different strings within the window, and every such
-   coincidence among the notices that came in time is in an event.
+   coincidence is in an event, or has a hit in time that the account gives as lost for that string.
 2. No hit belongs to two events.
 3. An event that's missing any requested reply is marked incomplete, and no other is.
 4. All lost time is in the account, and overlapping periods are counted only once.
 5. The readings that will be overwritten soonest are asked for first.
 6. Nothing holds up the notices: not a bulky reply, a stalled string or a slow disk.
+7. Overload never ends a run, and once it has passed, the run observes again.
 
 ## Other rules
 - The window includes both its ends: with a window of 5 µs, hits at 100 and 105 coincide.
@@ -40,13 +27,17 @@
 - A string has to begin a reply before `--memory` has passed, and then has as long again to finish.
   Once that first deadline has passed, a silence of a quarter of `--memory` ends the wait.
 - A string that sends something garbled is treated as dead. What a dead string had sent still
-  counts, unless it was garbled. The run ends when no string is left.
-- The run also stops early if the events that are waiting to be written outgrow `--buffer`, at 128
-  bytes a hit and 64 for each reply that's awaited or missing. An event that never ends does that,
-  as do a hung disk and more events than the machine can fetch, even from a pause of the watcher.
-  The run then ends at the time up to which it has looked for coincidences, and everything before
-  that is written. Events that outgrow it only after the run's end haven't stopped it, so that run
-  exits as usual.
+  counts, unless it was garbled. It isn't started again, and the run ends when no string is left.
+- A run goes blind when the events that are waiting outgrow `--buffer`, and looks again as soon as
+  they're down to half of it. A hit counts as 128 bytes while its event may still grow, and again
+  once its replies have come. A reply that's awaited or missing counts as 64. The notices, hits and
+  finished replies that wait for a stalled string aren't counted.
+- Skipped time is like time in which no string was heard. An event's margins may reach into it, or
+  right across it, and the event then has the readings of that time without their hits.
+- A run that's blind when `--for` runs out or a signal comes stays blind to its end. Events that
+  outgrow `--buffer` only once all the run's time has been looked at cost nothing.
+- While the watcher is paused, a string drops its notices once its pipe and 64 KB more are full.
+  That takes 10 s at the usual rates and 0.3 s at the highest, and the time is lost as `unheard`.
 - A folder that has any of the three files of an earlier run is refused, and left as it was.
 - Signals only end the watching. Once that's over, even the first one kills a run that's still
   writing.

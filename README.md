@@ -16,8 +16,8 @@ Without `--for`, it runs until Ctrl-C, SIGTERM or SIGHUP, and then finishes the 
     kill -STOP $string; sleep 2; kill -CONT $string
     wait; cat night2/lost.jsonl
 
-It exits with 0 after a normal run, even if time was lost. It exits with 1 if a string died or the
-run had to stop early, 2 if it couldn't start, and 3 if it couldn't write its output.
+It exits with 0 after a normal run, even if time was lost. It exits with 1 if a string died, 2 if
+it couldn't start, and 3 if it couldn't write its output.
 
 ## What it writes
 Times are microseconds since the run began, and a span includes its start but not its end.
@@ -35,6 +35,7 @@ Times are microseconds since the run began, and a span includes its start but no
 | `overwritten` | The string no longer had the readings |
 | `unanswered` | The string didn't finish its reply |
 | `no_room` | `--buffer` was full of readings that were waiting to be written |
+| `overloaded` | The events that were waiting had outgrown `--buffer`, so no coincidences were looked for |
 
 ## How it works
 Each string has three pipes, for requests, notices and replies. One loop (src/watch.stet) reads the
@@ -43,19 +44,21 @@ passes them to src/observatory.stet, which joins the parts that have the rules: 
 readout, event and account. A string is src/station.stet, sensors and light.
 
 On four cores, 86 strings with 1,700 events a second lose nothing. At the usual settings, 300 strings
-have more events than the watcher can fetch, and the run stops early. When it or the disk can't keep
-up, it takes up to about six times `--buffer` of memory. It can take more while a string stalls, or
-just after it was paused itself, since it then takes on all the notices of that time at once.
+have more events than the watcher can fetch. When it or the disk can't keep up, the run goes blind
+until the events that are waiting are down to half of `--buffer`, and says so on standard error the
+first time. It takes up to about six times `--buffer` of memory. It can take more while a string
+stalls, or just after it was paused itself, since it then takes on all the notices of that time.
 
 ## What's proved
 These are claims of `Observatory.step`, which joins the parts, and of the parts themselves. They
 hold for any notices and replies, in any order and with any timing. A notice is *in time* unless
 that moment was already heard or given up, and a live string gets a quarter of `--memory`.
-They take a string's word for what it saw, and that a reply which it ends has all its readings.
+They take a string's word for what it saw, and that a reply which it ends has all its readings. A
+hit is *seen* if its notice came in time, and that time wasn't skipped for an overload.
 
 - **Every coincidence is found.** Any hits on the set number of different strings within the window,
-  whose notices came in time and which are before the run's end, are all in one event.
-- **Every event has a coincidence,** and exactly the hits in its span whose notices came in time.
+  which were seen and are before the run's end, are all in one event.
+- **Every event has a coincidence,** and exactly the hits in its span that were seen.
   That a span has the right margins, and merges just the windows that overlap, is only tested.
 - **No hit belongs to two events.** No two events of a run overlap, and an event's hits and readings
   are all inside its span.
@@ -64,10 +67,10 @@ They take a string's word for what it saw, and that a reply which it ends has al
   exactly when it lists nothing. That a reply is only given up when it has to be, and that all of
   its readings are kept, is only tested.
 - **Every loss reaches the account, and is counted once.** `lost` is exactly the number of
-  microseconds for which some string's notice didn't come in time, or an event lists a reply as
-  missing. The periods cover exactly those microseconds, and a finished run's account reaches its
-  end. Only tested are `blind`, the totals by string and by cause, the strings and causes that a
-  period names, and that periods never overlap or touch.
+  microseconds that were skipped, or for which some string's notice didn't come in time or an event
+  lists a reply as missing. The periods cover exactly those microseconds, and a finished run's
+  account reaches its end. Only tested are `blind`, the totals by string and by cause, the strings
+  and causes that a period names, and that periods never overlap or touch.
 - **Of a string's waiting requests, the one that's sent next has the oldest readings.**
 
 Of the watcher's loop, this much is proved:

@@ -8,6 +8,7 @@ pub table Cause | loses_notices: Bool {
   overwritten   | false  // The readings were gone before they could be asked for.
   unanswered    | false  // The string didn't finish its reply.
   no_room       | false  // Too many readings were already waiting to be written.
+  overloaded    | true   // Too many events were waiting, so no coincidences were looked for.
 }
 
 pub data Loss { string: StringNumber, cause: Cause, span: Span }

@@ -68,7 +68,7 @@ test "the account agrees with a look at each microsecond" (steps: List<Step>, sp
     var unheard = 0
     for string in 0..=2 {
       causes = current.filter(loss => loss.string == string).map(loss => loss.cause)
-      if causes.has(:unheard) or causes.has(:ended) { unheard += 1 }
+      if causes.has(:unheard) or causes.has(:ended) or causes.has(:overloaded) { unheard += 1 }
       if causes.is_empty() { continue }
       totals.by_string.increment(string)
       period.strings.add(string)

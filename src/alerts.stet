@@ -1,4 +1,4 @@
-// Says on standard error which strings have failed. That's done by a thread of its own, since a
+// Says on standard error what has gone wrong in a run. That's done by a thread of its own, since a
 // line blocks its whole thread for as long as nobody reads it.
 import cores
 import queue { Queue, Request, Response }
@@ -10,18 +10,18 @@ pub table Fault  | message: LogLine {
   garbled_reply  | "sent a garbled reply"
 }
 
-pub data Alert { string: StringNumber, fault: Fault }
+pub type Alert = failed(string: StringNumber, fault: Fault) | overloaded
 
 pub locked port Alerts = Queue<Alert> { handle }
 locked port Writer = cores.Crew<()>
 
-pub fn new_queue(strings: Size) -> Queue<Alert> { Queue<Alert>.new(strings) }
+pub fn new_queue(strings: Size) -> Queue<Alert> { Queue<Alert>.new(strings + 1) }
 
 pub fn waiting(take request: Request<Alert>) -> Response<Alert> { Alerts.handle(request) }
 
-// This never waits, since the queue has room for every string.
-pub fn post(string: StringNumber, fault: Fault) {
-  if not queue.try_put(waiting, Alert { string, fault }) { panic("a string fails only once") }
+// This never waits, since the queue has room for every string's failure and for an overload.
+pub fn post(alert: Alert) {
+  if not queue.try_put(waiting, alert) { panic("each alert is posted only once") }
 }
 
 // Writes the alerts that `body` posts, and returns once they've all been written.
@@ -43,6 +43,9 @@ pub fn write_during<R: Copy + Owned, E: Copy>(body: concurrent fn() -> R fails E
 
 fn write_all() {
   while queue.pop(waiting) is :ok(alert) {
-    Log.line("flash: string {alert.string} {alert.fault.message}")
+    match alert {
+      :failed(string, fault) => Log.line("flash: string {string} {fault.message}")
+      :overloaded => Log.line("flash: overloaded, so some time goes unobserved")
+    }
   }
 }

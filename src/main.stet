@@ -48,18 +48,13 @@ fn observe(folder: Path, plan: Plan) -> u8 {
 }
 
 fn report(outcome: Outcome) -> u8 {
-  var code: u8 = if outcome.failed_strings > 0 { 1 } else { 0 }
-  if outcome.has_overflowed {
-    code = io.report(1, "flash: stopped, since the events waiting to be written outgrew --buffer")
-  }
-
   // The reader may have gone with the signal that ended the run, which is no failure. A terminal
   // that has been closed gives `other`.
   io.write_stdout("{outcome.summary.headline()}\n") catch e {
     if e.reason is not :closed | :other { return io.report(3, "flash: output was lost: {e}") }
   }
 
-  code
+  if outcome.failed_strings > 0 { 1 } else { 0 }
 }
 
 fn play_string(number: StringNumber) -> u8 {

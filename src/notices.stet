@@ -95,6 +95,7 @@ pub type Notices {
   feeds: List<Feed>,
   pub readonly heard: ProofOnly<Heard> = proof_only(Heard {}),
   pub readonly taken_until: ProofOnly<Micros> = proof_only(0),
+  pub readonly skipped: ProofOnly<List<Span>> = proof_only([]),
 } where feeds.size > 0
   // A hit that came in time is kept until it's taken.
   claim every hit: Hit {
@@ -103,6 +104,7 @@ pub type Notices {
   }
   claim every hit in @heard.hits { hit.time >= 0 }
   claim every feed in @feeds { 0 <= @taken_until <= feed.known_until }
+  claim every span in @skipped { span.end <= @taken_until }
   claim every seen in @heard.watched {
     @feeds.get(seen.string) is some(feed) and seen.end <= feed.known_until
   }
@@ -116,9 +118,19 @@ pub spec fn Notices.awaited_from(self, string: Int) -> Int {
   @feeds.get(string)?.known_until else 0
 }
 
-// Whether some string's notice of this time hasn't come, and is no longer awaited.
+pub spec fn Notices.has_skipped(self, time: Int) -> Bool {
+  any span in @skipped { span.start <= time < span.end }
+}
+
+// Whether a hit's notice came in time, and its time hasn't been skipped.
+pub spec fn Notices.has_seen(self, hit: Hit) -> Bool {
+  @heard.hits.has(hit) and not @has_skipped(hit.time)
+}
+
+// Whether this time was skipped, or some string's notice of it hasn't come and is no longer
+// awaited.
 pub spec fn Notices.has_missed(self, time: Int) -> Bool {
-  any string in 0..@feeds.size {
+  @has_skipped(time) or any string in 0..@feeds.size {
     0 <= time < @feeds[string].known_until and not @heard.covers(string, time)
   }
 }
@@ -206,4 +218,25 @@ pub fn Notices.take_before(edit self, end: Micros) -> List<Hit> {
   @taken_until = proof_only(max(@taken_until, end))
   hits.sort_by_int(hit => hit.time)
   hits
+}
+
+// Drops the hits of the span that's next to be taken, and returns it as lost for every string.
+pub fn Notices.skip(edit self, span: Span) -> List<Loss> {
+  proved require span.start == @taken_until
+  proved require every string in 0..@strings() { span.end <= @awaited_from(string) }
+  claim @skipped == old @skipped + [span] and @taken_until == span.end
+  claim result.size == @strings() and @strings() == old @strings()
+  claim every string, loss in result { loss == Loss { string, cause: :overloaded, span } }
+  claim every time: Micros {
+    @has_missed(time) == ((old self).has_missed(time) or is_lost(result, time))
+  }
+
+  claim every string in 0..@strings() {
+    @has_ended(string) == old @has_ended(string)
+      and @awaited_from(string) == old @awaited_from(string)
+  }
+
+  _ = @take_before(span.end)
+  @skipped = proof_only(@skipped + [span])
+  List.filled_by(@feeds.size, string => Loss { string, cause: :overloaded, span })
 }

@@ -3,6 +3,7 @@
 part proofs/observatory
 
 import ./account { Account, Period, is_listed, is_lost, lost_time }
+import ./backlog { Buffer }
 import ./event { Event }
 import ./heard { Heard }
 import ./notices { Notice, Notices }
@@ -55,15 +56,18 @@ pub type Observatory {
   has_reached_end: Bool = false,
   // How far the trigger was behind the clock after the last step.
   lag: Micros = 0,
+  // While too much is waiting, time is skipped, as if no string had been heard.
+  is_overloaded: Bool = false,
+  pub readonly has_skipped: Bool = false,
   pub readonly account: Account,
   pub readonly event_count: Int = 0,
   pub readonly incomplete_count: Int = 0,
 }
   claim @trigger.rule == @settings.rule and @notices.strings() == @settings.strings
   claim @fetcher.readouts.size == @settings.strings and @notices.patience == @settings.memory / 4
-  // The trigger has had every hit that was heard, as far as the notices have been taken.
+  // The trigger has had every hit that was seen, as far as the notices have been taken.
   claim every hit: Hit {
-    @trigger.added.has(hit) == (@notices.heard.hits.has(hit) and hit.time < @notices.taken_until)
+    @trigger.added.has(hit) == (@notices.has_seen(hit) and hit.time < @notices.taken_until)
   }
   claim if @has_reached_end {
     @end == @notices.taken_until
@@ -107,19 +111,20 @@ spec fn has_all(found: Event, hits: [Hit]) -> Bool {
   every hit in hits { found.hits.has(hit) }
 }
 
-// Whether an event has a coincidence, and exactly the hits that were heard in its span.
+// Whether an event has a coincidence, and exactly the hits that were seen in its span.
 spec fn Observatory.bears_out(self, found: Event) -> Bool {
   is_coincidence(found.coincidence, @settings.rule)
     and has_all(found, found.coincidence)
     and every hit: Hit {
-      found.hits.has(hit) == (@notices.heard.hits.has(hit) and found.span.has(hit.time))
+      found.hits.has(hit) == (@notices.has_seen(hit) and found.span.has(hit.time))
     }
 }
 
-// Whether `group` is a coincidence among the hits that were heard before the end of the run, and
+// Whether `group` is a coincidence among the hits that were seen before the end of the run, and
 // has a hit in the time from `from` on that's settled.
-spec fn Observatory.has_heard_coincidence(self, group: [Hit], from: Int) -> Bool {
+spec fn Observatory.has_seen_coincidence(self, group: [Hit], from: Int) -> Bool {
   is_coincidence_among(group, @notices.heard.hits, @settings.rule)
+    and (every hit in group { not @notices.has_skipped(hit.time) })
     and (every hit in group { @end is not some(end) or hit.time < end })
     and any hit in group { from <= hit.time < @account.settled_until }
 }
@@ -127,7 +132,7 @@ spec fn Observatory.has_heard_coincidence(self, group: [Hit], from: Int) -> Bool
 // Whether each of those coincidences is wholly in one of the events.
 spec fn Observatory.has_found_all(self, events: [Event], from: Int) -> Bool {
   every group: List<Hit> {
-    if @has_heard_coincidence(group, from) {
+    if @has_seen_coincidence(group, from) {
       any found in events { has_all(found, group) }
     }
   }
@@ -218,7 +223,7 @@ pub fn Observatory.stop_at(edit self, end: Micros) {
   if @goes_on_after(end) { @end = end }
 }
 
-pub fn Observatory.goes_on_after(self, time: Micros) -> Bool { @end is not some(end) or time < end }
+fn Observatory.goes_on_after(self, time: Micros) -> Bool { @end is not some(end) or time < end }
 
 // Whether the run has ended, and all its findings have been returned.
 pub fn Observatory.is_done(self) -> Bool { @has_reached_end and @fetcher.candidates.is_empty() }
@@ -226,20 +231,16 @@ pub fn Observatory.is_done(self) -> Bool { @has_reached_end and @fetcher.candida
 // The size of the readings that have come but aren't in an event yet.
 pub fn Observatory.held_bytes(self) -> Int { @fetcher.readouts.sum(readout => readout.held_bytes) }
 
-// How many hits may yet be part of an event that isn't over.
-pub fn Observatory.held_hits(self) -> Size { @trigger.held_hits() }
-
-// How many replies are still to be asked for or to come.
-pub fn Observatory.awaited_replies(self) -> Int {
-  @fetcher.readouts.sum(readout => readout.awaited_replies())
+// What the output has, the hits that may yet be part of an event that isn't over, and the replies
+// that are still to be asked for or to come.
+fn Observatory.waiting_bytes(self, buffer: Buffer) -> Int {
+  replies = @fetcher.readouts.sum(readout => readout.awaited_replies())
+  buffer.at_output + backlog.bytes(@trigger.held_hits(), replies)
 }
-
-// The first time at which the run could be ended.
-pub fn Observatory.earliest_end(self) -> Micros { @trigger.now + 1 }
 
 // Acts on what has been heard. Pass it all that had arrived by `now` first, so that no string is
 // blamed for a delay of this program's own.
-pub fn Observatory.step(edit self, now: Micros) -> Findings {
+pub fn Observatory.step(edit self, now: Micros, buffer: Buffer) -> Findings {
   spec from = old @account.settled_until
 
   // Each step settles the time after the last one's, and its events lie apart in that time. So no
@@ -269,6 +270,12 @@ pub fn Observatory.step(edit self, now: Micros) -> Findings {
 
   if not @has_reached_end {
     @account.add_all(@notices.give_up(now))
+
+    // A run that's blind when its end comes stays so, though its last notices are still to come.
+    waiting = @waiting_bytes(buffer)
+    if waiting <= buffer.size / 2 and @goes_on_after(now + 1) { @is_overloaded = false }
+    if waiting > buffer.size { @is_overloaded = true }
+
     @find_candidates(min(@notices.horizon(), now - max(@lag - catch_up, 0)))
     @lag = now - @trigger.now
   }
@@ -315,6 +322,11 @@ fn Observatory.find_candidates(edit self, horizon: Micros) {
   proved require not @has_reached_end
 
   until = min(horizon, @end else horizon)
+  if @is_overloaded and @trigger.now < until {
+    @account.add_all(@notices.skip(Span { start: @trigger.now, end: until }))
+    @has_skipped = true
+  }
+
   hits = @notices.take_before(until)
   for at, hit in hits {
     invariant @trigger.added == old @trigger.added + hits[..at] and @trigger.rule == @settings.rule

@@ -6,6 +6,7 @@ import ./timeline { Hit }
 const string_count = 3
 const memory = 40
 const patience = 10
+const roomy = Buffer { size: 1 << 30, at_output: 0 }
 
 // A string that sends only when the test says so, and remembers what really happened.
 type Puppet {
@@ -23,6 +24,10 @@ type Stage {
   puppets: List<Puppet> = List.filled(string_count, Puppet {}),
   now: Int = 0,
   findings: Findings = Findings {},
+  buffer: Buffer = roomy,
+  // Whether the test has overloaded it, and the microseconds that it should have skipped for that.
+  is_blind: Bool = false,
+  skipped: Set<Int> = Set(),
 }
 
 fn Stage.new(rule: Rule) -> Stage {
@@ -33,7 +38,12 @@ fn Stage.hit(edit self, string: Size) { @puppets[string].times.push_unique(@now)
 
 // Steps the observatory at the present time, and then moves the clock on.
 fn Stage.pass(edit self, time: Int) {
-  found = @observatory.step(@now)
+  from = copy @observatory.trigger.now
+  found = @observatory.step(@now, @buffer)
+  if @is_blind {
+    for skipped in from..@observatory.trigger.now { @skipped.add(skipped) }
+  }
+
   @findings.events.extend(found.events)
   @findings.periods.extend(found.periods)
   for string, edit puppet in @puppets {
@@ -144,7 +154,7 @@ fn Steady.pass(edit self, ms: Int, strings: [Size]) -> Int {
   }
 
   before = @observatory.fetcher.candidates.size
-  _ = @observatory.step(@now)
+  _ = @observatory.step(@now, roomy)
   @observatory.fetcher.candidates.size - before
 }
 
@@ -226,6 +236,54 @@ test "after that deadline, a string that was replying may be silent for a quarte
   expect stage.findings.events[0].missing.map(loss => loss.span.start) == [20]
 }
 
+// Every string keeps up, while the output has this much of a buffer of 10,000 bytes.
+fn Stage.pass_loaded(edit self, until: Int, at_output: Int) {
+  @buffer = Buffer { size: 10_000, at_output }
+  while @now < until {
+    @now += 1
+    @serve([0, 1, 2])
+    @pass(0)
+  }
+}
+
+test "it's blind from when the buffer is outgrown until it's down to half, any number of times" {
+  var stage = Stage.new(two_in_three)
+  for at, at_output in [10_000, 10_001, 5001, 5000, 10_000, 10_001, 0] {
+    stage.pass_loaded(until: 10 * at + 10, at_output)
+  }
+
+  _ = stage.finish([0, 1, 2])
+  expect stage.findings.periods == [(10, 30), (50, 60)].map(((start, end)) => Period {
+    span: Span { start, end },
+    strings: Set.of([0, 1, 2]),
+    causes: Set.of([account.Cause.overloaded]),
+  })
+
+  expect stage.observatory.account.totals.blind == 30
+}
+
+test "an event's margins reach into skipped time, and have its readings but not its hits" {
+  var stage = Stage.new(two_in_three)
+  for (until, at_output) in [(19, 0), (20, 0), (39, 10_001), (40, 10_001)] {
+    stage.pass_loaded(until, at_output)
+    for string in 0..2 { stage.hit(string) }
+  }
+
+  stage.pass_loaded(until: 60, at_output: 0)
+  events = stage.findings.events
+  expect events.map(found => (found.span.start, found.span.end)) == [(14, 22), (35, 43)]
+  expect events.all(found => found.complete and found.hits.size == 2 and found.readings.size == 4)
+}
+
+test "a run that's blind when it's stopped is blind to its end, even if the overload then passes" {
+  var stage = Stage.new(two_in_three)
+  stage.pass_loaded(until: 10, at_output: 10_001)
+  stage.pass(5)
+  stage.buffer.at_output = 0
+  end = stage.finish([0, 1, 2])
+  expect stage.findings.periods.map(period => period.span) == [Span { start: 0, end }]
+}
+
 type Which = Int where 0 <= it < 3
 type Gap = Int where 1 <= it <= 6
 
@@ -239,6 +297,9 @@ type Step =
   | drop_notice(Which)
   | answer(Which, has_room: Bool)
   | die(Which)
+  | overload
+  | ease
+  | recover
 
 fn Stage.play(edit self, step: Step) {
   match step {
@@ -254,12 +315,24 @@ fn Stage.play(edit self, step: Step) {
       @puppets[string].has_ended = true
       @observatory.end_string(string)
     }
+    :overload => {
+      @buffer.at_output = @buffer.size + 1
+      @is_blind = true
+      @pass(0)
+    }
+    :ease => @buffer.at_output = @buffer.size / 2 + 1
+    :recover => {
+      @buffer.at_output = 0
+      @is_blind = false
+      @pass(0)
+    }
   }
 }
 
 fn Stage.expect_rules(self, rule: Rule, end: Int) {
   var heard = List<Hit>()
   for time in 0..end {
+    if @skipped.has(time) { continue }
     for string, puppet in @puppets {
       if puppet.times.has(time) and puppet.heard.has(time) { heard.push(Hit { string, time }) }
     }
@@ -284,13 +357,16 @@ fn Stage.expect_rules(self, rule: Rule, end: Int) {
 
   var lost = 0
   for time in 0..end {
-    is_lost = @puppets.any(puppet => not puppet.heard.has(time))
+    is_lost = @skipped.has(time)
+      or @puppets.any(puppet => not puppet.heard.has(time))
       or events.any(found => found.missing.any(loss => loss.span.has(time)))
     expect @findings.periods.count(period => period.span.has(time)) == if is_lost { 1 } else { 0 }
     if is_lost { lost += 1 }
   }
 
   expect @observatory.account.totals.lost == lost and @observatory.account.settled_until == end
+  expect (@observatory.account.totals.by_cause.get(:overloaded) else 0)
+    == @skipped.count(time => time < end)
   expect @observatory.incomplete_count == events.count(found => not found.complete)
   expect @observatory.held_bytes() == 0
 }

@@ -1,6 +1,7 @@
 import sim
 import system { FakeDisk }
 import ./account { Period }
+import ./backlog { Buffer }
 import ./notices { Notice }
 import ./observatory { Observatory, Settings }
 import ./readout { Reading }
@@ -13,16 +14,17 @@ with Outbox = Tray.new(), Fs, Disk, FileInfo, FileControl = FakeDisk.new()
 fn post_a_short_run() {
   rule = Rule { threshold: 2, window: 2, margin: 1 }
   var observatory = Observatory.new(Settings { strings: 2, rule, memory: 1000 })
+  buffer = Buffer { size: 1 << 20, at_output: 0 }
   observatory.stop_at(100)
   observatory.hear_notice(0, Notice { span: Span { start: 0, end: 100 }, times: [10] })
   observatory.hear_notice(1, Notice { span: Span { start: 0, end: 60 }, times: [11] })
-  Outbox.post(observatory.step(100), Summary.of(observatory, Moment.epoch()))
+  Outbox.post(observatory.step(100, buffer), Summary.of(observatory, Moment.epoch()))
 
   span = observatory.next_request(0, 100) else panic("there's an event")
   observatory.hear_reply(0, :reading(Reading { time: 10, samples: [1, 2, 3] }), 100, has_room: true)
   observatory.hear_reply(0, :done(span), 100, has_room: true)
   observatory.end_string(1)
-  Outbox.post(observatory.step(100), Summary.of(observatory, Moment.epoch()))
+  Outbox.post(observatory.step(100, buffer), Summary.of(observatory, Moment.epoch()))
 }
 
 test "a run's three files" {
@@ -51,7 +53,7 @@ test "a run's three files" {
   expect account.words().list().join("")
     == `{"began":"1970-01-01T00:00:00.000Z","until":100,"finished":true,"events":1,`
       + `"incomplete_events":1,"lost":45,"blind":40,"lost_by_cause":{"unheard":0,"ended":40,`
-      + `"overwritten":0,"unanswered":5,"no_room":0},"lost_by_string":[0,45],`
+      + `"overwritten":0,"unanswered":5,"no_room":0,"overloaded":0},"lost_by_string":[0,45],`
       + `"settings":{"strings":2,"rule":{"threshold":2,"window":2,"margin":1},"memory":1000}}`
   expect json.decode<Summary>(account).headline()
     == "1 event (1 incomplete) in 0.1ms; lost 0.045ms, blind for 0.04ms"

@@ -4,6 +4,7 @@
 import tasks
 import unix
 import ./alerts { Fault }
+import ./backlog { Buffer }
 import ./notices { Notice }
 import ./observatory { Observatory, Settings }
 import ./output { Outbox }
@@ -20,18 +21,13 @@ const idle_round = 5ms
 // How often the account is saved while the run goes on.
 const summary_interval = 1_000_000
 
-// About how much memory a hit takes by the time that it's written, apart from its samples, and how
-// much a reply does that's awaited or missing.
-const hit_bytes = 128
-const reply_bytes = 64
-
 // With no `length`, the run goes on until it's asked to stop. Once `buffer` bytes of readings are
 // waiting to be written, further ones are dropped. If the rest of the events take that much, as
-// when one never ends or they come faster than they can be fetched, the run stops while it can
-// still write them.
+// when one never ends or they come faster than they can be fetched, the run goes blind until
+// they take half as much.
 pub data Plan { settings: Settings, design: Design, length: Micros?, buffer: Int }
 
-pub data Outcome { summary: Summary, failed_strings: Size, has_overflowed: Bool }
+pub data Outcome { summary: Summary, failed_strings: Size }
 
 type Link {
   string: StringNumber,
@@ -87,7 +83,7 @@ pub fn run(plan: Plan, pipes: [Pipes], should_stop: fn() -> Bool) -> Outcome {
   var links = List.filled_by(pipes.size, string => Link.new(string, pipes[string]))
   for edit link in links { link.requests.send(Setup { design: plan.design, clock }) }
 
-  var observatory = Observatory.new(plan.settings), next_summary = 0, has_overflowed = false
+  var observatory = Observatory.new(plan.settings), next_summary = 0, has_warned = false
   if plan.length is some(length) { observatory.stop_at(length) }
 
   loop {
@@ -110,23 +106,22 @@ pub fn run(plan: Plan, pipes: [Pipes], should_stop: fn() -> Bool) -> Outcome {
       link.hear_replies(edit observatory, now, has_room)
     }
 
-    // It doesn't go on until now, since the hits that have come meanwhile could add far more.
-    soonest = observatory.earliest_end()
-    if backlog_bytes(observatory) > plan.buffer and observatory.goes_on_after(soonest) {
-      has_overflowed = true
-      observatory.stop_at(soonest)
-    }
-
     if should_stop() or not links.any(link => link.is_open) { observatory.stop_at(now + 1) }
 
-    findings = observatory.step(now)
+    at_output = backlog.bytes(Outbox.held_hits(), Outbox.missing_replies())
+    findings = observatory.step(now, Buffer { size: plan.buffer, at_output })
     for edit link in links { link.send_requests(edit observatory, now) }
+
+    if observatory.has_skipped and not has_warned {
+      alerts.post(:overloaded)
+      has_warned = true
+    }
 
     if observatory.is_done() {
       summary = Summary.of(observatory, began)
       Outbox.post(findings, summary)
       failed_strings = links.count(link => not link.is_open)
-      return Outcome { summary, failed_strings, has_overflowed }
+      return Outcome { summary, failed_strings }
     }
 
     if now < next_summary {
@@ -138,13 +133,6 @@ pub fn run(plan: Plan, pipes: [Pipes], should_stop: fn() -> Bool) -> Outcome {
 
     wait_for_replies(links)
   }
-}
-
-// What the events that aren't written yet take, apart from their samples.
-fn backlog_bytes(observatory: Observatory) -> Int {
-  hits = observatory.held_hits() + Outbox.held_hits()
-  replies = observatory.awaited_replies() + Outbox.missing_replies()
-  hits * hit_bytes + replies * reply_bytes
 }
 
 fn wait_for_replies(links: [Link]) {
@@ -209,7 +197,7 @@ fn Link.send_requests(edit self, edit observatory: Observatory, now: Micros) {
 
 // The run goes on without this string. If it's still there, it exits when its requests end.
 fn Link.close(edit self, edit observatory: Observatory, fault: Fault) {
-  alerts.post(@string, fault)
+  alerts.post(:failed(@string, fault))
   Net.close(@requests.pipe)
   @is_open = false
   observatory.end_string(@string)

@@ -37,8 +37,8 @@ fn observe(
   play: concurrent fn(StringNumber, Pipes),
 ) -> Written {
   ends = List.filled_by(plan.settings.strings, _ => rig.connect())
-  start = Clock.monotonic()
   output.create("run")
+  start = Clock.monotonic()
   if disk_stall > 0s { scenarios.set_disk_fault(:stalled("run")) }
   with Outbox = Tray.new(), Alerts = alerts.new_queue(plan.settings.strings) {
     (outcome, _, _, _) = tasks.all(
@@ -99,8 +99,10 @@ fn Written.has_observed(self, time: Micros) -> Bool {
 
 fn Written.expect_everything(self, plan: Plan) {
   @expect_all_but_the_lost(plan)
-  expect @outcome.summary.lost == 0 and @outcome.failed_strings == 0
+  expect @outcome.summary.lost == 0 and @outcome.failed_strings == 0 and @alerts.is_empty()
 }
+
+fn Written.skipped_time(self) -> Micros { @outcome.summary.lost_by_cause["overloaded"] }
 
 test "a healthy run finds every event, and loses no time" with scenarios {
   rig.on_a_machine(() => {
@@ -150,7 +152,7 @@ test "a string that dies or talks nonsense is lost from then on" with scenarios 
       else => :garbled_notice
     }
 
-    expect written.alerts == [Alert { string: 1, fault: reported }]
+    expect written.alerts == [Alert.failed(1, reported)]
     expect written.events.all(found => found.complete == (found.span.end < 400_000))
   })
 }
@@ -279,7 +281,7 @@ test "the account is saved every second" with scenarios {
   })
 }
 
-test "a hung disk stops the run once its hits outgrow the buffer, and they're written"
+test "a hung disk blinds the run once its hits outgrow the buffer, and they're written"
     with scenarios {
   rig.on_a_machine(() => {
     plan = Plan {
@@ -288,9 +290,16 @@ test "a hung disk stops the run once its hits outgrow the buffer, and they're wr
       buffer: 30 * 128,
     }
 
-    written = observe(plan, disk_stall: 2s, play: (string, pipes) => station.serve(string, pipes))
-    expect written.outcome.has_overflowed and written.outcome.summary.until < 1_000_000
-    written.expect_everything(plan)
+    (stop_after, end) = each((forever, 1_000_000), (800ms, 800_001))
+    written = observe(
+      plan,
+      stop_after,
+      disk_stall: 2s,
+      play: (string, pipes) => station.serve(string, pipes),
+    )
+    expect written.outcome.summary.until == end and written.alerts == [Alert.overloaded]
+    expect written.periods.map(period => period.span.end) == [end]
+    written.expect_all_but_the_lost(plan)
   })
 }
 
@@ -338,6 +347,10 @@ test "whatever overloads a run, it costs only the time that the account gives as
     expect written.outcome.summary.until == 1_000_000
     written.expect_all_but_the_lost(plan)
 
+    summary = written.outcome.summary
+    expect summary.lost == written.skipped_time() and summary.blind == summary.lost
+    expect written.alerts == if summary.lost > 0 { [Alert.overloaded] } else { [] }
+
     // While the disk works, it's never blind for long.
     for period in written.periods {
       expect period.span.end < max(period.span.start, 100_000 * disk_stall) + 60_000
@@ -369,7 +382,7 @@ test "events that mostly list missing replies can outgrow the buffer" with scena
       Net.close(pipes.notices)
     })
 
-    expect written.outcome.has_overflowed
+    expect written.skipped_time() > 0
   })
 }
 
@@ -385,7 +398,7 @@ test "what piles up behind a hung disk is about the buffer's size, whatever it's
     })
 
     expect plan.buffer / 2 < io.read("run/events.jsonl").size < 2 * plan.buffer
-    expect written.outcome.has_overflowed
+    expect written.skipped_time() > 0
   })
 }
 
@@ -397,16 +410,16 @@ test "a run that outgrows the buffer doesn't take on the hits that are still wai
       ..wide,
       settings: Settings { ..wide.settings, memory: 4_000_000 },
       design: Design { ..wide.design, memory: 4_000_000 },
-      length: none,
       buffer: 50_000,
     }
 
     written = observe(plan, play: (string, pipes) => if string > 0 { station.serve(string, pipes) })
-    expect written.outcome.has_overflowed and written.outcome.summary.until < 500_000
+    expect written.skipped_time() > 500_000
+      and written.events.all(found => found.span.end < 500_000)
   })
 }
 
-test "hits that outgrow the buffer only after the run's end didn't stop it" with scenarios {
+test "hits that outgrow the buffer only after the run's end cost no time" with scenarios {
   rig.on_a_machine(() => {
     // The events wait for the silent string until after the end, and then reach the disk together.
     plan = Plan {
@@ -421,11 +434,12 @@ test "hits that outgrow the buffer only after the run's end didn't stop it" with
     })
 
     expect written.events.sum(found => found.hits.size) > 150
-    expect written.outcome.summary.until == 100_000 and not written.outcome.has_overflowed
+    expect written.outcome.summary.until == 100_000 and written.skipped_time() == 0
   })
 }
 
-test "an event that never ends stops the run, and is written" with scenarios {
+test "an event that would never end is cut short each time that it outgrows the buffer"
+    with scenarios {
   rig.on_a_machine(() => {
     settings = Settings {
       ..one_second.settings,
@@ -434,12 +448,13 @@ test "an event that never ends stops the run, and is written" with scenarios {
 
     plan = Plan { ..one_second, settings, design: Design { ..one_second.design, samples: 1 } }
     written = observe(
-      Plan { ..plan, length: none, buffer: 128_000 },
+      Plan { ..plan, length: 4_000_000, buffer: 128_000 },
       play: (string, pipes) => station.serve(string, pipes),
     )
 
-    expect written.outcome.has_overflowed and written.events.size == 1
-    written.expect_everything(plan)
+    expect written.events.size == 3 and written.periods.size == 2
+    expect written.alerts == [Alert.overloaded]
+    written.expect_all_but_the_lost(plan)
   })
 }
 

@@ -9,22 +9,13 @@ import termios
 import time
 
 import runs
-
-
-def wait_until(condition):
-    deadline = time.monotonic() + 30
-    while not condition():
-        assert time.monotonic() < deadline
-        time.sleep(0.02)
+from runs import freeze, wait_until
 
 
 def start_watching(folder, memory, **popen_options):
     """Returns a run that's under way, and the process ids of its four strings."""
     options = f"--for 45s --strings 4 --threshold 3 --flashes 100 --memory {memory}"
-    process = runs.start(folder, options, start_new_session=True, **popen_options)
-    wait_until(lambda: os.path.exists(f"{folder}/account.json"))
-    with open(f"/proc/{process.pid}/task/{process.pid}/children") as file:
-        return process, [int(pid) for pid in file.read().split()]
+    return runs.start_watching(folder, options, start_new_session=True, **popen_options)
 
 
 def wait_for_event(folder, after, complete=True):
@@ -42,14 +33,6 @@ def is_running(pid):
             return file.read().rsplit(") ", 1)[1][0] != "Z"
     except (FileNotFoundError, ProcessLookupError):
         return False
-
-
-def freeze(pids, seconds):
-    for pid in pids:
-        os.kill(pid, signal.SIGSTOP)
-    time.sleep(seconds)
-    for pid in pids:
-        os.kill(pid, signal.SIGCONT)
 
 
 def a_signal_finishes_the_last_events(sent):
@@ -78,9 +61,9 @@ def the_exit_code_is_a_documented_one_wherever_the_last_line_goes():
     reader, nobody_reads = os.pipe()
     os.close(reader)
     full = os.open("/dev/full", os.O_WRONLY)
-    never_ends = "--noise 100000 --threshold 1 --samples 1 --buffer 1 --memory 40s"
-    cases = [(nobody_reads, "--for 1ms", 0, ""), (nobody_reads, never_ends, 1, "outgrew --buffer"),
-             (full, "--for 1ms", 3, "output was lost"), (full, never_ends, 3, "outgrew --buffer")]
+    too_much = "--for 1s --noise 100000 --threshold 1 --samples 1 --buffer 1 --memory 40s"
+    cases = [(nobody_reads, "--for 1ms", 0, ""), (nobody_reads, too_much, 0, runs.OVERLOADED),
+             (full, "--for 1ms", 3, "output was lost"), (full, too_much, 3, runs.OVERLOADED)]
     for at, (stdout, options, exit_code, message) in enumerate(cases):
         assert message in runs.finish(runs.start(f"print-{at}", options, stdout=stdout), exit_code)
         assert runs.read_account(f"print-{at}")["finished"]

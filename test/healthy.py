@@ -20,3 +20,11 @@ assert runs.check("other")[0] != events
 # An earlier run is never overwritten.
 assert "events.jsonl" in runs.finish(runs.start("first", "--for 1ms"), exit_code=2)
 assert runs.check("first") == (events, account)
+
+# A run that stays within its buffer skips nothing.
+assert runs.finish(runs.start("usual", "--for 1s --samples 4 --memory 40s")) == ""
+events, account = runs.check("usual")
+assert account["lost_by_cause"]["overloaded"] == 0
+assert [(event["span"]["start"], event["span"]["end"], len(event["hits"])) for event in events] == [
+    (203724, 203753, 8), (336694, 336720, 4), (358853, 358880, 8), (359220, 359249, 6),
+    (651708, 651734, 4), (911980, 912008, 4)]

@@ -4,7 +4,7 @@ import runs
 
 # The replies add up to about 6 GB a second. Readings are lost, but no notice is, so the events are
 # the same as those of a run with tiny replies. The buffer has room for all the hits and missing
-# replies, or else the run would rightly stop whenever the disk fell behind.
+# replies, or else the run would rightly go blind whenever the disk fell behind.
 options = "--for 300ms --flashes 20000 --memory 4s"
 runs.finish(runs.start("bulky", options + " --samples 65536 --buffer 8"))
 runs.finish(runs.start("tiny", options + " --samples 1"))
@@ -18,15 +18,17 @@ runs.finish(runs.start("wide", "--for 1s --strings 1000 --threshold 30 --memory 
 events, account = runs.check("wide")
 assert events and account["lost"] == 0
 
-# With this much noise, the first event never ends.
-endless = runs.start("endless", "--noise 100000 --threshold 1 --samples 1 --buffer 8 --memory 40s")
-assert "outgrew --buffer" in runs.finish(endless, exit_code=1)
+# With this much noise, the first event would never end.
+endless = runs.start("endless", "--for 1s --noise 100000 --threshold 1 --samples 1 --buffer 8 "
+                                "--memory 40s")
+assert runs.finish(endless) == runs.OVERLOADED
 events, account = runs.check("endless")
-assert len(events) == 1 and events[0]["complete"]
+assert events and all(event["complete"] for event in events) and account["until"] == 1_000_000
 
 # This calls for 40 million replies a second, so requests pile up though each event is short.
-swamped = runs.start("swamped", "--strings 100 --noise 5000 --threshold 1 --window 0s --margin 0s "
-                                "--samples 1 --buffer 8 --memory 40s")
-assert "outgrew --buffer" in runs.finish(swamped, exit_code=1)
+swamped = runs.start("swamped", "--for 1s --strings 100 --noise 5000 --threshold 1 --window 0s "
+                                "--margin 0s --samples 1 --buffer 8 --memory 40s")
+assert runs.finish(swamped) == runs.OVERLOADED
 events, account = runs.check("swamped")
-assert len(events) > 1000 and account["lost"] == 0
+assert len(events) > 1000 and account["lost"] == account["lost_by_cause"]["overloaded"]
+assert account["until"] == 1_000_000

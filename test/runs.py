@@ -1,9 +1,15 @@
 """Starts the built program, $PROGRAM, and checks what it wrote against the rules in NOTES.md."""
 import bisect
+import contextlib
+import fcntl
 import json
 import os
 import re
+import signal
 import subprocess
+import time
+
+OVERLOADED = "flash: overloaded, so some time goes unobserved\n"
 
 # The options of the first run in each folder.
 asked_for = {}
@@ -24,6 +30,37 @@ def finish(process, exit_code=0):
         process.kill()
     assert process.returncode == exit_code, (process.returncode, errors)
     return errors
+
+
+def wait_until(condition):
+    deadline = time.monotonic() + 30
+    while not condition():
+        assert time.monotonic() < deadline
+        time.sleep(0.02)
+
+
+def start_watching(folder, options, **popen_options):
+    """Returns a run that has just got under way, and the process ids of its strings."""
+    process = start(folder, options, **popen_options)
+    wait_until(lambda: os.path.exists(f"{folder}/account.json"))
+    with open(f"/proc/{process.pid}/task/{process.pid}/children") as file:
+        return process, [int(pid) for pid in file.read().split()]
+
+
+def freeze(pids, seconds):
+    for pid in pids:
+        os.kill(pid, signal.SIGSTOP)
+    time.sleep(seconds)
+    for pid in pids:
+        os.kill(pid, signal.SIGCONT)
+
+
+@contextlib.contextmanager
+def hung_disk(folder):
+    """Keeps a run from writing its events, by holding the lock that it takes to add them."""
+    with open(f"{folder}/events.jsonl") as file:
+        fcntl.flock(file, fcntl.LOCK_EX)
+        yield
 
 
 def read_account(folder):
