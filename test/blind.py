@@ -12,9 +12,9 @@ import runs
 endless = "--for 6s --threshold 1 --margin 100ms --samples 1 --buffer 1 --memory 40s"
 
 
-def resident_bytes(process):
+def memory_bytes(process, measure):
     with open(f"/proc/{process.pid}/status") as file:
-        return int(re.search(r"VmRSS:\s*(\d+)", file.read())[1]) << 10
+        return int(re.search(rf"{measure}:\s*(\d+)", file.read())[1]) << 10
 
 
 def an_endless_event_is_cut_into_several():
@@ -46,9 +46,9 @@ def a_run_behind_a_hung_disk_stops_growing_and_can_be_ended():
         time.sleep(1)
 
         # Just the times of two seconds' hits would take 12 MB.
-        before = resident_bytes(process)
+        before = memory_bytes(process, "VmRSS")
         time.sleep(2)
-        assert resident_bytes(process) - before < 4 << 20
+        assert memory_bytes(process, "VmRSS") - before < 4 << 20
         signaled_at = (time.monotonic() - began) * 1e6
         process.terminate()
         time.sleep(0.5)
@@ -59,6 +59,20 @@ def a_run_behind_a_hung_disk_stops_growing_and_can_be_ended():
     assert runs.read_lines("hung/lost.jsonl")[-1]["span"]["end"] == account["until"]
 
 
+def catching_up_after_a_pause_takes_about_six_times_the_buffer():
+    process, _ = runs.start_watching("paused", "--for 45s --strings 50 --noise 300 --threshold 1 "
+                                               "--samples 1 --buffer 16")
+    runs.freeze([process.pid], 4)
+    runs.wait_until(lambda: runs.read_account("paused")["until"] > 4_500_000)
+    peak = memory_bytes(process, "VmHWM")
+    process.terminate()
+    errors = runs.finish(process)
+    assert peak < 7 * (16 << 20), peak
+    assert errors == runs.OVERLOADED
+    runs.check("paused")
+
+
 an_endless_event_is_cut_into_several()
 a_dead_string_and_an_overload_lose_their_time_once()
 a_run_behind_a_hung_disk_stops_growing_and_can_be_ended()
+catching_up_after_a_pause_takes_about_six_times_the_buffer()
