@@ -192,6 +192,32 @@ test "a step's work is in proportion to the time since the last, and it catches 
   expect steady.observatory.trigger.now == steady.now
 }
 
+type Scale = Int where 0 <= it <= 5
+
+// Bursts of hits on one string, which make anything from many events of one hit to one endless one.
+test "however long the pause, a step takes on about a buffer, and skips nothing that fits in one" (
+  pause: Scale,
+  width: Scale,
+  burst: Scale,
+  margin: Scale,
+  room: Scale,
+) {
+  (now, strings, size) = (4000 << pause, 1 << width, 20_000 << room)
+  rule = Rule { threshold: 1, window: 0, margin: 1 + margin * 50 }
+  var observatory = Observatory.new(Settings { strings, rule, memory: 40_000_000 })
+  times = List.filled_by((now / 500) << burst, at => (at >> burst) * 500 + at % (1 << burst))
+  for string in 0..strings {
+    span = Span { start: 0, end: now }
+    observatory.hear_notice(string, Notice { span, times: if string == 0 { times } else { [] } })
+  }
+
+  _ = observatory.step(now, Buffer { size, at_output: 0 })
+  found = observatory.fetcher.candidates
+  hits = observatory.trigger.held_hits() + found.map(candidate => candidate.hits.size).sum()
+  expect hits * 128 < size * 3 / 2 and found.size * strings * 64 < size * 3 / 2
+  if times.size * 128 + now / 500 * strings * 64 <= size { expect not observatory.has_skipped }
+}
+
 // Strings 0 and 1 are hit at time 20, which calls for the span from 15 to 23. Every string sends
 // its notices, and none answers.
 fn stage_with_requests() -> Stage {
