@@ -191,6 +191,9 @@ pub fn Notices.horizon(self) -> Micros {
   @feeds.map(feed => feed.known_until).min() else panic("there's at least one string")
 }
 
+// The time of the first hit that hasn't been taken.
+pub fn Notices.next_hit(self) -> Micros? { @feeds.filter_map(feed => feed.times.first()).min() }
+
 // Removes and returns the hits before `end`, in order of time and then of string.
 pub fn Notices.take_before(edit self, end: Micros) -> List<Hit> {
   proved require every string in 0..@strings() { end <= @awaited_from(string) }

@@ -25,6 +25,10 @@ fn Settings.longest_request(self) -> Micros { @memory / 8 }
 // once would keep the other strings' notices unread for too long.
 const catch_up = 25_000
 
+// How much time's hits are taken on between two looks at the buffer. After a pause, one step may
+// have enough to fill it many times.
+const slice = 1000
+
 // What's ready to be written.
 pub data Findings { events: List<Event> = [], periods: List<Period> = [] }
 
@@ -35,6 +39,8 @@ type Fetcher {
   // The candidates whose replies are awaited, in order.
   candidates: Deque<Candidate> = Deque(),
   wanted_until: Micros = 0,
+  // How many hits all the candidates so far have had.
+  hit_count: Int = 0,
 }
 
 // Whether each string has sent a whole reply for all of an event that it isn't listed as lacking.
@@ -272,11 +278,11 @@ pub fn Observatory.step(edit self, now: Micros, buffer: Buffer) -> Findings {
     @account.add_all(@notices.give_up(now))
 
     // A run that's blind when its end comes stays so, though its last notices are still to come.
-    waiting = @waiting_bytes(buffer)
-    if waiting <= buffer.size / 2 and @goes_on_after(now + 1) { @is_overloaded = false }
-    if waiting > buffer.size { @is_overloaded = true }
+    if @waiting_bytes(buffer) <= buffer.size / 2 and @goes_on_after(now + 1) {
+      @is_overloaded = false
+    }
 
-    @find_candidates(min(@notices.horizon(), now - max(@lag - catch_up, 0)))
+    @look_or_skip(min(@notices.horizon(), now - max(@lag - catch_up, 0)), buffer)
     @lag = now - @trigger.now
   }
 
@@ -315,6 +321,23 @@ pub fn Observatory.step(edit self, now: Micros, buffer: Buffer) -> Findings {
   if @is_done() and @account.finish() is some(period) { findings.periods.push(period) }
   proof latest_events(self, findings.events, from)
   findings
+}
+
+// Looks for coincidences up to `horizon`, or until the buffer is outgrown, and skips the rest.
+fn Observatory.look_or_skip(edit self, horizon: Micros, buffer: Buffer) {
+  proved require every string in 0..@notices.strings() { horizon <= @notices.awaited_from(string) }
+  proved require not @has_reached_end
+
+  earlier_hits = copy @fetcher.hit_count
+  loop {
+    // Hits don't count as waiting while they're fetched, but those of one step have to fit.
+    taken_on = backlog.bytes(@fetcher.hit_count - earlier_hits, replies: 0)
+    if max(@waiting_bytes(buffer), taken_on) > buffer.size { @is_overloaded = true }
+
+    until = min(horizon, (@notices.next_hit() else horizon) + slice)
+    @find_candidates(until)
+    if until == horizon or @has_reached_end { return }
+  }
 }
 
 fn Observatory.find_candidates(edit self, horizon: Micros) {
@@ -361,6 +384,7 @@ fn Fetcher.fetch(edit self, take found: Candidate?) {
 
   candidate = take found else return
   @want(candidate.span)
+  @hit_count += candidate.hits.size
   @candidates.push_back(candidate)
 }
 

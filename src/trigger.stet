@@ -55,7 +55,7 @@ pub type Trigger {
   // Where the last candidate ended.
   pub readonly closed_until: Micros = 0,
   // The hits that may yet belong to a candidate.
-  held: List<Hit> = [],
+  held: Deque<Hit> = Deque(),
   // The latest hit of each string that had one in the window of the last hit.
   recent: List<Hit> = [],
   growing: Growing? = none,
@@ -132,7 +132,7 @@ pub fn Trigger.add(edit self, hit: Hit) -> Candidate? {
   spec earlier = @added
   @added = proof_only(@added + [hit])
   window_start = hit.time - @rule.window
-  @held.push(hit)
+  @held.push_back(hit)
   @recent.retain(other => other.string != hit.string and other.time >= window_start)
   @recent.push(hit)
   prove every other in @added {
@@ -171,7 +171,7 @@ pub fn Trigger.advance(edit self, time: Micros) -> Candidate? {
   found = @move_to(time)
   if @growing is none {
     start = @earliest_start()
-    @held.retain(hit => hit.time >= start)
+    while @held.first() is some(hit) and hit.time < start { @held.pop_front() }
   }
 
   found
@@ -200,7 +200,7 @@ fn Trigger.move_to(edit self, time: Micros) -> Candidate? {
   if span.end > time - @rule.lookback() { return none }
 
   Growing { coincidence, .. } = try @growing.take()
-  hits = @held.filter(hit => span.has(hit.time))
+  hits = @held.filter(hit => span.has(hit.time)).into_list()
   @held.retain(hit => hit.time >= span.end)
   @closed_until = span.end
   candidate = Candidate { span, coincidence, hits }

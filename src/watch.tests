@@ -43,7 +43,14 @@ fn observe(
   with Outbox = Tray.new(), Alerts = alerts.new_queue(plan.settings.strings) {
     (outcome, _, _, _) = tasks.all(
       () => {
-        result = run(plan, ends.map(pair => pair.0), () => Clock.monotonic() - start >= stop_after)
+        var told_at: Duration? = none
+        result = run(plan, ends.map(pair => pair.0), () => {
+          elapsed = Clock.monotonic() - start
+          if told_at is none and elapsed >= stop_after { told_at = elapsed }
+          told_at is not none
+        })
+
+        if told_at is some(time) { expect result.summary.until == time.micros() + 1 }
         for (near, _) in ends { Net.close(near.requests) }
         result
       },
@@ -290,14 +297,15 @@ test "a hung disk blinds the run once its hits outgrow the buffer, and they're w
       buffer: 30 * 128,
     }
 
-    (stop_after, end) = each((forever, 1_000_000), (800ms, 800_001))
+    stop_after = each(forever, 800ms)
     written = observe(
       plan,
       stop_after,
       disk_stall: 2s,
       play: (string, pipes) => station.serve(string, pipes),
     )
-    expect written.outcome.summary.until == end and written.alerts == [Alert.overloaded]
+    end = written.outcome.summary.until
+    expect (end == 1_000_000) == (stop_after == forever) and written.alerts == [Alert.overloaded]
     expect written.periods.map(period => period.span.end) == [end]
     written.expect_all_but_the_lost(plan)
   })
