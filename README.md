@@ -46,8 +46,8 @@ readout, event and account. A string is src/station.stet, sensors and light.
 On four cores, 86 strings with 1,700 events a second lose nothing. At the usual settings, 300 strings
 have more events than the watcher can fetch. When it or the disk can't keep up, the run goes blind
 until the events that are waiting are down to half of `--buffer`, and says so on standard error the
-first time. It takes up to about six times `--buffer` of memory. It can take more while a string
-stalls, or just after it was paused itself, since it then takes on all the notices of that time.
+first time. It takes up to about six times `--buffer` of memory, even as it catches up after a
+pause. It can take more while a string stalls.
 
 ## What's proved
 These are claims of `Observatory.step`, which joins the parts, and of the parts themselves. They

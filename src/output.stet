@@ -4,10 +4,16 @@ import cores
 import io
 import json
 import tasks
+import ./backlog
+import ./event { Event }
 import ./observatory { Findings }
 import ./summary { LostLine, Summary }
 
 const posted = tasks.Notify.new()
+
+// How much of a backlog is encoded and written at a time. All of it at once would take several
+// times its size, and none of it would stop counting until the last was written.
+const portion_bytes = 4 << 20
 
 // `summary` counts nothing that isn't in these findings or in earlier ones.
 data Batch { findings: Findings = Findings {}, summary: Summary? = none }
@@ -22,7 +28,7 @@ pub shared port Outbox = Tray {
 }
 
 // What's waiting to be written. The counts of sample bytes, hits and missing replies include the
-// batch that's being written.
+// events that are being written.
 pub type Tray { waiting: Batch? = none, bytes: Int = 0, hits: Int = 0, missing: Int = 0 }
 
 pub fn Tray.new() -> Tray { Tray {} }
@@ -31,9 +37,9 @@ fn Tray.post(edit self, take findings: Findings, take summary: Summary?) {
   if findings.events.is_empty() and findings.periods.is_empty() and summary is none { return }
 
   var batch = @waiting.take() else Batch {}
-  @bytes += sample_bytes(findings)
-  @hits += hit_count(findings)
-  @missing += missing_count(findings)
+  @bytes += sample_bytes(findings.events)
+  @hits += hit_count(findings.events)
+  @missing += missing_count(findings.events)
   batch.findings.events.append(take findings.events)
   batch.findings.periods.append(take findings.periods)
   if summary is not none { batch.summary = summary }
@@ -46,15 +52,15 @@ fn Tray.held_bytes(self) -> Int { @bytes }
 fn Tray.held_hits(self) -> Int { @hits }
 fn Tray.missing_replies(self) -> Int { @missing }
 
-fn Tray.mark_written(edit self, findings: Findings) {
-  @bytes -= sample_bytes(findings)
-  @hits -= hit_count(findings)
-  @missing -= missing_count(findings)
+fn Tray.mark_written(edit self, events: [Event]) {
+  @bytes -= sample_bytes(events)
+  @hits -= hit_count(events)
+  @missing -= missing_count(events)
 }
 
-fn sample_bytes(findings: Findings) -> Int { findings.events.sum(event => event.sample_bytes()) }
-fn hit_count(findings: Findings) -> Int { findings.events.sum(event => event.hits.size) }
-fn missing_count(findings: Findings) -> Int { findings.events.sum(event => event.missing.size) }
+fn sample_bytes(events: [Event]) -> Int { events.sum(found => found.sample_bytes()) }
+fn hit_count(events: [Event]) -> Int { events.sum(found => found.hits.size) }
+fn missing_count(events: [Event]) -> Int { events.sum(found => found.missing.size) }
 
 // Makes the folder and its empty logs. Fails with `exists`, and changes nothing, if it has any file
 // of another run.
@@ -72,23 +78,39 @@ pub fn create(folder: Path) {
 
 // Writes what's posted until the summary of the finished run is saved, or the task is canceled.
 pub fn write_until_finished(folder: Path) {
-  while posted.wait_for_item(() => Outbox.take_batch()) is :ok(batch) {
-    events = cores.compute(() => Frozen.of(json_lines(batch.findings.events))) else return
-    periods = json_lines(batch.findings.periods.map(period => LostLine.of(period)))
-    cores.without_blocking(
-      () => save(folder, events, periods, batch.summary)
-    ) catch cores.Interrupted(_) {
-      return
-    }
-
-    Outbox.mark_written(batch.findings)
-    if batch.summary?.finished == true { return }
+  while take posted.wait_for_item(() => Outbox.take_batch()) is :ok(batch) {
+    is_last = batch.summary?.finished == true
+    write(folder, batch) catch cores.Interrupted(_) { return }
+    if is_last { return }
   }
 }
 
 // The summary goes last, so that even after a power cut it counts no event that isn't on the disk.
-fn save(folder: Path, events: Str, periods: Str, summary: Summary?) {
-  if not events.is_empty() { io.append_lines("{folder}/events.jsonl", events) }
+fn write(folder: Path, take batch: Batch) {
+  var events = Deque.of(take batch.findings.events)
+  while not events.is_empty() {
+    portion = take_portion(edit events)
+    lines = cores.compute(() => Frozen.of(json_lines(portion))) else return
+    cores.without_blocking(() => io.append_lines("{folder}/events.jsonl", lines))
+    Outbox.mark_written(portion)
+  }
+
+  periods = json_lines(batch.findings.periods.map(period => LostLine.of(period)))
+  summary = take batch.summary
+  cores.without_blocking(() => save_account(folder, periods, summary))
+}
+
+fn take_portion(edit events: Deque<Event>) -> List<Event> {
+  var portion = List<Event>(), bytes = 0
+  while bytes < portion_bytes and events.pop_front() is some(next) {
+    bytes += next.sample_bytes() + backlog.bytes(next.hits.size, next.missing.size)
+    portion.push(next)
+  }
+
+  portion
+}
+
+fn save_account(folder: Path, periods: Str, summary: Summary?) {
   if not periods.is_empty() { io.append_lines("{folder}/lost.jsonl", periods) }
   if summary is some(totals) {
     io.save("{folder}/account.json", json.pretty(json.encode(totals)) + "\n")

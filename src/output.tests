@@ -10,11 +10,12 @@ import ./trigger { Rule }
 
 with Outbox = Tray.new(), Fs, Disk, FileInfo, FileControl = FakeDisk.new()
 
+const buffer = Buffer { size: 1 << 20, at_output: 0 }
+
 // Two strings see a flash, and then the second ends without replying.
 fn post_a_short_run() {
   rule = Rule { threshold: 2, window: 2, margin: 1 }
   var observatory = Observatory.new(Settings { strings: 2, rule, memory: 1000 })
-  buffer = Buffer { size: 1 << 20, at_output: 0 }
   observatory.stop_at(100)
   observatory.hear_notice(0, Notice { span: Span { start: 0, end: 100 }, times: [10] })
   observatory.hear_notice(1, Notice { span: Span { start: 0, end: 60 }, times: [11] })
@@ -79,6 +80,31 @@ test "nothing that's posted while the disk is behind is dropped" {
 
   batch = Outbox.take_batch() else panic("something was posted")
   expect batch.findings.periods == periods and batch.summary == summary
+}
+
+// Five events, each with three quarters of a portion of samples.
+fn post_bulky_events() {
+  rule = Rule { threshold: 1, window: 0, margin: 0 }
+  var observatory = Observatory.new(Settings { strings: 1, rule, memory: 1000 })
+  observatory.stop_at(100)
+  observatory.hear_notice(0, Notice { span: Span { start: 0, end: 100 }, times: [1, 2, 3, 4, 5] })
+  _ = observatory.step(100, buffer)
+  while observatory.next_request(0, 100) is some(span) {
+    reading = Reading { time: span.start, samples: List.filled(portion_bytes * 3 / 4, u8(0)) }
+    observatory.hear_reply(0, :reading(reading), 100, has_room: true)
+    observatory.hear_reply(0, :done(span), 100, has_room: true)
+  }
+
+  Outbox.post(observatory.step(100, buffer), Summary.of(observatory, Moment.epoch()))
+}
+
+test "a backlog is written in portions, each of which then stops counting" {
+  create("run")
+  post_bulky_events()
+  write_until_finished("run")
+  expect Outbox.mark_written.calls.map(call => call.args.events.size) == [2, 2, 1]
+  lines = io.read_text("run/events.jsonl")
+  expect lines.lines().map(line => json.decode<Event>(line).number) == [1, 2, 3, 4, 5]
 }
 
 test "an earlier run's folder isn't used again" {
