@@ -58,15 +58,20 @@ pub fn Account.add(edit self, loss: Loss) {
     is_lost(@unsettled, time) == (is_lost(old @unsettled, time) or loss.span.has(time))
   }
 
-  // A string that's out reports a little more lost time in every round.
-  continued = @unsettled.find_last_where(earlier => {
+  // A string that's out reports a little more lost time in every round. Its missing replies come
+  // one after another, and an overload makes millions, so they're only compared with the last loss.
+  from = if loss.cause.loses_notices { 0 } else { max(@unsettled.size - 1, 0) }
+  continued = @unsettled[from..].find_last_where(earlier => {
     earlier.string == loss.string
       and earlier.cause == loss.cause
       and earlier.span.end == loss.span.start
   })
 
   if continued is some(at) {
-    @unsettled[at].span = Span { start: @unsettled[at].span.start, end: loss.span.end }
+    @unsettled[from + at].span = Span {
+      start: @unsettled[from + at].span.start,
+      end: loss.span.end,
+    }
   } else {
     @unsettled.push(loss)
   }
