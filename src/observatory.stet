@@ -282,7 +282,9 @@ pub fn Observatory.step(edit self, now: Micros, buffer: Buffer) -> Findings {
       @is_overloaded = false
     }
 
-    @look_or_skip(min(@notices.horizon(), now - max(@lag - catch_up, 0)), buffer)
+    // Time with no hits, as when notices were dropped during a pause, is made up at once.
+    limit = max(now - max(@lag - catch_up, 0), min(@notices.next_hit() else now, now))
+    @look_or_skip(min(@notices.horizon(), limit), buffer)
     @lag = now - @trigger.now
   }
 

@@ -164,6 +164,14 @@ test "the hits that waited for a stalled string aren't all dealt with in one ste
   expect steady.pass(5, [0, 1, 2]) < 100
 }
 
+test "new hits don't pile up behind the time whose notices were dropped in a pause" {
+  var steady = Steady.new()
+  _ = steady.pass(9000, [])
+  steady.heard_until = List.filled(3, steady.now)
+  _ = steady.pass(5, [0, 1, 2])
+  expect steady.pass(5, [0, 1, 2]) == 10
+}
+
 type Pause = Int where 1 <= it <= 12
 type Round { pause: Pause, is_long: Bool, third: Third }
 type Third = is_heard | is_silent | dies
