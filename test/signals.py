@@ -1,21 +1,96 @@
 #!/usr/bin/env python3
 """Checks that one signal never kills a run, and that another can once the watching is over."""
+import contextlib
+import fcntl
+import itertools
+import os
 import signal
 import time
+from concurrent.futures import ThreadPoolExecutor
 
 import runs
 
-options = "--for 1s --flashes 100 --memory 40s"
+SIGNALS = [signal.SIGINT, signal.SIGTERM, signal.SIGHUP]
+options = "--for 2s --flashes 100 --samples 1 --memory 40s"
 
 
-def a_first_signal_lets_the_writing_finish():
-    process, _ = runs.start_watching("late", options)
-    with runs.hung_disk("late"):
-        time.sleep(1.5)
-        process.send_signal(signal.SIGTERM)
+# Each stage starts a run, and yields it once it has got that far. Where it can, it holds it there.
+@contextlib.contextmanager
+def making_its_files(folder):
+    process = runs.start(folder, options)
+    while process.poll() is None and not os.path.exists(f"{folder}/events.jsonl"):
+        time.sleep(0.0002)
+    yield process
+
+
+@contextlib.contextmanager
+def watching(folder):
+    yield runs.start_watching(folder, options)[0]
+
+
+@contextlib.contextmanager
+def writing(folder):
+    process, _ = runs.start_watching(folder, options)
+    with runs.hung_disk(folder):
+        time.sleep(3)
+        yield process
+
+
+@contextlib.contextmanager
+def finished_but_for(stream, folder, more_options=""):
+    reader, writer = os.pipe()
+    filled = os.write(writer, b"x" * fcntl.fcntl(writer, fcntl.F_GETPIPE_SZ))
+    process, _ = runs.start_watching(folder, options + more_options, **{stream: writer})
+    runs.wait_until(lambda: runs.read_account(folder)["finished"])
+    yield process
+    os.read(reader, filled)
+
+
+def warning(folder):
+    return finished_but_for("stderr", folder, " --noise 1000 --threshold 1 --margin 1s --buffer 1")
+
+
+def printing(folder):
+    return finished_but_for("stdout", folder)
+
+
+@contextlib.contextmanager
+def exiting(folder):
+    process = runs.start(folder, options)
+    process.stdout.readline()
+    yield process
+
+
+def a_first_signal_lets_the_writing_finish(folder, sent):
+    with writing(folder) as process:
+        process.send_signal(sent)
     assert runs.finish(process) == ""
-    events, account = runs.check("late")
-    assert account["until"] == 1_000_000 and events[-1]["span"]["start"] > 900_000
+    events, account = runs.check(folder)
+    assert account["until"] == 2_000_000 and events[-1]["span"]["start"] > 1_900_000
 
 
-a_first_signal_lets_the_writing_finish()
+def one_signal_never_kills(folder, stage, sent):
+    with stage(folder) as process:
+        process.send_signal(sent)
+        time.sleep(0.1)
+    runs.finish(process)
+    assert runs.check(folder)[1]["incomplete_events"] == 0
+
+
+def try_each(check, *choices):
+    """Tries every combination side by side, each in a folder of its own."""
+    cases = list(itertools.product(*choices))
+    with ThreadPoolExecutor(len(cases)) as pool:
+        tries = [pool.submit(check, f"{check.__name__}-{at}", *case)
+                 for at, case in enumerate(cases)]
+    failures = [(case, each.exception()) for case, each in zip(cases, tries) if each.exception()]
+    assert not failures, "\n".join(map(repr, failures))
+
+
+# A run would inherit a signal that's ignored here, as SIGHUP is under nohup.
+for number in SIGNALS:
+    signal.signal(number, signal.SIG_DFL)
+
+try_each(one_signal_never_kills,
+         [making_its_files, watching, writing, warning, printing, exiting], SIGNALS)
+try_each(a_first_signal_lets_the_writing_finish, SIGNALS)
