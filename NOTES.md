@@ -12,6 +12,7 @@ None.
 5. The readings that will be overwritten soonest are asked for first.
 6. Nothing holds up the notices: not a bulky reply, a stalled string or a slow disk.
 7. Overload never ends a run, and once it has passed, the run observes again.
+8. One signal never loses an event that was found.
 
 ## Other rules
 - The window includes both its ends: with a window of 5 µs, hits at 100 and 105 coincide.
@@ -41,8 +42,9 @@ None.
 - While the watcher is paused, a string drops its notices once its pipe and 64 KB more are full.
   That takes 10 s at the usual rates and 0.3 s at the highest, and the time is lost as `unheard`.
 - A folder that has any of the three files of an earlier run is refused, and left as it was.
-- Signals only end the watching. Once that's over, even the first one kills a run that's still
-  writing.
+- From when a run begins to make its files, the first signal only ends the watching. A further one
+  is ignored during the watching, and otherwise kills the run. Two SIGHUPs within 50 ms count as one,
+  since that's what closing a terminal sends.
 - The line that a run prints last only repeats account.json. If its terminal or reader has gone,
   it's dropped, and the exit code is the same.
 - account.json never counts an event that isn't on the disk. After a kill, the logs may have more

@@ -9,6 +9,7 @@ an account of the time that it couldn't observe. It runs on Linux.
     tmp/main run night1 --for 3s
 
 Without `--for`, it runs until Ctrl-C, SIGTERM or SIGHUP, and then finishes the events that it has.
+One signal never kills a run, but a further one does once the watching is over.
 `tmp/main run --help` lists the settings. To see what happens when a string stalls:
 
     tmp/main run night2 --for 5s --flashes 50 &

@@ -10,7 +10,7 @@ pub table Fault  | message: LogLine {
   garbled_reply  | "sent a garbled reply"
 }
 
-pub type Alert = failed(string: StringNumber, fault: Fault) | overloaded
+pub type Alert = failed(string: StringNumber, fault: Fault) | overloaded | fatal(LogLine)
 
 pub locked port Alerts = Queue<Alert> { handle }
 locked port Writer = cores.Crew<()>
@@ -41,11 +41,18 @@ pub fn write_during<R: Copy + Owned, E: Copy>(body: concurrent fn() -> R fails E
   }
 }
 
+// Like `io.report`, but other tasks go on while nobody reads the line.
+pub fn report(code: u8, reason: LogLine) -> u8 {
+  with Alerts = Queue<Alert>.new(1) { write_during(() => post(:fatal(reason))) }
+  code
+}
+
 fn write_all() {
   while queue.pop(waiting) is :ok(alert) {
     match alert {
       :failed(string, fault) => Log.line("flash: string {string} {fault.message}")
       :overloaded => Log.line("flash: overloaded, so some time goes unobserved")
+      :fatal(reason) => Log.line(reason)
     }
   }
 }

@@ -2,11 +2,13 @@
 //
 // Starts a process for each string, watches them, and writes what it finds to FOLDER.
 import cli
+import cores
 import io
-import sockets
+import sockets { SignalQueue }
 import system
 import tasks
 import ./alerts { Alerts }
+import ./interrupts { Interrupts, Tally }
 import ./options { Command }
 import ./output { Outbox, Tray }
 import ./processes { StringProcess }
@@ -14,15 +16,16 @@ import ./station
 import ./timeline { StringNumber }
 import ./watch { Outcome, Plan }
 
-// The first signal ends the run in good order. Once the watching is over, signals work as usual, so
-// another one gets out of waiting for a disk that has hung.
-fn watch_until_signal(plan: Plan, strings: [StringProcess]) -> Outcome {
+fn watch_until_signal(plan: Plan, strings: [StringProcess], signals: SignalQueue) -> Outcome {
   pipes = strings.map(string => string.pipes)
-  sockets.receive_signals([:int, :term, :hup], signals => {
-    with Alerts = alerts.new_queue(pipes.size) {
-      alerts.write_during(() => watch.run(plan, pipes, () => signals.next(0s) is not none))
-    }
-  })
+  with Alerts = alerts.new_queue(pipes.size) {
+    alerts.write_during(() => {
+      interrupts.while_watching(
+        signals,
+        () => watch.run(plan, pipes, () => interrupts.has_come(signals)),
+      )
+    })
+  }
 }
 
 fn observe(folder: Path, plan: Plan) -> u8 {
@@ -33,14 +36,26 @@ fn observe(folder: Path, plan: Plan) -> u8 {
     })
   }
 
-  output.create(folder) catch e { return io.report(2, "flash: {e}") }
+  with Interrupts = Tally.new() {
+    interrupts.exit_after(signals => {
+      code = record(folder, plan, strings, signals)
+      strings.clear()
+      code
+    })
+  }
+}
+
+fn record(folder: Path, plan: Plan, strings: [StringProcess], signals: SignalQueue) -> u8 {
+  cores.without_blocking(() => output.create(folder)) catch e {
+    return alerts.report(2, "flash: {e}")
+  }
 
   with Outbox = Tray.new() {
     (outcome, _) = tasks.all(
-      () => watch_until_signal(plan, strings),
+      () => watch_until_signal(plan, strings, signals),
       () => output.write_until_finished(folder),
     ) catch e {
-      return io.report(3, "flash: output was lost: {e}")
+      return alerts.report(3, "flash: output was lost: {e}")
     }
 
     report(outcome)
@@ -51,7 +66,7 @@ fn report(outcome: Outcome) -> u8 {
   // The reader may have gone with the signal that ended the run, which is no failure. A terminal
   // that has been closed gives `other`.
   io.write_stdout("{outcome.summary.headline()}\n") catch e {
-    if e.reason is not :closed | :other { return io.report(3, "flash: output was lost: {e}") }
+    if e.reason is not :closed | :other { return alerts.report(3, "flash: output was lost: {e}") }
   }
 
   if outcome.failed_strings > 0 { 1 } else { 0 }

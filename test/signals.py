@@ -77,6 +77,26 @@ def one_signal_never_kills(folder, stage, sent):
     assert runs.check(folder)[1]["incomplete_events"] == 0
 
 
+def a_further_signal_kills(folder, stage, sent):
+    with stage(folder) as process:
+        process.send_signal(sent)
+        time.sleep(0.5)
+        assert process.poll() is None
+        process.send_signal(sent)
+        runs.finish(process, exit_code=-sent)
+    assert runs.read_account(folder)["finished"] == (stage != writing)
+
+
+def a_signal_that_ended_the_watching_was_the_first(folder, sent):
+    process, _ = runs.start_watching(folder, "--for 45s --flashes 100 --memory 40s")
+    with runs.hung_disk(folder):
+        for _ in range(2):
+            time.sleep(1.5)
+            process.send_signal(sent)
+        runs.finish(process, exit_code=-sent)
+    assert not runs.read_account(folder)["finished"]
+
+
 def try_each(check, *choices):
     """Tries every combination side by side, each in a folder of its own."""
     cases = list(itertools.product(*choices))
@@ -94,3 +114,5 @@ for number in SIGNALS:
 try_each(one_signal_never_kills,
          [making_its_files, watching, writing, warning, printing, exiting], SIGNALS)
 try_each(a_first_signal_lets_the_writing_finish, SIGNALS)
+try_each(a_further_signal_kills, [writing, warning, printing], SIGNALS)
+try_each(a_signal_that_ended_the_watching_was_the_first, SIGNALS)
