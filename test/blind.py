@@ -38,8 +38,9 @@ def a_dead_string_and_an_overload_lose_their_time_once():
 
 
 def a_run_behind_a_hung_disk_stops_growing_and_can_be_ended():
+    # The memory is short, so that few notices wait for a string that a busy machine makes late.
     process, _ = runs.start_watching("hung", "--for 45s --noise 100000 --threshold 5 --samples 1 "
-                                             "--buffer 8 --memory 40s")
+                                             "--buffer 8 --memory 200ms")
     began = time.monotonic()
     with runs.hung_disk("hung"):
         assert process.stderr.readline() == runs.OVERLOADED
