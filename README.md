@@ -72,7 +72,12 @@ hit is *seen* if its notice came in time, and that time wasn't skipped for an ov
   lists a reply as missing. The periods cover exactly those microseconds, and a finished run's
   account reaches its end. Only tested are `blind`, the totals by string and by cause, the strings
   and causes that a period names, and that periods never overlap or touch.
-- **Of a string's waiting requests, the one that's sent next has the oldest readings.**
+- **A run goes blind when it has to, and looks again when it can.** A step that begins with more
+  than `--buffer` waiting, or more than half of it if the run is blind, takes on no hit. Any other
+  step before the run's end doesn't skip the time that's next, and no step moves that end. Only
+  tested are the count of what's waiting, where in a step the buffer is found to be full, that a
+  run stays blind from one step to the next, and that the loop ends no run for an overload.
+ requests, the one that's sent next has the oldest readings.**
 
 Of the watcher's loop, this much is proved:
 - It hands the output all that each step finds, once, and returns only when the run is finished.
@@ -96,7 +101,7 @@ these are only tested:
   doesn't hold up the notices, and that a run gets to its end
 - that all a string sent before it died is read
 - that a string whose notices fit in its pipe isn't blamed for the watcher's own delay
-- `--buffer`, the signals, the exit codes and the simulated strings
+- the memory figure, `no_room`, the signals, the exit codes and the simulated strings
 
 The tests compare with slow models, and have strings that stall, drop notices and die, and a disk
 that hangs. The scripts in test/ signal and overload the real processes, and check that they find

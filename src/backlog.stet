@@ -7,5 +7,5 @@ const reply_bytes = 64
 
 pub fn bytes(hits: Int, replies: Int) -> Int { hits * hit_bytes + replies * reply_bytes }
 
-// How many bytes may be waiting, and how many of them the events that the output has take up.
-pub data Buffer { size: Int, at_output: Int }
+// `at_output` is how much of it is taken by the events that have been handed to the output.
+pub data Buffer { size: Size, at_output: Int }

@@ -192,7 +192,17 @@ pub fn Notices.horizon(self) -> Micros {
 }
 
 // The time of the first hit that hasn't been taken.
-pub fn Notices.next_hit(self) -> Micros? { @feeds.filter_map(feed => feed.times.first()).min() }
+pub fn Notices.next_hit(self) -> Micros? {
+  claim if result is some(time) { time >= @taken_until }
+
+  prove every string, feed in @feeds {
+    if feed.times.first() is some(time) {
+      @heard.hits.has(Hit { string, time }) and time >= @taken_until
+    }
+  }
+
+  @feeds.filter_map(feed => feed.times.first()).min()
+}
 
 // Removes and returns the hits before `end`, in order of time and then of string.
 pub fn Notices.take_before(edit self, end: Micros) -> List<Hit> {

@@ -102,6 +102,8 @@ pub type Observatory {
     @account.settled_until == old @account.settled_until
       and @account.totals.lost == old @account.totals.lost
       and @account.ongoing?.span == old @account.ongoing?.span
+      and @notices.skipped == old @notices.skipped
+      and @is_overloaded == old @is_overloaded
   }
 
 // Whether the events lie one after another, with no overlap, in the time from `start` to `end`.
@@ -144,9 +146,11 @@ spec fn Observatory.has_found_all(self, events: [Event], from: Int) -> Bool {
   }
 }
 
-// Whether some string's notice of this time didn't come in time, or an event lacks a reply for it.
+// Whether this time was skipped, some string's notice of it didn't come in time, or an event lacks
+// a reply for it.
 spec fn is_unobserved(notices: Notices, events: [Event], time: Micros) -> Bool {
-  (any string in 0..notices.strings() { not notices.heard.covers(string, time) })
+  notices.has_skipped(time)
+    or (any string in 0..notices.strings() { not notices.heard.covers(string, time) })
     or any found in events { is_lost(found.missing, time) }
 }
 
@@ -170,6 +174,10 @@ spec fn is_in_periods(before: Account, after: Account, notices: Notices, found: 
         or (before.settled_until <= time < after.settled_until
           and is_unobserved(notices, found.events, time)))
   }
+}
+
+spec fn skips_nothing_before(before: Notices, after: Notices, end: Int) -> Bool {
+  every time in 0..end { after.has_skipped(time) == before.has_skipped(time) }
 }
 
 pub fn Observatory.new(settings: Settings) -> Observatory {
@@ -248,6 +256,8 @@ fn Observatory.waiting_bytes(self, buffer: Buffer) -> Int {
 // blamed for a delay of this program's own.
 pub fn Observatory.step(edit self, now: Micros, buffer: Buffer) -> Findings {
   spec from = old @account.settled_until
+  spec waiting = old @waiting_bytes(buffer)
+  spec room = if old @is_overloaded { buffer.size / 2 } else { buffer.size }
 
   // Each step settles the time after the last one's, and its events lie apart in that time. So no
   // hit belongs to two events, even of different steps.
@@ -270,6 +280,15 @@ pub fn Observatory.step(edit self, now: Micros, buffer: Buffer) -> Findings {
       or @notices.awaited_from(string)
         <= max(old @notices.awaited_from(string), now - @settings.memory / 4)
   }
+
+  // While too much is waiting it takes on no hit. Otherwise it looks at the time that's next,
+  // unless the run's end has come. Time that it has looked at is never skipped later.
+  claim if waiting > room { @trigger.added == old @trigger.added }
+  claim if waiting <= room and (@end is not some(end) or now + 1 < end) {
+    not @notices.has_skipped(old @notices.taken_until)
+  }
+
+  claim skips_nothing_before(old @notices, @notices, old @notices.taken_until)
 
   // Once the run is done, all its time has been settled.
   claim if @is_done() { @end == @account.settled_until and @account.ongoing is none }
@@ -329,9 +348,25 @@ pub fn Observatory.step(edit self, now: Micros, buffer: Buffer) -> Findings {
 fn Observatory.look_or_skip(edit self, horizon: Micros, buffer: Buffer) {
   proved require every string in 0..@notices.strings() { horizon <= @notices.awaited_from(string) }
   proved require not @has_reached_end
+  spec from = old @notices.taken_until
+  spec skips_all = old (@is_overloaded or @waiting_bytes(buffer) > buffer.size)
+  spec kept_until = if skips_all { from } else { from + 1 }
+  claim if skips_all { @trigger.added == old @trigger.added }
+  claim skips_nothing_before(old @notices, @notices, kept_until)
 
   earlier_hits = copy @fetcher.hit_count
+  spec var is_first = true
   loop {
+    invariant not @has_reached_end
+    invariant if is_first {
+      identical(self, old self)
+    } else {
+      @notices.taken_until >= kept_until and (@is_overloaded or not skips_all)
+    }
+
+    invariant if skips_all { @trigger.added == old @trigger.added }
+    invariant skips_nothing_before(old @notices, @notices, kept_until)
+
     // Hits don't count as waiting while they're fetched, but those of one step have to fit.
     taken_on = backlog.bytes(@fetcher.hit_count - earlier_hits, replies: 0)
     if max(@waiting_bytes(buffer), taken_on) > buffer.size { @is_overloaded = true }
@@ -339,12 +374,21 @@ fn Observatory.look_or_skip(edit self, horizon: Micros, buffer: Buffer) {
     until = min(horizon, (@notices.next_hit() else horizon) + slice)
     @find_candidates(until)
     if until == horizon or @has_reached_end { return }
+    spec is_first = false
   }
 }
 
 fn Observatory.find_candidates(edit self, horizon: Micros) {
   proved require every string in 0..@notices.strings() { horizon <= @notices.awaited_from(string) }
   proved require not @has_reached_end
+  claim if @is_overloaded {
+    @trigger.added == old @trigger.added
+  } else {
+    @notices.skipped == old @notices.skipped
+  }
+
+  claim skips_nothing_before(old @notices, @notices, old @notices.taken_until)
+  claim @notices.taken_until == max(old @notices.taken_until, min(horizon, @end else horizon))
 
   until = min(horizon, @end else horizon)
   if @is_overloaded and @trigger.now < until {
