@@ -105,7 +105,8 @@ these are only tested:
 
 The tests compare with slow models, and have strings that stall, drop notices and die, and a disk
 that hangs. The scripts in test/ signal and overload the real processes, and check that they find
-every coincidence by the rule on their command line. The scripts need Python 3.
+every coincidence by the rule on their command line. slow/full_size.py has the overloads that need
+the whole machine, and is run by hand. The scripts need Python 3.
 
 Nothing checks that events are encoded on another thread. Without that, an overloaded run could lose
 more time.

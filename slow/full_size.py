@@ -1,0 +1,70 @@
+#!/usr/bin/env python3
+"""Overloads that need four idle cores and over a minute, so the gate leaves them out.
+
+    stet build && PROGRAM=$PWD/tmp/main slow/full_size.py
+"""
+import os
+import signal
+import sys
+import tempfile
+import time
+
+sys.path.insert(0, os.path.join(os.path.dirname(os.path.abspath(__file__)), "..", "test"))
+import runs
+
+
+def a_paused_watcher_catches_up():
+    options = "--for 15s --strings 200"
+    process, _ = runs.start_watching("paused", options)
+    time.sleep(1)
+    runs.freeze([process.pid], 7.5)
+    _, status, usage = os.wait4(process.pid, 0)
+    assert status == 0 and usage.ru_maxrss < 1_600_000
+    assert runs.finish(runs.start("unpaused", options)) == ""
+
+    def last_events(folder):
+        assert runs.read_account(folder)["until"] == 15_000_000
+        return [(event["span"], event["hits"], event["complete"])
+                for event in runs.read_lines(f"{folder}/events.jsonl")
+                if event["span"]["start"] > 13_000_000]
+
+    last = last_events("paused")
+    assert last and last == last_events("unpaused") and all(complete for _, _, complete in last)
+
+
+def a_stalled_string_costs_only_a_while():
+    options = "--for 20s --flashes 20000 --samples 1 --buffer 8 --memory 10s"
+    process, strings = runs.start_watching("stalled", options)
+    time.sleep(1)
+    runs.freeze([strings[3]], 10)
+    runs.finish(process)
+    assert runs.check("stalled")[1]["until"] == 20_000_000
+    assert runs.read_lines("stalled/lost.jsonl")[-1]["span"]["end"] <= 16_000_000
+
+
+def too_many_strings_are_observed_by_turns():
+    assert runs.finish(runs.start("wide", "--for 10s --strings 400")) == runs.OVERLOADED
+    events, account = runs.check("wide")
+    skipped = next(period["span"] for period in runs.read_lines("wide/lost.jsonl")
+                   if "overloaded" in period["causes"])
+    assert account["until"] == 10_000_000
+    assert events[0]["span"]["end"] <= skipped["start"]
+    assert skipped["end"] <= events[-1]["span"]["start"]
+
+
+def a_huge_event_outlives_a_signal():
+    options = "--for 2s --threshold 1 --margin 100ms --samples 65536 --buffer 1024"
+    process, _ = runs.start_watching("huge", options)
+    time.sleep(2.2)
+    process.send_signal(signal.SIGTERM)
+    assert runs.finish(process) == ""
+    [event], account = runs.check("huge")
+    assert event["complete"] and account["until"] == 2_000_000
+
+
+with tempfile.TemporaryDirectory() as scratch:
+    os.chdir(scratch)
+    a_paused_watcher_catches_up()
+    a_stalled_string_costs_only_a_while()
+    too_many_strings_are_observed_by_turns()
+    a_huge_event_outlives_a_signal()
