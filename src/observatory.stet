@@ -371,7 +371,9 @@ fn Observatory.look_or_skip(edit self, horizon: Micros, buffer: Buffer) {
     taken_on = backlog.bytes(@fetcher.hit_count - earlier_hits, replies: 0)
     if max(@waiting_bytes(buffer), taken_on) > buffer.size { @is_overloaded = true }
 
-    until = min(horizon, (@notices.next_hit() else horizon) + slice)
+    // Each skip adds a loss for every string, so it takes a longer stretch.
+    length = if @is_overloaded { catch_up } else { slice }
+    until = min(horizon, (@notices.next_hit() else horizon) + length)
     @find_candidates(until)
     if until == horizon or @has_reached_end { return }
     spec is_first = false
