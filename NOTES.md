@@ -1,7 +1,8 @@
 # Notes
 
 ## Open questions about the spec
-None.
+- **Is closing the terminal one signal?** It sends SIGHUP twice, and the second would kill a run
+  that's still writing. So two SIGHUPs within 50 ms count as one.
 
 ## Rules that must always hold
 1. Every event has hits on the set number of different strings within the window, and every such
@@ -43,8 +44,7 @@ None.
   That takes 10 s at the usual rates and 0.3 s at the highest, and the time is lost as `unheard`.
 - A folder that has any of the three files of an earlier run is refused, and left as it was.
 - From when a run begins to make its files, the first signal only ends the watching. A further one
-  is ignored during the watching, and otherwise kills the run. Two SIGHUPs within 50 ms count as one,
-  since that's what closing a terminal sends.
+  is ignored during the watching, and otherwise kills the run.
 - The line that a run prints last only repeats account.json. If its terminal or reader has gone,
   it's dropped, and the exit code is the same.
 - account.json never counts an event that isn't on the disk. After a kill, the logs may have more

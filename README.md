@@ -48,7 +48,8 @@ On four cores, 86 strings with 1,700 events a second lose nothing. At the usual 
 have more events than the watcher can fetch. When it or the disk can't keep up, the run goes blind
 until the events that are waiting are down to half of `--buffer`, and says so on standard error the
 first time. It takes up to about six times `--buffer` of memory, even as it catches up after a
-pause. It can take more while a string stalls.
+pause. The notices that are on their way come on top of that, and they pile up while a string
+stalls.
 
 ## What's proved
 These are claims of `Observatory.step`, which joins the parts, and of the parts themselves. They
@@ -77,7 +78,7 @@ hit is *seen* if its notice came in time, and that time wasn't skipped for an ov
   step before the run's end doesn't skip the time that's next, and no step moves that end. Only
   tested are the count of what's waiting, where in a step the buffer is found to be full, that a
   run stays blind from one step to the next, and that the loop ends no run for an overload.
- requests, the one that's sent next has the oldest readings.**
+- **Of a string's waiting requests, the one that's sent next has the oldest readings.**
 
 Of the watcher's loop, this much is proved:
 - It hands the output all that each step finds, once, and returns only when the run is finished.
