@@ -1,8 +1,8 @@
 # Notes
 
 ## Open questions about the spec
-- **Is closing the terminal one signal?** It sends SIGHUP twice, and the second would kill a run
-  that's still writing. So two SIGHUPs within 50 ms count as one.
+- **Can a string fail after the run's last microsecond,** while the last replies are awaited? It can,
+  even by hanging. It gets its line in strings.jsonl and no further try, so the run exits with 1.
 
 ## Rules that must always hold
 1. Every event has hits on the set number of different strings within the window, and every such
@@ -11,9 +11,13 @@
 3. An event that's missing any requested reply is marked incomplete, and no other is.
 4. All lost time is in the account, and overlapping periods are counted only once.
 5. The readings that will be overwritten soonest are asked for first.
-6. Nothing holds up the notices: not a bulky reply, a stalled string or a slow disk.
+6. Nothing holds up the notices: not a bulky reply, a slow disk, or a string that stalls or fails
+   over and over.
 7. Overload never ends a run, and once it has passed, the run observes again.
 8. One signal never loses an event that was found.
+9. A restart hides no gap. No string counts as having watched or answered for time in which it was
+   down, and all of that time is in the account, once.
+10. A string that keeps sending sound messages is never replaced.
 
 ## Other rules
 - The window includes both its ends: with a window of 5 µs, hits at 100 and 105 coincide.
@@ -28,8 +32,24 @@
   time is lost.
 - A string has to begin a reply before `--memory` has passed, and then has as long again to finish.
   Once that first deadline has passed, a silence of a quarter of `--memory` ends the wait.
-- A string that sends something garbled is treated as dead. What a dead string had sent still
-  counts, unless it was garbled. It isn't started again, and the run ends when no string is left.
+- A string fails when its process ends, sends something garbled, hangs or can't be started again.
+  Its process is then killed. What it had sent still counts, unless it was garbled.
+- A string hangs once no byte has come from it for `--hung-after`, unless `--restarts` is 0. Of a
+  pause of the watcher's own, at most 20 ms counts toward that.
+- A try begins 100 ms after a failure. Each further failure in a row doubles that, up to a minute,
+  and a string that has been back for 10 s begins afresh. The failure after `--restarts` tries in a
+  row gives the string up, and a run ends early only when every string is given up.
+- Tries that are due together begin eight at a time, a few milliseconds apart. A start that takes
+  over 30 s counts as `cannot_start`.
+- Once `--for` has run out or a signal has come, no try begins and no string comes back.
+- A failure's time is when the watcher noticed it. A dead or garbled string's `ended` time begins a
+  little earlier, where its notices stop. A hung string's begins at the failure.
+- A string is back when its new process's first notice is read, and only its hits from then on
+  count. A process that fails before that has a line for its failure, with no `back` before it.
+- A piece of an event that begins before a string was back, and that its old process hadn't finished
+  answering, is missing as `unanswered`.
+- Lines about strings are dropped from standard error while 32 for each string are waiting to be
+  read. The line about an overload never is.
 - A run goes blind when the events that are waiting outgrow `--buffer`, and looks again as soon as
   they're down to half of it. A hit counts as 128 bytes while its event may still grow, and again
   once its replies have come. A reply that's awaited or missing counts as 64. The notices, hits and
@@ -42,13 +62,14 @@
   outgrow `--buffer` only once all the run's time has been looked at cost nothing.
 - While the watcher is paused, a string drops its notices once its pipe and 64 KB more are full.
   That takes 10 s at the usual rates and 0.3 s at the highest, and the time is lost as `unheard`.
-- A folder that has any of the three files of an earlier run is refused, and left as it was.
+- A folder that has any of the four files of an earlier run is refused, and left as it was.
 - From when a run begins to make its files, the first signal only ends the watching. A further one
-  is ignored during the watching, and otherwise kills the run.
+  is ignored during the watching, and otherwise kills the run. Two SIGHUPs within 50 ms count as one,
+  since closing a terminal sends two.
 - The line that a run prints last only repeats account.json. If its terminal or reader has gone,
   it's dropped, and the exit code is the same.
-- account.json never counts an event that isn't on the disk. After a kill, the logs may have more
-  than it counts, and lost.jsonl lacks a period that was still going on.
+- account.json never counts an event or a restart that isn't on the disk. After a kill, the logs may
+  have more than it counts, and lost.jsonl lacks a period that was still going on.
 - Settings are refused if they leave no time to fetch readings, or call for over 10 million hits a
   second. Strings that the machine can't keep up with lose time like any others.
 - The strings keep off one processor, which leaves it for the watcher. If there's only one, they run
