@@ -1,6 +1,6 @@
 // Puts the notices of all the strings into one order of time, without waiting long for any string.
 import bytes { Bytes }
-import ./account { Loss, is_lost }
+import ./account { Cause, Loss, is_lost }
 import ./heard { Heard }
 import ./timeline { Hit, Micros, Span, StringNumber }
 
@@ -157,8 +157,24 @@ pub fn Notices.receive(edit self, string: StringNumber, notice: Notice) -> Loss?
   Loss { string, cause: :unheard, span: try @feeds[string].receive(notice) }
 }
 
-// Notes that the string will send no more, so that it isn't waited for.
-pub fn Notices.end(edit self, string: StringNumber) { @feeds[string].has_ended = true }
+// All of a string's time before this has been heard or reported lost.
+pub fn Notices.known_until(self, string: StringNumber) -> Micros { @feeds[string].known_until }
+
+// Notes that the string is down, so that it isn't waited for. Returns the time since its last
+// notice, which is lost to `silence` unless it was down already.
+pub fn Notices.end(edit self, string: StringNumber, now: Micros, silence: Cause) -> Loss? {
+  edit feed = @feeds[string]
+  cause: Cause = if feed.has_ended { :ended } else { silence }
+  feed.has_ended = true
+  Loss { string, cause, span: try feed.give_up(now) }
+}
+
+// Waits for the string's notices again, from `now` on. Returns the last of its down time.
+pub fn Notices.resume(edit self, string: StringNumber, now: Micros) -> Loss? {
+  edit feed = @feeds[string]
+  feed.has_ended = false
+  Loss { string, cause: :ended, span: try feed.give_up(now) }
+}
 
 // Gives up on the notices that are overdue, and returns the time that's lost with them.
 pub fn Notices.give_up(edit self, now: Micros) -> List<Loss> {

@@ -2,7 +2,7 @@
 // says what to request and what to write. It uses no ports.
 part proofs/observatory
 
-import ./account { Account, Period, is_listed, is_lost, lost_time }
+import ./account { Account, Cause, Period, is_listed, is_lost, lost_time }
 import ./backlog { Buffer }
 import ./event { Event }
 import ./heard { Heard }
@@ -87,12 +87,12 @@ pub type Observatory {
   claim is_told(@account, @notices)
   claim every pub method except [hear_notice] { @notices.heard == old @notices.heard }
   // Nothing else can shorten the wait for a string's notices, or move the end of the run.
-  claim every pub method except [step, hear_notice] {
+  claim every pub method except [step, hear_notice, end_string, resume_string] {
     every string in 0..@settings.strings {
       @notices.awaited_from(string) == old @notices.awaited_from(string)
     }
   }
-  claim every pub method except [end_string] {
+  claim every pub method except [end_string, resume_string] {
     every string in 0..@settings.strings {
       @notices.has_ended(string) == old @notices.has_ended(string)
     }
@@ -221,9 +221,25 @@ pub fn Observatory.hear_reply(
   @fetcher.readouts[string].receive(reply, now, has_room)
 }
 
-pub fn Observatory.end_string(edit self, string: StringNumber) {
-  @notices.end(string)
+// Takes a string to be down, and loses the time since its last notice to `silence`. Returns when it
+// failed, which is later than `now` if a notice of later time has been heard.
+pub fn Observatory.end_string(
+  edit self,
+  string: StringNumber,
+  now: Micros,
+  silence: Cause = :ended,
+) -> Micros {
+  if @notices.end(string, now, silence) is some(loss) { @account.add(loss) }
   @fetcher.readouts[string].end()
+  @notices.known_until(string)
+}
+
+// Takes back a string that was down, and returns the time from which its new process counts.
+pub fn Observatory.resume_string(edit self, string: StringNumber, now: Micros) -> Micros {
+  if @notices.resume(string, now) is some(loss) { @account.add(loss) }
+  back_at = @notices.known_until(string)
+  @fetcher.readouts[string].resume(back_at)
+  back_at
 }
 
 pub fn Observatory.next_request(edit self, string: StringNumber, now: Micros) -> Span? {

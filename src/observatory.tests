@@ -14,10 +14,14 @@ type Puppet {
   notified_until: Int = 0,
   requests: Deque<Span> = Deque(),
   has_ended: Bool = false,
+  // When it failed and was back, by turns.
+  changes: List<Int> = [],
   // The microseconds whose notices came in time, and those for which it sent a whole reply.
   heard: Set<Int> = Set(),
   answered: Set<Int> = Set(),
 }
+
+fn Puppet.was_down(self, time: Int) -> Bool { @changes.count(change => change <= time) % 2 == 1 }
 
 type Stage {
   observatory: Observatory,
@@ -80,6 +84,26 @@ fn Stage.answer(edit self, string: Size, has_room: Bool = true) {
   }
 }
 
+fn Stage.kill(edit self, string: Size, silence: Cause) {
+  expect @observatory.end_string(string, @now, silence) == @now
+  edit puppet = @puppets[string]
+  if not puppet.has_ended { puppet.changes.push(@now) }
+  puppet.has_ended = true
+  puppet.requests = Deque()
+}
+
+// The new process begins with a notice of time from before it was back, which mustn't count.
+fn Stage.restart(edit self, string: Size) {
+  edit puppet = @puppets[string]
+  if not puppet.has_ended { return }
+  expect @observatory.resume_string(string, @now) == @now
+  span = Span { start: @now - 3, end: @now }
+  @observatory.hear_notice(string, Notice { span, times: [@now - 1] })
+  puppet.changes.push(@now)
+  puppet.has_ended = false
+  puppet.notified_until = @now
+}
+
 fn Stage.serve(edit self, strings: [Size]) {
   for string in strings {
     @notify(string)
@@ -134,6 +158,23 @@ test "a stalled string doesn't cost the others their readings" {
   expect stage.observatory.account.totals.blind == 0
 }
 
+test "an event that outlasts a restart lacks just the pieces that touch the down time" {
+  var stage = Stage.new(two_in_three)
+  for time in 0..100 {
+    for string in 0..3 { stage.hit(string) }
+    stage.serve([0, 1, 2])
+    if time == 32 { stage.kill(2, :ended) }
+    if time == 62 { stage.restart(2) }
+    stage.pass(1)
+  }
+
+  stage.expect_rules(two_in_three, stage.finish([0, 1, 2]))
+  [long] = stage.findings.events else panic("the windows all overlap")
+  expect long.missing.all(loss => loss.string == 2 and loss.cause == :unanswered)
+  expect stage.findings.periods.map(period => period.span) == [Span { start: 30, end: 65 }]
+  expect stage.observatory.account.totals.by_cause[:ended] == 30
+}
+
 // Three strings with a memory of 40 s. The first two are hit together in every millisecond.
 type Steady { observatory: Observatory, now: Int = 0, heard_until: List<Int> = [0, 0, 0] }
 
@@ -182,7 +223,7 @@ test "a step's work is in proportion to the time since the last, and it catches 
   var steady = Steady.new(), is_alive = true
   for round in rounds.first_items(12) {
     if round.third is :dies {
-      steady.observatory.end_string(2)
+      _ = steady.observatory.end_string(2, steady.now)
       is_alive = false
     }
 
@@ -331,6 +372,9 @@ type Step =
   | drop_notice(Which)
   | answer(Which, has_room: Bool)
   | die(Which)
+  | hang(Which)
+  | restart(Which)
+  | restart_all
   | overload
   | ease
   | recover
@@ -345,10 +389,10 @@ fn Stage.play(edit self, step: Step) {
     :notify(string) => @notify(string)
     :drop_notice(string) => @notify(string, is_dropped: true)
     :answer(string, has_room) => @answer(string, has_room)
-    :die(string) => {
-      @puppets[string].has_ended = true
-      @observatory.end_string(string)
-    }
+    :die(string) => @kill(string, :ended)
+    :hang(string) => @kill(string, :unheard)
+    :restart(string) => @restart(string)
+    :restart_all => for string in 0..string_count { @restart(string) }
     :overload => {
       @buffer.at_output = @buffer.size + 1
       @is_blind = true
@@ -381,7 +425,7 @@ fn Stage.expect_rules(self, rule: Rule, end: Int) {
     for string, puppet in @puppets {
       for time in found.span.start..found.span.end {
         if found.missing.any(loss => loss.string == string and loss.span.has(time)) { continue }
-        expect puppet.answered.has(time)
+        expect puppet.answered.has(time) and not puppet.was_down(time)
         if puppet.times.has(time) { readings.push(Waveform { string, time, samples: [1] }) }
       }
     }
@@ -392,7 +436,7 @@ fn Stage.expect_rules(self, rule: Rule, end: Int) {
   var lost = 0
   for time in 0..end {
     is_lost = @skipped.has(time)
-      or @puppets.any(puppet => not puppet.heard.has(time))
+      or @puppets.any(puppet => puppet.was_down(time) or not puppet.heard.has(time))
       or events.any(found => found.missing.any(loss => loss.span.has(time)))
     expect @findings.periods.count(period => period.span.has(time)) == if is_lost { 1 } else { 0 }
     if is_lost { lost += 1 }

@@ -24,7 +24,7 @@ fn post_a_short_run() {
   span = observatory.next_request(0, 100) else panic("there's an event")
   observatory.hear_reply(0, :reading(Reading { time: 10, samples: [1, 2, 3] }), 100, has_room: true)
   observatory.hear_reply(0, :done(span), 100, has_room: true)
-  observatory.end_string(1)
+  _ = observatory.end_string(1, 100)
   Outbox.post(observatory.step(100, buffer), Summary.of(observatory, Moment.epoch()))
 }
 

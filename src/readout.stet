@@ -47,6 +47,8 @@ pub type Readout {
   abandoned: Size = 0,
   silent_since: Micros = 0,
   has_ended: Bool = false,
+  // When the string was last back. Its process remembers nothing from before that.
+  back_at: Micros = 0,
   finished: Deque<Part> = Deque(),
   // The size of all the samples in `arriving` and `finished`.
   pub readonly held_bytes: Int = 0,
@@ -70,8 +72,12 @@ fn Readout.deadline(self, span: Span) -> Micros { span.start + @memory }
 pub fn Readout.want(edit self, span: Span) {
   require span.start >= @wanted_until
 
-  @pending.push_back(span)
   @wanted_until = span.end
+  if span.start < @back_at {
+    @finished.push_back(Part { span, answer: :missing(:unanswered) })
+  } else {
+    @pending.push_back(span)
+  }
 }
 
 // Returns the span to request now, if there's one and the string has room for it.
@@ -133,8 +139,20 @@ pub fn Readout.receive(edit self, take reply: Reply, now: Micros, has_room: Bool
   }
 }
 
-// Notes that the string will send no more, so that it isn't waited for.
-pub fn Readout.end(edit self) { @has_ended = true }
+// Notes that the string is down, so that it isn't waited for. What its process owed will never
+// come.
+pub fn Readout.end(edit self) {
+  while not @pending.is_empty() { @finish_first(:unanswered) }
+  @abandoned = 0
+  @has_ended = true
+}
+
+// Has a new process answer for the time from `back_at` on.
+pub fn Readout.resume(edit self, back_at: Micros) {
+  @end()
+  @has_ended = false
+  @back_at = back_at
+}
 
 // Gives up the spans whose readings can no longer be had. A string may finish a reply that it
 // began in time, so one that keeps coming is waited for even after the deadline.

@@ -97,6 +97,22 @@ test "a string that has ended is neither asked nor waited for" {
   expect readout.answers() == [Answer.missing(:unanswered), Answer.missing(:unanswered)]
 }
 
+test "a new process owes nothing of the old one's, and isn't asked about time before it was back" {
+  var readout = asked_for_both(50)
+  readout.hear([:reading(reading_at(11))], 60, has_room: each(true, false))
+  readout.end()
+  readout.want(Span { start: 40, end: 50 })
+  readout.resume(back_at: 100)
+  fresh = Span { start: 100, end: 110 }
+  readout.want(Span { start: 99, end: 100 })
+  readout.want(fresh)
+  expect readout.next_request(120) == fresh and readout.next_request(120) is none
+  readout.hear([:reading(reading_at(100)), :done(fresh)], 120)
+  expect readout.answers()[1..]
+    == List.filled(3, Answer.missing(:unanswered)) + [Answer.readings([reading_at(100)])]
+  expect readout.held_bytes == 0
+}
+
 test "a reply has to fit its request" {
   var readout = asked_for_both(50), unasked = wanting_both()
   readout.hear([:reading(reading_at(15))], 60)

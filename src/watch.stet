@@ -96,7 +96,7 @@ pub fn run(plan: Plan, pipes: [Pipes], should_stop: fn() -> Bool) -> Outcome {
     for at, edit link in links {
       invariant Link.hear_notices.calls.size == Link.hear_replies.calls.size + at
 
-      link.hear_notices(edit observatory)
+      link.hear_notices(edit observatory, now)
     }
 
     has_room = observatory.held_bytes() + Outbox.held_bytes() < plan.buffer
@@ -153,14 +153,14 @@ fn Link.new(string: StringNumber, pipes: Pipes) -> Link {
   }
 }
 
-fn Link.hear_notices(edit self, edit observatory: Observatory) {
+fn Link.hear_notices(edit self, edit observatory: Observatory, now: Micros) {
   if not @is_open { return }
 
   has_more = @notices.fill()
   {
     while @notices.next<Notice>() is some(notice) { observatory.hear_notice(@string, notice) }
   } catch wire.Garbled(_) {
-    return @close(edit observatory, :garbled_notice)
+    return @close(edit observatory, now, :garbled_notice)
   }
 
   if not has_more { @is_ending = true }
@@ -177,11 +177,11 @@ fn Link.hear_replies(edit self, edit observatory: Observatory, now: Micros, has_
       observatory.hear_reply(@string, reply, now, has_room)
     }
   } catch _ {
-    return @close(edit observatory, :garbled_reply)
+    return @close(edit observatory, now, :garbled_reply)
   }
 
   // A string is closed only when both its pipes have been read since its end was first seen.
-  if @is_ending { @close(edit observatory, :ended) }
+  if @is_ending { @close(edit observatory, now, :ended) }
   if not has_more { @is_ending = true }
 }
 
@@ -196,9 +196,9 @@ fn Link.send_requests(edit self, edit observatory: Observatory, now: Micros) {
 }
 
 // The run goes on without this string. If it's still there, it exits when its requests end.
-fn Link.close(edit self, edit observatory: Observatory, fault: Fault) {
+fn Link.close(edit self, edit observatory: Observatory, now: Micros, fault: Fault) {
   alerts.post(:failed(@string, fault))
   Net.close(@requests.pipe)
   @is_open = false
-  observatory.end_string(@string)
+  _ = observatory.end_string(@string, now)
 }
