@@ -21,7 +21,10 @@ pub type Sensors {
   jobs: Deque<Job> = Deque(),
 }
 
-pub fn Sensors.new(design: Design, string: StringNumber) -> Sensors { Sensors { design, string } }
+// It has no readings from before the time `from`.
+pub fn Sensors.new(design: Design, string: StringNumber, from: Micros) -> Sensors {
+  Sensors { design, string, kept_from: from }
+}
 
 // Waking for every frame costs more than all the rest, so a longer memory lets a few go by.
 pub fn Sensors.next_notice_due(self) -> Micros {

@@ -1,7 +1,7 @@
 const noisy = Light { seed: 7, strings: 2, noise: 2000, flashes: 0 }
 
-fn new_string() -> Sensors {
-  Sensors.new(Design { light: noisy, memory: 20_000, samples: 16 }, 0)
+fn new_string(from: Micros = 0) -> Sensors {
+  Sensors.new(Design { light: noisy, memory: 20_000, samples: 16 }, 0, from)
 }
 
 fn Sensors.notices(edit self, now: Int) -> List<Notice> {
@@ -53,4 +53,12 @@ test "a long stall is skipped, and doesn't change the hits after it" {
   var stalled = new_string(), steady = new_string(), notices = List<Notice>()
   for now in 0..=1_000_000 by 5000 { notices.append(steady.notices(now)) }
   expect notices.size == 200 and stalled.notices(1_000_000) == notices[196..]
+}
+
+test "a process that replaces another remembers nothing, and sees the same light" {
+  var first = new_string(), second = new_string(from: 12_000)
+  expect second.notices(20_000) == first.notices(20_000)[2..]
+  span = Span { start: 11_999, end: 15_000 }
+  second.request(span)
+  expect second.replies() == [Reply.overwritten(span)]
 }

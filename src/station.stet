@@ -17,8 +17,9 @@ pub fn RunClock.now(self) -> Micros { since_boot() - @began }
 
 fn since_boot() -> Micros { Process.read_clock(:since_boot) / 1000 }
 
-// The watcher sends one Setup, and after that the Span of each request.
-pub data Setup { design: Design, clock: RunClock }
+// The watcher sends one Setup, and after that the Span of each request. The process observes the
+// time from `from` on, which is 0 unless it replaces another.
+pub data Setup { design: Design, clock: RunClock, from: Micros = 0 }
 pub data Request { span: Span }
 
 pub Setup is Bytes
@@ -32,8 +33,8 @@ pub data Pipes { requests: net.ConnId, notices: net.ConnId, replies: net.ConnId 
 pub fn serve(string: StringNumber, pipes: Pipes) {
   var requests = Receiver.new(pipes.requests)
   var notices = Sender.new(pipes.notices), replies = Sender.new(pipes.replies)
-  Setup { design, clock } = wait_for_setup(edit requests) else return
-  var sensors = Sensors.new(design, string)
+  Setup { design, clock, from } = wait_for_setup(edit requests) else return
+  var sensors = Sensors.new(design, string, from)
 
   // Requests are read before the clock is, so that none is for time that hasn't been observed.
   while not tasks.is_canceled() and requests.fill() {
