@@ -2,13 +2,8 @@
 // line blocks its whole thread for as long as nobody reads it.
 import cores
 import queue { Queue, Request, Response }
+import ./roster { Fault }
 import ./timeline { StringNumber }
-
-pub table Fault  | message: LogLine {
-  ended          | "has ended"
-  garbled_notice | "sent a garbled notice"
-  garbled_reply  | "sent a garbled reply"
-}
 
 pub type Alert = failed(string: StringNumber, fault: Fault) | overloaded | fatal(LogLine)
 

@@ -3,12 +3,13 @@
 // a string or for the disk.
 import tasks
 import unix
-import ./alerts { Fault }
+import ./alerts
 import ./backlog { Buffer }
 import ./notices { Notice }
 import ./observatory { Observatory, Settings }
 import ./output { Outbox }
 import ./readout { Reply }
+import ./roster { Fault }
 import ./sensors { Design }
 import ./station { Pipes, Request, RunClock, Setup }
 import ./summary { Summary }
