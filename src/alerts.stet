@@ -5,18 +5,29 @@ import queue { Queue, Request, Response }
 import ./roster { Fault }
 import ./timeline { StringNumber }
 
-pub type Alert = failed(string: StringNumber, fault: Fault) | overloaded | fatal(LogLine)
+// Room for a string's lines through the usual ten tries, even if it fails as soon as it's back.
+const lines_per_string = 32
+
+pub type Alert =
+  | failed(string: StringNumber, fault: Fault)
+  | back(StringNumber)
+  | given_up(StringNumber)
+  | overloaded
+  | fatal(LogLine)
 
 pub locked port Alerts = Queue<Alert> { handle }
 locked port Writer = cores.Crew<()>
 
-pub fn new_queue(strings: Size) -> Queue<Alert> { Queue<Alert>.new(strings + 1) }
+pub fn new_queue(strings: Size) -> Queue<Alert> { Queue<Alert>.new(strings * lines_per_string) }
 
 pub fn waiting(take request: Request<Alert>) -> Response<Alert> { Alerts.handle(request) }
 
-// This never waits, since the queue has room for every string's failure and for an overload.
+// This never waits. If the queue is full, a line about a string is dropped: this one, or the oldest
+// to make room for the overload, which is posted only once.
 pub fn post(alert: Alert) {
-  if not queue.try_put(waiting, alert) { panic("each alert is posted only once") }
+  if queue.try_put(waiting, alert) or alert is :failed(_, _) | :back(_) | :given_up(_) { return }
+  _ = queue.try_pop(waiting)
+  if not queue.try_put(waiting, alert) { panic("only one task posts alerts") }
 }
 
 // Writes the alerts that `body` posts, and returns once they've all been written.
@@ -46,6 +57,8 @@ fn write_all() {
   while queue.pop(waiting) is :ok(alert) {
     match alert {
       :failed(string, fault) => Log.line("flash: string {string} {fault.message}")
+      :back(string) => Log.line("flash: string {string} is back")
+      :given_up(string) => Log.line("flash: string {string} is given up")
       :overloaded => Log.line("flash: overloaded, so some time goes unobserved")
       :fatal(reason) => Log.line(reason)
     }

@@ -7,6 +7,7 @@ import tasks
 import ./backlog
 import ./event { Event }
 import ./observatory { Findings }
+import ./roster { Change }
 import ./summary { LostLine, Summary }
 
 const posted = tasks.Notify.new()
@@ -15,8 +16,12 @@ const posted = tasks.Notify.new()
 // times its size, and none of it would stop counting until the last was written.
 const portion_bytes = 4 << 20
 
-// `summary` counts nothing that isn't in these findings or in earlier ones.
-data Batch { findings: Findings = Findings {}, summary: Summary? = none }
+// `summary` counts nothing that isn't in this batch or in earlier ones.
+data Batch {
+  findings: Findings = Findings {},
+  changes: List<Change> = [],
+  summary: Summary? = none,
+}
 
 pub shared port Outbox = Tray {
   post,
@@ -33,8 +38,14 @@ pub type Tray { waiting: Batch? = none, bytes: Int = 0, hits: Int = 0, missing: 
 
 pub fn Tray.new() -> Tray { Tray {} }
 
-fn Tray.post(edit self, take findings: Findings, take summary: Summary?) {
-  if findings.events.is_empty() and findings.periods.is_empty() and summary is none { return }
+fn Tray.post(
+  edit self,
+  take findings: Findings,
+  take changes: List<Change>,
+  take summary: Summary?,
+) {
+  has_lines = findings.events.size + findings.periods.size + changes.size > 0
+  if not has_lines and summary is none { return }
 
   var batch = @waiting.take() else Batch {}
   @bytes += sample_bytes(findings.events)
@@ -42,6 +53,7 @@ fn Tray.post(edit self, take findings: Findings, take summary: Summary?) {
   @missing += missing_count(findings.events)
   batch.findings.events.append(take findings.events)
   batch.findings.periods.append(take findings.periods)
+  batch.changes.append(changes)
   if summary is not none { batch.summary = summary }
   @waiting = batch
   posted.wake_all()
@@ -65,7 +77,7 @@ fn missing_count(events: [Event]) -> Int { events.sum(found => found.missing.siz
 // Makes the folder and its empty logs. Fails with `exists`, and changes nothing, if it has any file
 // of another run.
 pub fn create(folder: Path) {
-  for name in ["events.jsonl", "lost.jsonl", "account.json"] {
+  for name in ["events.jsonl", "lost.jsonl", "strings.jsonl", "account.json"] {
     if io.exists("{folder}/{name}") { fail io.error("{folder}/{name}", :exists) }
   }
 
@@ -74,6 +86,7 @@ pub fn create(folder: Path) {
   // Of two runs that get this far together, only one can save this.
   io.save_new("{folder}/events.jsonl", "")
   io.save_new("{folder}/lost.jsonl", "")
+  io.save_new("{folder}/strings.jsonl", "")
 }
 
 // Writes what's posted until the summary of the finished run is saved, or the task is canceled.
@@ -85,8 +98,13 @@ pub fn write_until_finished(folder: Path) {
   }
 }
 
-// The summary goes last, so that even after a power cut it counts no event that isn't on the disk.
+// The summary goes last, so that even after a power cut it counts nothing that isn't on the disk.
 fn write(folder: Path, take batch: Batch) {
+  if not batch.changes.is_empty() {
+    changes = json_lines(batch.changes)
+    cores.without_blocking(() => io.append_lines("{folder}/strings.jsonl", changes))
+  }
+
   var events = Deque.of(take batch.findings.events)
   while not events.is_empty() {
     portion = take_portion(edit events)

@@ -5,6 +5,7 @@ import ./backlog { Buffer }
 import ./notices { Notice }
 import ./observatory { Observatory, Settings }
 import ./readout { Reading }
+import ./roster { Roster }
 import ./timeline { Span }
 import ./trigger { Rule }
 
@@ -12,23 +13,31 @@ with Outbox = Tray.new(), Fs, Disk, FileInfo, FileControl = FakeDisk.new()
 
 const buffer = Buffer { size: 1 << 20, at_output: 0 }
 
-// Two strings see a flash, and then the second ends without replying.
+fn post_step(edit observatory: Observatory, edit roster: Roster) {
+  findings = observatory.step(100, buffer)
+  Outbox.post(findings, roster.take_changes(), Summary.of(observatory, roster, Moment.epoch()))
+}
+
+// Two strings see a flash, and then the second ends without replying and comes back.
 fn post_a_short_run() {
   rule = Rule { threshold: 2, window: 2, margin: 1 }
   var observatory = Observatory.new(Settings { strings: 2, rule, memory: 1000 })
+  var roster = Roster.new(2, max_tries: 1)
   observatory.stop_at(100)
   observatory.hear_notice(0, Notice { span: Span { start: 0, end: 100 }, times: [10] })
   observatory.hear_notice(1, Notice { span: Span { start: 0, end: 60 }, times: [11] })
-  Outbox.post(observatory.step(100, buffer), Summary.of(observatory, Moment.epoch()))
+  post_step(edit observatory, edit roster)
 
   span = observatory.next_request(0, 100) else panic("there's an event")
   observatory.hear_reply(0, :reading(Reading { time: 10, samples: [1, 2, 3] }), 100, has_room: true)
   observatory.hear_reply(0, :done(span), 100, has_room: true)
-  _ = observatory.end_string(1, 100)
-  Outbox.post(observatory.step(100, buffer), Summary.of(observatory, Moment.epoch()))
+  roster.note_failure(1, :ended, observatory.end_string(1, 100))
+  expect roster.begin_try(100_100) == 1
+  roster.note_back(1, 100_100)
+  post_step(edit observatory, edit roster)
 }
 
-test "a run's three files" {
+test "a run's four files" {
   create("run")
   post_a_short_run()
   expect Outbox.held_bytes() == 3 and Outbox.held_hits() == 2 and Outbox.missing_replies() == 1
@@ -50,14 +59,22 @@ test "a run's three files" {
     `{"span":{"start":60,"end":100},"strings":[1],"causes":["ended"]}`,
   ]
 
+  expect io.read_text("run/strings.jsonl").lines()
+    == [`{"time":100,"string":1,"what":"ended"}`, `{"time":100100,"string":1,"what":"back"}`]
+
   account = io.read_text("run/account.json")
   expect account.words().list().join("")
     == `{"began":"1970-01-01T00:00:00.000Z","until":100,"finished":true,"events":1,`
       + `"incomplete_events":1,"lost":45,"blind":40,"lost_by_cause":{"unheard":0,"ended":40,`
       + `"overwritten":0,"unanswered":5,"no_room":0,"overloaded":0},"lost_by_string":[0,45],`
+      + `"restarts_by_string":[0,1],`
       + `"settings":{"strings":2,"rule":{"threshold":2,"window":2,"margin":1},"memory":1000}}`
   expect json.decode<Summary>(account).headline()
     == "1 event (1 incomplete) in 0.1ms; lost 0.045ms, blind for 0.04ms"
+
+  // An older build's account has no restarts.
+  older = account.words().list().join("").replace(`"restarts_by_string":[0,1],`, "")
+  expect json.decode<Summary>(older).restarts_by_string.is_empty()
 }
 
 test "nothing that's posted while the disk is behind is dropped" {
@@ -67,6 +84,7 @@ test "nothing that's posted while the disk is behind is dropped" {
       rule: Rule { threshold: 1, window: 0, margin: 0 },
       memory: 8,
     }),
+    Roster.new(1, max_tries: 0),
     Moment.epoch(),
   )
   periods = [1, 5].map(start => Period {
@@ -75,11 +93,13 @@ test "nothing that's posted while the disk is behind is dropped" {
     causes: Set(),
   })
 
-  Outbox.post(Findings {}, summary)
-  for period in periods { Outbox.post(Findings { periods: [period] }, none) }
+  changes = [1, 5].map(time => Change { time, string: 0, what: :ended })
+  Outbox.post(Findings {}, [], summary)
+  for period in periods { Outbox.post(Findings { periods: [period] }, [], none) }
+  for change in changes { Outbox.post(Findings {}, [change], none) }
 
   batch = Outbox.take_batch() else panic("something was posted")
-  expect batch.findings.periods == periods and batch.summary == summary
+  expect batch.findings.periods == periods and batch.changes == changes and batch.summary == summary
 }
 
 // Five events, each with three quarters of a portion of samples.
@@ -95,7 +115,8 @@ fn post_bulky_events() {
     observatory.hear_reply(0, :done(span), 100, has_room: true)
   }
 
-  Outbox.post(observatory.step(100, buffer), Summary.of(observatory, Moment.epoch()))
+  var roster = Roster.new(1, max_tries: 0)
+  post_step(edit observatory, edit roster)
 }
 
 test "a backlog is written in portions, each of which then stops counting" {
@@ -150,5 +171,6 @@ test "whatever fails, the account counts nothing that isn't on the disk" {
     expect json.decode<Summary>(io.read("run/account.json")).events == 1
     expect io.read_text("run/events.jsonl").count("\n") == 1
     expect io.read_text("run/lost.jsonl").count("\n") == 2
+    expect io.read_text("run/strings.jsonl").count("\n") == 2
   }
 }

@@ -2,6 +2,7 @@
 import json { Json }
 import ./account { Cause, Period }
 import ./observatory { Observatory, Settings }
+import ./roster { Roster }
 import ./timeline { Micros, Span, StringNumber }
 
 // The totals from the start of the run to `until`. `finished` is false while the run goes on, and
@@ -16,12 +17,14 @@ pub data Summary {
   blind: Micros,
   lost_by_cause: Map<Text, Micros>,
   lost_by_string: List<Micros>,
+  // It's empty in an account from before strings were restarted.
+  restarts_by_string: List<Int> = [],
   settings: Settings,
 }
 
 pub Summary is Json { is_saved = true }
 
-pub fn Summary.of(observatory: Observatory, began: Moment) -> Summary {
+pub fn Summary.of(observatory: Observatory, roster: Roster, began: Moment) -> Summary {
   claim result.lost == observatory.account.totals.lost
     and result.until == observatory.account.settled_until
   claim result.finished == observatory.is_done()
@@ -38,6 +41,7 @@ pub fn Summary.of(observatory: Observatory, began: Moment) -> Summary {
     blind: totals.blind,
     lost_by_cause: Map.of(Cause.all, cause => ("{cause.name}", totals.by_cause.get(cause) else 0)),
     lost_by_string: List.filled_by(settings.strings, string => totals.by_string.get(string) else 0),
+    restarts_by_string: roster.restarts(),
     settings,
   }
 }

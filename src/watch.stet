@@ -9,7 +9,7 @@ import ./notices { Notice }
 import ./observatory { Observatory, Settings }
 import ./output { Outbox }
 import ./readout { Reply }
-import ./roster { Fault }
+import ./roster { Fault, Roster }
 import ./sensors { Design }
 import ./station { Pipes, Request, RunClock, Setup }
 import ./summary { Summary }
@@ -70,7 +70,7 @@ pub fn run(plan: Plan, pipes: [Pipes], should_stop: fn() -> Bool) -> Outcome {
 
   // All that each step finds is posted, and it returns only once the whole run has been settled.
   claim before Observatory.step(_) { Outbox.post.calls.size == Observatory.step.calls.size }
-  claim before Outbox.post(posted, _) {
+  claim before Outbox.post(posted, _, _) {
     Outbox.post.calls.size + 1 == Observatory.step.calls.size
       and last Observatory.step returned found
       and identical(found, posted)
@@ -85,6 +85,7 @@ pub fn run(plan: Plan, pipes: [Pipes], should_stop: fn() -> Bool) -> Outcome {
   for edit link in links { link.requests.send(Setup { design: plan.design, clock }) }
 
   var observatory = Observatory.new(plan.settings), next_summary = 0, has_warned = false
+  var roster = Roster.new(pipes.size, max_tries: 0)
   if plan.length is some(length) { observatory.stop_at(length) }
 
   loop {
@@ -97,17 +98,17 @@ pub fn run(plan: Plan, pipes: [Pipes], should_stop: fn() -> Bool) -> Outcome {
     for at, edit link in links {
       invariant Link.hear_notices.calls.size == Link.hear_replies.calls.size + at
 
-      link.hear_notices(edit observatory, now)
+      link.hear_notices(edit observatory, edit roster, now)
     }
 
     has_room = observatory.held_bytes() + Outbox.held_bytes() < plan.buffer
     for at, edit link in links {
       invariant Link.hear_notices.calls.size == Link.hear_replies.calls.size + links.size - at
 
-      link.hear_replies(edit observatory, now, has_room)
+      link.hear_replies(edit observatory, edit roster, now, has_room)
     }
 
-    if should_stop() or not links.any(link => link.is_open) { observatory.stop_at(now + 1) }
+    if should_stop() or roster.has_given_up_all() { observatory.stop_at(now + 1) }
 
     at_output = backlog.bytes(Outbox.held_hits(), Outbox.missing_replies())
     findings = observatory.step(now, Buffer { size: plan.buffer, at_output })
@@ -118,17 +119,17 @@ pub fn run(plan: Plan, pipes: [Pipes], should_stop: fn() -> Bool) -> Outcome {
       has_warned = true
     }
 
+    changes = roster.take_changes()
     if observatory.is_done() {
-      summary = Summary.of(observatory, began)
-      Outbox.post(findings, summary)
-      failed_strings = links.count(link => not link.is_open)
-      return Outcome { summary, failed_strings }
+      summary = Summary.of(observatory, roster, began)
+      Outbox.post(findings, changes, summary)
+      return Outcome { summary, failed_strings: roster.down_strings() }
     }
 
     if now < next_summary {
-      Outbox.post(findings, none)
+      Outbox.post(findings, changes, none)
     } else {
-      Outbox.post(findings, Summary.of(observatory, began))
+      Outbox.post(findings, changes, Summary.of(observatory, roster, began))
       next_summary = now + summary_interval
     }
 
@@ -154,20 +155,26 @@ fn Link.new(string: StringNumber, pipes: Pipes) -> Link {
   }
 }
 
-fn Link.hear_notices(edit self, edit observatory: Observatory, now: Micros) {
+fn Link.hear_notices(edit self, edit observatory: Observatory, edit roster: Roster, now: Micros) {
   if not @is_open { return }
 
   has_more = @notices.fill()
   {
     while @notices.next<Notice>() is some(notice) { observatory.hear_notice(@string, notice) }
   } catch wire.Garbled(_) {
-    return @close(edit observatory, now, :garbled_notice)
+    return @close(edit observatory, edit roster, now, :garbled_notice)
   }
 
   if not has_more { @is_ending = true }
 }
 
-fn Link.hear_replies(edit self, edit observatory: Observatory, now: Micros, has_room: Bool) {
+fn Link.hear_replies(
+  edit self,
+  edit observatory: Observatory,
+  edit roster: Roster,
+  now: Micros,
+  has_room: Bool,
+) {
   claim Receiver.fill.calls.size <= 1
 
   if not @is_open { return }
@@ -178,11 +185,11 @@ fn Link.hear_replies(edit self, edit observatory: Observatory, now: Micros, has_
       observatory.hear_reply(@string, reply, now, has_room)
     }
   } catch _ {
-    return @close(edit observatory, now, :garbled_reply)
+    return @close(edit observatory, edit roster, now, :garbled_reply)
   }
 
   // A string is closed only when both its pipes have been read since its end was first seen.
-  if @is_ending { @close(edit observatory, now, :ended) }
+  if @is_ending { @close(edit observatory, edit roster, now, :ended) }
   if not has_more { @is_ending = true }
 }
 
@@ -197,9 +204,16 @@ fn Link.send_requests(edit self, edit observatory: Observatory, now: Micros) {
 }
 
 // The run goes on without this string. If it's still there, it exits when its requests end.
-fn Link.close(edit self, edit observatory: Observatory, now: Micros, fault: Fault) {
+fn Link.close(
+  edit self,
+  edit observatory: Observatory,
+  edit roster: Roster,
+  now: Micros,
+  fault: Fault,
+) {
   alerts.post(:failed(@string, fault))
   Net.close(@requests.pipe)
   @is_open = false
-  _ = observatory.end_string(@string, now)
+  roster.note_failure(@string, fault, observatory.end_string(@string, now))
+  if roster.state(@string) is :given_up { alerts.post(:given_up(@string)) }
 }

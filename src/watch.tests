@@ -12,6 +12,7 @@ import ./model
 import ./output { Tray }
 import ./readout { Reading }
 import ./rig
+import ./roster { Change, What }
 import ./summary { LostLine }
 import ./timeline { Hit, Span }
 import ./trigger { Rule }
@@ -26,7 +27,13 @@ const one_second = Plan {
   buffer: 1 << 20,
 }
 
-data Written { outcome: Outcome, events: List<Event>, periods: List<LostLine>, alerts: List<Alert> }
+data Written {
+  outcome: Outcome,
+  events: List<Event>,
+  periods: List<LostLine>,
+  changes: List<Change>,
+  alerts: List<Alert>,
+}
 
 // `play` is each string's process. The disk hangs for the first `disk_stall`, and a call that
 // meets it then doesn't return.
@@ -64,9 +71,10 @@ fn observe(
 
     events = io.read_text("run/events.jsonl").lines().map(line => json.decode<Event>(line))
     periods = io.read_text("run/lost.jsonl").lines().map(line => json.decode<LostLine>(line))
+    changes = io.read_text("run/strings.jsonl").lines().map(line => json.decode<Change>(line))
     saved = json.decode<Summary>(io.read("run/account.json"))
     expect saved == outcome.summary and saved.finished and saved.events == events.size
-    Written { outcome, events, periods, alerts: queue.drain(alerts.waiting) }
+    Written { outcome, events, periods, changes, alerts: queue.drain(alerts.waiting) }
   }
 }
 
@@ -107,6 +115,11 @@ fn Written.has_observed(self, time: Micros) -> Bool {
 fn Written.expect_everything(self, plan: Plan) {
   @expect_all_but_the_lost(plan)
   expect @outcome.summary.lost == 0 and @outcome.failed_strings == 0 and @alerts.is_empty()
+  expect @changes.is_empty()
+}
+
+fn Written.story(self, string: StringNumber) -> List<What> {
+  @changes.filter(change => change.string == string).map(change => change.what)
 }
 
 fn Written.skipped_time(self) -> Micros { @outcome.summary.lost_by_cause["overloaded"] }
@@ -159,7 +172,9 @@ test "a string that dies or talks nonsense is lost from then on" with scenarios 
       else => :garbled_notice
     }
 
-    expect written.alerts == [Alert.failed(1, reported)]
+    expect written.alerts == [Alert.failed(1, reported), Alert.given_up(1)]
+    expect written.story(1) == [reported.what, What.given_up]
+    expect written.changes.all(change => 402_000 <= change.time < 415_000)
     expect written.events.all(found => found.complete == (found.span.end < 400_000))
   })
 }

@@ -28,7 +28,7 @@ def a_dead_string_and_an_overload_lose_their_time_once():
     process, strings = runs.start_watching("dead", endless)
     time.sleep(0.5)
     os.kill(strings[3], signal.SIGKILL)
-    assert runs.finish(process, exit_code=1) == "flash: string 3 has ended\n" + runs.OVERLOADED
+    assert runs.finish(process, exit_code=1) == runs.given_up(3) + runs.OVERLOADED
     _, account = runs.check("dead")
     last, by_cause = runs.read_lines("dead/lost.jsonl")[-1], account["lost_by_cause"]
     assert last["span"]["start"] <= 6_000_000 - by_cause["ended"] < 2_000_000

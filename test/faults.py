@@ -110,7 +110,7 @@ def a_killed_string_is_lost_from_then_on():
     time.sleep(1)
     wait_for_event("killed", after=0, complete=False)
     process.terminate()
-    assert runs.finish(process, exit_code=1) == "flash: string 2 has ended\n"
+    assert runs.finish(process, exit_code=1) == runs.given_up(2)
     events, account = runs.check("killed")
     assert account["lost_by_string"] == [0, 0, account["lost"], 0] and account["blind"] == 0
     assert account["lost_by_cause"]["ended"] > 500_000 and not events[-1]["complete"]
@@ -129,7 +129,7 @@ def a_full_standard_error_holds_up_nothing_but_its_line():
         with open(reader) as file:
             errors = file.read()[filled:]
     runs.finish(process, exit_code=1)
-    assert errors == "flash: string 2 has ended\n"
+    assert errors == runs.given_up(2)
     runs.check("unread")
 
 

@@ -15,6 +15,11 @@ OVERLOADED = "flash: overloaded, so some time goes unobserved\n"
 asked_for = {}
 
 
+def given_up(string):
+    """What a run says of a string that dies with no tries left."""
+    return f"flash: string {string} has ended\nflash: string {string} is given up\n"
+
+
 def start(folder, options, **popen_options):
     asked_for.setdefault(folder, options)
     streams = {"stdout": subprocess.PIPE, "stderr": subprocess.PIPE}
