@@ -9,15 +9,15 @@ import system
 import tasks
 import ./alerts { Alerts }
 import ./interrupts { Interrupts, Tally }
+import ./launcher { Desk, Launcher }
 import ./options { Command }
 import ./output { Outbox, Tray }
 import ./processes { StringProcess }
-import ./station
+import ./station { Pipes }
 import ./timeline { StringNumber }
 import ./watch { Outcome, Plan }
 
-fn watch_until_signal(plan: Plan, strings: [StringProcess], signals: SignalQueue) -> Outcome {
-  pipes = strings.map(string => string.pipes)
+fn watch_until_signal(plan: Plan, pipes: [Pipes], signals: SignalQueue) -> Outcome {
   with Alerts = alerts.new_queue(pipes.size) {
     alerts.write_during(() => {
       interrupts.while_watching(
@@ -29,7 +29,7 @@ fn watch_until_signal(plan: Plan, strings: [StringProcess], signals: SignalQueue
 }
 
 fn observe(folder: Path, plan: Plan) -> u8 {
-  var strings = List<StringProcess>()
+  var strings = List<StringProcess?>()
   for number in 0..plan.settings.strings {
     strings.push(processes.start(number) catch e {
       return io.report(2, "flash: can't start {e.reason}")
@@ -38,21 +38,31 @@ fn observe(folder: Path, plan: Plan) -> u8 {
 
   with Interrupts = Tally.new() {
     interrupts.exit_after(signals => {
-      code = record(folder, plan, strings, signals)
+      code = record(folder, plan, edit strings, signals)
       strings.clear()
       code
     })
   }
 }
 
-fn record(folder: Path, plan: Plan, strings: [StringProcess], signals: SignalQueue) -> u8 {
+fn record(
+  folder: Path,
+  plan: Plan,
+  edit strings: List<StringProcess?>,
+  signals: SignalQueue,
+) -> u8 {
   cores.without_blocking(() => output.create(folder)) catch e {
     return alerts.report(2, "flash: {e}")
   }
 
-  with Outbox = Tray.new() {
+  pipes = strings.filter_map(process => process?.pipes)
+  with Outbox = Tray.new(), Launcher = Desk.new(pipes.size) {
     (outcome, _) = tasks.all(
-      () => watch_until_signal(plan, strings, signals),
+      () => tasks.cancel_when_with(
+        edit strings,
+        () => watch_until_signal(plan, pipes, signals),
+        kept => tasks.each(edit kept, (at, process) => processes.keep(Size(at), edit process)),
+      ),
       () => output.write_until_finished(folder),
     ) catch e {
       return alerts.report(3, "flash: output was lost: {e}")

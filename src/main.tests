@@ -17,6 +17,7 @@ test "settings that couldn't work are refused" with scenarios {
     expect_refused("run out --for 0s", "more than 0s")
     expect_refused("run out --samples 65537", "--samples")
     expect_refused("run out --strings 1000 --noise 10000", "too many to simulate")
+    expect_refused("run out --restarts 1001", "--restarts")
     expect_refused("string 0", "can only be started by")
   })
 }

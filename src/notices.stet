@@ -160,6 +160,8 @@ pub fn Notices.receive(edit self, string: StringNumber, notice: Notice) -> Loss?
 // All of a string's time before this has been heard or reported lost.
 pub fn Notices.known_until(self, string: StringNumber) -> Micros { @feeds[string].known_until }
 
+pub fn Notices.is_down(self, string: StringNumber) -> Bool { @feeds[string].has_ended }
+
 // Notes that the string is down, so that it isn't waited for. Returns the time since its last
 // notice, which is lost to `silence` unless it was down already.
 pub fn Notices.end(edit self, string: StringNumber, now: Micros, silence: Cause) -> Loss? {

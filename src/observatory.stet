@@ -198,16 +198,16 @@ pub fn Observatory.new(settings: Settings) -> Observatory {
 pub fn Observatory.hear_notice(edit self, string: StringNumber, notice: Notice) {
   spec awaited_from = old @notices.awaited_from(string)
 
-  // Until the run's end, all of a notice is heard but for any part that's no longer awaited. That
-  // never changes what was heard of the settled time.
-  claim if @has_reached_end {
+  // While the string is up and until the run's end, all of a notice is heard but for any part
+  // that's no longer awaited. That never changes what was heard of the settled time.
+  claim if @has_reached_end or @notices.has_ended(string) {
     @notices.heard == old @notices.heard
   } else {
     @notices.heard == (old @notices.heard).with_notice(string, notice, awaited_from)
       and awaited_from >= @account.settled_until
   }
 
-  if @has_reached_end { return }
+  if @has_reached_end or @notices.is_down(string) { return }
   if @notices.receive(string, notice) is some(loss) { @account.add(loss) }
 }
 
@@ -253,7 +253,7 @@ pub fn Observatory.stop_at(edit self, end: Micros) {
   if @goes_on_after(end) { @end = end }
 }
 
-fn Observatory.goes_on_after(self, time: Micros) -> Bool { @end is not some(end) or time < end }
+pub fn Observatory.goes_on_after(self, time: Micros) -> Bool { @end is not some(end) or time < end }
 
 // Whether the run has ended, and all its findings have been returned.
 pub fn Observatory.is_done(self) -> Bool { @has_reached_end and @fetcher.candidates.is_empty() }

@@ -23,6 +23,7 @@ pub data Options {
   flashes: Rate = 5,        // flashes per second in the whole detector
   samples: Samples = 1024,  // the size of one hit's reading, in bytes
   buffer: Mebibytes = 256,  // how many MiB of readings may wait to be written
+  restarts: Tries = 10,     // how many tries in a row a string gets after it fails
   seed: Int = 1,            // the same seed gives the same light
 }
   where threshold <= strings, "--threshold is above --strings, so there could be no event",
@@ -38,6 +39,7 @@ type Length = Duration where it > 0s, "has to be more than 0s"
 type Width = Duration where it >= 0s, "can't be negative"
 type Strings = Int where 1 <= it <= 1000
 type Rate = Int where 0 <= it <= 100_000
+type Tries = Int where 0 <= it <= 1000
 type Mebibytes = Int where 1 <= it <= 1 << 20
 
 // A quarter of it is allowed for a notice to come, and that has to be over two frames.
@@ -55,5 +57,6 @@ pub fn Options.plan(self) -> Plan {
     design: Design { light, memory, samples: @samples },
     length: @length?.micros(),
     buffer: @buffer << 20,
+    restarts: @restarts,
   }
 }

@@ -1,14 +1,18 @@
 // Starts each string as another copy of this program. It reads requests on its standard input, and
 // writes notices to its standard output and replies to descriptor 3.
+import cores
 import exec
+import net
 import unix
+import ./launcher { Launch, Launcher }
 import ./station { Pipes }
 import ./timeline { StringNumber }
 
 pub data CannotStart { reason: LogLine }
 
-// Dropping it kills the process. So does the end of this program, however that comes.
-pub type StringProcess { child: exec.Child, pub readonly pipes: Pipes }
+// Dropping it kills the process and closes its pipes, without waiting. The end of this program
+// kills it too, however that comes.
+pub type StringProcess { child: exec.Child, replies: net.Conn, pub readonly pipes: Pipes }
 
 pub fn start(string: StringNumber) -> StringProcess {
   // The string alone has the end of the pipe that it writes replies to.
@@ -48,7 +52,21 @@ pub fn start(string: StringNumber) -> StringProcess {
 
   requests = Exec.stream(child, :input) else panic("the input is a pipe")
   notices = Exec.stream(child, :output) else panic("the output is a pipe")
-  StringProcess { child, pipes: Pipes { requests, notices, replies: replies.into_id() } }
+  pipes = Pipes { requests, notices, replies: replies.id() }
+  StringProcess { child, replies, pipes }
+}
+
+// Kills and replaces a string's process as the Launcher orders, until the task is canceled.
+pub fn keep(string: StringNumber, edit process: StringProcess?) {
+  while launcher.next_order(string) is :ok(order) {
+    match order {
+      :kill => process = none
+      :start => {
+        process = cores.without_blocking(() => start(string)) catch _ { none }
+        Launcher.report(Launch { string, pipes: process?.pipes })
+      }
+    }
+  }
 }
 
 // In a string's process, returns its ends of the pipes, or none if it wasn't started by `start`.

@@ -5,6 +5,7 @@ import tasks
 import unix
 import ./alerts
 import ./backlog { Buffer }
+import ./launcher { Launcher }
 import ./notices { Notice }
 import ./observatory { Observatory, Settings }
 import ./output { Outbox }
@@ -22,14 +23,19 @@ const idle_round = 5ms
 // How often the account is saved while the run goes on.
 const summary_interval = 1_000_000
 
+// Each start takes this thread a moment, so a thousand at once would hold up the notices.
+const tries_per_round = 8
+
 // With no `length`, the run goes on until it's asked to stop. Once `buffer` bytes of readings are
 // waiting to be written, further ones are dropped. If the rest of the events take that much, as
 // when one never ends or they come faster than they can be fetched, the run goes blind until
-// they take half as much.
-pub data Plan { settings: Settings, design: Design, length: Micros?, buffer: Int }
+// they take half as much. A string that fails gets `restarts` tries in a row.
+pub data Plan { settings: Settings, design: Design, length: Micros?, buffer: Int, restarts: Size }
 
+// `failed_strings` counts those that were down at the end.
 pub data Outcome { summary: Summary, failed_strings: Size }
 
+// The pipes to a string's latest process.
 type Link {
   string: StringNumber,
   requests: Sender,
@@ -40,8 +46,8 @@ type Link {
   is_open: Bool = true,
 }
 
-// Watches the strings at the other ends of `pipes`, and posts what it finds to the Outbox. Fails if
-// the task is canceled.
+// Watches the strings at the other ends of `pipes`, and posts what it finds to the Outbox. The
+// Launcher replaces those that fail. Fails if the task is canceled.
 pub fn run(plan: Plan, pipes: [Pipes], should_stop: fn() -> Bool) -> Outcome {
   require pipes.size == plan.settings.strings
 
@@ -51,7 +57,7 @@ pub fn run(plan: Plan, pipes: [Pipes], should_stop: fn() -> Bool) -> Outcome {
   claim never uses Console
   claim never uses Stdout
   claim never uses unix.Stderr
-  claim never uses Net except [Net.read_some, Net.write_some, Net.wait_for_any, Net.close]
+  claim never uses Net except [Net.read_some, Net.write_some, Net.wait_for_any]
 
   // Replies are never read more often than notices.
   claim before Link.hear_replies(_) { Link.hear_replies.calls.size < Link.hear_notices.calls.size }
@@ -85,7 +91,7 @@ pub fn run(plan: Plan, pipes: [Pipes], should_stop: fn() -> Bool) -> Outcome {
   for edit link in links { link.requests.send(Setup { design: plan.design, clock }) }
 
   var observatory = Observatory.new(plan.settings), next_summary = 0, has_warned = false
-  var roster = Roster.new(pipes.size, max_tries: 0)
+  var roster = Roster.new(pipes.size, plan.restarts)
   if plan.length is some(length) { observatory.stop_at(length) }
 
   loop {
@@ -109,6 +115,17 @@ pub fn run(plan: Plan, pipes: [Pipes], should_stop: fn() -> Bool) -> Outcome {
     }
 
     if should_stop() or roster.has_given_up_all() { observatory.stop_at(now + 1) }
+
+    if observatory.goes_on_after(now + 1) { begin_tries(edit roster, now) }
+    while Launcher.take_launch() is some(launch) {
+      edit link = links[launch.string]
+      if launch.pipes is some(new_pipes) {
+        link = Link.new(launch.string, new_pipes)
+        link.requests.send(Setup { design: plan.design, clock, from: now })
+      } else {
+        link.close(edit observatory, edit roster, now, :cannot_start)
+      }
+    }
 
     at_output = backlog.bytes(Outbox.held_hits(), Outbox.missing_replies())
     findings = observatory.step(now, Buffer { size: plan.buffer, at_output })
@@ -137,6 +154,10 @@ pub fn run(plan: Plan, pipes: [Pipes], should_stop: fn() -> Bool) -> Outcome {
   }
 }
 
+fn begin_tries(edit roster: Roster, now: Micros) {
+  for _ in 0..tries_per_round { Launcher.order(roster.begin_try(now) else return, :start) }
+}
+
 fn wait_for_replies(links: [Link]) {
   pipes = links.filter_map(link => if link.is_open { link.replies.pipe } else { none })
   _ = tasks.limit_waits(idle_round, () => Net.wait_for_any(pipes, []))
@@ -160,7 +181,14 @@ fn Link.hear_notices(edit self, edit observatory: Observatory, edit roster: Rost
 
   has_more = @notices.fill()
   {
-    while @notices.next<Notice>() is some(notice) { observatory.hear_notice(@string, notice) }
+    while @notices.next<Notice>() is some(notice) {
+      if roster.state(@string) is :being_tried and observatory.goes_on_after(now) {
+        roster.note_back(@string, observatory.resume_string(@string, now))
+        alerts.post(:back(@string))
+      }
+
+      observatory.hear_notice(@string, notice)
+    }
   } catch wire.Garbled(_) {
     return @close(edit observatory, edit roster, now, :garbled_notice)
   }
@@ -203,7 +231,7 @@ fn Link.send_requests(edit self, edit observatory: Observatory, now: Micros) {
   if not @requests.flush() { @is_ending = true }
 }
 
-// The run goes on without this string. If it's still there, it exits when its requests end.
+// The run goes on without this string until a new process is back.
 fn Link.close(
   edit self,
   edit observatory: Observatory,
@@ -212,7 +240,7 @@ fn Link.close(
   fault: Fault,
 ) {
   alerts.post(:failed(@string, fault))
-  Net.close(@requests.pipe)
+  Launcher.order(@string, :kill)
   @is_open = false
   roster.note_failure(@string, fault, observatory.end_string(@string, now))
   if roster.state(@string) is :given_up { alerts.post(:given_up(@string)) }

@@ -6,7 +6,8 @@ import sim
 import unix
 import server/scenarios
 import ./alerts { Alert, Alerts }
-import ./event { Event }
+import ./event { Event, Waveform }
+import ./launcher { Desk, Launch }
 import ./light { Light }
 import ./model
 import ./output { Tray }
@@ -25,6 +26,7 @@ const one_second = Plan {
   design: Design { light: bright, memory: 200_000, samples: 32 },
   length: 1_000_000,
   buffer: 1 << 20,
+  restarts: 0,
 }
 
 data Written {
@@ -33,35 +35,86 @@ data Written {
   periods: List<LostLine>,
   changes: List<Change>,
   alerts: List<Alert>,
+  tries: Size,
 }
 
-// `play` is each string's process. The disk hangs for the first `disk_stall`, and a call that
-// meets it then doesn't return.
+// What a process does that replaces another. One that dies or is garbled does so after that long.
+type Life = serves | dies(Duration) | garbles(Duration) | cannot_start | starts_in(Duration)
+
+fn live(life: Life, string: StringNumber, pipes: Pipes) {
+  match life {
+    :dies(time) => {
+      if time > 0s { serve_for(time, string, pipes) }
+      Net.close(pipes.notices)
+    }
+    :garbles(time) => {
+      if time > 0s { serve_for(time, string, pipes) }
+      _ = Net.write(pipes.replies, [0, 0, 0, 1, 255])
+    }
+    else => station.serve(string, pipes)
+  }
+}
+
+// Runs a process until it's killed or the run is over, and closes the watcher's ends of its pipes.
+fn run_process(string: StringNumber, near: Pipes, process: concurrent fn()) {
+  _ = tasks.all(() => {
+    expect launcher.next_order(string) is not :ok(:start)
+    for pipe in [near.requests, near.notices, near.replies] { Net.close(pipe) }
+  }, process)
+}
+
+// Stands in for `processes.keep`, once a string's first process has been killed.
+fn replace_processes(string: StringNumber, lives: [Life]) {
+  var tries = 0
+  while launcher.next_order(string) is :ok(order) {
+    expect order is :start
+    life = lives.get(tries) else Life.serves
+    tries += 1
+    if life is :starts_in(time) { _ = tasks.sleep(time) }
+    if life is :cannot_start {
+      Launcher.report(Launch { string, pipes: none })
+      expect launcher.next_order(string) is not :ok(:start)
+    } else {
+      (near, far) = rig.connect()
+      Launcher.report(Launch { string, pipes: near })
+      run_process(string, near, () => live(life, string, far))
+    }
+  }
+}
+
+// `play` is each string's first process, and `lives` are its next ones, after which they serve. The
+// disk hangs for the first `disk_stall`, and a call that meets it then doesn't return.
 fn observe(
   plan: Plan,
   stop_after: Duration = forever,
   disk_stall: Duration = 0s,
+  lives: [Life] = [],
   play: concurrent fn(StringNumber, Pipes),
 ) -> Written {
   ends = List.filled_by(plan.settings.strings, _ => rig.connect())
   output.create("run")
   start = Clock.monotonic()
   if disk_stall > 0s { scenarios.set_disk_fault(:stalled("run")) }
-  with Outbox = Tray.new(), Alerts = alerts.new_queue(plan.settings.strings) {
-    (outcome, _, _, _) = tasks.all(
-      () => {
-        var told_at: Duration? = none
-        result = run(plan, ends.map(pair => pair.0), () => {
-          elapsed = Clock.monotonic() - start
-          if told_at is none and elapsed >= stop_after { told_at = elapsed }
-          told_at is not none
-        })
+  with Outbox = Tray.new(), Alerts = alerts.new_queue(ends.size), Launcher = Desk.new(ends.size) {
+    (outcome, _, _) = tasks.all(
+      () => tasks.cancel_when(
+        () => {
+          var told_at: Duration? = none
+          result = run(plan, ends.map(pair => pair.0), () => {
+            elapsed = Clock.monotonic() - start
+            if told_at is none and elapsed >= stop_after { told_at = elapsed }
+            told_at is not none
+          })
 
-        if told_at is some(time) { expect result.summary.until == time.micros() + 1 }
-        for (near, _) in ends { Net.close(near.requests) }
-        result
-      },
-      () => tasks.each_index(ends.size, string => play(Size(string), ends[string].1)),
+          if told_at is some(time) { expect result.summary.until == time.micros() + 1 }
+          result
+        },
+        () => tasks.each_index(ends.size, at => {
+          string = Size(at)
+          run_process(string, ends[at].0, () => play(string, ends[at].1))
+          replace_processes(string, lives)
+        }),
+      ),
       () => output.write_until_finished("run"),
       () => {
         _ = tasks.sleep(disk_stall)
@@ -74,7 +127,8 @@ fn observe(
     changes = io.read_text("run/strings.jsonl").lines().map(line => json.decode<Change>(line))
     saved = json.decode<Summary>(io.read("run/account.json"))
     expect saved == outcome.summary and saved.finished and saved.events == events.size
-    Written { outcome, events, periods, changes, alerts: queue.drain(alerts.waiting) }
+    tries = Launcher.order.calls.count(call => call.args.order is :start)
+    Written { outcome, events, periods, changes, tries, alerts: queue.drain(alerts.waiting) }
   }
 }
 
@@ -156,7 +210,7 @@ test "a string that dies or talks nonsense is lost from then on" with scenarios 
         else => _ = Net.write(pipes.replies, [0, 0, 0, 1, 255])
       }
 
-      // Its requests end at once, so that it exits if it's still there.
+      // It's killed at once, which closes its pipes.
       _ = tasks.sleep(20ms)
       expect not Receiver.new(pipes.requests).fill()
     })
@@ -176,6 +230,126 @@ test "a string that dies or talks nonsense is lost from then on" with scenarios 
     expect written.story(1) == [reported.what, What.given_up]
     expect written.changes.all(change => 402_000 <= change.time < 415_000)
     expect written.events.all(found => found.complete == (found.span.end < 400_000))
+  })
+}
+
+const forgiving = Plan { ..one_second, restarts: 3 }
+
+// Plays string 1 until it dies at 102 ms, and the others to the end.
+fn one_dies(string: StringNumber, pipes: Pipes) {
+  live(if string == 1 { :dies(102ms) } else { :serves }, string, pipes)
+}
+
+// From each failure of a string that was up until it's back, or until the end of the run.
+fn Written.down_times(self, string: StringNumber) -> List<Span> {
+  var spans = List<Span>(), since: Micros? = none
+  for change in @changes.filter(change => change.string == string) {
+    if change.what is :back {
+      spans.push(Span { start: since.take() else panic("it was down"), end: change.time })
+    } else if since is none {
+      since = change.time
+    }
+  }
+
+  end = @outcome.summary.until
+  if since is some(start) and start < end { spans.push(Span { start, end }) }
+  spans
+}
+
+fn Written.expect_no_hidden_gap(self) {
+  for string, restarts in @outcome.summary.restarts_by_string {
+    expect restarts == @story(string).count(what => what is :back)
+    for down in @down_times(string) {
+      expect @periods.any(period => {
+        period.span.has(down.start)
+          and period.span.has(down.end - 1)
+          and period.strings.has(string)
+          and period.causes.has(:ended)
+      })
+
+      for found in @events {
+        expect not found.hits.any(hit => hit.string == string and down.has(hit.time))
+        expect not found.readings.any(one => one.string == string and down.has(one.time))
+        overlap = min(found.span.end, down.end) - max(found.span.start, down.start)
+        missing = found.missing.filter(loss => loss.string == string and loss.cause is :unanswered)
+        expect max(overlap, 0) == missing.sum(loss => {
+          max(min(loss.span.end, down.end) - max(loss.span.start, down.start), 0)
+        })
+      }
+    }
+  }
+}
+
+// This leaves out their numbers, since an event may have been lost before them.
+fn Written.events_from(self, time: Micros) -> List<(Span, Bool, List<Hit>, List<Waveform>)> {
+  @events
+    .filter(found => found.span.start >= time)
+    .map(found => (found.span, found.complete, found.hits, found.readings))
+}
+
+test "a string that died comes back, and the events are then those of an undisturbed run"
+    with scenarios {
+  rig.on_a_machine(() => {
+    undisturbed = observe(forgiving, play: (string, pipes) => station.serve(string, pipes))
+    io.remove_tree("run")
+    written = observe(forgiving, play: (string, pipes) => one_dies(string, pipes))
+    written.expect_no_hidden_gap()
+    expect written.alerts == [Alert.failed(1, :ended), Alert.back(1)]
+
+    [ended, back] = written.changes else panic("two changes")
+    summary = written.outcome.summary
+    expect 100_000 <= back.time - ended.time < 130_000 and written.outcome.failed_strings == 0
+    expect summary.lost_by_cause["ended"] == back.time - 100_000
+    expect summary.lost_by_string == [0, summary.lost, 0] and summary.blind == 0
+
+    after = written.events_from(back.time)
+    expect after.size > 10 and after == undisturbed.events_from(back.time)
+  })
+}
+
+test "a string that keeps failing waits longer each time, and is then given up" with scenarios {
+  rig.on_a_machine(() => {
+    lives: List<Life> = [:cannot_start, :dies(0s), :garbles(50ms)]
+    written = observe(forgiving, lives: lives, play: (string, pipes) => one_dies(string, pipes))
+    written.expect_no_hidden_gap()
+    expect written.story(1) == [What.ended, :cannot_start, :ended, :back, :garbled, :given_up]
+    for at, wait in [100_000, 200_000, 400_000] {
+      expect wait <= written.changes[at + 1].time - written.changes[at].time < wait + 30_000
+    }
+
+    summary = written.outcome.summary
+    expect summary.lost_by_string == [0, summary.lost, 0] and written.outcome.failed_strings == 1
+  })
+}
+
+test "a run outlives the failure of all its strings, even while the disk hangs" with scenarios {
+  rig.on_a_machine(() => {
+    written = observe(
+      forgiving,
+      disk_stall: each(0s, 2s),
+      play: (string, pipes) => live(:dies(102ms), string, pipes),
+    )
+
+    summary = written.outcome.summary
+    expect summary.until == 1_000_000 and summary.restarts_by_string == [1, 1, 1]
+    expect 100_000 < summary.blind < 150_000 and written.outcome.failed_strings == 0
+  })
+}
+
+test "no try begins or succeeds once the watching is over, and none delays the end" with scenarios {
+  rig.on_a_machine(() => {
+    // The silent string keeps the run waiting for replies until well after the try is due.
+    (stop_after, start) = (each(190ms, 240ms), Clock.monotonic())
+    written = observe(
+      forgiving,
+      stop_after,
+      lives: [:starts_in(each(50ms, 1m))],
+      play: (string, pipes) => if string != 2 { one_dies(string, pipes) },
+    )
+
+    expect 280ms < Clock.monotonic() - start < 600ms
+    expect written.story(1) == [What.ended] and written.outcome.failed_strings == 1
+    expect written.tries == if stop_after == 190ms { 0 } else { 1 }
   })
 }
 
@@ -395,6 +569,7 @@ const wide = Plan {
   },
   length: 1_000_000,
   buffer: 100_000,
+  restarts: 0,
 }
 
 test "events that mostly list missing replies can outgrow the buffer" with scenarios {
@@ -508,6 +683,7 @@ test "no string is blamed for the watcher's own delay" with scenarios {
     settings = Settings { strings: 1, rule: Rule { ..rule, threshold: 1 }, memory: 200_000 }
     with Outbox = Tray.new(),
         Alerts = alerts.new_queue(1),
+        Launcher = Desk.new(1),
         Process = HeldUp { notices: Sender.new(far.notices) } {
       summary = run(Plan { ..one_second, settings }, [near], () => false).summary
       expect summary.until == 1_000_000 and summary.lost == 0

@@ -25,7 +25,7 @@ def an_endless_event_is_cut_into_several():
 
 
 def a_dead_string_and_an_overload_lose_their_time_once():
-    process, strings = runs.start_watching("dead", endless)
+    process, strings = runs.start_watching("dead", endless + " --restarts 0")
     time.sleep(0.5)
     os.kill(strings[3], signal.SIGKILL)
     assert runs.finish(process, exit_code=1) == runs.given_up(3) + runs.OVERLOADED

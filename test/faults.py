@@ -14,7 +14,7 @@ from runs import freeze, wait_until
 
 def start_watching(folder, memory, **popen_options):
     """Returns a run that's under way, and the process ids of its four strings."""
-    options = f"--for 45s --strings 4 --threshold 3 --flashes 100 --memory {memory}"
+    options = f"--for 45s --strings 4 --threshold 3 --flashes 100 --memory {memory} --restarts 0"
     return runs.start_watching(folder, options, start_new_session=True, **popen_options)
 
 
