@@ -18,6 +18,7 @@ test "settings that couldn't work are refused" with scenarios {
     expect_refused("run out --samples 65537", "--samples")
     expect_refused("run out --strings 1000 --noise 10000", "too many to simulate")
     expect_refused("run out --restarts 1001", "--restarts")
+    expect_refused("run out --hung-after 1999ms", "less than twice --memory")
     expect_refused("string 0", "can only be started by")
   })
 }

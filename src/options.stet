@@ -23,17 +23,23 @@ pub data Options {
   flashes: Rate = 5,        // flashes per second in the whole detector
   samples: Samples = 1024,  // the size of one hit's reading, in bytes
   buffer: Mebibytes = 256,  // how many MiB of readings may wait to be written
+  hung_after: Duration?,    // how long a string may be silent, if not 5s or twice --memory
   restarts: Tries = 10,     // how many tries in a row a string gets after it fails
   seed: Int = 1,            // the same seed gives the same light
 }
   where threshold <= strings, "--threshold is above --strings, so there could be no event",
     window + margin <= memory / 4,
     "--window and --margin add up to over a quarter of --memory, which leaves too little time",
+    hung_after is not some(time) or time >= memory * 2,
+    "--hung-after is less than twice --memory, which is how long a reply may take",
     strings * (noise + flashes) <= 10_000_000,
     "--strings times --noise and --flashes is over 10 million hits a second, too many to simulate"
 
 pub Command is cli.Cli
-pub Options is cli.Cli { length as "--for DURATION" }
+
+pub Options is cli.Cli {
+  length as "--for DURATION", hung_after as "--hung-after TIME"
+}
 
 type Length = Duration where it > 0s, "has to be more than 0s"
 type Width = Duration where it >= 0s, "can't be negative"
@@ -57,6 +63,7 @@ pub fn Options.plan(self) -> Plan {
     design: Design { light, memory, samples: @samples },
     length: @length?.micros(),
     buffer: @buffer << 20,
+    hung_after: (@hung_after else max(5s, @memory * 2)).micros(),
     restarts: @restarts,
   }
 }

@@ -4,6 +4,7 @@
 import tasks
 import unix
 import ./alerts
+import ./awake { AwakeClock }
 import ./backlog { Buffer }
 import ./launcher { Launcher }
 import ./notices { Notice }
@@ -29,8 +30,16 @@ const tries_per_round = 8
 // With no `length`, the run goes on until it's asked to stop. Once `buffer` bytes of readings are
 // waiting to be written, further ones are dropped. If the rest of the events take that much, as
 // when one never ends or they come faster than they can be fetched, the run goes blind until
-// they take half as much. A string that fails gets `restarts` tries in a row.
-pub data Plan { settings: Settings, design: Design, length: Micros?, buffer: Int, restarts: Size }
+// they take half as much. A string that fails gets `restarts` tries in a row. If it gets any, then
+// a silence of `hung_after` is a failure.
+pub data Plan {
+  settings: Settings,
+  design: Design,
+  length: Micros?,
+  buffer: Int,
+  hung_after: Micros,
+  restarts: Size,
+}
 
 // `failed_strings` counts those that were down at the end.
 pub data Outcome { summary: Summary, failed_strings: Size }
@@ -44,6 +53,8 @@ type Link {
   // One of its pipes has ended, but the others may still hold what it sent before that.
   is_ending: Bool = false,
   is_open: Bool = true,
+  // How long nothing has come from it, while the watcher was awake.
+  silence: Micros = 0,
 }
 
 // Watches the strings at the other ends of `pipes`, and posts what it finds to the Outbox. The
@@ -91,7 +102,7 @@ pub fn run(plan: Plan, pipes: [Pipes], should_stop: fn() -> Bool) -> Outcome {
   for edit link in links { link.requests.send(Setup { design: plan.design, clock }) }
 
   var observatory = Observatory.new(plan.settings), next_summary = 0, has_warned = false
-  var roster = Roster.new(pipes.size, plan.restarts)
+  var roster = Roster.new(pipes.size, plan.restarts), awake = AwakeClock.start()
   if plan.length is some(length) { observatory.stop_at(length) }
 
   loop {
@@ -112,6 +123,11 @@ pub fn run(plan: Plan, pipes: [Pipes], should_stop: fn() -> Bool) -> Outcome {
       invariant Link.hear_notices.calls.size == Link.hear_replies.calls.size + links.size - at
 
       link.hear_replies(edit observatory, edit roster, now, has_room)
+    }
+
+    passed = awake.advance_to(now)
+    for edit link in links {
+      if link.has_hung(plan, passed) { link.close(edit observatory, edit roster, now, :hung) }
     }
 
     if should_stop() or roster.has_given_up_all() { observatory.stop_at(now + 1) }
@@ -221,6 +237,12 @@ fn Link.hear_replies(
   if not has_more { @is_ending = true }
 }
 
+// Call it once the pipes have been read, with how long the watcher was awake since the last round.
+fn Link.has_hung(edit self, plan: Plan, passed: Micros) -> Bool {
+  @silence = if @notices.was_silent and @replies.was_silent { @silence + passed } else { 0 }
+  @is_open and not @is_ending and plan.restarts > 0 and @silence >= plan.hung_after
+}
+
 fn Link.send_requests(edit self, edit observatory: Observatory, now: Micros) {
   // No request that could be sent is left for the next round.
   claim if old @is_open { last Observatory.next_request returned none }
@@ -242,6 +264,7 @@ fn Link.close(
   alerts.post(:failed(@string, fault))
   Launcher.order(@string, :kill)
   @is_open = false
-  roster.note_failure(@string, fault, observatory.end_string(@string, now))
+  failed_at = observatory.end_string(@string, now, if fault is :hung { :unheard } else { :ended })
+  roster.note_failure(@string, fault, failed_at)
   if roster.state(@string) is :given_up { alerts.post(:given_up(@string)) }
 }

@@ -26,6 +26,7 @@ const one_second = Plan {
   design: Design { light: bright, memory: 200_000, samples: 32 },
   length: 1_000_000,
   buffer: 1 << 20,
+  hung_after: 400_000,
   restarts: 0,
 }
 
@@ -38,8 +39,14 @@ data Written {
   tries: Size,
 }
 
-// What a process does that replaces another. One that dies or is garbled does so after that long.
-type Life = serves | dies(Duration) | garbles(Duration) | cannot_start | starts_in(Duration)
+// What a process does that replaces another. One that fails does so after serving that long.
+type Life =
+  | serves
+  | dies(Duration)
+  | garbles(Duration)
+  | hangs(Duration)
+  | cannot_start
+  | starts_in(Duration)
 
 fn live(life: Life, string: StringNumber, pipes: Pipes) {
   match life {
@@ -51,6 +58,7 @@ fn live(life: Life, string: StringNumber, pipes: Pipes) {
       if time > 0s { serve_for(time, string, pipes) }
       _ = Net.write(pipes.replies, [0, 0, 0, 1, 255])
     }
+    :hangs(time) => if time > 0s { serve_for(time, string, pipes) }
     else => station.serve(string, pipes)
   }
 }
@@ -353,6 +361,95 @@ test "no try begins or succeeds once the watching is over, and none delays the e
   })
 }
 
+test "a hung string is replaced, and its silence before that stays unheard" with scenarios {
+  rig.on_a_machine(() => {
+    // The first new process hangs too, before it's back.
+    written = observe(
+      Plan { ..forgiving, length: 2_000_000 },
+      lives: [:hangs(0s)],
+      play: (string, pipes) => live(
+        if string == 1 { :hangs(102ms) } else { :serves },
+        string,
+        pipes,
+      ),
+    )
+
+    written.expect_no_hidden_gap()
+    expect written.alerts == [Alert.failed(1, :hung), Alert.failed(1, :hung), Alert.back(1)]
+    [hung, again, back] = written.changes else panic("three changes")
+    expect 500_000 <= hung.time < 515_000 and 500_000 <= again.time - hung.time < 520_000
+
+    summary = written.outcome.summary
+    expect summary.lost_by_cause["unheard"] == hung.time - 100_000
+    expect summary.lost_by_cause["ended"] == back.time - hung.time
+    expect summary.lost_by_string == [0, summary.lost, 0] and written.outcome.failed_strings == 0
+  })
+}
+
+test "a string that sends on either pipe is never replaced, however late it is" with scenarios {
+  rig.on_a_machine(() => {
+    sends_notices = each(true, false)
+    written = observe(Plan { ..forgiving, length: 2_000_000 }, play: (string, pipes) => {
+      if string != 1 { return station.serve(string, pipes) }
+      var sender = Sender.new(if sends_notices { pipes.notices } else { pipes.replies })
+      for time in 0..6 {
+        _ = tasks.sleep(380ms)
+        if sends_notices {
+          sender.send(Notice { span: Span { start: time, end: time + 1 }, times: [] })
+        } else {
+          sender.send(Reply.reading(Reading { time, samples: [7] }))
+        }
+
+        _ = sender.flush()
+      }
+    })
+
+    expect written.changes.is_empty() and written.outcome.summary.lost == 2_000_000
+  })
+}
+
+type Delay = Int where 0 <= it <= 9
+type Fate = dies(Delay) | garbles(Delay) | hangs(Delay) | cannot_start | starts_late(Delay)
+
+fn Fate.life(self) -> Life {
+  match self {
+    :dies(at) => :dies(17ms * at)
+    :garbles(at) => :garbles(17ms * at)
+    :hangs(at) => :hangs(17ms * at)
+    :cannot_start => :cannot_start
+    :starts_late(at) => :starts_in(17ms * at)
+  }
+}
+
+// With the widest margins, one event lasts through every restart.
+test "however two strings fail, no gap is hidden and the third loses nothing" (
+  first: (Fate, Fate),
+  later: List<Fate>,
+  threshold: Few,
+  margin: Scale,
+) with scenarios {
+  rig.on_a_machine(() => {
+    settings = Settings {
+      ..forgiving.settings,
+      rule: Rule { ..rule, threshold, margin: 100 << margin },
+    }
+
+    written = observe(
+      Plan { ..forgiving, settings, design: Design { ..forgiving.design, samples: 1 } },
+      lives: later.map(fate => fate.life()),
+      play: (string, pipes) => live(
+        [Life.serves, first.0.life(), first.1.life()][string],
+        string,
+        pipes,
+      ),
+    )
+
+    written.expect_no_hidden_gap()
+    expect written.story(0).is_empty() and written.outcome.summary.lost_by_string[0] == 0
+    expect written.outcome.summary.until == 1_000_000
+  })
+}
+
 const one_string = Plan {
   ..one_second,
   settings: Settings { strings: 1, rule: Rule { ..rule, threshold: 1 }, memory: 200_000 },
@@ -569,6 +666,7 @@ const wide = Plan {
   },
   length: 1_000_000,
   buffer: 100_000,
+  hung_after: 400_000,
   restarts: 0,
 }
 
@@ -658,17 +756,19 @@ test "an event that would never end is cut short each time that it outgrows the 
 
 // Holds up the watcher for 80 ms whenever it's about to read the clock. That's longer than it waits
 // for a notice. Meanwhile a punctual string sends its notice of that time.
-type HeldUp { notices: Sender, reads: Int = 0 }
+type HeldUp { notices: Sender, reads: Int = 0, is_silent: Bool = false }
 
 HeldUp is Process {
   forward pid, user, group, identity, groups, is_alive, resource_limit, priority, host_name
   forward program_name, program_path, system, uname, cpu_count, cpus, resource_usage
 
-  fn read_clock(edit self, _which: unix.SystemClock) -> Int {
+  fn read_clock(edit self, which: unix.SystemClock) -> Int {
+    if which is :thread { return 0 }
     now = @reads * 80_000
     @reads += 1
     if now > 0 {
-      @notices.send(Notice { span: Span { start: now - 80_000, end: now }, times: [] })
+      span = Span { start: now - 80_000, end: now }
+      if not @is_silent { @notices.send(Notice { span, times: [] }) }
       expect @notices.flush()
       Sim.delay(80)
     }
@@ -687,6 +787,19 @@ test "no string is blamed for the watcher's own delay" with scenarios {
         Process = HeldUp { notices: Sender.new(far.notices) } {
       summary = run(Plan { ..one_second, settings }, [near], () => false).summary
       expect summary.until == 1_000_000 and summary.lost == 0
+    }
+  })
+}
+
+test "a string that's paused along with the watcher hasn't hung" with scenarios {
+  rig.on_a_machine(() => {
+    (near, far) = rig.connect()
+    with Outbox = Tray.new(),
+        Alerts = alerts.new_queue(1),
+        Launcher = Desk.new(1),
+        Process = HeldUp { notices: Sender.new(far.notices), is_silent: true } {
+      outcome = run(Plan { ..one_string, restarts: 1 }, [near], () => false)
+      expect outcome.summary.lost_by_cause["unheard"] == 1_000_000 and outcome.failed_strings == 0
     }
   })
 }

@@ -33,7 +33,13 @@ pub fn Sender.flush(edit self) -> Bool {
   true
 }
 
-pub type Receiver { pub readonly pipe: net.ConnId, received: List<u8> = [], used: Size = 0 }
+pub type Receiver {
+  pub readonly pipe: net.ConnId,
+  received: List<u8> = [],
+  used: Size = 0,
+  // Whether the last `fill` found nothing to read.
+  pub readonly was_silent: Bool = true,
+}
 
 pub fn Receiver.new(pipe: net.ConnId) -> Receiver { Receiver { pipe } }
 
@@ -45,11 +51,13 @@ pub fn Receiver.fill(edit self) -> Bool {
 
   @received.remove_range(0, @used)
   @used = 0
+  @was_silent = true
 
   var left = chunk_size
   while left > 0 {
     :ok(count) = Net.read_some(@pipe, edit @received, left) else return false
     if count == 0 { break }
+    @was_silent = false
     left -= count
   }
 
