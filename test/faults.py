@@ -9,7 +9,7 @@ import termios
 import time
 
 import runs
-from runs import freeze, wait_until
+from runs import freeze, is_running, wait_until
 
 
 def start_watching(folder, memory, **popen_options):
@@ -25,14 +25,6 @@ def wait_for_event(folder, after, complete=True):
         return any(e["complete"] == complete and e["span"]["start"] > after for e in events)
 
     wait_until(has_come)
-
-
-def is_running(pid):
-    try:
-        with open(f"/proc/{pid}/stat") as file:
-            return file.read().rsplit(") ", 1)[1][0] != "Z"
-    except (FileNotFoundError, ProcessLookupError):
-        return False
 
 
 def a_signal_finishes_the_last_events(sent):

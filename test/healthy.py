@@ -12,6 +12,7 @@ for process in started:
 events, account = runs.check("first")
 assert account["until"] == 1_000_000 and account["lost"] == 0
 assert len(events) > 20 and all(event["complete"] for event in events)
+assert runs.read_lines("first/strings.jsonl") == []
 
 # A seed gives the same events, however the processes were scheduled.
 assert runs.check("again")[0] == events

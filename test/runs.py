@@ -20,10 +20,10 @@ def given_up(string):
     return f"flash: string {string} has ended\nflash: string {string} is given up\n"
 
 
-def start(folder, options, **popen_options):
+def start(folder, options, program=None, **popen_options):
     asked_for.setdefault(folder, options)
     streams = {"stdout": subprocess.PIPE, "stderr": subprocess.PIPE}
-    return subprocess.Popen([os.environ["PROGRAM"], "run", folder, *options.split()],
+    return subprocess.Popen([program or os.environ["PROGRAM"], "run", folder, *options.split()],
                             text=True, **(streams | popen_options))
 
 
@@ -48,8 +48,47 @@ def start_watching(folder, options, **popen_options):
     """Returns a run that has just got under way, and the process ids of its strings."""
     process = start(folder, options, **popen_options)
     wait_until(lambda: os.path.exists(f"{folder}/account.json"))
+    return process, children(process)
+
+
+def children(process):
     with open(f"/proc/{process.pid}/task/{process.pid}/children") as file:
-        return process, [int(pid) for pid in file.read().split()]
+        return [int(pid) for pid in file.read().split()]
+
+
+def is_running(pid):
+    try:
+        with open(f"/proc/{pid}/stat") as file:
+            return file.read().rsplit(") ", 1)[1][0] != "Z"
+    except (FileNotFoundError, ProcessLookupError):
+        return False
+
+
+def signal_string(process, string, sent=signal.SIGKILL):
+    """Signals the process that's playing a string now."""
+    for pid in children(process):
+        with contextlib.suppress(OSError), open(f"/proc/{pid}/cmdline") as file:
+            if file.read() == f"flash\0string\0{string}\0":
+                return os.kill(pid, sent)
+    raise AssertionError(f"string {string} has no process")
+
+
+def descriptors(process):
+    """How many files and pipes a run keeps open, apart from those that it's writing just now."""
+    counts = []
+    for _ in range(10):
+        counts.append(len(os.listdir(f"/proc/{process.pid}/fd")))
+        time.sleep(0.01)
+    return min(counts)
+
+
+def count_children(process):
+    """How many children a run has, and how many of them are stopped or zombies."""
+    states = []
+    for pid in children(process):
+        with contextlib.suppress(OSError), open(f"/proc/{pid}/stat") as file:
+            states.append(file.read().rsplit(") ", 1)[1][0])
+    return len(states), sum(state in "TZ" for state in states)
 
 
 def freeze(pids, seconds):
@@ -76,6 +115,26 @@ def read_account(folder):
 def read_lines(path):
     with open(path) as file:
         return [json.loads(line) for line in file]
+
+
+def changes(folder, string):
+    """A string's lines in strings.jsonl so far, each as what happened and when."""
+    with open(f"{folder}/strings.jsonl") as file:
+        lines = [json.loads(line) for line in file if line.endswith("\n")]
+    return [(line["what"], line["time"]) for line in lines if line["string"] == string]
+
+
+def story(folder, string):
+    return [what for what, _ in changes(folder, string)]
+
+
+def wait_until_back(folder, string, times=1):
+    wait_until(lambda: story(folder, string).count("back") == times)
+
+
+def events_from(events, start):
+    """The events that begin from this time on, without their numbers."""
+    return [event | {"number": None} for event in events if event["span"]["start"] >= start]
 
 
 def has(span, time):
@@ -107,6 +166,38 @@ def event_spans(hits, rule, until):
             start = spans.pop()["start"]
         spans.append({"start": start, "end": min(time + rule["margin"] + 1, until)})
     return spans
+
+
+def down_times(folder, string, until):
+    spans, since = [], None
+    for what, time in changes(folder, string):
+        if what == "back":
+            assert since + 100_000 <= time < until
+            spans.append({"start": since, "end": time})
+            since = None
+        elif since is None:
+            since = time
+    return spans + ([{"start": since, "end": until}] if since is not None and since < until else [])
+
+
+def check_restarts(folder, events, account):
+    """Checks that no string's down time is hidden."""
+    periods = read_lines(f"{folder}/lost.jsonl")
+    for string, restarts in enumerate(account["restarts_by_string"]):
+        times = [time for _, time in changes(folder, string)]
+        assert times == sorted(times) and restarts == story(folder, string).count("back")
+        for down in down_times(folder, string, account["until"]):
+            def overlap(span):
+                return max(min(span["end"], down["end"]) - max(span["start"], down["start"]), 0)
+
+            assert any(overlap(period["span"]) == overlap(down) and string in period["strings"]
+                       and "ended" in period["causes"] for period in periods)
+            for event in (event for event in events if overlap(event["span"])):
+                assert not any(hit["string"] == string and has(down, hit["time"])
+                               for hit in event["hits"] + event["readings"])
+                assert overlap(event["span"]) == sum(
+                    overlap(loss["span"]) for loss in event["missing"]
+                    if loss["string"] == string and loss["cause"] == "unanswered")
 
 
 def check(folder):
@@ -147,4 +238,6 @@ def check(folder):
     assert account["blind"] <= account["lost"] <= sum(account["lost_by_string"])
     assert account["finished"] and account["events"] == len(events)
     assert account["incomplete_events"] == sum(not event["complete"] for event in events)
+    assert len(account["restarts_by_string"]) == settings["strings"]
+    check_restarts(folder, events, account)
     return events, account
