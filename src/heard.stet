@@ -1,5 +1,6 @@
-// For proofs only: what the strings' notices have said, as far as they came in time. The claims
-// about events and lost time are stated against this, and none of it is stored.
+// For proofs only: what the strings' notices have said, as far as they came in time, and when the
+// strings were down. The claims about events and lost time are stated against this, and none of it
+// is stored.
 import ./notices { Notice }
 import ./timeline { Hit, StringNumber }
 
@@ -19,4 +20,19 @@ pub spec fn Heard.with_notice(self, string: StringNumber, notice: Notice, from: 
     watched: @watched
       + [Watched { string, start: max(notice.span.start, from), end: notice.span.end }],
   }
+}
+
+// A time for which a string was down. It has no end while the string still is.
+pub spec data Outage { string: Int, start: Int, end: Int? }
+
+pub spec fn Outage.has(self, time: Int) -> Bool {
+  @start <= time and (@end is not some(end) or time < end)
+}
+
+pub spec fn was_down(outages: [Outage], string: Int, time: Int) -> Bool {
+  any outage in outages { outage.string == string and outage.has(time) }
+}
+
+pub spec fn Outage.after_return(self, string: Int, back_at: Int) -> Outage {
+  if @string == string and @end is none { Outage { ..self, end: back_at } } else { self }
 }

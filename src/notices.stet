@@ -103,6 +103,7 @@ pub type Notices {
       == (@heard.hits.has(hit) and hit.time >= @taken_until)
   }
   claim every hit in @heard.hits { hit.time >= 0 }
+  claim every hit in @heard.hits { @heard.covers(hit.string, hit.time) }
   claim every feed in @feeds { 0 <= @taken_until <= feed.known_until }
   claim every span in @skipped { span.end <= @taken_until }
   claim every seen in @heard.watched {

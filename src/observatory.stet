@@ -5,7 +5,7 @@ part proofs/observatory
 import ./account { Account, Cause, Period, is_listed, is_lost, lost_time }
 import ./backlog { Buffer }
 import ./event { Event }
-import ./heard { Heard }
+import ./heard { Heard, Outage, was_down }
 import ./notices { Notice, Notices }
 import ./readout { Readout, Reply }
 import ./timeline { Hit, Micros, Span, StringNumber }
@@ -42,6 +42,7 @@ type Fetcher {
   // How many hits all the candidates so far have had.
   hit_count: Int = 0,
 }
+  claim every readout in @readouts { readout.wanted_until <= @wanted_until }
 
 // Whether each string has sent a whole reply for all of an event that it isn't listed as lacking.
 spec fn Fetcher.has_had_the_rest(self, found: Event) -> Bool {
@@ -68,6 +69,7 @@ pub type Observatory {
   pub readonly account: Account,
   pub readonly event_count: Int = 0,
   pub readonly incomplete_count: Int = 0,
+  outages: ProofOnly<List<Outage>> = proof_only([]),
 }
   claim @trigger.rule == @settings.rule and @notices.strings() == @settings.strings
   claim @fetcher.readouts.size == @settings.strings and @notices.patience == @settings.memory / 4
@@ -85,6 +87,11 @@ pub type Observatory {
   claim is_tracked(@trigger, @fetcher.candidates.items(), @event_count, @account.settled_until)
   // The account knows of all the notices that were missed in the time that it has yet to settle.
   claim is_told(@account, @notices)
+  // No string counts as having watched or answered for time in which it was down.
+  claim every outage in @outages { is_unwatched(outage, @notices) }
+  claim every outage in @outages { is_unanswered(outage, @fetcher.readouts) }
+  claim @fetcher.wanted_until <= @notices.taken_until
+  claim every pub method except [end_string, resume_string] { @outages == old @outages }
   claim every pub method except [hear_notice] { @notices.heard == old @notices.heard }
   // Nothing else can shorten the wait for a string's notices, or move the end of the run.
   claim every pub method except [step, hear_notice, end_string, resume_string] {
@@ -176,6 +183,23 @@ spec fn is_in_periods(before: Account, after: Account, notices: Notices, found: 
   }
 }
 
+spec fn Observatory.hides_no_outage(self, found: Event) -> Bool {
+  every outage in @outages {
+    (every hit in found.hits { not (hit.string == outage.string and outage.has(hit.time)) })
+      and every time in found.span.start..found.span.end {
+        if outage.has(time) { found.lacks(outage.string, time) }
+      }
+  }
+}
+
+spec fn leaves_others_alone(before: Notices, after: Notices, string: Int) -> Bool {
+  every other in 0..before.strings() {
+    other == string
+      or (after.awaited_from(other) == before.awaited_from(other)
+        and after.has_ended(other) == before.has_ended(other))
+  }
+}
+
 spec fn skips_nothing_before(before: Notices, after: Notices, end: Int) -> Bool {
   every time in 0..end { after.has_skipped(time) == before.has_skipped(time) }
 }
@@ -229,16 +253,36 @@ pub fn Observatory.end_string(
   now: Micros,
   silence: Cause = :ended,
 ) -> Micros {
+  claim result == max(now, old @notices.awaited_from(string))
+  claim every other: Int, time: Int {
+    was_down(@outages, other, time)
+      == (was_down(old @outages, other, time) or (other == string and time >= result))
+  }
+
+  claim leaves_others_alone(old @notices, @notices, string) and @notices.has_ended(string)
+
   if @notices.end(string, now, silence) is some(loss) { @account.add(loss) }
   @fetcher.readouts[string].end()
-  @notices.known_until(string)
+  failed_at = @notices.known_until(string)
+  @outages = proof_only(@outages + [Outage { string, start: failed_at, end: none }])
+  failed_at
 }
 
 // Takes back a string that was down, and returns the time from which its new process counts.
 pub fn Observatory.resume_string(edit self, string: StringNumber, now: Micros) -> Micros {
+  claim result == max(now, old @notices.awaited_from(string))
+  claim every other: Int, time: Int {
+    was_down(@outages, other, time)
+      == (was_down(old @outages, other, time) and not (other == string and time >= result))
+  }
+
+  claim leaves_others_alone(old @notices, @notices, string) and not @notices.has_ended(string)
+  claim @notices.awaited_from(string) == result
+
   if @notices.resume(string, now) is some(loss) { @account.add(loss) }
   back_at = @notices.known_until(string)
   @fetcher.readouts[string].resume(back_at)
+  @outages = proof_only(@outages.map(outage => outage.after_return(string, back_at)))
   back_at
 }
 
@@ -285,6 +329,13 @@ pub fn Observatory.step(edit self, now: Micros, buffer: Buffer) -> Findings {
 
   // Whatever an event doesn't list as missing, every string has answered in full.
   claim every found in result.events { @fetcher.has_had_the_rest(found) }
+
+  // A restart hides no gap. An event has no hit of a string that was down, and lists that time as
+  // missing. All of it is unobserved, and so is counted below.
+  claim every found in result.events { @hides_no_outage(found) }
+  claim every string: Int, time: Int {
+    if was_down(@outages, string, time) { is_unobserved(@notices, result.events, time) }
+  }
 
   // Every loss in that time reaches the account, where each microsecond counts once.
   claim is_counted(old @account, @account, @notices, result.events)
@@ -357,6 +408,7 @@ pub fn Observatory.step(edit self, now: Micros, buffer: Buffer) -> Findings {
   findings.periods.append(@account.settle(undecided_from))
   if @is_done() and @account.finish() is some(period) { findings.periods.push(period) }
   proof latest_events(self, findings.events, from)
+  prove every found in findings.events { @hides_no_outage(found) } by { shows_outages(self, found) }
   findings
 }
 
@@ -417,7 +469,8 @@ fn Observatory.find_candidates(edit self, horizon: Micros) {
   hits = @notices.take_before(until)
   for at, hit in hits {
     invariant @trigger.added == old @trigger.added + hits[..at] and @trigger.rule == @settings.rule
-    invariant @trigger.now >= old @trigger.now
+    invariant @trigger.now >= old @trigger.now and @fetcher.wanted_until <= @notices.taken_until
+    invariant every outage in @outages { is_unanswered(outage, @fetcher.readouts) }
     invariant is_tracked(
       @trigger,
       @fetcher.candidates.items(),
@@ -445,6 +498,8 @@ fn Observatory.find_candidates(edit self, horizon: Micros) {
 fn Fetcher.fetch(edit self, take found: Candidate?) {
   claim @candidates.items()
     == (old @candidates).items() + if found is some(candidate) { [candidate] } else { [] }
+  claim @wanted_until == max(old @wanted_until, (old found)?.span.end else old @wanted_until)
+  claim have_same_answers(old @readouts, @readouts)
 
   candidate = take found else return
   @want(candidate.span)
@@ -454,6 +509,9 @@ fn Fetcher.fetch(edit self, take found: Candidate?) {
 
 // Has every string asked for the part of the span that isn't wanted already.
 fn Fetcher.want(edit self, span: Span) {
+  claim @wanted_until == max(old @wanted_until, span.end)
+  claim have_same_answers(old @readouts, @readouts)
+
   while @wanted_until < span.end {
     start = max(span.start, @wanted_until)
     piece = Span { start, end: min(start + @longest_request, span.end) }

@@ -40,15 +40,15 @@ pub type Readout {
   // The spans with no Part yet. The first `asked` of them have been requested.
   pending: Deque<Span> = Deque(),
   asked: Size = 0,
-  wanted_until: Micros = 0,
+  pub readonly wanted_until: Micros = 0,
   // The reply so far for the first pending span.
   arriving: List<Reading> = [],
   // How many replies are still to come for requests that were given up.
   abandoned: Size = 0,
   silent_since: Micros = 0,
-  has_ended: Bool = false,
+  pub readonly has_ended: Bool = false,
   // When the string was last back. Its process remembers nothing from before that.
-  back_at: Micros = 0,
+  pub readonly back_at: Micros = 0,
   finished: Deque<Part> = Deque(),
   // The size of all the samples in `arriving` and `finished`.
   pub readonly held_bytes: Int = 0,
@@ -58,7 +58,9 @@ pub type Readout {
   claim every part in @finished { part.is_honest(@answered) }
   claim every pub method except [receive] { @answered == old @answered }
   claim @asked <= @pending.size
-  claim every span in @pending { span.end <= @wanted_until }
+  claim every span in @pending { @back_at <= span.start and span.end <= @wanted_until }
+  claim every span in @answered { span.end <= @wanted_until }
+  claim if @has_ended { @asked == 0 }
   claim every j in 0..@pending.size {
     every i in 0..j { @pending[i].end <= @pending[j].start }
   }
@@ -108,7 +110,11 @@ fn Readout.owes_reply(self) -> Bool { @asked > 0 or @abandoned > 0 }
 
 // Takes the next piece of a reply. Without `has_room`, a reply that has readings is given up.
 pub fn Readout.receive(edit self, take reply: Reply, now: Micros, has_room: Bool) {
-  claim @answered == old @answered or (reply is :done(span) and @answered == old @answered + [span])
+  claim @answered == old @answered
+    or (reply is :done(span)
+      and @answered == old @answered + [span]
+      and not @has_ended
+      and @back_at <= span.start)
 
   @silent_since = now
   if @abandoned > 0 {

@@ -91,3 +91,42 @@ proof fn counts_on(
   claim unobserved_time(notices, earlier + later, from, end)
     == unobserved_time(notices, earlier, from, settled) + lost_time(account.unsettled, settled, end)
 }
+
+// No notice of the outage's time has been heard, and none will be.
+spec fn is_unwatched(outage: Outage, notices: Notices) -> Bool {
+  0 <= outage.string < notices.strings()
+    and (if outage.end is some(end) {
+      end <= notices.awaited_from(outage.string)
+    } else {
+      notices.has_ended(outage.string)
+    })
+    and every time: Int {
+      not (outage.has(time) and notices.heard.covers(outage.string, time))
+    }
+}
+
+// No reply for the outage's time has been taken, and none will be.
+spec fn is_unanswered(outage: Outage, readouts: [Readout]) -> Bool {
+  readouts.get(outage.string) is some(readout)
+    and (if outage.end is some(end) { end <= readout.back_at } else { readout.has_ended })
+    and every span in readout.answered {
+      span.end <= outage.start or (outage.end is some(end) and end <= span.start)
+    }
+}
+
+spec fn have_same_answers(before: [Readout], after: [Readout]) -> Bool {
+  after.size == before.size and every string, readout in after {
+    readout.answered == before[string].answered
+      and readout.has_ended == before[string].has_ended
+      and readout.back_at == before[string].back_at
+  }
+}
+
+// An event has only hits that were heard, and lacks all that wasn't answered.
+proof fn shows_outages(observatory: Observatory, found: Event) {
+  require observatory.bears_out(found) and observatory.fetcher.has_had_the_rest(found)
+  claim observatory.hides_no_outage(found)
+
+  prove every hit in found.hits { observatory.notices.heard.hits.has(hit) }
+  prove every hit in found.hits { observatory.notices.heard.covers(hit.string, hit.time) }
+}
