@@ -35,6 +35,10 @@ pub type Roster {
   entries: List<Entry>,
   changes: List<Change> = [],
 }
+  // No string gets more tries in a row than that.
+  claim every entry in @entries {
+    entry.tries <= @max_tries and if entry.state is :waiting(_) { entry.tries < @max_tries }
+  }
 
 pub fn Roster.new(strings: Size, max_tries: Size) -> Roster {
   Roster { max_tries, entries: List.filled(strings, Entry {}) }
@@ -55,6 +59,17 @@ fn wait_after(tries: Size) -> Micros {
 
 pub fn Roster.note_failure(edit self, string: StringNumber, fault: Fault, time: Micros) {
   require @state(string) is :up(_) | :being_tried
+  spec is_fresh = old @state(string) is :up(since) and time - since >= 10_000_000
+  spec tries = if is_fresh { 0 } else { old @entries[string].tries }
+
+  claim @entries[string].tries == tries
+
+  // It's given up just when it has had its tries, and otherwise waits from 100 ms to a minute.
+  claim if tries >= @max_tries {
+    @state(string) is :given_up
+  } else {
+    @state(string) is :waiting(until) and 100_000 <= until - time <= 60_000_000
+  }
 
   edit entry = @entries[string]
   if entry.state is :up(since) and time - since >= fresh_after { entry.tries = 0 }
@@ -69,6 +84,13 @@ pub fn Roster.note_failure(edit self, string: StringNumber, fault: Fault, time: 
 
 // Begins the try of a string whose wait is over, if there is one.
 pub fn Roster.begin_try(edit self, now: Micros) -> StringNumber? {
+  claim match result {
+    some(tried) => (old self).state(tried) is :waiting(until)
+      and until <= now
+      and @entries[tried].tries == (old @entries)[tried].tries + 1
+    none => every entry in @entries { entry.state is not :waiting(until) or now < until }
+  }
+
   string = try @entries.find_where(entry => entry.state is :waiting(until) and until <= now)
   @entries[string].state = :being_tried
   @entries[string].tries += 1
@@ -77,6 +99,7 @@ pub fn Roster.begin_try(edit self, now: Micros) -> StringNumber? {
 
 pub fn Roster.note_back(edit self, string: StringNumber, time: Micros) {
   require @state(string) is :being_tried
+  claim @state(string) == :up(time) and @entries[string].tries == old @entries[string].tries
 
   @entries[string].state = :up(time)
   @entries[string].restarts += 1
