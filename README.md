@@ -17,8 +17,12 @@ One signal never kills a run, but a further one does once the watching is over.
     kill -STOP $string; sleep 2; kill -CONT $string
     wait; cat night2/lost.jsonl
 
-It exits with 0 after a normal run, even if time was lost. It exits with 1 if a string died, 2 if
-it couldn't start, and 3 if it couldn't write its output.
+A string that dies, sends something garbled or is silent for `--hung-after` is killed, and a new
+process is started 100 ms later. The wait doubles with each failure in a row, and after `--restarts`
+tries the string is given up. Try `kill -KILL $string` above, and look at night2/strings.jsonl.
+
+It exits with 0 after a normal run, even if time was lost. It exits with 1 if a string was still
+down at the end, 2 if it couldn't start, and 3 if it couldn't write its output.
 
 ## What it writes
 Times are microseconds since the run began, and a span includes its start but not its end.
@@ -27,14 +31,15 @@ Times are microseconds since the run began, and a span includes its start but no
 |-|-|
 | events.jsonl | A line for each event: its `span`, the `coincidence` that set it off, all its `hits`, their `readings` in base64, whether it's `complete`, and which replies are `missing` |
 | lost.jsonl | A line for each unbroken period of lost observation, with the strings and causes that had a part in it |
-| account.json | The totals, saved every second. `lost` is the time in which anything is missing, and `blind` the part with too few strings for any event. `finished` stays false if the run is killed |
+| strings.jsonl | A line for each change in a string, with its `time`, the `string` and `what` happened: `ended`, `garbled`, `hung`, `cannot_start`, `back` or `given_up` |
+| account.json | The totals, saved every second. `restarts_by_string` counts the `back` lines. `lost` is the time in which anything is missing, and `blind` the part with too few strings for any event. `finished` stays false if the run is killed |
 
 | Cause | Why the time was lost |
 |-|-|
 | `unheard` | The string's notices were dropped, or came too late |
-| `ended` | The string's process had ended |
+| `ended` | The string had failed, and wasn't back yet |
 | `overwritten` | The string no longer had the readings |
-| `unanswered` | The string didn't finish its reply |
+| `unanswered` | The string didn't finish its reply, or its process was too new to have the readings |
 | `no_room` | `--buffer` was full of readings that were waiting to be written |
 | `overloaded` | The events that were waiting had outgrown `--buffer`, so no coincidences were looked for |
 
@@ -42,21 +47,23 @@ Times are microseconds since the run began, and a span includes its start but no
 Each string has three pipes, for requests, notices and replies. One loop (src/watch.stet) reads the
 notices first and then at most 64 KB of each reply, and never waits for a string or the disk. It
 passes them to src/observatory.stet, which joins the parts that have the rules: notices, trigger,
-readout, event and account. A string is src/station.stet, sensors and light.
+readout, event and account. A string is src/station.stet, sensors and light. src/roster.stet says
+when a failed string is tried again, and a task for each string kills and starts its processes, so
+that the loop waits for neither.
 
-On four cores, 86 strings with 1,700 events a second lose nothing. At the usual settings, 300 strings
-have more events than the watcher can fetch. When it or the disk can't keep up, the run goes blind
-until the events that are waiting are down to half of `--buffer`, and says so on standard error the
-first time. It takes up to about six times `--buffer` of memory, even as it catches up after a
-pause. The notices that are on their way come on top of that, and they pile up while a string
-stalls.
+On four cores, 86 strings with 1,700 events a second lose nothing. At the usual settings, 300
+strings have more events than the watcher can fetch. When it or the disk can't keep up, the run goes
+blind until the events that are waiting are down to half of `--buffer`, and says so on standard
+error the first time. It takes up to about six times `--buffer` of memory, even as it catches up
+after a pause. The notices that are on their way come on top of that, and they pile up while a
+string stalls.
 
 ## What's proved
 These are claims of `Observatory.step`, which joins the parts, and of the parts themselves. They
 hold for any notices and replies, in any order and with any timing. A notice is *in time* unless
-that moment was already heard or given up, and a live string gets a quarter of `--memory`.
-They take a string's word for what it saw, and that a reply which it ends has all its readings. A
-hit is *seen* if its notice came in time, and that time wasn't skipped for an overload.
+that moment was already heard or given up, or the string is down, and a live string gets a quarter
+of `--memory`. They take a string's word for what it saw, and that a reply which it ends has all its
+readings. A hit is *seen* if its notice came in time, and that time wasn't skipped for an overload.
 
 - **Every coincidence is found.** Any hits on the set number of different strings within the window,
   which were seen and are before the run's end, are all in one event.
@@ -73,6 +80,13 @@ hit is *seen* if its notice came in time, and that time wasn't skipped for an ov
   lists a reply as missing. The periods cover exactly those microseconds, and a finished run's
   account reaches its end. Only tested are `blind`, the totals by string and by cause, the strings
   and causes that a period names, and that periods never overlap or touch.
+- **A restart hides no gap.** From a string's failure until it's back, no notice or reply of its own
+  counts. An event has none of that string's hits from then and lists all of that time as missing,
+  and the account counts it once. Only tested are the cause that it's given, that the event has no
+  reading from then, and that the loop reports each failure and writes it to strings.jsonl.
+- **A string is given up just when it has had its tries.** Until then, each failure is followed by a
+  wait of 100 ms to a minute, and no try begins sooner. Only tested are the doubling, what counts as
+  a failure, and that the loop begins the tries that are due and none after the run's end.
 - **A run goes blind when it has to, and looks again when it can.** A step that begins with more
   than `--buffer` waiting, or more than half of it if the run is blind, takes on no hit. Any other
   step before the run's end doesn't skip the time that's next, and no step moves that end. Only
@@ -90,24 +104,29 @@ Of the watcher's loop, this much is proved:
 
 ## What's checked as it runs
 The program panics if an event's replies don't cover its span, if a hit or a loss turns up for time
-that's already been decided, or if it's asked to stop at such a time. The proofs don't rule those
-out, or any other panic. They're about the steps that return.
+that's already been decided, if it's asked to stop at such a time, or if a string that's down fails or
+comes back with no try under way. The proofs don't rule those out, or any other panic. They're about
+the steps that return.
 
 ## What's only tested
 The proofs begin at a decoded notice or reply, and end where findings are handed to the output. So
 these are only tested:
 - that the options become the settings, and that messages cross the pipes unchanged
-- that what's handed to the output reaches the three files, even with disk faults and a power cut
-- that a slow disk, a bulky reply, a full standard error or a string that comes back from a stall
-  doesn't hold up the notices, and that a run gets to its end
+- that what's handed to the output reaches the four files, even with disk faults and a power cut
+- that a slow disk, a bulky reply, a full standard error, a restart or a string that comes back
+  from a stall doesn't hold up the notices, and that a run gets to its end
 - that all a string sent before it died is read
 - that a string whose notices fit in its pipe isn't blamed for the watcher's own delay
+- that a silent string is found to have hung, that one which keeps sending never is, and that the
+  watcher's own pauses don't count
+- that a failed process is killed and leaves nothing behind
 - the memory figure, `no_room`, the signals, the exit codes and the simulated strings
 
-The tests compare with slow models, and have strings that stall, drop notices and die, and a disk
-that hangs. The scripts in test/ signal and overload the real processes, and check that they find
-every coincidence by the rule on their command line. slow/full_size.py has the overloads that need
-the whole machine, and is run by hand. The scripts need Python 3.
+The tests compare with slow models, and have strings that stall, drop notices, die, hang and come
+back, and a disk that hangs. The scripts in test/ signal and overload the real processes, and check
+that they find every coincidence by the rule on their command line. slow/full_size.py has the
+overloads that need the whole machine, and slow/restarts.py has failures at set times. Both are run
+by hand. The scripts need Python 3.
 
 Nothing checks that events are encoded on another thread. Without that, an overloaded run could lose
 more time.
