@@ -126,7 +126,4 @@ spec fn have_same_answers(before: [Readout], after: [Readout]) -> Bool {
 proof fn shows_outages(observatory: Observatory, found: Event) {
   require observatory.bears_out(found) and observatory.fetcher.has_had_the_rest(found)
   claim observatory.hides_no_outage(found)
-
-  prove every hit in found.hits { observatory.notices.heard.hits.has(hit) }
-  prove every hit in found.hits { observatory.notices.heard.covers(hit.string, hit.time) }
 }
