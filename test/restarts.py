@@ -101,9 +101,11 @@ def all_come_back_while_the_run_is_blind_and_its_disk_and_errors_hang():
     reader, writer = os.pipe()
     filled = os.write(writer, b"x" * fcntl.fcntl(writer, fcntl.F_GETPIPE_SZ))
     process, strings = runs.start_watching(
-        "stuck", "--for 45s --threshold 1 --samples 1 --buffer 1 --memory 40s", stderr=writer)
+        "stuck", "--for 45s --noise 2000 --threshold 1 --samples 1 --buffer 1 --memory 40s",
+        stderr=writer)
     os.close(writer)
     with runs.hung_disk("stuck"):
+        # Half a second's hits fill the buffer.
         time.sleep(2)
         for pid in strings:
             os.kill(pid, signal.SIGKILL)
