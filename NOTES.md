@@ -1,8 +1,8 @@
 # Notes
 
 ## Open questions about the spec
-- **Can a string fail after the run's last microsecond,** while the last replies are awaited? It can,
-  even by hanging. It gets its line in strings.jsonl and no further try, so the run exits with 1.
+- **What if a tail reaches the next event?** It's cut off where that event starts, and the later light
+  goes to that event. A whole tail would put hits in two events, and merging them would change the count.
 
 ## Rules that must always hold
 1. Every event has hits on the set number of different strings within the window, and every such
@@ -18,12 +18,16 @@
 9. A restart hides no gap. No string counts as having watched or answered for time in which it was
    down, and all of that time is in the account, once.
 10. A string that keeps sending sound messages is never replaced.
+11. In a run that loses nothing, a tail never changes how many events there are, or where any starts.
+12. With no tail, a run gives the same events as it did before there was a `--tail`.
 
 ## Other rules
 - The window includes both its ends: with a window of 5 µs, hits at 100 and 105 coincide.
 - The hit that completes a coincidence opens a span from `--window` plus `--margin` before it to
   `--margin` after it. Spans that overlap are one event, however long, and those that only touch
   aren't. An event has every hit in its span, and is cut off at the start and end of the run.
+- `--tail` is added once the spans have been merged. It's fetched, listed as missing and counted
+  against `--buffer` like the rest of its event, so a long one can overload a run until it's over.
 - Every string is asked for every event, even one that had no hit in it. A long event is asked for
   in pieces of at most an eighth of `--memory`, and a piece comes whole or is missing.
 - An event whose replies all came is complete, even if a string's notices for that time were lost.
@@ -42,6 +46,8 @@
 - Tries that are due together begin eight at a time, a few milliseconds apart. A start that takes
   over 30 s counts as `cannot_start`.
 - Once `--for` has run out or a signal has come, no try begins and no string comes back.
+- A string can fail, even by hanging, while the last replies are awaited after the run's end. It gets
+  its line in strings.jsonl and no further try, and the run exits with 1.
 - A failure's time is when the watcher noticed it. A dead or garbled string's `ended` time begins a
   little earlier, where its notices stop. A hung string's begins at the failure.
 - A string is back when its new process's first notice is read, and only its hits from then on
@@ -56,8 +62,8 @@
   finished replies that wait for a stalled string aren't counted.
 - After a pause, the watcher takes on the oldest notices first. It skips the rest once `--buffer` is
   outgrown, or the hits of the events that it has just found would outgrow it by themselves.
-- Skipped time is like time in which no string was heard. An event's margins may reach into it, or
-  right across it, and the event then has the readings of that time without their hits.
+- Skipped time is like time in which no string was heard. An event's margins and tail may reach into
+  it, or right across it, and the event then has the readings of that time without their hits.
 - A run that's blind when `--for` runs out or a signal comes stays blind to its end. Events that
   outgrow `--buffer` only once all the run's time has been looked at cost nothing.
 - While the watcher is paused, a string drops its notices once its pipe and 64 KB more are full.
