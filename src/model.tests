@@ -22,5 +22,10 @@ pub fn events(hits: [Hit], rule: Rule, end: Int) -> List<(Span, List<Hit>)> {
     }
   }
 
-  merged.map(span => (span, hits.filter(hit => span.start <= hit.time < span.end)))
+  with_tails = List.filled_by(merged.size, at => {
+    limit = merged.get(at + 1)?.start else end
+    Span { start: merged[at].start, end: min(merged[at].end + rule.tail, limit) }
+  })
+
+  with_tails.map(span => (span, hits.filter(hit => span.start <= hit.time < span.end)))
 }

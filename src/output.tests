@@ -68,13 +68,18 @@ test "a run's four files" {
       + `"incomplete_events":1,"lost":45,"blind":40,"lost_by_cause":{"unheard":0,"ended":40,`
       + `"overwritten":0,"unanswered":5,"no_room":0,"overloaded":0},"lost_by_string":[0,45],`
       + `"restarts_by_string":[0,1],`
-      + `"settings":{"strings":2,"rule":{"threshold":2,"window":2,"margin":1},"memory":1000}}`
+      + `"settings":{"strings":2,"rule":{"threshold":2,"window":2,"margin":1,"tail":0},`
+      + `"memory":1000}}`
   expect json.decode<Summary>(account).headline()
     == "1 event (1 incomplete) in 0.1ms; lost 0.045ms, blind for 0.04ms"
 
   // An older build's account has no restarts.
   older = account.words().list().join("").replace(`"restarts_by_string":[0,1],`, "")
   expect json.decode<Summary>(older).restarts_by_string.is_empty()
+
+  // Nor has it a tail.
+  expect json.decode<Summary>(older.replace(`,"tail":0`, "")).settings.rule
+    == Rule { threshold: 2, window: 2, margin: 1, tail: 0 }
 }
 
 test "nothing that's posted while the disk is behind is dropped" {

@@ -3,7 +3,8 @@ import ./timeline { Hit, Micros, Span }
 
 // A hit completes a coincidence if `threshold` different strings have been hit in the `window` that
 // ends with it. The readings are then wanted for that window, and for `margin` on either side.
-pub data Rule { threshold: Size, window: Size, margin: Size }
+// Once those spans are merged, each goes on for `tail`, or until the next begins if that's sooner.
+pub data Rule { threshold: Size, window: Size, margin: Size, tail: Size = 0 }
 
 // How far before a hit the span of its coincidence begins.
 pub fn Rule.lookback(self) -> Micros { @window + @margin }
@@ -45,7 +46,7 @@ pub spec fn is_drawn_from(candidate: Candidate, hits: [Hit], rule: Rule) -> Bool
   }
 }
 
-// A candidate that a later coincidence could still extend.
+// A candidate that a later coincidence could still extend or cut short. `span` leaves out its tail.
 data Growing { span: Span, coincidence: List<Hit> }
 
 pub type Trigger {
@@ -113,7 +114,7 @@ pub spec fn follows(before: Trigger, found: Candidate?, after: Trigger) -> Bool 
 
 pub fn Trigger.new(rule: Rule) -> Trigger { Trigger { rule } }
 
-// The span so far of the candidate that's still growing. Its start won't change.
+// The span so far of the candidate that's still growing, without its tail. Its start won't change.
 pub fn Trigger.growing_span(self) -> Span? { @growing?.span }
 
 pub fn Trigger.held_hits(self) -> Size { @held.size }
@@ -128,7 +129,7 @@ pub fn Trigger.add(edit self, hit: Hit) -> Candidate? {
   require hit.time >= @now
   claim follows(old self, result, self) and @added == old @added + [hit] and @now == hit.time
 
-  found = @move_to(hit.time)
+  found = @move_to(hit.time, cuts_tail: @sets_off_another(hit))
   spec earlier = @added
   @added = proof_only(@added + [hit])
   window_start = hit.time - @rule.window
@@ -163,12 +164,22 @@ pub fn Trigger.add(edit self, hit: Hit) -> Candidate? {
   found
 }
 
+// Whether the next hit completes a coincidence that's too late to extend the growing candidate.
+fn Trigger.sets_off_another(self, hit: Hit) -> Bool {
+  merged = @growing_span() else return false
+  if merged.end > hit.time - @rule.lookback() { return false }
+
+  window_start = hit.time - @rule.window
+  others = @recent.count(other => other.string != hit.string and other.time >= window_start)
+  others + 1 >= @rule.threshold
+}
+
 // Notes that every hit before `time` has been added, and returns the candidate that this completes.
 pub fn Trigger.advance(edit self, time: Micros) -> Candidate? {
   require time >= @now
   claim follows(old self, result, self) and @added == old @added and @now == time
 
-  found = @move_to(time)
+  found = @move_to(time, cuts_tail: false)
   if @growing is none {
     start = @earliest_start()
     while @held.first() is some(hit) and hit.time < start { @held.pop_front() }
@@ -187,18 +198,21 @@ pub fn Trigger.finish(edit self, end: Micros) -> Candidate? {
     open.span = Span { start: open.span.start, end: min(open.span.end, end) }
   }
 
-  @move_to(end + @rule.lookback())
+  @move_to(end + @rule.lookback(), cuts_tail: true)
 }
 
-// Closes the growing candidate if no coincidence from `time` on could overlap it.
-fn Trigger.move_to(edit self, time: Micros) -> Candidate? {
+// Closes the growing candidate if no coincidence from `time` on could overlap it. With
+// `cuts_tail`, it gives up as much of its tail as that takes.
+fn Trigger.move_to(edit self, time: Micros, cuts_tail: Bool) -> Candidate? {
   require time >= @now
   claim follows(old self, result, self) and @now == time and @added == old @added
 
   @now = time
-  span = try @growing_span()
-  if span.end > time - @rule.lookback() { return none }
+  merged = try @growing_span()
+  (tail_end, next_start) = (merged.end + @rule.tail, time - @rule.lookback())
+  if next_start < (if cuts_tail { merged.end } else { tail_end }) { return none }
 
+  span = Span { start: merged.start, end: min(tail_end, next_start) }
   Growing { coincidence, .. } = try @growing.take()
   hits = @held.filter(hit => span.has(hit.time)).into_list()
   @held.retain(hit => hit.time >= span.end)

@@ -12,8 +12,9 @@ fn candidates(rule: Rule, hits: [(Size, Int)], end: Int = 1000) -> List<Candidat
   found
 }
 
-fn spans(hits: [(Size, Int)], end: Int = 1000) -> List<(Int, Int)> {
-  candidates(three_in_five, hits, end).map(found => (found.span.start, found.span.end))
+fn spans(hits: [(Size, Int)], end: Int = 1000, tail: Size = 0) -> List<(Int, Int)> {
+  rule = Rule { ..three_in_five, tail }
+  candidates(rule, hits, end).map(found => (found.span.start, found.span.end))
 }
 
 test "the window includes both its ends" {
@@ -43,12 +44,37 @@ test "an event has the stray hits in its margins" {
   expect found.coincidence.map(hit => hit.string) == [0, 1, 2]
 }
 
+fn flash(time: Int) -> List<(Size, Int)> { [(0, time), (1, time), (2, time)] }
+
+test "a tail makes an event end that much later, but not after the run does" {
+  expect spans(flash(100), tail: 50) == [(85, 161)]
+  expect spans(flash(100), end: 160, tail: 50) == [(85, 160)]
+  expect spans(flash(100), end: 105, tail: 50) == [(85, 105)]
+}
+
+test "a tail follows the last of the merged windows" {
+  expect spans(flash(100) + flash(125), tail: 50) == [(85, 186)]
+}
+
+test "a tail merges no events, and stops where the next one starts" {
+  expect spans(flash(100) + flash(126), tail: 50) == [(85, 111), (111, 187)]
+  expect spans(flash(100) + flash(175), tail: 50) == [(85, 160), (160, 236)]
+  expect spans(flash(100) + flash(177), tail: 50) == [(85, 161), (162, 238)]
+}
+
+test "late light belongs to the next event from where that starts" {
+  hits = flash(100) + [(4, 134), (4, 135)] + flash(150) + [(4, 210), (4, 211)]
+  found = candidates(Rule { ..three_in_five, tail: 50 }, hits)
+  expect found.map(candidate => candidate.hits.map(hit => hit.time))
+    == [[100, 100, 100, 134], [135, 150, 150, 150, 210]]
+}
+
 type Few = Int where 0 <= it <= 3
 type Gap = Int where 0 <= it <= 8
 type Step = hit(string: Few, after: Gap) | quiet(Gap)
 
 test "the trigger agrees with the model" (steps: List<Step>, extra: Few, window: Few, margin: Few) {
-  rule = Rule { threshold: 1 + extra, window, margin }
+  rule = Rule { threshold: 1 + extra, window, margin, tail: each(0, 1, 4, 30) }
   var trigger = Trigger.new(rule), hits = List<Hit>(), found = List<Candidate?>(), now = 0
   for step in steps {
     match step {

@@ -150,7 +150,7 @@ def settings_of(options):
         return int(given[1]) * {"": 1, "us": 1, "ms": 1000, "s": 1_000_000}[given[2]]
 
     rule = {"threshold": value("threshold", 3), "window": value("window", 5),
-            "margin": value("margin", 10)}
+            "margin": value("margin", 10), "tail": value("tail", 0)}
     return {"strings": value("strings", 8), "rule": rule, "memory": value("memory", 1_000_000)}
 
 
