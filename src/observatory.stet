@@ -487,8 +487,7 @@ fn Observatory.find_candidates(edit self, horizon: Micros) {
   }
 
   @fetcher.fetch(@trigger.advance(until))
-  if @trigger.growing_span() is some(span) {
-    certain_until = min(span.end, until)
+  if @trigger.growing_span() is some(span) and @trigger.certain_until() is some(certain_until) {
     if certain_until - max(span.start, @fetcher.wanted_until) >= @fetcher.longest_request {
       @fetcher.want(Span { start: span.start, end: certain_until })
     }

@@ -175,6 +175,52 @@ test "an event that outlasts a restart lacks just the pieces that touch the down
   expect stage.observatory.account.totals.by_cause[:ended] == 30
 }
 
+// Strings 0 and 1 are hit together at each of the `flashes`, and every string that's up keeps up.
+fn Stage.pass_served(edit self, until: Int, flashes: [Int] = []) {
+  while @now < until {
+    if flashes.has(@now) {
+      for string in 0..2 { @hit(string) }
+    }
+
+    @serve([0, 1, 2])
+    @pass(1)
+  }
+}
+
+const long_tail = Rule { ..two_in_three, tail: 30 }
+
+test "a tail is fetched as it passes, so a string that dies in it lacks only the rest" {
+  var stage = Stage.new(long_tail)
+  stage.pass_served(until: 45, flashes: [20])
+  stage.kill(1, :ended)
+  stage.pass_served(until: 70)
+  stage.expect_rules(long_tail, stage.finish([0, 2]))
+  [found] = stage.findings.events else panic("there's one flash")
+  expect found.span == Span { start: 15, end: 53 } and found.readings.size == 2
+  expect found.missing.all(loss => loss.string == 1) and not found.complete
+
+  // From 21 on, each piece of 5 is asked for 5 after its end, so the last to come ends at 36.
+  expect stage.findings.periods.map(period => period.span) == [Span { start: 36, end: 71 }]
+}
+
+test "no part of a tail is asked for while the next event could still start there" {
+  second = each(28..62)
+  var stage = Stage.new(long_tail)
+  stage.pass_served(until: 100, flashes: [20, second])
+  stage.expect_rules(long_tail, stage.finish([0, 1, 2]))
+  expect stage.findings.events.map(found => (found.span.start, found.span.end))
+    == [(15, min(53, second - 5)), (second - 5, second + 33)]
+  expect stage.findings.periods.is_empty()
+}
+
+test "a run that's stopped in a tail doesn't wait for the rest of it" {
+  var stage = Stage.new(long_tail)
+  stage.pass_served(until: each(21..52), flashes: [20])
+  end = stage.finish([0, 1, 2])
+  expect stage.findings.events.map(found => (found.span.end, found.complete)) == [(end, true)]
+  expect stage.now == end + 2
+}
+
 // Three strings with a memory of 40 s. The first two are hit together in every millisecond.
 type Steady { observatory: Observatory, now: Int = 0, heard_until: List<Int> = [0, 0, 0] }
 
@@ -450,14 +496,14 @@ fn Stage.expect_rules(self, rule: Rule, end: Int) {
 }
 
 test "the rules hold whatever the strings do" (steps: List<Step>, extra: Which, last: List<Which>) {
-  rule = Rule { ..two_in_three, threshold: 1 + extra }
+  rule = Rule { ..two_in_three, threshold: 1 + extra, tail: each(0, 5, 30) }
   var stage = Stage.new(rule)
   for step in steps { stage.play(step) }
   stage.expect_rules(rule, stage.finish(last.map(string => Size(string))))
 }
 
 test "nothing is lost while every string keeps up" (hits: List<(Which, Gap)>, extra: Which) {
-  rule = Rule { ..two_in_three, threshold: 1 + extra }
+  rule = Rule { ..two_in_three, threshold: 1 + extra, tail: each(0, 5, 30) }
   var stage = Stage.new(rule)
   for (string, gap) in hits {
     stage.hit(string)

@@ -117,6 +117,13 @@ pub fn Trigger.new(rule: Rule) -> Trigger { Trigger { rule } }
 // The span so far of the candidate that's still growing, without its tail. Its start won't change.
 pub fn Trigger.growing_span(self) -> Span? { @growing?.span }
 
+// How far into the time so far the growing candidate is sure to reach. In its tail that lags by the
+// lookback, since the next candidate could still begin there.
+pub fn Trigger.certain_until(self) -> Micros? {
+  merged = try @growing_span()
+  max(min(merged.end, @now), min(merged.end + @rule.tail, @now - @rule.lookback()))
+}
+
 pub fn Trigger.held_hits(self) -> Size { @held.size }
 
 // No candidate that's still to be returned begins before this.

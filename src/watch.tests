@@ -194,6 +194,25 @@ test "a healthy run finds every event, and loses no time" with scenarios {
   })
 }
 
+test "in a healthy run, a tail changes no event's number, start or coincidence" with scenarios {
+  rig.on_a_machine(() => {
+    without = observe(one_second, play: (string, pipes) => station.serve(string, pipes))
+    io.remove_tree("run")
+
+    // The longest tail that's allowed is more than the usual time between events.
+    tail: Size = each(300, 49_895)
+    plan = Plan {
+      ..one_second,
+      settings: Settings { ..one_second.settings, rule: Rule { ..rule, tail } },
+    }
+
+    written = observe(plan, play: (string, pipes) => station.serve(string, pipes))
+    written.expect_everything(plan)
+    expect written.events.map(found => (found.number, found.span.start, found.coincidence))
+      == without.events.map(found => (found.number, found.span.start, found.coincidence))
+  })
+}
+
 test "a run that's asked to stop finishes the events it has" with scenarios {
   rig.on_a_machine(() => {
     plan = Plan { ..one_second, length: none }
@@ -427,11 +446,13 @@ test "however two strings fail, no gap is hidden and the third loses nothing" (
   later: List<Fate>,
   threshold: Few,
   margin: Scale,
+  has_tail: Bool,
 ) with scenarios {
   rig.on_a_machine(() => {
+    tail: Size = if has_tail { 30_000 } else { 0 }
     settings = Settings {
       ..forgiving.settings,
-      rule: Rule { ..rule, threshold, margin: 100 << margin },
+      rule: Rule { ..rule, threshold, margin: 100 << margin, tail },
     }
 
     written = observe(
@@ -621,13 +642,15 @@ test "whatever overloads a run, it costs only the time that the account gives as
   margin: Scale,
   buffer: Scale,
   disk_stall: Scale,
+  has_tail: Bool,
 ) with scenarios {
   rig.on_a_machine(() => {
+    tail: Size = if has_tail { 30_000 } else { 0 }
     plan = Plan {
       ..one_second,
       settings: Settings {
         ..one_second.settings,
-        rule: Rule { ..rule, threshold, margin: 100 << margin },
+        rule: Rule { ..rule, threshold, margin: 100 << margin, tail },
       },
       design: Design { ..one_second.design, samples: 1 },
       buffer: 3000 + 1000 * buffer,
@@ -645,9 +668,9 @@ test "whatever overloads a run, it costs only the time that the account gives as
     expect summary.lost == written.skipped_time() and summary.blind == summary.lost
     expect written.alerts == if summary.lost > 0 { [Alert.overloaded] } else { [] }
 
-    // While the disk works, it's never blind for long.
+    // While the disk works, it's never blind for long after the tail of an event that's too large.
     for period in written.periods {
-      expect period.span.end < max(period.span.start, 100_000 * disk_stall) + 60_000
+      expect period.span.end < max(period.span.start, 100_000 * disk_stall) + tail + 60_000
     }
   })
 }
