@@ -13,6 +13,9 @@ test "settings that couldn't work are refused" with scenarios {
     expect_refused("run out --threshold 0", "--threshold")
     expect_refused("run out --window 200ms --margin 51ms", "over a quarter of --memory")
     expect_refused("run out --window 2000000000h --margin 2000000000h", "--")
+    expect_refused("run out --tail 249986us", "--tail")
+    expect_refused("run out --tail=-1us", "--tail")
+    expect_refused("run out --tail 2000000000h", "--tail")
     expect_refused("run out --memory 49ms", "from 50ms to 1m")
     expect_refused("run out --for 0s", "more than 0s")
     expect_refused("run out --samples 65537", "--samples")
@@ -20,5 +23,11 @@ test "settings that couldn't work are refused" with scenarios {
     expect_refused("run out --restarts 1001", "--restarts")
     expect_refused("run out --hung-after 1999ms", "less than twice --memory")
     expect_refused("string 0", "can only be started by")
+  })
+}
+
+test "the help lists the tail" with scenarios {
+  scenarios.run(main, autostart: false, () => {
+    expect run_command("run --help").stdout.contains("--tail TIME")
   })
 }

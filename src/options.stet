@@ -18,6 +18,7 @@ pub data Options {
   threshold: Strings = 3,   // how many different strings an event needs
   window: Width = 5us,      // how close together their hits have to be
   margin: Width = 10us,     // how much to read out on either side of the window
+  tail: Width = 0s,         // how much longer an event goes on, unless the next starts sooner
   memory: Memory = 1s,      // how long a string keeps its readings
   noise: Rate = 500,        // stray hits per second on each string
   flashes: Rate = 5,        // flashes per second in the whole detector
@@ -28,8 +29,8 @@ pub data Options {
   seed: Int = 1,            // the same seed gives the same light
 }
   where threshold <= strings, "--threshold is above --strings, so there could be no event",
-    window + margin <= memory / 4,
-    "--window and --margin add up to over a quarter of --memory, which leaves too little time",
+    window + margin + tail <= memory / 4,
+    "--window, --margin and --tail add up to over a quarter of --memory, leaving too little time",
     hung_after is not some(time) or time >= memory * 2,
     "--hung-after is less than twice --memory, which is how long a reply may take",
     strings * (noise + flashes) <= 10_000_000,
@@ -56,7 +57,13 @@ type Samples = Int where 1 <= it <= 65_536
 
 pub fn Options.plan(self) -> Plan {
   memory = @memory.micros()
-  rule = Rule { threshold: @threshold, window: @window.micros(), margin: @margin.micros() }
+  rule = Rule {
+    threshold: @threshold,
+    window: @window.micros(),
+    margin: @margin.micros(),
+    tail: @tail.micros(),
+  }
+
   light = Light { seed: @seed, strings: @strings, noise: @noise, flashes: @flashes }
   Plan {
     settings: Settings { strings: @strings, rule, memory },

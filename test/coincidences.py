@@ -19,11 +19,12 @@ def observe(folder, rule):
 hits = [hit for event in observe("all", "--threshold 1") for hit in event["hits"]]
 assert 11_800 < len(hits) < 12_900
 
-for threshold, window, margin in [(3, 5, 10), (2, 0, 0), (4, 60, 300), (6, 3, 1)]:
-    folder = f"threshold-{threshold}"
-    events = observe(folder, f"--threshold {threshold} --window {window}us --margin {margin}us")
-    spans = runs.event_spans(hits, {"threshold": threshold, "window": window, "margin": margin},
-                             until=500_000)
+for threshold, window, margin, tail in [(3, 5, 10, 0), (2, 0, 0, 0), (4, 60, 300, 0), (6, 3, 1, 0),
+                                        (2, 0, 0, 2000), (4, 60, 300, 500)]:
+    events = observe(f"threshold-{threshold}-tail-{tail}", f"--threshold {threshold} "
+                     f"--window {window}us --margin {margin}us --tail {tail}us")
+    rule = {"threshold": threshold, "window": window, "margin": margin, "tail": tail}
+    spans = runs.event_spans(hits, rule, until=500_000)
     assert spans and [event["span"] for event in events] == spans
     for event in events:
         assert event["hits"] == [hit for hit in hits if runs.has(event["span"], hit["time"])]

@@ -165,7 +165,9 @@ def event_spans(hits, rule, until):
         if spans and start < spans[-1]["end"]:
             start = spans.pop()["start"]
         spans.append({"start": start, "end": min(time + rule["margin"] + 1, until)})
-    return spans
+    limits = [span["start"] for span in spans[1:]] + [until]
+    return [span | {"end": min(span["end"] + rule["tail"], limit)}
+            for span, limit in zip(spans, limits)]
 
 
 def down_times(folder, string, until):
