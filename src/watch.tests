@@ -1,4 +1,5 @@
 // These run the real loops of the watcher, the strings and the output together, in simulated time.
+import cli
 import io
 import json
 import queue
@@ -10,6 +11,7 @@ import ./event { Event, Waveform }
 import ./launcher { Desk, Launch }
 import ./light { Light }
 import ./model
+import ./options { Options }
 import ./output { Tray }
 import ./readout { Reading }
 import ./rig
@@ -210,6 +212,18 @@ test "in a healthy run, a tail changes no event's number, start or coincidence" 
     written.expect_everything(plan)
     expect written.events.map(found => (found.number, found.span.start, found.coincidence))
       == without.events.map(found => (found.number, found.span.start, found.coincidence))
+  })
+}
+
+test "a tail of nearly a quarter of the memory is fetched in time" with scenarios {
+  rig.on_a_machine(() => {
+    arguments = "--for 3s --flashes 1 --seed 20 --samples 1 --tail 240ms"
+    plan = cli.parse<Options>("flash", arguments.words().list()).plan()
+    written = observe(plan, play: (string, pipes) => station.serve(string, pipes))
+    [found] = written.events else panic("there's one flash")
+    expect found.span == Span { start: 536_506, end: 776_533 } and found.complete
+    expect found.hits.size == 950 and found.readings.size == 950
+    expect written.outcome.summary.lost == 0
   })
 }
 

@@ -147,7 +147,7 @@ def settings_of(options):
         given = re.search(rf"--{name} (\d+)([a-z]*)", options)
         if not given:
             return default
-        return int(given[1]) * {"": 1, "us": 1, "ms": 1000, "s": 1_000_000}[given[2]]
+        return int(given[1]) * {"": 1, "us": 1, "ms": 1000, "s": 10**6, "m": 60 * 10**6}[given[2]]
 
     rule = {"threshold": value("threshold", 3), "window": value("window", 5),
             "margin": value("margin", 10), "tail": value("tail", 0)}
