@@ -394,6 +394,22 @@ test "no try begins or succeeds once the watching is over, and none delays the e
   })
 }
 
+test "a string that fails after the run's last microsecond gets its line and no try"
+    with scenarios {
+  rig.on_a_machine(() => {
+    // The silent string keeps the run waiting for replies until well after a try would be due.
+    start = Clock.monotonic()
+    written = observe(
+      Plan { ..forgiving, length: 100_000 },
+      play: (string, pipes) => if string != 2 { one_dies(string, pipes) },
+    )
+
+    expect Clock.monotonic() - start > 220ms and written.tries == 0
+    expect written.story(1) == [What.ended] and written.outcome.failed_strings == 1
+    expect written.changes[0].time > written.outcome.summary.until
+  })
+}
+
 test "a hung string is replaced, and its silence before that stays unheard" with scenarios {
   rig.on_a_machine(() => {
     // The first new process hangs too, before it's back.
