@@ -1,4 +1,6 @@
 // Finds coincidences in the hits of all the strings, and merges their overlapping windows.
+part proofs/trigger
+
 import ./timeline { Hit, Micros, Span }
 
 // A hit completes a coincidence if `threshold` different strings have been hit in the `window` that
@@ -112,6 +114,14 @@ pub spec fn follows(before: Trigger, found: Candidate?, after: Trigger) -> Bool 
   }
 }
 
+// Whether the candidate that was growing has its whole tail, or as much as comes before `limit`.
+spec fn has_tail(before: Trigger, found: Candidate, limit: Int?) -> Bool {
+  before.growing_span() is some(merged) and {
+    tail_end = merged.end + before.rule.tail
+    found.span.end == min(tail_end, limit else tail_end)
+  }
+}
+
 pub fn Trigger.new(rule: Rule) -> Trigger { Trigger { rule } }
 
 // The span so far of the candidate that's still growing, without its tail. Its start won't change.
@@ -120,6 +130,8 @@ pub fn Trigger.growing_span(self) -> Span? { @growing?.span }
 // How far into the time so far the growing candidate is sure to reach. In its tail that lags by the
 // lookback, since the next candidate could still begin there.
 pub fn Trigger.certain_until(self) -> Micros? {
+  claim if result is some(end) { end <= @now and end <= @merges_until() }
+
   merged = try @growing_span()
   max(min(merged.end, @now), min(merged.end + @rule.tail, @now - @rule.lookback()))
 }
@@ -135,6 +147,15 @@ pub fn Trigger.earliest_start(self) -> Micros {
 pub fn Trigger.add(edit self, hit: Hit) -> Candidate? {
   require hit.time >= @now
   claim follows(old self, result, self) and @added == old @added + [hit] and @now == hit.time
+  claim if result is some(found) { has_tail(old self, found, limit: @growing_span()?.start) }
+
+  // The tail has no say in whether the hit sets off a candidate, or where that starts.
+  spec start = hit.time - old (@rule.window + @rule.margin)
+  claim if @recent.size >= @rule.threshold and start >= old @merges_until() {
+    @onsets() == old @onsets() + [(max(start, 0), @recent)]
+  } else {
+    @onsets() == old @onsets()
+  }
 
   found = @move_to(hit.time, cuts_tail: @sets_off_another(hit))
   spec earlier = @added
@@ -185,6 +206,7 @@ fn Trigger.sets_off_another(self, hit: Hit) -> Bool {
 pub fn Trigger.advance(edit self, time: Micros) -> Candidate? {
   require time >= @now
   claim follows(old self, result, self) and @added == old @added and @now == time
+  claim if result is some(found) { has_tail(old self, found, limit: none) }
 
   found = @move_to(time, cuts_tail: false)
   if @growing is none {
@@ -200,6 +222,7 @@ pub fn Trigger.finish(edit self, end: Micros) -> Candidate? {
   require end > @now
   claim follows(old self, result, self) and @added == old @added
   claim @growing_span() is none and @earliest_start() == end
+  claim if result is some(found) { has_tail(old self, found, limit: end) }
 
   if edit @growing is some(open) {
     open.span = Span { start: open.span.start, end: min(open.span.end, end) }
@@ -213,6 +236,7 @@ pub fn Trigger.finish(edit self, end: Micros) -> Candidate? {
 fn Trigger.move_to(edit self, time: Micros, cuts_tail: Bool) -> Candidate? {
   require time >= @now
   claim follows(old self, result, self) and @now == time and @added == old @added
+  claim @onsets() == old @onsets()
 
   @now = time
   merged = try @growing_span()
