@@ -24,6 +24,19 @@ tries the string is given up. Try `kill -KILL $string` above, and look at night2
 It exits with 0 after a normal run, even if time was lost. It exits with 1 if a string was still
 down at the end, 2 if it couldn't start, and 3 if it couldn't write its output.
 
+## Where an event starts and ends
+A hit at time T that completes a coincidence calls for the time from T - `--window` - `--margin` up
+to and including T + `--margin`. Those stretches that overlap are one event, which starts where its
+first one does, or at 0. `--tail` (0s by default) then keeps the late light. If T is the event's last
+such hit, its `span` ends at the earliest of these, and doesn't include that microsecond:
+- T + `--margin` + `--tail` + 1 µs
+- the start of the next event, since no hit belongs to two events
+- the end of the run, which never goes on longer for a tail
+
+A tail never merges events or moves their starts. It's a part of its event like any other, so its
+hits and readings are kept, and a reply that's missing for it makes the event incomplete. It also
+counts against `--buffer`, and a run whose event outgrows that is blind until the tail is over.
+
 ## What it writes
 Times are microseconds since the run began, and a span includes its start but not its end.
 
@@ -32,7 +45,7 @@ Times are microseconds since the run began, and a span includes its start but no
 | events.jsonl | A line for each event: its `span`, the `coincidence` that set it off, all its `hits`, their `readings` in base64, whether it's `complete`, and which replies are `missing` |
 | lost.jsonl | A line for each unbroken period of lost observation, with the strings and causes that had a part in it |
 | strings.jsonl | A line for each change in a string, with its `time`, the `string` and `what` happened: `ended`, `garbled`, `hung`, `cannot_start`, `back` or `given_up` |
-| account.json | The totals, saved every second. `restarts_by_string` counts the `back` lines. `lost` is the time in which anything is missing, and `blind` the part with too few strings for any event. `finished` stays false if the run is killed |
+| account.json | The totals, saved every second. `restarts_by_string` counts the `back` lines. `lost` is the time in which anything is missing, and `blind` the part with too few strings for any event. `finished` stays false if the run is killed. `settings` has the `rule`, whose `tail` is 0 if an older account lacks it |
 
 | Cause | Why the time was lost |
 |-|-|
@@ -69,6 +82,11 @@ readings. A hit is *seen* if its notice came in time, and that time wasn't skipp
   which were seen and are before the run's end, are all in one event.
 - **Every event has a coincidence,** and exactly the hits in its span that were seen.
   That a span has the right margins, and merges just the windows that overlap, is only tested.
+- **A tail plays no part in finding events.** Given the same hits, the trigger finds as many events,
+  with the same starts and coincidences, whatever the tail. Each ends a whole tail after its merged
+  windows do, unless the next event's start or the run's end comes first. Only tested are that whole
+  runs which lose nothing agree in this way, that a tail is asked for as it passes, and that a run
+  with no tail writes the same events as before there was a `--tail`.
 - **No hit belongs to two events.** No two events of a run overlap, and an event's hits and readings
   are all inside its span.
 - **An event that lacks a reply is marked incomplete.** For each string and each moment of an event,
