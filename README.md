@@ -69,7 +69,8 @@ strings have more events than the watcher can fetch. When it or the disk can't k
 blind until the events that are waiting are down to half of `--buffer`, and says so on standard
 error the first time. It takes up to about six times `--buffer` of memory, even as it catches up
 after a pause. The notices that are on their way come on top of that, and they pile up while a
-string stalls.
+string stalls. So do the readings of skipped time in a margin or a tail, which count only as their
+samples. With `--noise 100000 --samples 1`, a margin or a tail of 14 s takes 2 to 2.5 GB in all.
 
 ## What's proved
 These are claims of `Observatory.step`, which joins the parts, and of the parts themselves. They
