@@ -1,0 +1,65 @@
+# Reviews
+
+## 2027-01-08, at d1c6d6c
+Two bugs were found, on four cores. Neither is in the rules for events or tails.
+
+### Bugs
+1. **A run writes into another run's folder, and replaces its account, without warning.**
+
+       tmp/main run night --for 5s &
+       sleep 1.5; mv night old; tmp/main run night --for 2s --seed 2; wait
+
+   - Right: night/ has only the second run's 11 events and its account. The first run goes on in
+     old/, or exits with 3, as it does if nothing takes the name. A run is meant to leave another's
+     files as they were (NOTES.md).
+   - Seen, in four tries of four: both exit with 0 and report no loss. night/events.jsonl has 31
+     events of both runs mixed together, with repeated numbers. night/account.json is the first
+     run's, with 29 events and `finished` true, and the second run's account is gone. old/ has 9
+     events, and `finished` false.
+   - A link does it too. Start a run in `current`, a link to an empty folder, and at 1.5 s point
+     that at a finished run with `ln -sfn`. That run gains 6 events and loses its account.
+2. **A watcher that can't keep up with a wide window blames the strings, says nothing of an
+   overload, and is slow to stop.** It takes millions of hits a second, which the options allow.
+
+       tmp/main run wide --for 10s --strings 300 --threshold 300 --noise 10000 --flashes 0 --window 200us
+
+   - Right: nothing is lost, or else the time is `overloaded` and standard error says so, as
+     README.md promises when the watcher can't keep up. The strings aren't at fault: they do the
+     same work with `--window 5us`, and that run loses nothing.
+   - Seen, twice: over 3 s is lost as `unheard`, all of it blind. `overloaded` is 0, and standard
+     error is empty.
+   - With `--for 60s --strings 1000 --threshold 1000 --noise 9000 --samples 1 --memory 1m --window
+     200us`, a SIGTERM at 12 s gave an `until` of 22.6 s, and the exit came 43 s after the signal.
+     With `--for 10s` and no signal, that run takes 59 s and loses 6.5 s. With `--window 0us` as
+     well, it takes 13 s and loses nothing.
+
+### For the owner to decide
+These follow README.md and NOTES.md, and the account gives the lost time, but they could hurt.
+- **Should a tail put the flash's own readings at risk?** With `--for 8s --flashes 1 --seed 20
+  --samples 1 --memory 1m --tail 10s`, kill string 3 at 2.5 s, two seconds after the first flash.
+  That event has none of its readings, even of the coincidence. With no tail, it's complete.
+- **Should a tail cost later events?** The same options with `--buffer 1` and no kill give 1 event,
+  and 5.5 s of blindness. With no tail, they give 8 events and lose nothing.
+- **Should `--buffer` bound a blind run's memory?** `--for 16s --strings 24 --noise 100000 --samples 1
+  --memory 1m --margin 14s` takes 6.5 GB, or 25 times `--buffer`. README.md's 2.5 GB is for 8 strings.
+- **Should the strings outlast a SIGTERM that's sent to every process,** as by `pkill -f flash` or
+  at a shutdown? Today they all count as failed, and the run exits with 1. In the tail ticket's
+  case 6, the event is then incomplete, and all its 1.46 s is lost.
+- **Should one stalled string cost the others' readings?** With `--for 5s --flashes 100 --samples 65536
+  --buffer 8`, stopping string 3 for 2 s makes all the others lose readings too, and the account has
+  `no_room`. Without the stall, nothing is lost.
+- **Should an event show that it lacks hits?** With `--for 3s --flashes 100` and string 3 stopped for
+  0.7 s, 15 events were `complete` with fewer hits than readings.
+- **Should a run notice that events.jsonl was removed?** Removed at 1.5 s of `--for 3s`, it's made
+  again. The run exits with 0 and counts 15 events, of which 6 are on the disk.
+
+### Tried, with nothing found
+- 390 runs with random rules, tails, memories and buffers, under random kills, stalls, pauses of the
+  watcher, a hung disk and SIGTERM. Each was compared with all the hits and readings of an undisturbed
+  run. No coincidence, hit or reading was missed outside the time given as lost, and the spans,
+  `lost` and the exit codes were right.
+- The edges of the options, huge and fractional times, one string, no light, 1000 strings, the
+  largest readings with a tail, and one processor.
+- Odd folder names, a dangling link, two runs at once in a folder, one run's folder inside another's,
+  limits on file size and descriptors, closed standard streams and nohup.
+- Pauses of 6, 9 and 12 s, and 150 s of running after a restart.
