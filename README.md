@@ -73,32 +73,34 @@ string stalls. So do the readings of skipped time in a margin or a tail, which c
 samples. With `--noise 100000 --samples 1`, a margin or a tail of 14 s takes 2 to 2.5 GB in all.
 
 ## What's proved
-These are claims of `Observatory.step`, which joins the parts, and of the parts themselves. They
-hold for any notices and replies, in any order and with any timing. A notice is *in time* unless
-that moment was already heard or given up, or the string is down, and a live string gets a quarter
-of `--memory`. They take a string's word for what it saw, and that a reply which it ends has all its
-readings. A hit is *seen* if its notice came in time, and that time wasn't skipped for an overload.
+These rules hold for any notices and replies, in any order and with any timing. They take a string's
+word for what it saw, and that a reply which it ends has all its readings. They're claims of
+`Observatory.step`, the *step* that the watcher takes in each round of its loop, and of its parts.
+
+A notice is *in time* if its string is up, and that moment hasn't already been heard or given up. A
+string that's up gets a quarter of `--memory` to send it. A hit is *seen* if its notice came in time,
+and that time wasn't skipped for an overload.
 
 - **Every coincidence is found.** Any hits on the set number of different strings within the window,
   which were seen and are before the run's end, are all in one event.
 - **Every event has a coincidence,** and exactly the hits in its span that were seen.
   That a span has the right margins, and merges just the windows that overlap, is only tested.
-- **A tail plays no part in finding events.** Given the same hits, the trigger finds as many events,
-  with the same starts and coincidences, whatever the tail. Each ends a whole tail after its merged
-  windows do, unless the next event's start or the run's end comes first. Only tested are that whole
-  runs which lose nothing agree in this way, that a tail is asked for as it passes, and that a run
-  with no tail writes the same events as before there was a `--tail`.
+- **Given the same hits, a tail changes only where events end.** As many are found, with the same
+  starts and coincidences. Each has its whole tail, unless the next event's start or the run's end
+  comes first. But a tail that outgrows `--buffer` makes the run blind, and so can cost events. Only
+  tested are that whole runs which lose nothing agree in this way, that a tail is asked for as it
+  passes, and that a run with no tail writes the same events as before there was a `--tail`.
 - **No hit belongs to two events.** No two events of a run overlap, and an event's hits and readings
   are all inside its span.
 - **An event that lacks a reply is marked incomplete.** For each string and each moment of an event,
   either that string sent a reply to its end, or the event lists it as missing. It's complete
-  exactly when it lists nothing. That a reply is only given up when it has to be, and that all of
-  its readings are kept, is only tested.
+  exactly when it lists nothing, even if it lacks hits whose notices were lost or skipped. That a
+  reply is only given up when it has to be, and that all of its readings are kept, is only tested.
 - **Every loss reaches the account, and is counted once.** `lost` is exactly the number of
   microseconds that were skipped, or for which some string's notice didn't come in time or an event
   lists a reply as missing. The periods cover exactly those microseconds, and a finished run's
-  account reaches its end. Only tested are `blind`, the totals by string and by cause, the strings
-  and causes that a period names, and that periods never overlap or touch.
+  account reaches its end. Only tested are the account's other totals, such as `blind` and the counts
+  of events, the strings and causes that a period names, and that periods never overlap or touch.
 - **A restart hides no gap.** From a string's failure until it's back, no notice or reply of its own
   counts. An event has none of that string's hits from then and lists all of that time as missing,
   and the account counts it once. Only tested are the cause that it's given, that the event has no
@@ -106,19 +108,21 @@ readings. A hit is *seen* if its notice came in time, and that time wasn't skipp
 - **A string is given up just when it has had its tries.** Until then, each failure is followed by a
   wait of 100 ms to a minute, and no try begins sooner. Only tested are the doubling, what counts as
   a failure, and that the loop begins the tries that are due and none after the run's end.
-- **A run goes blind when it has to, and looks again when it can.** A step that begins with more
-  than `--buffer` waiting, or more than half of it if the run is blind, takes on no hit. Any other
-  step before the run's end doesn't skip the time that's next, and no step moves that end. Only
-  tested are the count of what's waiting, where in a step the buffer is found to be full, that a
-  run stays blind from one step to the next, and that the loop ends no run for an overload.
+- **A run goes blind when `--buffer` is outgrown, and looks again when it's down to half.** That's
+  proved for the start of each step. With too much waiting, the step looks at no hit. Otherwise,
+  until the run's end, it doesn't skip the next microsecond. No step ends the run early. Only tested
+  are the count of what's waiting, that the rest of a step skips no more than it has to, that a run
+  stays blind from one step to the next, and that the loop ends no run for an overload.
 - **Of a string's waiting requests, the one that's sent next has the oldest readings.**
 
 Of the watcher's loop, this much is proved:
-- It hands the output all that each step finds, once, and returns only when the run is finished.
+- It hands the output each event and each lost period once, and returns only when the run is
+  finished. That it hands over the right totals for account.json is only tested.
 - It opens and writes no file, prints and logs nothing, and makes no read or write that waits. That
-  its wait between rounds is short, whatever the strings do, is only tested.
+  its wait between rounds is short, whatever the strings do, is only tested. Nothing is proved of how
+  long a round's own work takes.
 - It reads replies no more often than notices, and at most 64 KB at a time from a pipe that's open.
-  It never waits for the rest of a message once it has more than 128 KB of it.
+  Between reads, it keeps at most 128 KB of an unfinished message.
 - Each round reads the clock before any pipe, and judges the strings by that time.
 
 ## What's checked as it runs
@@ -130,7 +134,8 @@ the steps that return.
 ## What's only tested
 The proofs begin at a decoded notice or reply, and end where findings are handed to the output. So
 these are only tested:
-- that the options become the settings, and that messages cross the pipes unchanged
+- that the options become the settings
+- that messages cross the pipes unchanged, and are credited to the string that sent them
 - that what's handed to the output reaches the four files, even with disk faults and a power cut
 - that a slow disk, a bulky reply, a full standard error, a restart or a string that comes back
   from a stall doesn't hold up the notices, and that a run gets to its end
