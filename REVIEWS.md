@@ -63,3 +63,68 @@ These follow README.md and NOTES.md, and the account gives the lost time, but th
 - Odd folder names, a dangling link, two runs at once in a folder, one run's folder inside another's,
   limits on file size and descriptors, closed standard streams and nohup.
 - Pauses of 6, 9 and 12 s, and 150 s of running after a restart.
+
+## 2027-01-08, a second review, at e8af7fc
+This one looked at runs of several minutes, and at faults that come together. Three more bugs were
+found, on four cores. The code hasn't changed since the review above, so its two still stand.
+
+### Bugs
+1. **A long event that lacks many replies freezes the watcher for minutes when it ends.**
+
+       tmp/main run long --strings 100 --threshold 1 --margin 10ms --noise 50 --memory 100ms &
+       sleep 180; kill $!; wait
+
+   - Right: it writes its one event and exits within seconds. With `--samples 1`, where the same
+     hits' readings fit in `--buffer`, that takes 2 s.
+   - Seen, twice: the exit came 170 s and 221 s after the signal. A further SIGTERM and a SIGINT did
+     nothing. 21 s after the first signal, events.jsonl was still empty and `until` was 0, so whoever
+     gives up and sends SIGKILL loses the whole run. It grows faster than the run does: with
+     `--buffer 64`, a run of 30 s takes only 2 s to finish.
+   - It also holds up the notices in the middle of a run, against rule 6 in NOTES.md. With `--for 200s
+     --buffer 64` and no signal, the first event ended at 100 s. The run was then blind for 33 s, and
+     had 20 s of `unheard` in all, where a run that doesn't freeze has under 1 s.
+2. **Restarting strings can end the whole run, if it's near its limit on open files.**
+
+       (ulimit -n 1024; exec tmp/main run many --for 3s --strings 250 --threshold 25 --flashes 20) &
+       sleep 2; kill -KILL $(pgrep -P $!); wait $!
+
+   - Right: a try that has no room is `cannot_start` and is made again later, as happens in the other
+     runs, and the run goes on. A run ends early only when every string is given up (NOTES.md).
+     Nothing is wrong with the disk, and with no kill these options run for 20 s and lose nothing.
+   - Seen, in 6 tries of 20: it exits with 3 and `output was lost: "many/events.jsonl": too many files
+     are open`, or the same of strings.jsonl. The events that were waiting and the rest of the run are
+     lost. Killing just 20 strings did it in 1 try of 8, and left `finished` false. It wasn't seen
+     with 240 strings, or with a limit of 4096.
+3. **A lock on events.jsonl stops the watching, if standard error isn't being read.**
+
+       (head -c 65536 /dev/zero; exec tmp/main run held --for 45s) 2>&1 | (sleep 40; tail -c 80) &
+       sleep 1; flock -s held/events.jsonl sleep 15; wait
+
+   - Right: 195 events and nothing lost, as with either fault alone. README.md says that neither a
+     slow disk nor a full standard error holds up the notices.
+   - Seen, in four tries of four: about 114 events, 33 of them incomplete, and 18 s of blindness that's
+     put down to the strings as `unheard`. The run stands still until standard error is read, long
+     after the lock has gone. One of those tries had a terminal paused by Ctrl-S in place of the pipe.
+     A lock of 4 s does no harm.
+
+### For the owner to decide
+- **Should a run warn that an event never ends?** `--for 100s --threshold 1 --margin 10ms` makes one
+  event, and drops nearly all its readings from about 65 s on, as `no_room`. Standard error stays
+  empty. At 90 s the logs were empty too, and account.json had an `until` and a `lost` of 0, so a kill
+  would have left nothing.
+- **Should a string drop notices that would still be in time?** With `--for 16s --memory 1m --threshold
+  8 --flashes 50`, stop string 3 for 12 s, which is within the 15 s that it's waited for. The last
+  2.5 s of that are lost as `unheard`, with 23 of the 110 events, though the watcher was reading all
+  along. NOTES.md gives only a paused watcher as a reason for a string to drop them.
+- **Should README.md's memory figure count the strings?** With `--strings 24 --threshold 24 --noise
+  100000 --window 0us --flashes 0 --memory 1m`, they take 3.3 GB after a minute, and the watcher 14 MB.
+  The options allow 100 such strings.
+
+### Tried, with nothing found
+- 3,000 restarts in five minutes, which left no descriptors, threads, processes or memory behind.
+- `blind` and `lost_by_string` against strings.jsonl, in eight runs with random kills and thresholds.
+- One event of 3.1 GB, and the watcher's memory with a hung disk and four kinds of event.
+- Rotating events.jsonl or cutting it short, removing account.json, and replacing the program before
+  a restart. What a cut removes goes unnoticed, as in the question above about removing the file.
+- Starting with signals blocked or ignored, SIGCHLD among them, under `timeout` or `nice`, or on one
+  processor that others keep busy. A broken standard error, and further signals while a stream is full.
