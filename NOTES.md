@@ -45,6 +45,7 @@
   row gives the string up, and a run ends early only when every string is given up.
 - Tries that are due together begin eight at a time, a few milliseconds apart. A start that takes
   over 30 s counts as `cannot_start`.
+- A signal ends a run at the time when the watcher notices it, and never before it was sent.
 - Once `--for` has run out or a signal has come, no try begins and no string comes back.
 - A string can fail, even by hanging, while the last replies are awaited after the run's end. It gets
   its line in strings.jsonl and no further try, and the run exits with 1.

@@ -111,6 +111,8 @@ pub fn run(plan: Plan, pipes: [Pipes], should_stop: fn() -> Bool) -> Outcome {
     invariant wait_for_replies.calls.size == Observatory.step.calls.size
     invariant Link.hear_replies.calls.size == Link.hear_notices.calls.size
 
+    // This comes before the clock is read, so that the run never ends earlier than its signal.
+    is_told_to_stop = should_stop()
     now = clock.now()
     for at, edit link in links {
       invariant Link.hear_notices.calls.size == Link.hear_replies.calls.size + at
@@ -130,7 +132,7 @@ pub fn run(plan: Plan, pipes: [Pipes], should_stop: fn() -> Bool) -> Outcome {
       if link.has_hung(plan, passed) { link.close(edit observatory, edit roster, now, :hung) }
     }
 
-    if should_stop() or roster.has_given_up_all() { observatory.stop_at(now + 1) }
+    if is_told_to_stop or roster.has_given_up_all() { observatory.stop_at(now + 1) }
 
     if observatory.goes_on_after(now + 1) { begin_tries(edit roster, now) }
     while Launcher.take_launch() is some(launch) {

@@ -93,10 +93,12 @@ fn replace_processes(string: StringNumber, lives: [Life]) {
 }
 
 // `play` is each string's first process, and `lives` are its next ones, after which they serve. The
-// disk hangs for the first `disk_stall`, and a call that meets it then doesn't return.
+// disk hangs for the first `disk_stall`, and a call that meets it then doesn't return. The watcher
+// is held up for `pause_at_stop` just before it's told to stop.
 fn observe(
   plan: Plan,
   stop_after: Duration = forever,
+  pause_at_stop: Duration = 0s,
   disk_stall: Duration = 0s,
   lives: [Life] = [],
   play: concurrent fn(StringNumber, Pipes),
@@ -111,8 +113,11 @@ fn observe(
         () => {
           var told_at: Duration? = none
           result = run(plan, ends.map(pair => pair.0), () => {
-            elapsed = Clock.monotonic() - start
-            if told_at is none and elapsed >= stop_after { told_at = elapsed }
+            if told_at is none and Clock.monotonic() - start >= stop_after {
+              if pause_at_stop > 0s { _ = tasks.sleep(pause_at_stop) }
+              told_at = Clock.monotonic() - start
+            }
+
             told_at is not none
           })
 
@@ -234,6 +239,20 @@ test "a run that's asked to stop finishes the events it has" with scenarios {
       observe(plan, stop_after: 500ms, play: (string, pipes) => station.serve(string, pipes))
     expect 490_000 < written.outcome.summary.until < 510_000
     written.expect_everything(plan)
+  })
+}
+
+test "a watcher that's held up as a signal comes doesn't end the run before it" with scenarios {
+  rig.on_a_machine(() => {
+    written = observe(
+      one_second,
+      stop_after: 500ms,
+      pause_at_stop: 100ms,
+      play: (string, pipes) => station.serve(string, pipes),
+    )
+
+    expect 600_000 < written.outcome.summary.until < 610_000
+    written.expect_everything(one_second)
   })
 }
 
