@@ -2,6 +2,10 @@
 """Runs at the largest sizes, with more readings than the pipes and the disk can carry."""
 import runs
 
+# A thousand strings can keep another script's processes from running for seconds, and a string that
+# waits that long has rightly hung.
+runs.take_the_whole_machine()
+
 # The replies add up to about 6 GB a second. Readings are lost, but no notice is, so the events are
 # the same as those of a run with tiny replies. The buffer has room for all the hits and missing
 # replies, or else the run would rightly go blind whenever the disk fell behind.

@@ -14,6 +14,15 @@ OVERLOADED = "flash: overloaded, so some time goes unobserved\n"
 # The options of the first run in each folder.
 asked_for = {}
 
+# Scripts run side by side, and each holds this lock until it exits.
+machine = open(__file__)
+fcntl.flock(machine, fcntl.LOCK_SH)
+
+
+def take_the_whole_machine():
+    """Waits until no other script is running, and keeps them waiting until this one exits."""
+    fcntl.flock(machine, fcntl.LOCK_EX)
+
 
 def given_up(string):
     """What a run says of a string that dies with no tries left."""
