@@ -128,3 +128,13 @@ found, on four cores. The code hasn't changed since the review above, so its two
   a restart. What a cut removes goes unnoticed, as in the question above about removing the file.
 - Starting with signals blocked or ignored, SIGCHLD among them, under `timeout` or `nice`, or on one
   processor that others keep busy. A broken standard error, and further signals while a stream is full.
+
+### Afterwards
+The gate failed on this review's commit, in two scripts. Both causes have been mended, and the five
+bugs above have not.
+- A run could end earlier than its signal, if the watcher was held up in the middle of a round.
+- test/overload.py's 1000 strings kept another script's string from running for 4 s, so it had hung.
+
+The scripts in slow/ fail on this shared machine, both before and after those changes. In
+slow/full_size.py, `--for 15s --strings 200` is overloaded every time, where it should lose nothing.
+slow/restarts.py passed in 2 tries of 5, and failed in the others when 990 strings were killed.
