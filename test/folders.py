@@ -1,0 +1,84 @@
+#!/usr/bin/env python3
+"""Changes what a run's folder name leads to, and checks that the run keeps to its own folder."""
+import os
+import pathlib
+import shutil
+import time
+from concurrent.futures import ThreadPoolExecutor
+
+import runs
+
+# The memory is long, so that a busy machine doesn't make a string late.
+first, second = "--for 5s --memory 40s", "--for 2s --seed 2 --memory 40s"
+
+
+def run(folder, options):
+    assert runs.finish(runs.start(folder, options)) == ""
+
+
+def under_way(folder, options):
+    process, _ = runs.start_watching(folder, options)
+    time.sleep(1.5)
+    return process
+
+
+def whole_run(folder, options):
+    """The events in a folder that has to hold one finished run, which lost nothing."""
+    runs.asked_for[folder] = options
+    events, account = runs.check(folder)
+    assert account["lost"] == 0
+    return events
+
+
+def contents(folder):
+    return {file.name: file.read_bytes() for file in pathlib.Path(folder).iterdir()}
+
+
+def a_renamed_folder_keeps_its_run():
+    process = under_way("night", first)
+    os.rename("night", "old")
+    run("night", second)
+    assert runs.finish(process) == ""
+    assert whole_run("old", first) == first_alone and whole_run("night", second) == second_alone
+
+
+def a_link_thats_pointed_at_a_finished_run_spoils_nothing():
+    options = "--for 3s --memory 40s"
+    os.mkdir("fresh")
+    os.symlink("fresh", "current")
+    process = under_way("current", options)
+    os.symlink("done", "next")
+    os.replace("next", "current")
+    assert runs.finish(process) == ""
+    assert len(whole_run("fresh", options)) == 15 and contents("done") == done
+
+
+def a_removed_folder_ends_its_run():
+    process = under_way("removed", first)
+
+    # The run may add a file while the others are being removed.
+    while os.path.exists("removed"):
+        shutil.rmtree("removed", ignore_errors=True)
+    run("removed", second)
+    assert "output was lost" in runs.finish(process, exit_code=3)
+    assert whole_run("removed", second) == second_alone
+    assert contents("removed").keys() == done.keys()
+
+
+def a_link_in_the_folder_isnt_followed():
+    process = under_way("planted", first)
+    os.symlink("../done/events.jsonl", "planted/link")
+    os.replace("planted/link", "planted/events.jsonl")
+    assert "output was lost" in runs.finish(process, exit_code=3)
+    assert contents("done") == done
+
+
+with ThreadPoolExecutor(4) as pool:
+    list(pool.map(run, ["alone", "done"], [first, second]))
+    first_alone, second_alone = whole_run("alone", first), whole_run("done", second)
+    done = contents("done")
+    assert (len(first_alone), len(second_alone)) == (29, 11)
+
+    list(pool.map(lambda check: check(), [
+        a_renamed_folder_keeps_its_run, a_link_thats_pointed_at_a_finished_run_spoils_nothing,
+        a_removed_folder_ends_its_run, a_link_in_the_folder_isnt_followed]))
