@@ -3,6 +3,7 @@
 // Starts a process for each string, watches them, and writes what it finds to FOLDER.
 import cli
 import cores
+import exec
 import io
 import sockets { SignalQueue }
 import system
@@ -16,6 +17,18 @@ import ./processes { StringProcess }
 import ./station { Pipes }
 import ./timeline { StringNumber }
 import ./watch { Outcome, Plan }
+
+// A run looks its folder up once, and reaches files only through that open folder, whose calls
+// can't leave it and follow no link. The only other file that it uses is its own program.
+claim before io.Folder.open_or_create(_) { not io.Folder.open_or_create called }
+claim never uses files except [
+  io.Folder.open_or_create,
+  io.Folder.exists,
+  io.Folder.save_new,
+  io.Folder.append_lines,
+  io.Folder.save,
+  exec.start,
+]
 
 fn watch_until_signal(plan: Plan, pipes: [Pipes], signals: SignalQueue) -> Outcome {
   with Alerts = alerts.new_queue(pipes.size) {
