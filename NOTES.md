@@ -20,6 +20,7 @@
 10. A string that keeps sending sound messages is never replaced.
 11. In a run that loses nothing, a tail never changes how many events there are, or where any starts.
 12. With no tail, a run gives the same events as it did before there was a `--tail`.
+13. A run never changes a file outside the folder that it began in.
 
 ## Other rules
 - The window includes both its ends: with a window of 5 µs, hits at 100 and 105 coincide.
@@ -70,6 +71,8 @@
 - While the watcher is paused, a string drops its notices once its pipe and 64 KB more are full.
   That takes 10 s at the usual rates and 0.3 s at the highest, and the time is lost as `unheard`.
 - A folder that has any of the four files of an earlier run is refused, and left as it was.
+- A run keeps to its folder, whatever happens to the name. It exits with 3 if the folder is removed,
+  or if one of its files is replaced by a symbolic link, which it never follows.
 - From when a run begins to make its files, the first signal only ends the watching. A further one
   is ignored during the watching, and otherwise kills the run. Two SIGHUPs within 50 ms count as one,
   since closing a terminal sends two.

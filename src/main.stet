@@ -21,6 +21,7 @@ import ./watch { Outcome, Plan }
 // A run looks its folder up once, and reaches files only through that open folder, whose calls
 // can't leave it and follow no link. The only other file that it uses is its own program.
 claim before io.Folder.open_or_create(_) { not io.Folder.open_or_create called }
+
 claim never uses files except [
   io.Folder.open_or_create,
   io.Folder.exists,
@@ -41,7 +42,7 @@ fn watch_until_signal(plan: Plan, pipes: [Pipes], signals: SignalQueue) -> Outco
   }
 }
 
-fn observe(folder: Path, plan: Plan) -> u8 {
+fn observe(path: Path, plan: Plan) -> u8 {
   var strings = List<StringProcess?>()
   for number in 0..plan.settings.strings {
     strings.push(processes.start(number) catch e {
@@ -51,20 +52,15 @@ fn observe(folder: Path, plan: Plan) -> u8 {
 
   with Interrupts = Tally.new() {
     interrupts.exit_after(signals => {
-      code = record(folder, plan, edit strings, signals)
+      code = record(path, plan, edit strings, signals)
       strings.clear()
       code
     })
   }
 }
 
-fn record(
-  folder: Path,
-  plan: Plan,
-  edit strings: List<StringProcess?>,
-  signals: SignalQueue,
-) -> u8 {
-  cores.without_blocking(() => output.create(folder)) catch e {
+fn record(path: Path, plan: Plan, edit strings: List<StringProcess?>, signals: SignalQueue) -> u8 {
+  folder = cores.without_blocking(() => output.create(path)) catch e {
     return alerts.report(2, "flash: {e}")
   }
 

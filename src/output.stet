@@ -75,22 +75,20 @@ fn hit_count(events: [Event]) -> Int { events.sum(found => found.hits.size) }
 fn missing_count(events: [Event]) -> Int { events.sum(found => found.missing.size) }
 
 // Makes the folder and its empty logs. Fails with `exists`, and changes nothing, if it has any file
-// of another run.
-pub fn create(folder: Path) {
+// of another run. The result stays the same folder, whatever happens to its name.
+pub fn create(path: Path) -> io.Folder {
+  folder = io.Folder.open_or_create(path)
   for name in ["events.jsonl", "lost.jsonl", "strings.jsonl", "account.json"] {
-    if io.exists("{folder}/{name}") { fail io.error("{folder}/{name}", :exists) }
+    if folder.exists(name) { fail folder.error(name, :exists) }
   }
 
-  io.make_folders(folder)
-
-  // Of two runs that get this far together, only one can save this.
-  io.save_new("{folder}/events.jsonl", "")
-  io.save_new("{folder}/lost.jsonl", "")
-  io.save_new("{folder}/strings.jsonl", "")
+  // Of two runs that get this far together, only one can save the first of these.
+  for name in ["events.jsonl", "lost.jsonl", "strings.jsonl"] { folder.save_new(name, "") }
+  folder
 }
 
 // Writes what's posted until the summary of the finished run is saved, or the task is canceled.
-pub fn write_until_finished(folder: Path) {
+pub fn write_until_finished(folder: io.Folder) {
   while take posted.wait_for_item(() => Outbox.take_batch()) is :ok(batch) {
     is_last = batch.summary?.finished == true
     write(folder, batch) catch cores.Interrupted(_) { return }
@@ -99,17 +97,17 @@ pub fn write_until_finished(folder: Path) {
 }
 
 // The summary goes last, so that even after a power cut it counts nothing that isn't on the disk.
-fn write(folder: Path, take batch: Batch) {
+fn write(folder: io.Folder, take batch: Batch) {
   if not batch.changes.is_empty() {
     changes = json_lines(batch.changes)
-    cores.without_blocking(() => io.append_lines("{folder}/strings.jsonl", changes))
+    cores.without_blocking(() => folder.append_lines("strings.jsonl", changes))
   }
 
   var events = Deque.of(take batch.findings.events)
   while not events.is_empty() {
     portion = take_portion(edit events)
     lines = cores.compute(() => Frozen.of(json_lines(portion))) else return
-    cores.without_blocking(() => io.append_lines("{folder}/events.jsonl", lines))
+    cores.without_blocking(() => folder.append_lines("events.jsonl", lines))
     Outbox.mark_written(portion)
   }
 
@@ -128,10 +126,10 @@ fn take_portion(edit events: Deque<Event>) -> List<Event> {
   portion
 }
 
-fn save_account(folder: Path, periods: Str, summary: Summary?) {
-  if not periods.is_empty() { io.append_lines("{folder}/lost.jsonl", periods) }
+fn save_account(folder: io.Folder, periods: Str, summary: Summary?) {
+  if not periods.is_empty() { folder.append_lines("lost.jsonl", periods) }
   if summary is some(totals) {
-    io.save("{folder}/account.json", json.pretty(json.encode(totals)) + "\n")
+    folder.save("account.json", json.pretty(json.encode(totals)) + "\n")
   }
 }
 

@@ -38,10 +38,10 @@ fn post_a_short_run() {
 }
 
 test "a run's four files" {
-  create("run")
+  folder = create("run")
   post_a_short_run()
   expect Outbox.held_bytes() == 3 and Outbox.held_hits() == 2 and Outbox.missing_replies() == 1
-  write_until_finished("run")
+  write_until_finished(folder)
   expect Outbox.held_bytes() == 0 and Outbox.held_hits() == 0 and Outbox.missing_replies() == 0
 
   hits = `[{"string":0,"time":10},{"string":1,"time":11}]`
@@ -125,16 +125,16 @@ fn post_bulky_events() {
 }
 
 test "a backlog is written in portions, each of which then stops counting" {
-  create("run")
+  folder = create("run")
   post_bulky_events()
-  write_until_finished("run")
+  write_until_finished(folder)
   expect Outbox.mark_written.calls.map(call => call.args.events.size) == [2, 2, 1]
   lines = io.read_text("run/events.jsonl")
   expect lines.lines().map(line => json.decode<Event>(line).number) == [1, 2, 3, 4, 5]
 }
 
 test "an earlier run's folder isn't used again" {
-  create("run")
+  _ = create("run")
   io.append_lines("run/events.jsonl", "precious\n")
   expect create("run") fails io.Error { reason: :exists, .. }
   expect io.read_text("run/events.jsonl") == "precious\n"
@@ -151,24 +151,28 @@ fn contents() -> List<(Text, Text)> {
 }
 
 test "a folder with any part of an earlier run is refused, and left as it was" {
-  create("run")
+  folder = create("run")
   post_a_short_run()
-  write_until_finished("run")
+  write_until_finished(folder)
   for name in io.list_names("run") {
     if each(true, false) { io.remove("run/{name}") }
   }
 
   earlier = contents()
-  if earlier.is_empty() { return create("run") }
+  if earlier.is_empty() {
+    _ = create("run")
+    return
+  }
+
   expect create("run") fails io.Error { reason: :exists, .. }
   expect contents() == earlier
 }
 
 test "whatever fails, the account counts nothing that isn't on the disk" {
-  create("run")
+  folder = create("run")
   post_a_short_run()
   simulate(() => sim.with_crashes(() => {
-    _ = tasks.within(1m, () => write_until_finished("run") catch _ {})
+    _ = tasks.within(1m, () => write_until_finished(folder) catch _ {})
   }))
 
   Disk.restart(Sim.below(9))

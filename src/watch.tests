@@ -104,7 +104,7 @@ fn observe(
   play: concurrent fn(StringNumber, Pipes),
 ) -> Written {
   ends = List.filled_by(plan.settings.strings, _ => rig.connect())
-  output.create("run")
+  folder = output.create("run")
   start = Clock.monotonic()
   if disk_stall > 0s { scenarios.set_disk_fault(:stalled("run")) }
   with Outbox = Tray.new(), Alerts = alerts.new_queue(ends.size), Launcher = Desk.new(ends.size) {
@@ -130,7 +130,7 @@ fn observe(
           replace_processes(string, lives)
         }),
       ),
-      () => output.write_until_finished("run"),
+      () => output.write_until_finished(folder),
       () => {
         _ = tasks.sleep(disk_stall)
         scenarios.set_disk_fault(:ok)
