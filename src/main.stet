@@ -8,6 +8,7 @@ import io
 import sockets { SignalQueue }
 import system
 import tasks
+import unix
 import ./alerts { Alerts }
 import ./interrupts { Interrupts, Tally }
 import ./launcher { Desk, Launcher }
@@ -60,6 +61,11 @@ fn observe(path: Path, plan: Plan) -> u8 {
 }
 
 fn record(path: Path, plan: Plan, edit strings: List<StringProcess?>, signals: SignalQueue) -> u8 {
+  // All of a run's tasks share a thread, so none may make a write that waits for a reader.
+  claim never uses Log except [alerts.write_all]
+  claim never uses unix.Stderr except [alerts.write_all]
+  claim never uses Stdout except [report]
+
   folder = cores.without_blocking(() => output.create(path)) catch e {
     return alerts.report(2, "flash: {e}")
   }
