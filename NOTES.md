@@ -11,8 +11,8 @@
 3. An event that's missing any requested reply is marked incomplete, and no other is.
 4. All lost time is in the account, and overlapping periods are counted only once.
 5. The readings that will be overwritten soonest are asked for first.
-6. Nothing holds up the notices: not a bulky reply, a slow disk, or a string that stalls or fails
-   over and over.
+6. Nothing holds up the notices: not a bulky reply, a slow disk, a lock, a full standard error, or a
+   string that stalls or fails over and over.
 7. Overload never ends a run, and once it has passed, the run observes again.
 8. One signal never loses an event that was found.
 9. A restart hides no gap. No string counts as having watched or answered for time in which it was
@@ -56,8 +56,9 @@
   count. A process that fails before that has a line for its failure, with no `back` before it.
 - A piece of an event that begins before a string was back, and that its old process hadn't finished
   answering, is missing as `unanswered`.
-- Lines about strings are dropped from standard error while 32 for each string are waiting to be
-  read. The line about an overload never is.
+- A lock on a log holds up the output like a slow disk, and after 10 s standard error says so.
+- Lines about strings and locks are dropped from standard error while 32 for each string are waiting
+  to be read. The line about an overload never is.
 - A run goes blind when the events that are waiting outgrow `--buffer`, and looks again as soon as
   they're down to half of it. A hit counts as 128 bytes while its event may still grow, and again
   once its replies have come. A reply that's awaited or missing counts as 64. The notices, hits and

@@ -2,6 +2,7 @@
 // line blocks its whole thread for as long as nobody reads it.
 import cores
 import queue { Queue, Request, Response }
+import system { LogLevel, LogRecord }
 import ./roster { Fault }
 import ./timeline { StringNumber }
 
@@ -13,6 +14,7 @@ pub type Alert =
   | back(StringNumber)
   | given_up(StringNumber)
   | overloaded
+  | logged(LogLine)
   | fatal(LogLine)
 
 pub locked port Alerts = Queue<Alert> { handle }
@@ -22,12 +24,21 @@ pub fn new_queue(strings: Size) -> Queue<Alert> { Queue<Alert>.new(strings * lin
 
 pub fn waiting(take request: Request<Alert>) -> Response<Alert> { Alerts.handle(request) }
 
-// This never waits. If the queue is full, a line about a string is dropped: this one, or the oldest
-// to make room for the overload, which is posted only once.
+// This never waits. If the queue is full, a line is dropped: this one, or the oldest to make room
+// for the overload, which is posted only once.
 pub fn post(alert: Alert) {
-  if queue.try_put(waiting, alert) or alert is :failed(_, _) | :back(_) | :given_up(_) { return }
+  if queue.try_put(waiting, alert) or alert is not :overloaded | :fatal(_) { return }
   _ = queue.try_pop(waiting)
-  if not queue.try_put(waiting, alert) { panic("only one task posts alerts") }
+  if not queue.try_put(waiting, alert) { panic("only one thread posts alerts") }
+}
+
+// Turns what a library logs into alerts.
+pub data Relay {}
+
+pub Relay is Log {
+  fn line(self, line: LogLine) { post(:logged(line)) }
+  fn record(self, record: LogRecord) { post(:logged(record.text())) }
+  fn is_enabled(self, _level: LogLevel) -> Bool { true }
 }
 
 // Writes the alerts that `body` posts, and returns once they've all been written.
@@ -60,7 +71,7 @@ fn write_all() {
       :back(string) => Log.line("flash: string {string} is back")
       :given_up(string) => Log.line("flash: string {string} is given up")
       :overloaded => Log.line("flash: overloaded, so some time goes unobserved")
-      :fatal(reason) => Log.line(reason)
+      :logged(line) | :fatal(line) => Log.line(line)
     }
   }
 }

@@ -29,11 +29,15 @@ test "every alert is written once and in order, however the threads take turns" 
   ]
 }
 
-test "while nobody reads, lines about strings are dropped but the overload isn't" {
+test "while nobody reads, other lines are dropped but the overload isn't" {
   with Alerts = new_queue(1) {
     for _ in 0..each(0, 100) { post(:failed(0, :ended)) }
     post(:overloaded)
     for _ in 0..100 { post(:back(0)) }
+    with Log = Relay {} {
+      for _ in 0..100 { Log.line("waiting for a lock") }
+    }
+
     kept = queue.drain(waiting)
     expect kept.size == 32 and kept.has(:overloaded)
   }

@@ -32,14 +32,19 @@ claim never uses files except [
   exec.start,
 ]
 
-fn watch_until_signal(plan: Plan, pipes: [Pipes], signals: SignalQueue) -> Outcome {
-  with Alerts = alerts.new_queue(pipes.size) {
-    alerts.write_during(() => {
-      interrupts.while_watching(
-        signals,
-        () => watch.run(plan, pipes, () => interrupts.has_come(signals)),
+fn watch_and_write(folder: io.Folder, plan: Plan, pipes: [Pipes], signals: SignalQueue) -> Outcome {
+  with Outbox = Tray.new(), Alerts = alerts.new_queue(pipes.size) {
+    (outcome, _) = alerts.write_during(
+      () => tasks.all(
+        () => interrupts.while_watching(
+          signals,
+          () => watch.run(plan, pipes, () => interrupts.has_come(signals)),
+        ),
+        () => output.write_until_finished(folder),
       )
-    })
+    )
+
+    outcome
   }
 }
 
@@ -62,7 +67,7 @@ fn observe(path: Path, plan: Plan) -> u8 {
 
 fn record(path: Path, plan: Plan, edit strings: List<StringProcess?>, signals: SignalQueue) -> u8 {
   // All of a run's tasks share a thread, so none may make a write that waits for a reader.
-  claim never uses Log except [alerts.write_all]
+  claim never uses Log except [alerts.write_all, output.append]
   claim never uses unix.Stderr except [alerts.write_all]
   claim never uses Stdout except [report]
 
@@ -71,14 +76,11 @@ fn record(path: Path, plan: Plan, edit strings: List<StringProcess?>, signals: S
   }
 
   pipes = strings.filter_map(process => process?.pipes)
-  with Outbox = Tray.new(), Launcher = Desk.new(pipes.size) {
-    (outcome, _) = tasks.all(
-      () => tasks.cancel_when_with(
-        edit strings,
-        () => watch_until_signal(plan, pipes, signals),
-        kept => tasks.each(edit kept, (at, process) => processes.keep(Size(at), edit process)),
-      ),
-      () => output.write_until_finished(folder),
+  with Launcher = Desk.new(pipes.size) {
+    outcome = tasks.cancel_when_with(
+      edit strings,
+      () => watch_and_write(folder, plan, pipes, signals),
+      kept => tasks.each(edit kept, (at, process) => processes.keep(Size(at), edit process)),
     ) catch e {
       return alerts.report(3, "flash: output was lost: {e}")
     }

@@ -4,6 +4,7 @@ import cores
 import io
 import json
 import tasks
+import ./alerts { Alerts, Relay }
 import ./backlog
 import ./event { Event }
 import ./observatory { Findings }
@@ -100,14 +101,14 @@ pub fn write_until_finished(folder: io.Folder) {
 fn write(folder: io.Folder, take batch: Batch) {
   if not batch.changes.is_empty() {
     changes = json_lines(batch.changes)
-    cores.without_blocking(() => folder.append_lines("strings.jsonl", changes))
+    cores.without_blocking(() => append(folder, "strings.jsonl", changes))
   }
 
   var events = Deque.of(take batch.findings.events)
   while not events.is_empty() {
     portion = take_portion(edit events)
     lines = cores.compute(() => Frozen.of(json_lines(portion))) else return
-    cores.without_blocking(() => folder.append_lines("events.jsonl", lines))
+    cores.without_blocking(() => append(folder, "events.jsonl", lines))
     Outbox.mark_written(portion)
   }
 
@@ -127,10 +128,17 @@ fn take_portion(edit events: Deque<Event>) -> List<Event> {
 }
 
 fn save_account(folder: io.Folder, periods: Str, summary: Summary?) {
-  if not periods.is_empty() { folder.append_lines("lost.jsonl", periods) }
+  if not periods.is_empty() { append(folder, "lost.jsonl", periods) }
   if summary is some(totals) {
     folder.save("account.json", json.pretty(json.encode(totals)) + "\n")
   }
+}
+
+// The library logs a long wait for the file's lock. The list of ports keeps that from reaching the
+// real Log, which waits for standard error.
+fn append(folder: io.Folder, log: Str, lines: Str)
+    uses files, Clock, Random, Timer, Alerts, Log.implement {
+  with Log = Relay {} { folder.append_lines(log, lines) }
 }
 
 fn json_lines<T: json.Json>(items: [T]) -> Text {

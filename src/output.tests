@@ -9,7 +9,9 @@ import ./roster { Roster }
 import ./timeline { Span }
 import ./trigger { Rule }
 
-with Outbox = Tray.new(), Fs, Disk, FileInfo, FileControl = FakeDisk.new()
+with Outbox = Tray.new(),
+  Alerts = alerts.new_queue(1),
+  Fs, Disk, FileInfo, FileControl = FakeDisk.new()
 
 const buffer = Buffer { size: 1 << 20, at_output: 0 }
 
