@@ -6,6 +6,7 @@ import os
 import resource
 import signal
 import time
+from concurrent.futures import ThreadPoolExecutor
 
 import runs
 
@@ -55,7 +56,11 @@ def least_limit(options):
 # The output is always busy. The memory is long, so that a busy machine doesn't make a string late.
 busy = "--strings 16 --threshold 1 --noise 0 --flashes 300 --samples 1 --memory 40s"
 least = least_limit(busy)
-survives_restarts("tight", busy, least, seconds=3, kills=[0.2, 0.7, 1.4])
+
+# However little room there is, and however the tries fall together, none costs the output.
+with ThreadPoolExecutor(12) as pool:
+    list(pool.map(lambda spare: survives_restarts(f"spare-{spare}", busy, least + spare, seconds=3,
+                                                  kills=[0.2, 0.7, 1.4]), range(12)))
 
 many = "--strings 250 --threshold 25 --flashes 20 --memory 40s"
 survives_restarts("many", many, files=1024, seconds=5, kills=[1, 2, 3])
