@@ -21,6 +21,7 @@
 11. In a run that loses nothing, a tail never changes how many events there are, or where any starts.
 12. With no tail, a run gives the same events as it did before there was a `--tail`.
 13. A run never changes a file outside the folder that it began in.
+14. No restart ends a run, or costs any of its output.
 
 ## Other rules
 - The window includes both its ends: with a window of 5 µs, hits at 100 and 105 coincide.
@@ -45,7 +46,9 @@
   and a string that has been back for 10 s begins afresh. The failure after `--restarts` tries in a
   row gives the string up, and a run ends early only when every string is given up.
 - Tries that are due together begin eight at a time, a few milliseconds apart. A start that takes
-  over 30 s counts as `cannot_start`.
+  over 30 s counts as `cannot_start`, and so does one that meets the limit on open files.
+- Output that meets that limit while a string is being started waits for room. At any other time, the
+  run exits with 3.
 - A signal ends a run at the time when the watcher notices it, and never before it was sent.
 - Once `--for` has run out or a signal has come, no try begins and no string comes back.
 - A string can fail, even by hanging, while the last replies are awaited after the run's end. It gets

@@ -7,6 +7,7 @@ import tasks
 import ./alerts { Alerts, Relay }
 import ./backlog
 import ./event { Event }
+import ./launcher { Launcher }
 import ./observatory { Findings }
 import ./roster { Change }
 import ./summary { LostLine, Summary }
@@ -16,6 +17,9 @@ const posted = tasks.Notify.new()
 // How much of a backlog is encoded and written at a time. All of it at once would take several
 // times its size, and none of it would stop counting until the last was written.
 const portion_bytes = 4 << 20
+
+// About how long it takes to start a string.
+const wait_for_room = 2ms
 
 // `summary` counts nothing that isn't in this batch or in earlier ones.
 data Batch {
@@ -101,20 +105,36 @@ pub fn write_until_finished(folder: io.Folder) {
 fn write(folder: io.Folder, take batch: Batch) {
   if not batch.changes.is_empty() {
     changes = json_lines(batch.changes)
-    cores.without_blocking(() => append(folder, "strings.jsonl", changes))
+    on_disk(() => append(folder, "strings.jsonl", changes))
   }
 
   var events = Deque.of(take batch.findings.events)
   while not events.is_empty() {
     portion = take_portion(edit events)
     lines = cores.compute(() => Frozen.of(json_lines(portion))) else return
-    cores.without_blocking(() => append(folder, "events.jsonl", lines))
+    on_disk(() => append(folder, "events.jsonl", lines))
     Outbox.mark_written(portion)
   }
 
   periods = json_lines(batch.findings.periods.map(period => LostLine.of(period)))
-  summary = take batch.summary
-  cores.without_blocking(() => save_account(folder, periods, summary))
+  if not periods.is_empty() { on_disk(() => append(folder, "lost.jsonl", periods)) }
+  if batch.summary is some(totals) {
+    account = json.pretty(json.encode(totals)) + "\n"
+    on_disk(() => folder.save("account.json", account))
+  }
+}
+
+// Has other threads make one change, which has to leave nothing behind if it fails. While a string
+// is being started it takes extra descriptors, so a change that ran out of them then is made again.
+fn on_disk(change: concurrent fn() fails io.Error) {
+  loop {
+    earlier_starts = Launcher.starts().reported
+    return cores.without_blocking(change) catch io.Error(e) {
+      if e.reason is not :too_many or Launcher.starts().ordered == earlier_starts { fail e }
+      _ = tasks.sleep(wait_for_room)
+      continue
+    }
+  }
 }
 
 fn take_portion(edit events: Deque<Event>) -> List<Event> {
@@ -125,13 +145,6 @@ fn take_portion(edit events: Deque<Event>) -> List<Event> {
   }
 
   portion
-}
-
-fn save_account(folder: io.Folder, periods: Str, summary: Summary?) {
-  if not periods.is_empty() { append(folder, "lost.jsonl", periods) }
-  if summary is some(totals) {
-    folder.save("account.json", json.pretty(json.encode(totals)) + "\n")
-  }
 }
 
 // The library logs a long wait for the file's lock. The list of ports keeps that from reaching the

@@ -2,6 +2,7 @@ import sim
 import system { FakeDisk }
 import ./account { Period }
 import ./backlog { Buffer }
+import ./launcher { Desk, Launch }
 import ./notices { Notice }
 import ./observatory { Observatory, Settings }
 import ./readout { Reading }
@@ -11,6 +12,7 @@ import ./trigger { Rule }
 
 with Outbox = Tray.new(),
   Alerts = alerts.new_queue(1),
+  Launcher = Desk.new(1),
   Fs, Disk, FileInfo, FileControl = FakeDisk.new()
 
 const buffer = Buffer { size: 1 << 20, at_output: 0 }
@@ -124,6 +126,22 @@ fn post_bulky_events() {
 
   var roster = Roster.new(1, max_tries: 0)
   post_step(edit observatory, edit roster)
+}
+
+test "a change that has no descriptor is made again, but only if a start may have taken them" {
+  folder = create("run")
+  post_a_short_run()
+  is_under_way = each(true, false)
+  Launcher.order(0, :start)
+  if not is_under_way { Launcher.report(Launch { string: 0, pipes: none }) }
+  for _ in 0..3 { Disk.open.answer_next(:failed(:too_many)) }
+
+  if is_under_way {
+    write_until_finished(folder)
+    expect io.read_text("run/strings.jsonl").count("\n") == 2 and io.exists("run/account.json")
+  } else {
+    expect write_until_finished(folder) fails io.Error { reason: :too_many, .. }
+  }
 }
 
 test "a backlog is written in portions, each of which then stops counting" {
