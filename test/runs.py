@@ -46,6 +46,13 @@ def finish(process, exit_code=0):
     return errors
 
 
+def finish_for_memory(process):
+    """Waits for a run to end normally, and returns the bytes that its largest process took."""
+    _, status, usage = os.wait4(process.pid, 0)
+    assert status == 0, process.stderr.read()
+    return usage.ru_maxrss << 10
+
+
 def wait_until(condition):
     deadline = time.monotonic() + 30
     while not condition():
