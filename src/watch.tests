@@ -177,6 +177,32 @@ fn Written.expect_all_but_the_lost(self, plan: Plan) {
   }
 }
 
+// The event should have a reading of each pulse in its span, unless it lists that time as missing.
+// What it lists should be in the account.
+fn Written.expect_all_readings_but_the_missing(self, found: Event, plan: Plan) {
+  var expected = List<Hit>()
+  for string in 0..plan.settings.strings {
+    missing = found.missing.filter(loss => loss.string == string)
+    for frame in found.span.start / light.frame_length..=found.span.end / light.frame_length {
+      for pulse in plan.design.light.pulses(string, frame) {
+        if found.span.has(pulse.time) and not missing.any(loss => loss.span.has(pulse.time)) {
+          expected.push(Hit { string, time: pulse.time })
+        }
+      }
+    }
+  }
+
+  expect found.readings.map(one => Hit { string: one.string, time: one.time }) == expected
+  for loss in found.missing {
+    expect @periods.any(period => {
+      period.span.has(loss.span.start)
+        and period.span.has(loss.span.end - 1)
+        and period.strings.has(loss.string)
+        and period.causes.has(loss.cause)
+    })
+  }
+}
+
 fn Written.has_observed(self, time: Micros) -> Bool {
   time < @outcome.summary.until and not @periods.any(period => period.span.has(time))
 }
@@ -720,6 +746,37 @@ test "whatever overloads a run, it costs only the time that the account gives as
     // While the disk works, it's never blind for long after the tail of an event that's too large.
     for period in written.periods {
       expect period.span.end < max(period.span.start, 100_000 * disk_stall) + tail + 60_000
+    }
+  })
+}
+
+// Readings come without their hits when their time is skipped, or their string's notices go astray.
+test "however many readings lack their hits, an event keeps no more of them than fit the buffer" (
+  tail: Scale,
+  buffer: Scale,
+  heard: Few,
+) with scenarios {
+  rig.on_a_machine(() => {
+    plan = Plan {
+      ..one_second,
+      settings: Settings {
+        ..one_second.settings,
+        rule: Rule { ..rule, threshold: 1, margin: 20_000, tail: 100_000 * tail },
+      },
+      design: Design { ..one_second.design, samples: 1, light: Light { ..bright, noise: 1000 } },
+      buffer: 20_000 + 5000 * buffer,
+    }
+
+    written = observe(plan, play: (string, pipes) => {
+      notices = if string < heard { pipes.notices } else { rig.connect().1.notices }
+      station.serve(string, Pipes { ..pipes, notices })
+    })
+
+    // The last pieces that are let in have about 25 readings from each string.
+    for found in written.events {
+      expect found.readings.size - found.hits.size < plan.buffer / 128 + 150
+      expect found.missing.all(loss => loss.cause is :no_room)
+      written.expect_all_readings_but_the_missing(found, plan)
     }
   })
 }
