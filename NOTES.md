@@ -66,10 +66,13 @@
   they're down to half of it. A hit counts as 128 bytes while its event may still grow, and again
   once its replies have come. A reply that's awaited or missing counts as 64. The notices, hits and
   finished replies that wait for a stalled string aren't counted.
+- Readings are missing as `no_room` while those that are waiting fill `--buffer`. They count as their
+  samples, and 128 bytes more for each one beyond the number of hits that are waiting. So only those
+  of skipped or unheard time cost more than their samples.
 - After a pause, the watcher takes on the oldest notices first. It skips the rest once `--buffer` is
   outgrown, or the hits of the events that it has just found would outgrow it by themselves.
 - Skipped time is like time in which no string was heard. An event's margins and tail may reach into
-  it, or right across it, and the event then has the readings of that time without their hits.
+  it, or right across it, and the event then has the readings of that time that fit, without their hits.
 - A run that's blind when `--for` runs out or a signal comes stays blind to its end. Events that
   outgrow `--buffer` only once all the run's time has been looked at cost nothing.
 - While the watcher is paused, a string drops its notices once its pipe and 64 KB more are full.

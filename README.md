@@ -69,8 +69,7 @@ strings have more events than the watcher can fetch. When it or the disk can't k
 blind until the events that are waiting are down to half of `--buffer`, and says so on standard
 error the first time. It takes up to about six times `--buffer` of memory, even as it catches up
 after a pause. The notices that are on their way come on top of that, and they pile up while a
-string stalls. So do the readings of skipped time in a margin or a tail, which count only as their
-samples. With `--noise 100000 --samples 1`, a margin or a tail of 14 s takes 2 to 2.5 GB in all.
+string stalls.
 
 ## What's proved
 These rules hold for any notices and replies, in any order and with any timing. They take a string's

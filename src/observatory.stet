@@ -3,7 +3,7 @@
 part proofs/observatory
 
 import ./account { Account, Cause, Period, is_listed, is_lost, lost_time }
-import ./backlog { Buffer }
+import ./backlog { Buffer, Held }
 import ./event { Event }
 import ./heard { Heard, Outage, was_down }
 import ./notices { Notice, Notices }
@@ -39,7 +39,7 @@ type Fetcher {
   // The candidates whose replies are awaited, in order.
   candidates: Deque<Candidate> = Deque(),
   wanted_until: Micros = 0,
-  // How many hits all the candidates so far have had.
+  // How many hits those candidates have.
   hit_count: Int = 0,
 }
   claim every readout in @readouts { readout.wanted_until <= @wanted_until }
@@ -302,8 +302,14 @@ pub fn Observatory.goes_on_after(self, time: Micros) -> Bool { @end is not some(
 // Whether the run has ended, and all its findings have been returned.
 pub fn Observatory.is_done(self) -> Bool { @has_reached_end and @fetcher.candidates.is_empty() }
 
-// The size of the readings that have come but aren't in an event yet.
-pub fn Observatory.held_bytes(self) -> Int { @fetcher.readouts.sum(readout => readout.held_bytes) }
+// The readings and hits that aren't in an event yet.
+pub fn Observatory.held(self) -> Held {
+  Held {
+    readings: @fetcher.readouts.sum(readout => readout.held_readings),
+    sample_bytes: @fetcher.readouts.sum(readout => readout.held_bytes),
+    hits: @trigger.held_hits() + @fetcher.hit_count,
+  }
+}
 
 // What the output has, the hits that may yet be part of an event that isn't over, and the replies
 // that are still to be asked for or to come.
@@ -535,6 +541,7 @@ fn Fetcher.next_event(edit self, number: Int) -> Event? {
   if not @readouts.all(readout => readout.is_finished_until(end)) { return none }
 
   candidate = @candidates.pop_front() else panic("there's a first candidate")
+  @hit_count -= candidate.hits.size
   replies = List.filled_by(@readouts.size, string => @readouts[string].take_before(end))
   event.assemble(number, candidate, replies)
 }

@@ -492,7 +492,7 @@ fn Stage.expect_rules(self, rule: Rule, end: Int) {
   expect (@observatory.account.totals.by_cause.get(:overloaded) else 0)
     == @skipped.count(time => time < end)
   expect @observatory.incomplete_count == events.count(found => not found.complete)
-  expect @observatory.held_bytes() == 0
+  expect @observatory.held() == Held { hits: @observatory.trigger.held_hits() }
 }
 
 test "the rules hold whatever the strings do" (steps: List<Step>, extra: Which, last: List<Which>) {

@@ -5,7 +5,7 @@ import io
 import json
 import tasks
 import ./alerts { Alerts, Relay }
-import ./backlog
+import ./backlog { Held }
 import ./event { Event }
 import ./launcher { Launcher }
 import ./observatory { Findings }
@@ -28,18 +28,10 @@ data Batch {
   summary: Summary? = none,
 }
 
-pub shared port Outbox = Tray {
-  post,
-  take_batch,
-  mark_written,
-  held_bytes,
-  held_hits,
-  missing_replies,
-}
+pub shared port Outbox = Tray { post, take_batch, mark_written, held, missing_replies }
 
-// What's waiting to be written. The counts of sample bytes, hits and missing replies include the
-// events that are being written.
-pub type Tray { waiting: Batch? = none, bytes: Int = 0, hits: Int = 0, missing: Int = 0 }
+// What's waiting to be written. The counts include the events that are being written.
+pub type Tray { waiting: Batch? = none, counts: Held = Held {}, missing: Int = 0 }
 
 pub fn Tray.new() -> Tray { Tray {} }
 
@@ -53,9 +45,7 @@ fn Tray.post(
   if not has_lines and summary is none { return }
 
   var batch = @waiting.take() else Batch {}
-  @bytes += sample_bytes(findings.events)
-  @hits += hit_count(findings.events)
-  @missing += missing_count(findings.events)
+  @count(findings.events, sign: 1)
   batch.findings.events.append(take findings.events)
   batch.findings.periods.append(take findings.periods)
   batch.changes.append(changes)
@@ -65,19 +55,18 @@ fn Tray.post(
 }
 
 fn Tray.take_batch(edit self) -> Batch? { @waiting.take() }
-fn Tray.held_bytes(self) -> Int { @bytes }
-fn Tray.held_hits(self) -> Int { @hits }
+fn Tray.held(self) -> Held { @counts }
 fn Tray.missing_replies(self) -> Int { @missing }
+fn Tray.mark_written(edit self, events: [Event]) { @count(events, sign: -1) }
 
-fn Tray.mark_written(edit self, events: [Event]) {
-  @bytes -= sample_bytes(events)
-  @hits -= hit_count(events)
-  @missing -= missing_count(events)
+fn Tray.count(edit self, events: [Event], sign: Int) {
+  for found in events {
+    @counts.readings += sign * found.readings.size
+    @counts.sample_bytes += sign * found.sample_bytes()
+    @counts.hits += sign * found.hits.size
+    @missing += sign * found.missing.size
+  }
 }
-
-fn sample_bytes(events: [Event]) -> Int { events.sum(found => found.sample_bytes()) }
-fn hit_count(events: [Event]) -> Int { events.sum(found => found.hits.size) }
-fn missing_count(events: [Event]) -> Int { events.sum(found => found.missing.size) }
 
 // Makes the folder and its empty logs. Fails with `exists`, and changes nothing, if it has any file
 // of another run. The result stays the same folder, whatever happens to its name.

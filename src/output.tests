@@ -44,9 +44,10 @@ fn post_a_short_run() {
 test "a run's four files" {
   folder = create("run")
   post_a_short_run()
-  expect Outbox.held_bytes() == 3 and Outbox.held_hits() == 2 and Outbox.missing_replies() == 1
+  expect Outbox.held() == Held { readings: 1, sample_bytes: 3, hits: 2 }
+  expect Outbox.missing_replies() == 1
   write_until_finished(folder)
-  expect Outbox.held_bytes() == 0 and Outbox.held_hits() == 0 and Outbox.missing_replies() == 0
+  expect Outbox.held() == Held {} and Outbox.missing_replies() == 0
 
   hits = `[{"string":0,"time":10},{"string":1,"time":11}]`
   expect io.read_text("run/events.jsonl")

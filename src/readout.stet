@@ -50,7 +50,8 @@ pub type Readout {
   // When the string was last back. Its process remembers nothing from before that.
   pub readonly back_at: Micros = 0,
   finished: Deque<Part> = Deque(),
-  // The size of all the samples in `arriving` and `finished`.
+  // How many readings there are in `arriving` and `finished`, and the size of all their samples.
+  pub readonly held_readings: Int = 0,
   pub readonly held_bytes: Int = 0,
   // For proofs: the spans whose replies the string has sent to their end.
   pub readonly answered: ProofOnly<List<Span>> = proof_only([]),
@@ -129,6 +130,7 @@ pub fn Readout.receive(edit self, take reply: Reply, now: Micros, has_room: Bool
       is_in_order = @arriving.last() is not some(last) or last.time < reading.time
       if not span.has(reading.time) or not is_in_order { fail UnexpectedReply {} }
       if not has_room { return @abandon_first(:no_room) }
+      @held_readings += 1
       @held_bytes += reading.samples.size
       @arriving.push(reading)
     }
@@ -192,7 +194,7 @@ fn Readout.finish_first(edit self, failure: Cause?) {
   readings = replace(edit @arriving, [])
   if @asked > 0 { @asked -= 1 }
   if failure is some(cause) {
-    @held_bytes -= sample_bytes(readings)
+    @release(readings)
     @finished.push_back(Part { span, answer: :missing(cause) })
   } else {
     @finished.push_back(Part { span, answer: :readings(readings) })
@@ -211,11 +213,14 @@ pub fn Readout.take_before(edit self, end: Micros) -> List<Part> {
   var parts = List<Part>()
   while @finished.first() is some(first) and first.span.start < end {
     part = @finished.pop_front() else panic("there's a first part")
-    if part.answer is :readings(readings) { @held_bytes -= sample_bytes(readings) }
+    if part.answer is :readings(readings) { @release(readings) }
     parts.push(part)
   }
 
   parts
 }
 
-fn sample_bytes(readings: [Reading]) -> Int { readings.sum(reading => reading.samples.size) }
+fn Readout.release(edit self, readings: [Reading]) {
+  @held_readings -= readings.size
+  @held_bytes -= readings.sum(reading => reading.samples.size)
+}

@@ -120,7 +120,7 @@ pub fn run(plan: Plan, pipes: [Pipes], should_stop: fn() -> Bool) -> Outcome {
       link.hear_notices(edit observatory, edit roster, now)
     }
 
-    has_room = observatory.held_bytes() + Outbox.held_bytes() < plan.buffer
+    has_room = backlog.reading_bytes(observatory.held(), Outbox.held()) < plan.buffer
     for at, edit link in links {
       invariant Link.hear_notices.calls.size == Link.hear_replies.calls.size + links.size - at
 
@@ -145,7 +145,7 @@ pub fn run(plan: Plan, pipes: [Pipes], should_stop: fn() -> Bool) -> Outcome {
       }
     }
 
-    at_output = backlog.bytes(Outbox.held_hits(), Outbox.missing_replies())
+    at_output = backlog.bytes(Outbox.held().hits, Outbox.missing_replies())
     findings = observatory.step(now, Buffer { size: plan.buffer, at_output })
     for edit link in links { link.send_requests(edit observatory, now) }
 
