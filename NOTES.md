@@ -31,7 +31,8 @@
 - `--tail` is added once the spans have been merged. It's fetched, listed as missing and counted
   against `--buffer` like the rest of its event, so a long one can overload a run until it's over.
 - Every string is asked for every event, even one that had no hit in it. A long event is asked for
-  in pieces of at most an eighth of `--memory`, and a piece comes whole or is missing.
+  in pieces of at most an eighth of `--memory`, and a piece comes whole or is missing. A piece also
+  ends where the run goes blind, so that the readings of skipped time don't cost those before it.
 - An event whose replies all came is complete, even if a string's notices for that time were lost.
   That string's readings are then there without their hits.
 - A string's notices are waited for up to a quarter of `--memory`. Later ones are dropped, and their

@@ -443,7 +443,12 @@ fn Observatory.look_or_skip(edit self, horizon: Micros, buffer: Buffer) {
 
     // Hits don't count as waiting while they're fetched, but those of one step have to fit.
     taken_on = backlog.bytes(@fetcher.hit_count - earlier_hits, replies: 0)
-    if max(@waiting_bytes(buffer), taken_on) > buffer.size { @is_overloaded = true }
+    if not @is_overloaded and max(@waiting_bytes(buffer), taken_on) > buffer.size {
+      @is_overloaded = true
+
+      // The readings of the hits so far mustn't share a piece with more than there's room for.
+      @fetch_growing(shortest: 1)
+    }
 
     // Each skip adds a loss for every string, so it takes a longer stretch.
     length = if @is_overloaded { catch_up } else { slice }
@@ -493,8 +498,13 @@ fn Observatory.find_candidates(edit self, horizon: Micros) {
   }
 
   @fetcher.fetch(@trigger.advance(until))
+  @fetch_growing(shortest: @fetcher.longest_request)
+}
+
+// Asks for the rest of the growing candidate's time so far, if there's at least that much.
+fn Observatory.fetch_growing(edit self, shortest: Micros) {
   if @trigger.growing_span() is some(span) and @trigger.certain_until() is some(certain_until) {
-    if certain_until - max(span.start, @fetcher.wanted_until) >= @fetcher.longest_request {
+    if certain_until - max(span.start, @fetcher.wanted_until) >= shortest {
       @fetcher.want(Span { start: span.start, end: certain_until })
     }
   }

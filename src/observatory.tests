@@ -396,6 +396,19 @@ test "an event's margins reach into skipped time, and have its readings but not 
   expect events.all(found => found.complete and found.hits.size == 2 and found.readings.size == 4)
 }
 
+test "what an event had before the run went blind is asked for apart from the skipped time" {
+  blind_from = each(26..50)
+  var stage = Stage.new(long_tail)
+  stage.pass_served(until: 21, flashes: [20])
+  stage.pass_loaded(until: blind_from, at_output: 0)
+  stage.buffer.at_output = 10_001
+  stage.pass_unanswered(until: 70)
+
+  // The next event could still have started in the last 5 µs that were looked at.
+  certain_until = max(blind_from - 5, 23)
+  expect stage.puppets[0].requests.any(span => span.start == certain_until)
+}
+
 test "a run that's blind when it's stopped is blind to its end, even if the overload then passes" {
   var stage = Stage.new(two_in_three)
   stage.pass_loaded(until: 10, at_output: 10_001)

@@ -151,19 +151,25 @@ fn serve_for(time: Duration, string: StringNumber, pipes: Pipes) {
   _ = tasks.within(time, () => station.serve(string, pipes))
 }
 
-// The events should be just what the simulated light outside the lost periods calls for, each with
-// all its readings.
-fn Written.expect_all_but_the_lost(self, plan: Plan) {
-  end = @outcome.summary.until
+// The simulated light in a span, in order of string and then of time.
+fn pulses_in(plan: Plan, span: Span) -> List<Hit> {
   var hits = List<Hit>()
   for string in 0..plan.settings.strings {
-    for frame in 0..=end / light.frame_length {
+    for frame in span.start / light.frame_length..=span.end / light.frame_length {
       for pulse in plan.design.light.pulses(string, frame) {
-        if @has_observed(pulse.time) { hits.push(Hit { string, time: pulse.time }) }
+        if span.has(pulse.time) { hits.push(Hit { string, time: pulse.time }) }
       }
     }
   }
 
+  hits
+}
+
+// The events should be just what the simulated light outside the lost periods calls for, each with
+// all its readings.
+fn Written.expect_all_but_the_lost(self, plan: Plan) {
+  end = @outcome.summary.until
+  var hits = pulses_in(plan, Span { start: 0, end }).filter(pulse => @has_observed(pulse.time))
   hits.sort_by_int(hit => hit.time)
   expect @events.size > 0
   expect @events.map(found => (found.span, found.hits))
@@ -180,17 +186,9 @@ fn Written.expect_all_but_the_lost(self, plan: Plan) {
 // The event should have a reading of each pulse in its span, unless it lists that time as missing.
 // What it lists should be in the account.
 fn Written.expect_all_readings_but_the_missing(self, found: Event, plan: Plan) {
-  var expected = List<Hit>()
-  for string in 0..plan.settings.strings {
-    missing = found.missing.filter(loss => loss.string == string)
-    for frame in found.span.start / light.frame_length..=found.span.end / light.frame_length {
-      for pulse in plan.design.light.pulses(string, frame) {
-        if found.span.has(pulse.time) and not missing.any(loss => loss.span.has(pulse.time)) {
-          expected.push(Hit { string, time: pulse.time })
-        }
-      }
-    }
-  }
+  expected = pulses_in(plan, found.span).filter(pulse => {
+    not found.missing.any(loss => loss.string == pulse.string and loss.span.has(pulse.time))
+  })
 
   expect found.readings.map(one => Hit { string: one.string, time: one.time }) == expected
   for loss in found.missing {
@@ -712,6 +710,62 @@ type Few = Int where 1 <= it <= 3
 type Scale = Int where 0 <= it <= 7
 
 // With the widest margins an event never ends, or the hits that are kept for one fill the buffer.
+fn expect_an_overload_accounted_for(
+  threshold: Few,
+  margin: Scale,
+  buffer: Scale,
+  disk_stall: Scale,
+  has_tail: Bool,
+) -> Written {
+  tail: Size = if has_tail { 30_000 } else { 0 }
+  plan = Plan {
+    ..one_second,
+    settings: Settings {
+      ..one_second.settings,
+      rule: Rule { ..rule, threshold, margin: 100 << margin, tail },
+    },
+    design: Design { ..one_second.design, samples: 1 },
+    buffer: 3000 + 1000 * buffer,
+  }
+
+  written = observe(
+    plan,
+    disk_stall: 100ms * disk_stall,
+    play: (string, pipes) => station.serve(string, pipes),
+  )
+
+  summary = written.outcome.summary
+  expect summary.until == 1_000_000 and summary.blind == written.skipped_time()
+  expect written.alerts == if summary.lost > 0 { [Alert.overloaded] } else { [] }
+  if summary.lost_by_cause["no_room"] == 0 {
+    written.expect_all_but_the_lost(plan)
+    expect summary.lost == written.skipped_time()
+  } else {
+    written.expect_only_readings_crowded_out(plan)
+  }
+
+  // While the disk works, it's never blind for long after the tail of an event that's too large.
+  for period in written.periods.filter(period => period.causes.has(:overloaded)) {
+    expect period.span.end < max(period.span.start, 100_000 * disk_stall) + tail + 60_000
+  }
+
+  written
+}
+
+// The readings of skipped time should have filled the buffer, and cost no hit that was observed.
+fn Written.expect_only_readings_crowded_out(self, plan: Plan) {
+  end = @outcome.summary.until
+  (pulses, hits) = (pulses_in(plan, Span { start: 0, end }), @events.flat_map(found => found.hits))
+  in_events = pulses.count(pulse => @events.any(found => found.span.has(pulse.time)))
+  expect in_events + (in_events - hits.size) * 128 >= plan.buffer
+
+  observed = pulses.filter(pulse => @has_observed(pulse.time) or hits.has(pulse))
+  expect @events.map(found => (found.span, found.hits))
+    == model.events(observed.sorted_by(hit => hit.time), plan.settings.rule, end)
+  expect @periods.all(period => period.causes.all(cause => cause is :overloaded | :no_room))
+  for found in @events { @expect_all_readings_but_the_missing(found, plan) }
+}
+
 test "whatever overloads a run, it costs only the time that the account gives as lost" (
   threshold: Few,
   margin: Scale,
@@ -720,33 +774,15 @@ test "whatever overloads a run, it costs only the time that the account gives as
   has_tail: Bool,
 ) with scenarios {
   rig.on_a_machine(() => {
-    tail: Size = if has_tail { 30_000 } else { 0 }
-    plan = Plan {
-      ..one_second,
-      settings: Settings {
-        ..one_second.settings,
-        rule: Rule { ..rule, threshold, margin: 100 << margin, tail },
-      },
-      design: Design { ..one_second.design, samples: 1 },
-      buffer: 3000 + 1000 * buffer,
-    }
+    _ = expect_an_overload_accounted_for(threshold, margin, buffer, disk_stall, has_tail)
+  })
+}
 
-    written = observe(
-      plan,
-      disk_stall: 100ms * disk_stall,
-      play: (string, pipes) => station.serve(string, pipes),
-    )
-    expect written.outcome.summary.until == 1_000_000
-    written.expect_all_but_the_lost(plan)
-
-    summary = written.outcome.summary
-    expect summary.lost == written.skipped_time() and summary.blind == summary.lost
-    expect written.alerts == if summary.lost > 0 { [Alert.overloaded] } else { [] }
-
-    // While the disk works, it's never blind for long after the tail of an event that's too large.
-    for period in written.periods {
-      expect period.span.end < max(period.span.start, 100_000 * disk_stall) + tail + 60_000
-    }
+test "the readings of skipped time that don't fit are missing as no_room" with scenarios {
+  rig.on_a_machine(() => {
+    written =
+      expect_an_overload_accounted_for(1, margin: 5, buffer: 0, disk_stall: 0, has_tail: true)
+    expect written.outcome.summary.lost_by_cause["no_room"] > 0
   })
 }
 

@@ -16,6 +16,9 @@ assert event["span"] == {"start": 0, "end": 5_000_000}
 assert event["missing"] and all(loss["cause"] == "no_room" for loss in event["missing"])
 assert account["lost_by_cause"]["no_room"] > 0
 
+# The readings of the hits that were seen do fit.
+assert len(event["readings"]) >= len(event["hits"])
+
 assert runs.finish(usual) == ""
 events, account = runs.check("usual")
 assert len(events) == 192 and account["lost"] == 0
