@@ -1,3 +1,5 @@
+import random
+import tasks
 import ./event { Waveform }
 import ./model
 import ./readout { Reading }
@@ -257,6 +259,57 @@ test "new hits don't pile up behind the time whose notices were dropped in a pau
   steady.heard_until = List.filled(3, steady.now)
   _ = steady.pass(5, [0, 1, 2])
   expect steady.pass(5, [0, 1, 2]) == 10
+}
+
+type Trouble = lacks_room | overwrites | drops_notices | is_dead
+
+// One event grows for this many pieces, on ten strings. The first keeps it going, and each of the
+// others has the trouble in about half of the pieces, unless it's dead. Returns all the events.
+fn grow_long_event(pieces: Int, trouble: Trouble, buffer: Buffer) -> List<Event> {
+  rule = Rule { threshold: 1, window: 0, margin: 3 }
+  var observatory = Observatory.new(Settings { strings: 10, rule, memory })
+  var rng = random.new(1), events = List<Event>(), now = 0
+  observatory.stop_at(pieces * 5)
+  if trouble is :is_dead {
+    for string in 1..10 { _ = observatory.end_string(string, 0) }
+  }
+
+  while not observatory.is_done() {
+    now += 5
+    for string in 0..10 {
+      has_trouble = string > 0 and rng.below(2) == 0
+      if not (has_trouble and trouble is :drops_notices) {
+        times: List<Int> = if string == 0 { [now - 1] } else { [] }
+        observatory.hear_notice(string, Notice { span: Span { start: now - 5, end: now }, times })
+      }
+
+      while observatory.next_request(string, now) is some(span) {
+        if has_trouble and trouble is :lacks_room {
+          reading = Reading { time: span.start, samples: [1] }
+          observatory.hear_reply(string, :reading(reading), now, has_room: false)
+        }
+
+        is_gone = has_trouble and trouble is :overwrites
+        ending: Reply = if is_gone { :overwritten(span) } else { :done(span) }
+        observatory.hear_reply(string, ending, now, has_room: true)
+      }
+    }
+
+    events.append(take observatory.step(now, buffer).events)
+  }
+
+  events
+}
+
+// Work that grows with the square of the length would take minutes.
+test "whatever a long event lacks, the work for it is in proportion to its length" {
+  set_time_limit(120s)
+  trouble = each(Trouble.all)
+  spans = tasks.isolated(limits: tasks.Limits { cpu: :total(10s) }, () => {
+    grow_long_event(60_000, trouble, roomy).map(found => found.span)
+  })
+
+  expect spans == [Span { start: 1, end: 300_000 }]
 }
 
 type Pause = Int where 1 <= it <= 12
