@@ -30,6 +30,8 @@ pub type Account {
   pub readonly settled_until: Micros = 0,
   pub readonly totals: Totals = Totals {},
   pub readonly unsettled: List<Loss> = [],
+  // Where the last of those is for each string and cause.
+  latest: Map<(StringNumber, Cause), Size> = Map(),
   // The period that reaches `settled_until`, and so may go on.
   pub readonly ongoing: Period? = none,
 }
@@ -58,21 +60,12 @@ pub fn Account.add(edit self, loss: Loss) {
     is_lost(@unsettled, time) == (is_lost(old @unsettled, time) or loss.span.has(time))
   }
 
-  // A string that's out reports a little more lost time in every round. Its missing replies come
-  // one after another, and an overload makes millions, so they're only compared with the last loss.
-  from = if loss.cause.loses_notices { 0 } else { max(@unsettled.size - 1, 0) }
-  continued = @unsettled[from..].find_last_where(earlier => {
-    earlier.string == loss.string
-      and earlier.cause == loss.cause
-      and earlier.span.end == loss.span.start
-  })
-
-  if continued is some(at) {
-    @unsettled[from + at].span = Span {
-      start: @unsettled[from + at].span.start,
-      end: loss.span.end,
-    }
+  // A string that's out reports a little more lost time in every round.
+  if @latest.get((loss.string, loss.cause)) is some(at)
+      and @unsettled[at].span.end == loss.span.start {
+    @unsettled[at].span = Span { start: @unsettled[at].span.start, end: loss.span.end }
   } else {
+    @latest[(loss.string, loss.cause)] = @unsettled.size
     @unsettled.push(loss)
   }
 }
@@ -107,37 +100,45 @@ pub fn Account.settle(edit self, end: Micros) -> List<Period> {
     if time >= end { is_lost(@unsettled, time) == is_lost(old @unsettled, time) }
   }
 
-  var periods = List<Period>(), start = @settled_until
-  while start < end {
-    invariant old @settled_until <= start <= end
-    invariant @totals.lost == old @totals.lost + lost_time(@unsettled, old @settled_until, start)
-    invariant if @ongoing is some(period) { period.span.end == start }
+  // This is called in every round, however many losses wait for the end of a long event.
+  if end == @settled_until { return [] }
+
+  due = losses_in(@unsettled, Span { start: @settled_until, end })
+  var periods = List<Period>(), reached = @settled_until
+  for at, loss in due {
+    invariant @settled_until <= reached <= end
+    invariant every earlier in due[..at] { earlier.span.end <= reached }
+    invariant @totals.lost == old @totals.lost + lost_time(due, @settled_until, reached)
+    invariant if @ongoing is some(period) {
+      period.span.end == reached
+    } else {
+      reached == @settled_until
+    }
+
     invariant every time: Micros {
       is_listed(periods, @ongoing, time)
         == (is_listed([], old @ongoing, time)
-          or (old @settled_until <= time < start and is_lost(@unsettled, time)))
+          or (@settled_until <= time < reached and is_lost(due, time)))
     }
 
-    span = Span { start, end: next_change(@unsettled, start, end) }
-    losses = @unsettled.filter(loss => loss.span.has(start))
-    proof steady_stretch(@unsettled, old @settled_until, span)
-    if losses.is_empty() {
-      if @ongoing.take() is some(period) { periods.push(period) }
-    } else {
-      stretch = Period {
-        span,
-        strings: Set.of(losses.map(loss => loss.string)),
-        causes: Set.of(losses.map(loss => loss.cause)),
-      }
-
-      @totals.count(stretch, is_blind: count_unheard(losses) > @spare_strings)
-      if edit @ongoing is some(period) { period.extend(stretch) } else { @ongoing = stretch }
+    proof reaches_on(due, at, @settled_until, reached)
+    if loss.span.start > reached and @ongoing.take() is some(period) { periods.push(period) }
+    if @ongoing is none {
+      @ongoing = Period { span: loss.span, strings: Set(), causes: Set() }
     }
 
-    start = span.end
+    if edit @ongoing is some(period) { period.extend(loss) }
+    @totals.lost += newly_covered(edit reached, loss.span)
   }
 
+  proof steady_stretch(due, @settled_until, reached, end, is_all_lost: false)
+  if reached < end and @ongoing.take() is some(period) { periods.push(period) }
+  @totals.count_shares(due)
+  @totals.blind += blind_time(due, @spare_strings)
+
   @unsettled.retain(loss => loss.span.end > end)
+  @latest = Map()
+  for at, loss in @unsettled { @latest[(loss.string, loss.cause)] = at }
   @settled_until = end
   periods
 }
@@ -145,51 +146,105 @@ pub fn Account.settle(edit self, end: Micros) -> List<Period> {
 // Returns the period that was still going on at the end of the run, if there is one.
 pub fn Account.finish(edit self) -> Period? { @ongoing.take() }
 
-// The first time after `start` at which a loss begins or ends, or `limit` if that's sooner.
-fn next_change(losses: [Loss], start: Micros, limit: Micros) -> Micros {
-  require start < limit
-  claim start < result <= limit
-  claim every loss in losses {
-    not (start < loss.span.start < result) and not (start < loss.span.end < result)
+// The parts of the losses that lie in a span, in order of their starts.
+fn losses_in(losses: [Loss], span: Span) -> List<Loss> {
+  claim every loss in result { span.start <= loss.span.start and loss.span.end <= span.end }
+  claim every time: Micros {
+    is_lost(result, time) == (span.has(time) and is_lost(losses, time))
   }
 
-  var change = limit
+  claim every j in 0..result.size {
+    every i in 0..j { result[i].span.start <= result[j].span.start }
+  }
+
+  var parts = List<Loss>()
   for loss in losses {
-    if start < loss.span.start < change { change = loss.span.start }
-    if start < loss.span.end < change { change = loss.span.end }
+    (start, end) = (max(loss.span.start, span.start), min(loss.span.end, span.end))
+    if start < end { parts.push(Loss { ..loss, span: Span { start, end } }) }
   }
 
-  change
+  parts.sort_by_int(loss => loss.span.start)
+  parts
 }
 
-// Where no loss begins or ends inside a span, either all of it is lost or none is.
-proof fn steady_stretch(losses: [Loss], from: Micros, span: Span) {
-  require from <= span.start
-  require every loss in losses {
-    not (span.start < loss.span.start < span.end) and not (span.start < loss.span.end < span.end)
+// Given spans in order of their starts, returns how much of each no earlier one has covered.
+// `reached` is the latest end so far.
+fn newly_covered(edit reached: Micros, span: Span) -> Micros {
+  from = max(span.start, reached)
+  reached = max(span.end, reached)
+  reached - from
+}
+
+proof fn steady_stretch(
+  losses: [Loss],
+  from: Micros,
+  start: Micros,
+  end: Micros,
+  is_all_lost: Bool,
+) {
+  require from <= start <= end
+  require every time in start..end { is_lost(losses, time) == is_all_lost }
+  claim lost_time(losses, from, end)
+    == lost_time(losses, from, start) + if is_all_lost { end - start } else { 0 }
+}
+
+// With the losses in order, nothing is lost from the end of the earlier ones to the next one's
+// start.
+proof fn reaches_on(losses: [Loss], at: Int, from: Micros, reached: Micros) {
+  require 0 <= at < losses.size and from <= reached
+  require every j in 0..losses.size {
+    every i in 0..j { losses[i].span.start <= losses[j].span.start }
   }
 
-  claim lost_time(losses, from, span.end)
-    == lost_time(losses, from, span.start)
-      + if is_lost(losses, span.start) { span.end - span.start } else { 0 }
+  require every earlier in losses[..at] { earlier.span.end <= reached }
 
-  claim every time in span.start..span.end { is_lost(losses, time) == is_lost(losses, span.start) }
+  spec start = max(losses[at].span.start, reached)
+  spec end = max(losses[at].span.end, reached)
+
+  claim every time in reached..end { is_lost(losses, time) == (time >= start) }
+  claim lost_time(losses, from, end) == lost_time(losses, from, reached) + end - start
+
+  steady_stretch(losses, from, reached, start, is_all_lost: false)
+  steady_stretch(losses, from, start, end, is_all_lost: true)
 }
 
-fn count_unheard(losses: [Loss]) -> Size {
-  Set.of(losses.filter(loss => loss.cause.loses_notices).map(loss => loss.string)).size
+// Adds the time of each string and each cause. The losses are in order of their starts.
+fn Totals.count_shares(edit self, losses: [Loss]) {
+  var strings_reached = Map<StringNumber, Micros>(), causes_reached = Map<Cause, Micros>()
+  for loss in losses {
+    @by_string.get_or_insert(loss.string, 0) += newly_covered(
+      edit strings_reached.get_or_insert(loss.string, 0),
+      loss.span,
+    )
+    @by_cause.get_or_insert(loss.cause, 0) += newly_covered(
+      edit causes_reached.get_or_insert(loss.cause, 0),
+      loss.span,
+    )
+  }
 }
 
-fn Totals.count(edit self, stretch: Period, is_blind: Bool) {
-  length = stretch.span.end - stretch.span.start
-  @lost += length
-  if is_blind { @blind += length }
-  for string in stretch.strings { @by_string.get_or_insert(string, 0) += length }
-  for cause in stretch.causes { @by_cause.get_or_insert(cause, 0) += length }
+// How long more than `spare_strings` were unheard. The losses are in order of their starts.
+fn blind_time(losses: [Loss], spare_strings: Size) -> Micros {
+  // Each time at which a string stops or starts being heard, with the change in how many aren't.
+  var changes = List<(Micros, Int)>(), strings_reached = Map<StringNumber, Micros>()
+  for loss in losses {
+    if not loss.cause.loses_notices { continue }
+    length = newly_covered(edit strings_reached.get_or_insert(loss.string, 0), loss.span)
+    changes.extend([(loss.span.end - length, 1), (loss.span.end, -1)])
+  }
+
+  changes.sort_by_int(change => change.0)
+  var blind = 0, unheard = 0, since = 0
+  for (time, change) in changes {
+    if unheard > spare_strings { blind += time - since }
+    (unheard, since) = (unheard + change, time)
+  }
+
+  blind
 }
 
-fn Period.extend(edit self, next: Period) {
-  @span = Span { start: @span.start, end: next.span.end }
-  @strings.add_all(next.strings)
-  @causes.add_all(next.causes)
+fn Period.extend(edit self, loss: Loss) {
+  @span = Span { start: @span.start, end: max(@span.end, loss.span.end) }
+  @strings.add(loss.string)
+  @causes.add(loss.cause)
 }
