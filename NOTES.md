@@ -65,8 +65,8 @@
   to be read. The line about an overload never is.
 - A run goes blind when the events that are waiting outgrow `--buffer`, and looks again as soon as
   they're down to half of it. A hit counts as 128 bytes while its event may still grow, and again
-  once its replies have come. A reply that's awaited or missing counts as 64. The notices, hits and
-  finished replies that wait for a stalled string aren't counted.
+  once its replies have come. A reply that's awaited or missing counts as 64, even while its event
+  grows. The notices, hits and answered replies that wait for a stalled string aren't counted.
 - Readings are missing as `no_room` while those that are waiting fill `--buffer`. They count as their
   samples, and 128 bytes more for each one beyond the number of hits that are waiting. So only those
   of skipped or unheard time cost more than their samples.

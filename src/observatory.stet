@@ -312,9 +312,9 @@ pub fn Observatory.held(self) -> Held {
 }
 
 // What the output has, the hits that may yet be part of an event that isn't over, and the replies
-// that are still to be asked for or to come.
+// that are awaited or missing.
 fn Observatory.waiting_bytes(self, buffer: Buffer) -> Int {
-  replies = @fetcher.readouts.sum(readout => readout.awaited_replies())
+  replies = @fetcher.readouts.sum(readout => readout.lacking_replies())
   buffer.at_output + backlog.bytes(@trigger.held_hits(), replies)
 }
 

@@ -312,6 +312,12 @@ test "whatever a long event lacks, the work for it is in proportion to its lengt
   expect spans == [Span { start: 1, end: 300_000 }]
 }
 
+test "however long an event would be, it lacks no more replies than fit the buffer" {
+  (trouble, size) = (each(Trouble.all), each(10_000, 100_000))
+  events = grow_long_event(2000, trouble, Buffer { size, at_output: 0 })
+  expect events.all(found => found.hits.size * 128 + found.missing.size * 64 < size + 5000)
+}
+
 type Pause = Int where 1 <= it <= 12
 type Round { pause: Pause, is_long: Bool, third: Third }
 type Third = is_heard | is_silent | dies

@@ -50,6 +50,8 @@ pub type Readout {
   // When the string was last back. Its process remembers nothing from before that.
   pub readonly back_at: Micros = 0,
   finished: Deque<Part> = Deque(),
+  // How many of those are missing.
+  missing: Int = 0,
   // How many readings there are in `arriving` and `finished`, and the size of all their samples.
   pub readonly held_readings: Int = 0,
   pub readonly held_bytes: Int = 0,
@@ -76,11 +78,7 @@ pub fn Readout.want(edit self, span: Span) {
   require span.start >= @wanted_until
 
   @wanted_until = span.end
-  if span.start < @back_at {
-    @finished.push_back(Part { span, answer: :missing(:unanswered) })
-  } else {
-    @pending.push_back(span)
-  }
+  if span.start < @back_at { @finish_missing(span, :unanswered) } else { @pending.push_back(span) }
 }
 
 // Returns the span to request now, if there's one and the string has room for it.
@@ -104,8 +102,8 @@ pub fn Readout.next_request(edit self, now: Micros) -> Span? {
   span
 }
 
-// How many spans are wanted and have no Part yet.
-pub fn Readout.awaited_replies(self) -> Size { @pending.size }
+// How many replies are awaited, or are missing and aren't in an event yet.
+pub fn Readout.lacking_replies(self) -> Int { @pending.size + @missing }
 
 fn Readout.owes_reply(self) -> Bool { @asked > 0 or @abandoned > 0 }
 
@@ -195,10 +193,15 @@ fn Readout.finish_first(edit self, failure: Cause?) {
   if @asked > 0 { @asked -= 1 }
   if failure is some(cause) {
     @release(readings)
-    @finished.push_back(Part { span, answer: :missing(cause) })
+    @finish_missing(span, cause)
   } else {
     @finished.push_back(Part { span, answer: :readings(readings) })
   }
+}
+
+fn Readout.finish_missing(edit self, span: Span, cause: Cause) {
+  @finished.push_back(Part { span, answer: :missing(cause) })
+  @missing += 1
 }
 
 // Whether every span that was wanted before `end` has its Part.
@@ -213,7 +216,7 @@ pub fn Readout.take_before(edit self, end: Micros) -> List<Part> {
   var parts = List<Part>()
   while @finished.first() is some(first) and first.span.start < end {
     part = @finished.pop_front() else panic("there's a first part")
-    if part.answer is :readings(readings) { @release(readings) }
+    if part.answer is :readings(readings) { @release(readings) } else { @missing -= 1 }
     parts.push(part)
   }
 
