@@ -13,7 +13,7 @@ fn one_hit() -> Candidate {
 fn parts_of(replies: [Reply]) -> List<Part> {
   var readout = Readout.new(memory: 1000, patience: 100)
   for span in [first_half, second_half] {
-    readout.want(span)
+    readout.want(span, event_start: first_half.start)
     _ = readout.next_request(200)
   }
 

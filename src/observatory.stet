@@ -530,7 +530,7 @@ fn Fetcher.want(edit self, span: Span) {
   while @wanted_until < span.end {
     start = max(span.start, @wanted_until)
     piece = Span { start, end: min(start + @longest_request, span.end) }
-    for edit readout in @readouts { readout.want(piece) }
+    for edit readout in @readouts { readout.want(piece, event_start: span.start) }
     @wanted_until = piece.end
   }
 }

@@ -1,5 +1,5 @@
-// Fetches the detailed readings of one string. Every span that's wanted ends up as one Part, which
-// has either the string's whole reply or the reason that there's none.
+// Fetches the detailed readings of one string. Every span that's wanted ends up in a Part, which
+// has either the string's whole replies or the reason that there's none.
 import bytes { Bytes }
 import ./account { Cause }
 import ./timeline { Micros, Span }
@@ -26,9 +26,11 @@ pub type Part { pub readonly span: Span, pub readonly answer: Answer }
     every reading in readings { @span.has(reading.time) }
   }
 
-// A part counts as a reply only if the string has sent that reply to its end.
+// A part counts as answered only if the string has sent the replies for all of it to their ends.
 pub spec fn Part.is_honest(self, answered: [Span]) -> Bool {
-  @answer is :missing(_) or answered.has(@span)
+  @answer is :missing(_) or every time in @span.start..@span.end {
+    any span in answered { span.has(time) }
+  }
 }
 
 pub fn Part.into_answer(take self) -> Answer { take @answer }
@@ -41,6 +43,8 @@ pub type Readout {
   pending: Deque<Span> = Deque(),
   asked: Size = 0,
   pub readonly wanted_until: Micros = 0,
+  // Where the event begins that was wanted last.
+  event_start: Micros = 0,
   // The reply so far for the first pending span.
   arriving: List<Reading> = [],
   // How many replies are still to come for requests that were given up.
@@ -74,9 +78,11 @@ pub fn Readout.new(memory: Micros, patience: Micros) -> Readout { Readout { memo
 // When the string will overwrite the first reading of a span.
 fn Readout.deadline(self, span: Span) -> Micros { span.start + @memory }
 
-pub fn Readout.want(edit self, span: Span) {
+// Wants a piece of the event that begins at `event_start`.
+pub fn Readout.want(edit self, span: Span, event_start: Micros) {
   require span.start >= @wanted_until
 
+  @event_start = event_start
   @wanted_until = span.end
   if span.start < @back_at { @finish_missing(span, :unanswered) } else { @pending.push_back(span) }
 }
@@ -194,6 +200,22 @@ fn Readout.finish_first(edit self, failure: Cause?) {
   if failure is some(cause) {
     @release(readings)
     @finish_missing(span, cause)
+  } else {
+    @finish_answered(span, readings)
+  }
+}
+
+// An event's answered pieces are joined, so that a long one takes no more room than its readings.
+fn Readout.finish_answered(edit self, span: Span, take readings: List<Reading>) {
+  proved require @answered.has(span)
+  proved require every reading in readings { span.has(reading.time) }
+
+  if edit @finished.last() is some(last)
+      and last.span.start >= @event_start
+      and last.span.end == span.start
+      and edit last.answer is :readings(earlier) {
+    earlier.append(readings)
+    last.span = Span { start: last.span.start, end: span.end }
   } else {
     @finished.push_back(Part { span, answer: :readings(readings) })
   }

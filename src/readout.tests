@@ -6,8 +6,8 @@ fn reading_at(time: Int) -> Reading { Reading { time, samples: [1, 2, 3] } }
 // The string keeps readings for 1000, and may be silent for 100.
 fn wanting_both() -> Readout {
   var readout = Readout.new(memory: 1000, patience: 100)
-  readout.want(early)
-  readout.want(late)
+  readout.want(early, event_start: early.start)
+  readout.want(late, event_start: late.start)
   readout
 }
 
@@ -35,6 +35,36 @@ test "a span is finished only by the end of its reply" {
   expect readout.held_bytes == 0
 }
 
+test "an event's answered pieces take one part, and none is joined to another event's" (
+  pieces: List<(Bool, Bool)>,
+) {
+  var readout = Readout.new(memory: 1000, patience: 100), expected = List<Part>(), event_start = 0
+  for time, (starts_event, is_answered) in pieces {
+    if starts_event { event_start = time }
+    span = Span { start: time, end: time + 1 }
+    readout.want(span, event_start)
+    _ = readout.next_request(0)
+    readout.hear(
+      [:reading(reading_at(time)), if is_answered { :done(span) } else { :overwritten(span) }],
+      0,
+    )
+
+    if not is_answered {
+      expected.push(Part { span, answer: :missing(:overwritten) })
+      continue
+    }
+
+    var start = time
+    while start > event_start and pieces[start - 1].1 { start -= 1 }
+    expected.retain(part => part.span.start < start)
+    readings = List.filled_by(span.end - start, at => reading_at(start + at))
+    expected.push(Part { span: Span { start, end: span.end }, answer: :readings(readings) })
+  }
+
+  expect readout.take_before(pieces.size) == expected
+  expect readout.held_readings == 0 and readout.lacking_replies() == 0
+}
+
 test "a hopeless request isn't sent ahead of one that can be saved" {
   var readout = wanting_both()
   readout.give_up(1011)
@@ -44,7 +74,10 @@ test "a hopeless request isn't sent ahead of one that can be saved" {
 
 test "each reply makes room for the most urgent request that's waiting" {
   var readout = Readout.new(memory: 1000, patience: 100)
-  for start in 0..100 { readout.want(Span { start, end: start + 1 }) }
+  for start in 0..100 {
+    readout.want(Span { start, end: start + 1 }, event_start: start)
+  }
+
   for start in 0..64 { expect readout.next_request(200)?.start == start }
   expect readout.next_request(200) is none
   readout.hear([:done(Span { start: 0, end: 1 })], 210)
@@ -101,11 +134,11 @@ test "a new process owes nothing of the old one's, and isn't asked about time be
   var readout = asked_for_both(50)
   readout.hear([:reading(reading_at(11))], 60, has_room: each(true, false))
   readout.end()
-  readout.want(Span { start: 40, end: 50 })
+  readout.want(Span { start: 40, end: 50 }, event_start: 40)
   readout.resume(back_at: 100)
   fresh = Span { start: 100, end: 110 }
-  readout.want(Span { start: 99, end: 100 })
-  readout.want(fresh)
+  readout.want(Span { start: 99, end: 100 }, event_start: 99)
+  readout.want(fresh, event_start: fresh.start)
   expect readout.next_request(120) == fresh and readout.next_request(120) is none
   readout.hear([:reading(reading_at(100)), :done(fresh)], 120)
   expect readout.answers()[1..]
