@@ -11,8 +11,8 @@
 3. An event that's missing any requested reply is marked incomplete, and no other is.
 4. All lost time is in the account, and overlapping periods are counted only once.
 5. The readings that will be overwritten soonest are asked for first.
-6. Nothing holds up the notices: not a bulky reply, a slow disk, a lock, a full standard error, or a
-   string that stalls or fails over and over.
+6. Nothing holds up the notices: not a bulky reply, the end of a long event, a slow disk, a lock, a
+   full standard error, or a string that stalls or fails over and over.
 7. Overload never ends a run, and once it has passed, the run observes again.
 8. One signal never loses an event that was found.
 9. A restart hides no gap. No string counts as having watched or answered for time in which it was

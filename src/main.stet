@@ -29,6 +29,12 @@ claim never uses files except [
   io.Folder.save_new,
   io.Folder.append_lines,
   io.Folder.save,
+  io.Folder.open_appender,
+  io.Folder.open_to_write,
+  io.File.read_exact,
+  io.File.add,
+  io.File.sync,
+  io.File.resize,
   exec.start,
 ]
 

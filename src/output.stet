@@ -18,6 +18,9 @@ const posted = tasks.Notify.new()
 // times its size, and none of it would stop counting until the last was written.
 const portion_bytes = 4 << 20
 
+// Copying this much holds up the notices for a few milliseconds.
+const longest_copy = 16 << 20
+
 // About how long it takes to start a string.
 const wait_for_room = 2ms
 
@@ -105,8 +108,13 @@ fn write(folder: io.Folder, take batch: Batch) {
     Outbox.mark_written(portion)
   }
 
-  periods = json_lines(batch.findings.periods.map(period => LostLine.of(period)))
-  if not periods.is_empty() { on_disk(() => append(folder, "lost.jsonl", periods)) }
+  periods = take batch.findings.periods
+  if not periods.is_empty() {
+    lines = cores.compute(() => Frozen.of(json_lines(periods.map(period => LostLine.of(period)))))
+      else return
+    on_disk(() => append(folder, "lost.jsonl", lines))
+  }
+
   if batch.summary is some(totals) {
     account = json.pretty(json.encode(totals)) + "\n"
     on_disk(() => folder.save("account.json", account))
@@ -140,7 +148,30 @@ fn take_portion(edit events: Deque<Event>) -> List<Event> {
 // real Log, which waits for standard error.
 fn append(folder: io.Folder, log: Str, lines: Str)
     uses files, Clock, Random, Timer, Alerts, Log.implement {
-  with Log = Relay {} { folder.append_lines(log, lines) }
+  with Log = Relay {} {
+    if lines.size <= longest_copy {
+      folder.append_lines(log, lines)
+    } else {
+      append_long(folder, log, lines)
+    }
+  }
+}
+
+// Like `append_lines`, which would first copy all the lines on the watcher's thread. It takes a
+// turn only for the lock, since an Appender's own writes fail if the log is rotated meanwhile.
+fn append_long(folder: io.Folder, log: Str, lines: Str) {
+  turn = folder.open_appender(log)
+  file = folder.open_to_write(log, create: false)
+  {
+    is_torn = file.read_exact(turn.size - 1, 1) is some([last]) and last != '\n'
+    if is_torn { file.add("\n") }
+    file.add(lines)
+    file.sync()
+  } catch e {
+    file.resize(turn.size)
+    file.sync()
+    fail e
+  }
 }
 
 fn json_lines<T: json.Json>(items: [T]) -> Text {

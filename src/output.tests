@@ -154,6 +154,22 @@ test "a backlog is written in portions, each of which then stops counting" {
   expect lines.lines().map(line => json.decode<Event>(line).number) == [1, 2, 3, 4, 5]
 }
 
+test "long lines are added just as short ones are, or not at all" {
+  folder = create("run")
+  (earlier, is_full) = (each("", "one\n", "one\ntw"), each(false, true))
+  for log in ["short", "long"] { folder.save(log, earlier) }
+  if is_full {
+    Fs.free_bytes = 3
+    expect append_long(folder, "long", "three\n") fails io.Error { reason: :full, .. }
+  } else {
+    folder.append_lines("short", "three\n")
+    append_long(folder, "long", "three\n")
+  }
+
+  Disk.restart(each(0..10))
+  expect io.read("run/long") == io.read("run/short")
+}
+
 test "an earlier run's folder isn't used again" {
   _ = create("run")
   io.append_lines("run/events.jsonl", "precious\n")
