@@ -5,6 +5,7 @@ import fcntl
 import json
 import os
 import re
+import resource
 import signal
 import subprocess
 import time
@@ -259,3 +260,31 @@ def check(folder):
     assert len(account["restarts_by_string"]) == settings["strings"]
     check_restarts(folder, events, account)
     return events, account
+
+
+def limited_to(files):
+    return lambda: resource.setrlimit(resource.RLIMIT_NOFILE, (files, files))
+
+
+def kill_every_string(process):
+    with contextlib.suppress(FileNotFoundError):
+        for pid in children(process):
+            with contextlib.suppress(ProcessLookupError):
+                os.kill(pid, signal.SIGKILL)
+
+
+def survives_restarts(folder, options, files, seconds, kills):
+    """Kills every string at each time in `kills`, and checks that the run gets to its end."""
+    process, _ = start_watching(folder, f"--for {seconds}s {options}", preexec_fn=limited_to(files))
+    began = time.monotonic()
+    for at in kills:
+        time.sleep(max(began + at - time.monotonic(), 0))
+        kill_every_string(process)
+    _, errors = process.communicate(timeout=50)
+    assert "output was lost" not in errors, errors[-200:]
+
+    _, account = check(folder)
+    changes = read_lines(f"{folder}/strings.jsonl")
+    last_changes = {change["string"]: change["what"] for change in changes}
+    assert account["until"] == seconds * 1_000_000 and sum(account["restarts_by_string"]) > 0
+    assert process.returncode == (0 if set(last_changes.values()) == {"back"} else 1)
