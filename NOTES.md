@@ -1,8 +1,7 @@
 # Notes
 
 ## Open questions about the spec
-- **What if a tail reaches the next event?** It's cut off where that event starts, and the later light
-  goes to that event. A whole tail would put hits in two events, and merging them would change the count.
+None.
 
 ## Rules that must always hold
 1. Every event has hits on the set number of different strings within the window, and every such

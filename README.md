@@ -22,7 +22,8 @@ process is started 100 ms later. The wait doubles with each failure in a row, an
 tries the string is given up. Try `kill -KILL $string` above, and look at night2/strings.jsonl.
 
 It exits with 0 after a normal run, even if time was lost. It exits with 1 if a string was still
-down at the end, 2 if it couldn't start, and 3 if it couldn't write its output.
+down at the end, 2 if it couldn't start, and 3 if it couldn't write its output. A run keeps to the
+folder that it began in, even if that's renamed, and exits with 3 if it's removed.
 
 ## Where an event starts and ends
 A hit at time T that completes a coincidence calls for the time from T - `--window` - `--margin` up
@@ -53,7 +54,7 @@ Times are microseconds since the run began, and a span includes its start but no
 | `ended` | The string had failed, and wasn't back yet |
 | `overwritten` | The string no longer had the readings |
 | `unanswered` | The string didn't finish its reply, or its process was too new to have the readings |
-| `no_room` | `--buffer` was full of readings that were waiting to be written |
+| `no_room` | `--buffer` was full of readings that were waiting to be written. One whose hit was skipped or unheard takes 128 bytes of it, besides its samples |
 | `overloaded` | The events that were waiting had outgrown `--buffer`, so no coincidences were looked for |
 
 ## How it works
@@ -70,6 +71,19 @@ blind until the events that are waiting are down to half of `--buffer`, and says
 error the first time. It takes up to about six times `--buffer` of memory, even as it catches up
 after a pause. The notices that are on their way come on top of that, and they pile up while a
 string stalls.
+
+However long an event is, the work of finishing it is in proportion to what it counts against
+`--buffer`. With the usual buffer, the largest takes the watcher about 0.1 s, or 0.3 s if it's made of
+millions of missing replies. The notices wait in their pipes meanwhile.
+
+## Limits
+- At millions of hits a second, a wide window can make the watcher fall behind, and that time is lost
+  as `unheard`, with no warning.
+- A long tail delays the fetching of the flash's own readings, so a string that fails soon afterwards
+  can lose them.
+- A SIGTERM should go to the watcher alone, since strings that get it too count as failed.
+- An event is written only once it ends, so killing a run loses an event that's still growing.
+- The memory figure is the watcher's, and the strings come on top of it.
 
 ## What's proved
 These rules hold for any notices and replies, in any order and with any timing. They take a string's
@@ -124,6 +138,13 @@ Of the watcher's loop, this much is proved:
   Between reads, it keeps at most 128 KB of an unfinished message.
 - Each round reads the clock before any pipe, and judges the strings by that time.
 
+Of the whole run, this much is proved or checked by the compiler:
+- It opens one folder, once, and reaches files only by the library's calls on that folder and the
+  files in it, apart from starting its strings. That those calls stay in the folder is only tested.
+- Once its strings have started, only the thread for alerts logs to standard error, or the run itself
+  after the watching if it couldn't have that thread. That leaves out the runtime's own warnings,
+  such as the one that the limit on open files was reached, which waits up to 0.25 s for a full pipe.
+
 ## What's checked as it runs
 The program panics if an event's replies don't cover its span, if a hit or a loss turns up for time
 that's already been decided, if it's asked to stop at such a time, or if a string that's down fails or
@@ -136,8 +157,10 @@ these are only tested:
 - that the options become the settings
 - that messages cross the pipes unchanged, and are credited to the string that sent them
 - that what's handed to the output reaches the four files, even with disk faults and a power cut
-- that a slow disk, a bulky reply, a full standard error, a restart or a string that comes back
-  from a stall doesn't hold up the notices, and that a run gets to its end
+- that a slow disk, a lock, a bulky reply, a full standard error, a restart or a string that comes
+  back from a stall doesn't hold up the notices, and that a run gets to its end
+- that the work for a long event is in proportion to it, whatever it lacks
+- that restarts near the limit on open files cost no output
 - that all a string sent before it died is read
 - that a string whose notices fit in its pipe isn't blamed for the watcher's own delay
 - that a silent string is found to have hung, that one which keeps sending never is, and that the
@@ -148,8 +171,8 @@ these are only tested:
 The tests compare with slow models, and have strings that stall, drop notices, die, hang and come
 back, and a disk that hangs. The scripts in test/ signal and overload the real processes, and check
 that they find every coincidence by the rule on their command line. slow/full_size.py has the
-overloads that need the whole machine, and slow/restarts.py has failures at set times. Both are run
-by hand. The scripts need Python 3.
+overloads that need the whole machine, slow/restarts.py has failures at set times, and
+slow/long_runs.py has events that last minutes. Those are run by hand. The scripts need Python 3.
 
-Nothing checks that events are encoded on another thread. Without that, an overloaded run could lose
-more time.
+Nothing checks that events are encoded on another thread, or that a long one is written without being
+copied. Without those, an overloaded run could lose more time.
