@@ -107,6 +107,8 @@ pub fn Account.settle(edit self, end: Micros) -> List<Period> {
   var periods = List<Period>(), reached = @settled_until
   for at, loss in due {
     invariant @settled_until <= reached <= end
+
+    // All the lost time before `reached` has been counted, and no earlier loss goes beyond it.
     invariant every earlier in due[..at] { earlier.span.end <= reached }
     invariant @totals.lost == old @totals.lost + lost_time(due, @settled_until, reached)
     invariant if @ongoing is some(period) {
@@ -204,6 +206,7 @@ proof fn reaches_on(losses: [Loss], at: Int, from: Micros, reached: Micros) {
   claim every time in reached..end { is_lost(losses, time) == (time >= start) }
   claim lost_time(losses, from, end) == lost_time(losses, from, reached) + end - start
 
+  // First comes the gap, and then the loss.
   steady_stretch(losses, from, reached, start, is_all_lost: false)
   steady_stretch(losses, from, start, end, is_all_lost: true)
 }
