@@ -1,7 +1,10 @@
 # Notes
 
 ## Open questions about the spec
-None.
+- **Is a short pause at the end of the largest events within rule 6?** Finishing one still takes the
+  watcher's thread 0.1 to 0.3 s at the usual `--buffer`, and longer with a larger one. The notices wait
+  in their pipes, but with a `--memory` below the pause, readings can be `overwritten`. Having no pause
+  would mean putting events together and settling the account on another thread.
 
 ## Rules that must always hold
 1. Every event has hits on the set number of different strings within the window, and every such
