@@ -72,10 +72,6 @@ error the first time. It takes up to about six times `--buffer` of memory, even 
 after a pause. The notices that are on their way come on top of that, and they pile up while a
 string stalls.
 
-However long an event is, the work of finishing it is in proportion to what it counts against
-`--buffer`. With the usual buffer, the largest takes the watcher about 0.1 s, or 0.3 s if it's made of
-millions of missing replies. The notices wait in their pipes meanwhile.
-
 ## Limits
 - At millions of hits a second, a wide window can make the watcher fall behind, and that time is lost
   as `unheard`, with no warning.
@@ -84,6 +80,9 @@ millions of missing replies. The notices wait in their pipes meanwhile.
 - A SIGTERM should go to the watcher alone, since strings that get it too count as failed.
 - An event is written only once it ends, so killing a run loses an event that's still growing.
 - The memory figure is the watcher's, and the strings come on top of it.
+- The watcher pauses as it finishes one of the largest events, in proportion to what that counts
+  against `--buffer`. With the usual buffer it takes about 0.1 s, or 0.3 s for millions of missing
+  replies. The notices wait in their pipes, but with a shorter `--memory`, readings can be `overwritten`.
 
 ## What's proved
 These rules hold for any notices and replies, in any order and with any timing. They take a string's
