@@ -51,17 +51,14 @@ def no_restart_ends_a_run_thats_near_its_limit():
 
 
 def a_lock_and_a_full_standard_error_cost_no_time():
-    reader, writer = os.pipe()
-    os.write(writer, b"x" * fcntl.fcntl(writer, fcntl.F_GETPIPE_SZ))
-    process, _ = runs.start_watching("held", "--for 45s", stderr=writer)
-    os.close(writer)
+    unread = runs.FullPipe()
+    process, _ = runs.start_watching("held", "--for 45s", stderr=unread)
     time.sleep(1)
     with open("held/events.jsonl") as file:
         fcntl.flock(file, fcntl.LOCK_SH)
         time.sleep(15)
     time.sleep(24)
-    with open(reader) as file:
-        file.read()
+    unread.read_to_end()
     runs.finish(process)
     events, account = runs.check("held")
     assert len(events) == 195 and all(event["complete"] for event in events)

@@ -1,7 +1,7 @@
 #!/usr/bin/env python3
 """Restarts strings in runs that are near their limit on open files."""
 import itertools
-from concurrent.futures import ThreadPoolExecutor
+from functools import partial
 
 import runs
 
@@ -24,9 +24,8 @@ busy = "--strings 16 --threshold 1 --noise 0 --flashes 300 --samples 1 --memory 
 least = least_limit(busy)
 
 # However little room there is, and however the tries fall together, none costs the output.
-with ThreadPoolExecutor(12) as pool:
-    list(pool.map(lambda spare: runs.survives_restarts(
-        f"spare-{spare}", busy, least + spare, seconds=3, kills=[0.2, 0.7, 1.4]), range(12)))
+runs.side_by_side([partial(runs.survives_restarts, f"spare-{spare}", busy, least + spare,
+                           seconds=3, kills=[0.2, 0.7, 1.4]) for spare in range(12)])
 
 many = "--strings 250 --threshold 25 --flashes 20 --memory 40s"
 runs.survives_restarts("many", many, files=1024, seconds=5, kills=[1, 2, 3])

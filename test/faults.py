@@ -109,17 +109,14 @@ def a_killed_string_is_lost_from_then_on():
 
 
 def a_full_standard_error_holds_up_nothing_but_its_line():
-    reader, writer = os.pipe()
-    filled = os.write(writer, b"x" * fcntl.fcntl(writer, fcntl.F_GETPIPE_SZ))
-    process, strings = start_watching("unread", "40s", stderr=writer)
-    os.close(writer)
+    unread = runs.FullPipe()
+    process, strings = start_watching("unread", "40s", stderr=unread)
     os.kill(strings[2], signal.SIGKILL)
     try:
         wait_until(lambda: runs.read_account("unread")["lost"] > 500_000)
     finally:
         process.terminate()
-        with open(reader) as file:
-            errors = file.read()[filled:]
+        errors = unread.read_to_end()
     runs.finish(process, exit_code=1)
     assert errors == runs.given_up(2)
     runs.check("unread")

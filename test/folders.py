@@ -4,7 +4,7 @@ import os
 import pathlib
 import shutil
 import time
-from concurrent.futures import ThreadPoolExecutor
+from functools import partial
 
 import runs
 
@@ -73,12 +73,12 @@ def a_link_in_the_folder_isnt_followed():
     assert contents("done") == done
 
 
-with ThreadPoolExecutor(4) as pool:
-    list(pool.map(run, ["alone", "done"], [first, second]))
-    first_alone, second_alone = whole_run("alone", first), whole_run("done", second)
-    done = contents("done")
-    assert (len(first_alone), len(second_alone)) == (29, 11)
+runs.side_by_side([partial(run, "alone", first), partial(run, "done", second)])
+first_alone, second_alone = whole_run("alone", first), whole_run("done", second)
+done = contents("done")
+assert (len(first_alone), len(second_alone)) == (29, 11)
 
-    list(pool.map(lambda check: check(), [
-        a_renamed_folder_keeps_its_run, a_link_thats_pointed_at_a_finished_run_spoils_nothing,
-        a_removed_folder_ends_its_run, a_link_in_the_folder_isnt_followed]))
+runs.side_by_side([a_renamed_folder_keeps_its_run,
+                   a_link_thats_pointed_at_a_finished_run_spoils_nothing,
+                   a_removed_folder_ends_its_run,
+                   a_link_in_the_folder_isnt_followed])

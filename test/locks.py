@@ -1,9 +1,8 @@
 #!/usr/bin/env python3
 """Holds a lock on a log for so long that the run says so, while standard error is full."""
 import fcntl
-import os
 import time
-from concurrent.futures import ThreadPoolExecutor
+from functools import partial
 
 import runs
 
@@ -13,10 +12,8 @@ options = "--for 14s --memory 40s"
 
 def a_lock_and_a_full_standard_error_cost_no_time(log):
     folder = log.removesuffix(".jsonl")
-    reader, writer = os.pipe()
-    filled = os.write(writer, b"x" * fcntl.fcntl(writer, fcntl.F_GETPIPE_SZ))
-    process, _ = runs.start_watching(folder, options, stderr=writer)
-    os.close(writer)
+    unread = runs.FullPipe()
+    process, _ = runs.start_watching(folder, options, stderr=unread)
     try:
         with open(f"{folder}/{log}") as file:
             fcntl.flock(file, fcntl.LOCK_SH)
@@ -27,8 +24,7 @@ def a_lock_and_a_full_standard_error_cost_no_time(log):
             time.sleep(13)
         runs.wait_until(lambda: runs.read_account(folder)["finished"])
     finally:
-        with open(reader) as file:
-            errors = file.read()[filled:]
+        errors = unread.read_to_end()
     runs.finish(process)
     assert errors.count(f"waiting for the lock on {folder}/{log}") == 1, errors
     _, account = runs.check(folder)
@@ -37,6 +33,5 @@ def a_lock_and_a_full_standard_error_cost_no_time(log):
     assert account["lost_by_string"] == [0, 0, 0, lost, 0, 0, 0, 0]
 
 
-with ThreadPoolExecutor(3) as pool:
-    list(pool.map(a_lock_and_a_full_standard_error_cost_no_time,
-                  ["events.jsonl", "lost.jsonl", "strings.jsonl"]))
+runs.side_by_side([partial(a_lock_and_a_full_standard_error_cost_no_time, log)
+                   for log in ["events.jsonl", "lost.jsonl", "strings.jsonl"]])

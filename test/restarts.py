@@ -1,11 +1,9 @@
 #!/usr/bin/env python3
 """Makes real strings fail, and checks that they're replaced. slow/restarts.py checks the timing."""
-import fcntl
 import os
 import shutil
 import signal
 import time
-from concurrent.futures import ThreadPoolExecutor
 
 import runs
 
@@ -98,12 +96,10 @@ def a_signal_ends_a_run_whose_try_is_waiting():
 
 
 def all_come_back_while_the_run_is_blind_and_its_disk_and_errors_hang():
-    reader, writer = os.pipe()
-    filled = os.write(writer, b"x" * fcntl.fcntl(writer, fcntl.F_GETPIPE_SZ))
+    unread = runs.FullPipe()
     process, strings = runs.start_watching(
         "stuck", "--for 45s --noise 2000 --threshold 1 --samples 1 --buffer 1 --memory 40s",
-        stderr=writer)
-    os.close(writer)
+        stderr=unread)
     with runs.hung_disk("stuck"):
         # Half a second's hits fill the buffer.
         time.sleep(2)
@@ -112,8 +108,7 @@ def all_come_back_while_the_run_is_blind_and_its_disk_and_errors_hang():
         runs.wait_until(lambda: len(set(runs.children(process)) - set(strings)) == 8)
     runs.wait_until(lambda: runs.read_account("stuck")["restarts_by_string"] == [1] * 8)
     process.terminate()
-    with open(reader) as file:
-        errors = file.read()[filled:]
+    errors = unread.read_to_end()
     runs.finish(process)
     assert runs.OVERLOADED in errors and errors.count("is back") == 8
     runs.check("stuck")
@@ -122,12 +117,10 @@ def all_come_back_while_the_run_is_blind_and_its_disk_and_errors_hang():
 # This copy can be made unrunnable, which the one that the other scripts use can't.
 shutil.copy(os.environ["PROGRAM"], "flash")
 
-checks = [a_killed_string_comes_back_with_the_same_light,
-          a_hung_string_is_replaced_and_leaves_nothing_behind,
-          a_pause_of_the_whole_run_replaces_nothing,
-          with_no_restarts_a_silent_string_is_left_alone,
-          a_garbled_string_that_cant_be_started_is_given_up,
-          a_signal_ends_a_run_whose_try_is_waiting,
-          all_come_back_while_the_run_is_blind_and_its_disk_and_errors_hang]
-with ThreadPoolExecutor(len(checks)) as pool:
-    list(pool.map(lambda check: check(), checks))
+runs.side_by_side([a_killed_string_comes_back_with_the_same_light,
+                   a_hung_string_is_replaced_and_leaves_nothing_behind,
+                   a_pause_of_the_whole_run_replaces_nothing,
+                   with_no_restarts_a_silent_string_is_left_alone,
+                   a_garbled_string_that_cant_be_started_is_given_up,
+                   a_signal_ends_a_run_whose_try_is_waiting,
+                   all_come_back_while_the_run_is_blind_and_its_disk_and_errors_hang])

@@ -9,6 +9,8 @@ import resource
 import signal
 import subprocess
 import time
+import traceback
+from concurrent.futures import ThreadPoolExecutor
 
 OVERLOADED = "flash: overloaded, so some time goes unobserved\n"
 
@@ -23,6 +25,37 @@ fcntl.flock(machine, fcntl.LOCK_SH)
 def take_the_whole_machine():
     """Waits until no other script is running, and keeps them waiting until this one exits."""
     fcntl.flock(machine, fcntl.LOCK_EX)
+
+
+def side_by_side(checks):
+    """Calls all the checks at once, and returns their results. It reports every one that fails."""
+    with ThreadPoolExecutor(len(checks)) as pool:
+        tries = [pool.submit(check) for check in checks]
+    failures = [(check, each.exception()) for check, each in zip(checks, tries) if each.exception()]
+    for _, error in failures:
+        traceback.print_exception(error)
+    assert not failures, "\n".join(map(repr, failures))
+    return [each.result() for each in tries]
+
+
+class FullPipe:
+    """A pipe with no room left. A run that's given it as a stream can't write there."""
+
+    def __init__(self):
+        self.reader, self.writer = os.pipe()
+        self.filled = os.write(self.writer, b"x" * fcntl.fcntl(self.writer, fcntl.F_GETPIPE_SZ))
+
+    def fileno(self):
+        return self.writer
+
+    def make_room(self):
+        os.read(self.reader, self.filled)
+
+    def read_to_end(self):
+        """Returns all that the run writes, once it has exited."""
+        os.close(self.writer)
+        with open(self.reader) as file:
+            return file.read()[self.filled:]
 
 
 def given_up(string):

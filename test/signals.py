@@ -1,12 +1,11 @@
 #!/usr/bin/env python3
 """Checks that one signal never kills a run, and that another can once the watching is over."""
 import contextlib
-import fcntl
 import itertools
 import os
 import signal
 import time
-from concurrent.futures import ThreadPoolExecutor
+from functools import partial
 
 import runs
 
@@ -38,12 +37,11 @@ def writing(folder):
 
 @contextlib.contextmanager
 def finished_but_for(stream, folder, more_options=""):
-    reader, writer = os.pipe()
-    filled = os.write(writer, b"x" * fcntl.fcntl(writer, fcntl.F_GETPIPE_SZ))
-    process, _ = runs.start_watching(folder, options + more_options, **{stream: writer})
+    unread = runs.FullPipe()
+    process, _ = runs.start_watching(folder, options + more_options, **{stream: unread})
     runs.wait_until(lambda: runs.read_account(folder)["finished"])
     yield process
-    os.read(reader, filled)
+    unread.make_room()
 
 
 def warning(folder):
@@ -99,12 +97,8 @@ def a_signal_that_ended_the_watching_was_the_first(folder, sent):
 
 def try_each(check, *choices):
     """Tries every combination side by side, each in a folder of its own."""
-    cases = list(itertools.product(*choices))
-    with ThreadPoolExecutor(len(cases)) as pool:
-        tries = [pool.submit(check, f"{check.__name__}-{at}", *case)
-                 for at, case in enumerate(cases)]
-    failures = [(case, each.exception()) for case, each in zip(cases, tries) if each.exception()]
-    assert not failures, "\n".join(map(repr, failures))
+    runs.side_by_side([partial(check, f"{check.__name__}-{at}", *case)
+                       for at, case in enumerate(itertools.product(*choices))])
 
 
 # A run would inherit a signal that's ignored here, as SIGHUP is under nohup.

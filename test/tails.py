@@ -2,7 +2,6 @@
 """Checks that real runs keep the late light after an event."""
 import hashlib
 import time
-from concurrent.futures import ThreadPoolExecutor
 
 import runs
 
@@ -90,11 +89,9 @@ def a_signal_cuts_a_tail_off():
     assert event["complete"] and event["span"] == {"start": 536506, "end": account["until"]}
 
 
-checks = [a_tail_adds_light_to_the_same_events,
-          no_tail_gives_the_events_of_a_build_without_the_option,
-          a_tail_leaves_out_its_end,
-          the_longest_tail_is_allowed,
-          a_string_that_dies_in_a_tail_is_missing_from_it,
-          a_signal_cuts_a_tail_off]
-with ThreadPoolExecutor(len(checks)) as pool:
-    list(pool.map(lambda check: check(), checks))
+runs.side_by_side([a_tail_adds_light_to_the_same_events,
+                   no_tail_gives_the_events_of_a_build_without_the_option,
+                   a_tail_leaves_out_its_end,
+                   the_longest_tail_is_allowed,
+                   a_string_that_dies_in_a_tail_is_missing_from_it,
+                   a_signal_cuts_a_tail_off])
