@@ -10,6 +10,7 @@ import tempfile
 import time
 
 sys.path.insert(0, os.path.join(os.path.dirname(os.path.abspath(__file__)), "..", "test"))
+import rules
 import runs
 
 
@@ -23,9 +24,9 @@ def a_paused_watcher_catches_up():
     assert runs.finish(runs.start("unpaused", options)) == ""
 
     def last_events(folder):
-        assert runs.read_account(folder)["until"] == 15_000_000
+        assert rules.read_account(folder)["until"] == 15_000_000
         return [(event["span"], event["hits"], event["complete"])
-                for event in runs.read_lines(f"{folder}/events.jsonl")
+                for event in rules.read_lines(f"{folder}/events.jsonl")
                 if event["span"]["start"] > 13_000_000]
 
     last = last_events("paused")
@@ -39,13 +40,13 @@ def a_stalled_string_costs_only_a_while():
     runs.freeze([strings[3]], 10)
     runs.finish(process)
     assert runs.check("stalled")[1]["until"] == 20_000_000
-    assert runs.read_lines("stalled/lost.jsonl")[-1]["span"]["end"] <= 16_000_000
+    assert rules.read_lines("stalled/lost.jsonl")[-1]["span"]["end"] <= 16_000_000
 
 
 def too_many_strings_are_observed_by_turns():
     assert runs.finish(runs.start("wide", "--for 10s --strings 400")) == runs.OVERLOADED
     events, account = runs.check("wide")
-    skipped = next(period["span"] for period in runs.read_lines("wide/lost.jsonl")
+    skipped = next(period["span"] for period in rules.read_lines("wide/lost.jsonl")
                    if "overloaded" in period["causes"])
     assert account["until"] == 10_000_000
     assert events[0]["span"]["end"] <= skipped["start"]

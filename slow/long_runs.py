@@ -10,6 +10,7 @@ import tempfile
 import time
 
 sys.path.insert(0, os.path.join(os.path.dirname(os.path.abspath(__file__)), "..", "test"))
+import rules
 import runs
 
 endless = "--strings 100 --threshold 1 --margin 10ms --noise 50 --memory 100ms"
@@ -20,7 +21,7 @@ def a_long_margin_or_tail_stays_within_the_memory():
     for folder, more in [("margin", "--strings 24 --margin 14s"),
                          ("tail", "--threshold 2 --window 100us --tail 14s")]:
         assert runs.finish_for_memory(runs.start(folder, options + more)) < 2_000_000_000
-        assert runs.read_account(folder)["finished"]
+        assert rules.read_account(folder)["finished"]
 
 
 def a_signal_ends_a_long_event_within_seconds():
@@ -29,14 +30,14 @@ def a_signal_ends_a_long_event_within_seconds():
     process.terminate()
     signaled_at = time.monotonic()
     runs.finish(process)
-    assert time.monotonic() - signaled_at < 5 and runs.read_account("signaled")["finished"]
+    assert time.monotonic() - signaled_at < 5 and rules.read_account("signaled")["finished"]
 
 
 def the_watching_goes_on_while_a_long_event_is_finished():
     process = runs.start("ongoing", endless + " --for 200s --buffer 64")
     time.sleep(200)
     runs.finish(process)
-    account = runs.read_account("ongoing")
+    account = rules.read_account("ongoing")
     assert account["events"] > 1 and account["lost_by_cause"]["unheard"] < 1_000_000
 
 

@@ -10,6 +10,7 @@ import tempfile
 import time
 
 sys.path.insert(0, os.path.join(os.path.dirname(os.path.abspath(__file__)), "..", "test"))
+import rules
 import runs
 
 
@@ -30,8 +31,8 @@ class Run:
 
     def finish(self, exit_code=0):
         runs.finish(self.process, exit_code)
-        self.periods = runs.read_lines(f"{self.folder}/lost.jsonl")
-        self.changes = runs.read_lines(f"{self.folder}/strings.jsonl")
+        self.periods = rules.read_lines(f"{self.folder}/lost.jsonl")
+        self.changes = rules.read_lines(f"{self.folder}/strings.jsonl")
         self.story = [change["what"] for change in self.changes]
         self.times = [change["time"] for change in self.changes]
         self.events, self.account = runs.check(self.folder)
@@ -46,9 +47,9 @@ def one_is_killed():
     assert run.story == ["ended", "back"] and run.times[1] - run.times[0] >= 100_000
     assert run.account["restarts_by_string"] == [0, 0, 0, 1, 0, 0, 0, 0]
     assert run.account["lost"] < 500_000 and run.account["blind"] == 0
-    after = runs.events_from(run.events, 2_000_000)
+    after = rules.events_from(run.events, 2_000_000)
     assert all(event["complete"] for event in after)
-    assert after == runs.events_from(run.undisturbed().events, 2_000_000)
+    assert after == rules.events_from(run.undisturbed().events, 2_000_000)
 
 
 def many_are_killed(options, killed):
@@ -81,7 +82,7 @@ def one_hangs():
     assert runs.count_children(run.process) == (8, 0)
     assert runs.descriptors(run.process) == descriptors
     assert run.finish().story == ["hung", "back"] and abs(run.times[0] - 3_000_000) < 100_000
-    [period] = [period for period in run.periods if runs.has(period["span"], 2_000_000)]
+    [period] = [period for period in run.periods if rules.has(period["span"], 2_000_000)]
     assert abs(period["span"]["start"] - 1_000_000) < 100_000 and period["strings"] == [3]
     assert period["span"]["end"] >= run.times[1] and {"unheard", "ended"} <= set(period["causes"])
 
@@ -125,7 +126,7 @@ def all_are_killed():
     assert 0 < account["blind"] < 1_000_000
     run = Run("none-left", "--for 4s --flashes 100 --restarts 0").at(1).signal(*range(8))
     assert abs(run.finish(exit_code=1).account["until"] - 1_000_000) < 100_000
-    assert all(runs.story(run.folder, string) == ["ended", "given_up"] for string in range(8))
+    assert all(rules.story(run.folder, string) == ["ended", "given_up"] for string in range(8))
 
 
 def a_signal_comes_while_a_try_waits():

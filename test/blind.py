@@ -5,6 +5,7 @@ import re
 import signal
 import time
 
+import rules
 import runs
 
 # The first event would never end. The memory is long, so that a busy machine doesn't make a string
@@ -30,7 +31,7 @@ def a_dead_string_and_an_overload_lose_their_time_once():
     os.kill(strings[3], signal.SIGKILL)
     assert runs.finish(process, exit_code=1) == runs.given_up(3) + runs.OVERLOADED
     _, account = runs.check("dead")
-    last, by_cause = runs.read_lines("dead/lost.jsonl")[-1], account["lost_by_cause"]
+    last, by_cause = rules.read_lines("dead/lost.jsonl")[-1], account["lost_by_cause"]
     assert last["span"]["start"] <= 6_000_000 - by_cause["ended"] < 2_000_000
     assert last["span"]["end"] == 6_000_000 and last["strings"] == list(range(8))
     assert {"ended", "overloaded"} <= set(last["causes"])
@@ -57,14 +58,14 @@ def a_run_behind_a_hung_disk_stops_growing_and_can_be_ended():
     events, account = runs.check("hung")
     assert sum(len(event["hits"]) * 128 + 8 * 64 for event in events) > 8 << 20
     assert signaled_at < account["until"] < signaled_at + 2_000_000
-    assert runs.read_lines("hung/lost.jsonl")[-1]["span"]["end"] == account["until"]
+    assert rules.read_lines("hung/lost.jsonl")[-1]["span"]["end"] == account["until"]
 
 
 def catching_up_after_a_pause_takes_about_six_times_the_buffer():
     process, _ = runs.start_watching("paused", "--for 45s --strings 50 --noise 300 --threshold 1 "
                                                "--samples 1 --buffer 16")
     runs.freeze([process.pid], 4)
-    runs.wait_until(lambda: runs.read_account("paused")["until"] > 4_500_000)
+    runs.wait_until(lambda: rules.read_account("paused")["until"] > 4_500_000)
     peak = memory_bytes(process, "VmHWM")
     process.terminate()
     errors = runs.finish(process)

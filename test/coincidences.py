@@ -1,5 +1,6 @@
 #!/usr/bin/env python3
 """Checks that the real program finds every coincidence in its light, by the rule it was given."""
+import rules
 import runs
 
 # The light depends only on these options, and not on the rule. The memory is long, so that a busy
@@ -24,7 +25,7 @@ for threshold, window, margin, tail in [(3, 5, 10, 0), (2, 0, 0, 0), (4, 60, 300
     events = observe(f"threshold-{threshold}-tail-{tail}", f"--threshold {threshold} "
                      f"--window {window}us --margin {margin}us --tail {tail}us")
     rule = {"threshold": threshold, "window": window, "margin": margin, "tail": tail}
-    spans = runs.event_spans(hits, rule, until=500_000)
+    spans = rules.event_spans(hits, rule, until=500_000)
     assert spans and [event["span"] for event in events] == spans
     for event in events:
-        assert event["hits"] == [hit for hit in hits if runs.has(event["span"], hit["time"])]
+        assert event["hits"] == [hit for hit in hits if rules.has(event["span"], hit["time"])]

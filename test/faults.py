@@ -8,6 +8,7 @@ import signal
 import termios
 import time
 
+import rules
 import runs
 from runs import freeze, is_running, wait_until
 
@@ -58,7 +59,7 @@ def the_exit_code_is_a_documented_one_wherever_the_last_line_goes():
              (full, "--for 1ms", 3, "output was lost"), (full, too_much, 3, runs.OVERLOADED)]
     for at, (stdout, options, exit_code, message) in enumerate(cases):
         assert message in runs.finish(runs.start(f"print-{at}", options, stdout=stdout), exit_code)
-        assert runs.read_account(f"print-{at}")["finished"]
+        assert rules.read_account(f"print-{at}")["finished"]
 
 
 def the_strings_leave_the_watcher_a_processor():
@@ -113,7 +114,7 @@ def a_full_standard_error_holds_up_nothing_but_its_line():
     process, strings = start_watching("unread", "40s", stderr=unread)
     os.kill(strings[2], signal.SIGKILL)
     try:
-        wait_until(lambda: runs.read_account("unread")["lost"] > 500_000)
+        wait_until(lambda: rules.read_account("unread")["lost"] > 500_000)
     finally:
         process.terminate()
         errors = unread.read_to_end()
@@ -124,11 +125,11 @@ def a_full_standard_error_holds_up_nothing_but_its_line():
 
 def a_killed_watcher_leaves_an_unfinished_account_and_no_process():
     process, strings = start_watching("cut", "40s")
-    wait_until(lambda: runs.read_account("cut")["events"] > 0)
+    wait_until(lambda: rules.read_account("cut")["events"] > 0)
     process.kill()
     runs.finish(process, exit_code=-signal.SIGKILL)
     wait_until(lambda: not any(map(is_running, strings)))
-    account = runs.read_account("cut")
+    account = rules.read_account("cut")
     with open("cut/events.jsonl") as file:
         assert not account["finished"] and file.read().count("\n") >= account["events"]
 
@@ -139,7 +140,7 @@ def a_full_disk_ends_the_run():
 
     process = runs.start("full", "--for 45s --flashes 100", preexec_fn=limit_file_size)
     assert "output was lost" in runs.finish(process, exit_code=3)
-    assert not runs.read_account("full")["finished"]
+    assert not rules.read_account("full")["finished"]
 
 
 a_signal_finishes_the_last_events(signal.SIGINT)

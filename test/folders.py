@@ -6,6 +6,7 @@ import shutil
 import time
 from functools import partial
 
+import rules
 import runs
 
 # The memory is long, so that a busy machine doesn't make a string late.
@@ -24,8 +25,7 @@ def under_way(folder, options):
 
 def whole_run(folder, options):
     """The events in a folder that has to hold one finished run, which lost nothing."""
-    runs.asked_for[folder] = options
-    events, account = runs.check(folder)
+    events, account = rules.check(folder, options)
     assert account["lost"] == 0
     return events
 

@@ -1,5 +1,6 @@
 #!/usr/bin/env python3
 """Runs with real processes and pipes, in which nothing goes wrong."""
+import rules
 import runs
 
 # The memory is long, so that a busy machine doesn't make a string late.
@@ -12,7 +13,7 @@ for process in started:
 events, account = runs.check("first")
 assert account["until"] == 1_000_000 and account["lost"] == 0
 assert len(events) > 20 and all(event["complete"] for event in events)
-assert runs.read_lines("first/strings.jsonl") == []
+assert rules.read_lines("first/strings.jsonl") == []
 
 # A seed gives the same events, however the processes were scheduled.
 assert runs.check("again")[0] == events

@@ -4,6 +4,7 @@ import fcntl
 import time
 from functools import partial
 
+import rules
 import runs
 
 # The memory is long, so that a busy machine doesn't make a string late.
@@ -22,7 +23,7 @@ def a_lock_and_a_full_standard_error_cost_no_time(log):
             if log != "events.jsonl":
                 runs.signal_string(process, 3)
             time.sleep(13)
-        runs.wait_until(lambda: runs.read_account(folder)["finished"])
+        runs.wait_until(lambda: rules.read_account(folder)["finished"])
     finally:
         errors = unread.read_to_end()
     runs.finish(process)

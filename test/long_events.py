@@ -2,6 +2,7 @@
 """Checks that a run exits within seconds of a long event that lacks many replies."""
 import time
 
+import rules
 import runs
 
 # These strings keep every processor busy, and a short memory is what makes so many pieces.
@@ -12,6 +13,6 @@ runs.finish(runs.start("long", "--for 30s --strings 200 --threshold 1 --margin 5
                                "--memory 50ms --buffer 128"))
 took = time.monotonic() - began
 assert took < 34, took
-account = runs.read_account("long")
+account = rules.read_account("long")
 assert account["finished"] and account["until"] == 30_000_000
 assert account["lost_by_cause"]["no_room"] > 0

@@ -5,6 +5,7 @@ import shutil
 import signal
 import time
 
+import rules
 import runs
 
 # The memory is long, so that a busy machine doesn't make a string late.
@@ -27,10 +28,10 @@ def a_killed_string_comes_back_with_the_same_light():
     assert account["restarts_by_string"] == [0, 0, 0, 1, 0, 0, 0, 0] and account["blind"] == 0
     assert account["lost_by_string"] == [0, 0, 0, account["lost"], 0, 0, 0, 0]
 
-    (_, _), (_, back) = runs.changes("killed", 3)
+    (_, _), (_, back) = rules.changes("killed", 3)
     runs.finish(runs.start("undisturbed", options.replace("45s", f"{account['until']}us")))
-    after = runs.events_from(events, back)
-    assert after and after == runs.events_from(runs.check("undisturbed")[0], back)
+    after = rules.events_from(events, back)
+    assert after and after == rules.events_from(runs.check("undisturbed")[0], back)
 
 
 def a_hung_string_is_replaced_and_leaves_nothing_behind():
@@ -43,10 +44,10 @@ def a_hung_string_is_replaced_and_leaves_nothing_behind():
     runs.wait_until(lambda: runs.descriptors(process) <= descriptors)
     assert stop(process) == "flash: string 3 has hung\nflash: string 3 is back\n"
     runs.check("hung")
-    (_, hung), (_, back) = runs.changes("hung", 3)
+    (_, hung), (_, back) = rules.changes("hung", 3)
     assert any(period["span"]["start"] <= hung - 3_900_000 and back <= period["span"]["end"]
                and {"unheard", "ended"} <= set(period["causes"])
-               for period in runs.read_lines("hung/lost.jsonl"))
+               for period in rules.read_lines("hung/lost.jsonl"))
 
 
 def a_pause_of_the_whole_run_replaces_nothing():
@@ -55,14 +56,14 @@ def a_pause_of_the_whole_run_replaces_nothing():
         os.kill(pid, signal.SIGSTOP)
     runs.freeze([process.pid], 5)
     runs.freeze(strings, 0.2)
-    assert stop(process) == "" and runs.read_lines("paused/strings.jsonl") == []
+    assert stop(process) == "" and rules.read_lines("paused/strings.jsonl") == []
     runs.check("paused")
 
 
 def with_no_restarts_a_silent_string_is_left_alone():
     process, strings = runs.start_watching("alone", impatient + " --restarts 0")
     runs.freeze([strings[3]], 5)
-    assert stop(process) == "" and runs.read_lines("alone/strings.jsonl") == []
+    assert stop(process) == "" and rules.read_lines("alone/strings.jsonl") == []
 
 
 def a_garbled_string_that_cant_be_started_is_given_up():
@@ -71,12 +72,12 @@ def a_garbled_string_that_cant_be_started_is_given_up():
     os.chmod("flash", 0o644)
     with open(f"/proc/{strings[3]}/fd/1", "w") as notices:
         notices.write("warning: too hot\n")
-    runs.wait_until(lambda: "given_up" in runs.story("unstartable", 3))
+    runs.wait_until(lambda: "given_up" in rules.story("unstartable", 3))
     runs.wait_until(lambda: runs.count_children(process) == (7, 0))
     assert stop(process, exit_code=1).splitlines() == [
         f"flash: string 3 {message}" for message in
         ["sent a garbled notice", "can't be started", "can't be started", "is given up"]]
-    assert runs.story("unstartable", 3) == ["garbled", "cannot_start", "cannot_start", "given_up"]
+    assert rules.story("unstartable", 3) == ["garbled", "cannot_start", "cannot_start", "given_up"]
     runs.check("unstartable")
 
 
@@ -85,11 +86,11 @@ def a_signal_ends_a_run_whose_try_is_waiting():
     for restarts in range(6):
         runs.wait_until_back("waiting", 3, restarts)
         runs.signal_string(process, 3)
-    runs.wait_until(lambda: runs.story("waiting", 3).count("ended") == 6)
+    runs.wait_until(lambda: rules.story("waiting", 3).count("ended") == 6)
     left = runs.children(process)
     stop(process, exit_code=1)
-    assert runs.story("waiting", 3) == ["ended", "back"] * 5 + ["ended"]
-    times = [time for _, time in runs.changes("waiting", 3)]
+    assert rules.story("waiting", 3) == ["ended", "back"] * 5 + ["ended"]
+    times = [time for _, time in rules.changes("waiting", 3)]
     assert all(times[2 * at + 1] - times[2 * at] >= 100_000 << at for at in range(5))
     assert runs.check("waiting")[1]["restarts_by_string"][3] == 5
     runs.wait_until(lambda: not any(map(runs.is_running, left)))
@@ -106,7 +107,7 @@ def all_come_back_while_the_run_is_blind_and_its_disk_and_errors_hang():
         for pid in strings:
             os.kill(pid, signal.SIGKILL)
         runs.wait_until(lambda: len(set(runs.children(process)) - set(strings)) == 8)
-    runs.wait_until(lambda: runs.read_account("stuck")["restarts_by_string"] == [1] * 8)
+    runs.wait_until(lambda: rules.read_account("stuck")["restarts_by_string"] == [1] * 8)
     process.terminate()
     errors = unread.read_to_end()
     runs.finish(process)

@@ -7,6 +7,7 @@ import signal
 import time
 from functools import partial
 
+import rules
 import runs
 
 SIGNALS = [signal.SIGINT, signal.SIGTERM, signal.SIGHUP]
@@ -39,7 +40,7 @@ def writing(folder):
 def finished_but_for(stream, folder, more_options=""):
     unread = runs.FullPipe()
     process, _ = runs.start_watching(folder, options + more_options, **{stream: unread})
-    runs.wait_until(lambda: runs.read_account(folder)["finished"])
+    runs.wait_until(lambda: rules.read_account(folder)["finished"])
     yield process
     unread.make_room()
 
@@ -82,7 +83,7 @@ def a_further_signal_kills(folder, stage, sent):
         assert process.poll() is None
         process.send_signal(sent)
         runs.finish(process, exit_code=-sent)
-    assert runs.read_account(folder)["finished"] == (stage != writing)
+    assert rules.read_account(folder)["finished"] == (stage != writing)
 
 
 def a_signal_that_ended_the_watching_was_the_first(folder, sent):
@@ -92,7 +93,7 @@ def a_signal_that_ended_the_watching_was_the_first(folder, sent):
             time.sleep(1.5)
             process.send_signal(sent)
         runs.finish(process, exit_code=-sent)
-    assert not runs.read_account(folder)["finished"]
+    assert not rules.read_account(folder)["finished"]
 
 
 def try_each(check, *choices):
