@@ -12,16 +12,16 @@ import time
 sys.path.insert(0, os.path.join(os.path.dirname(os.path.abspath(__file__)), "..", "test"))
 import rules
 import runs
+from runs import Run
 
 
 def a_paused_watcher_catches_up():
     options = "--for 15s --strings 200"
-    process, _ = runs.start_watching("paused", options)
+    run = Run("paused", options).watching()
     time.sleep(1)
-    runs.freeze([process.pid], 7.5)
-    _, status, usage = os.wait4(process.pid, 0)
-    assert status == 0 and usage.ru_maxrss < 1_600_000
-    assert runs.finish(runs.start("unpaused", options)) == ""
+    runs.freeze([run.pid], 7.5)
+    assert run.finish_for_memory() < 1_600_000 << 10
+    assert Run("unpaused", options).finish() == ""
 
     def last_events(folder):
         assert rules.read_account(folder)["until"] == 15_000_000
@@ -35,18 +35,19 @@ def a_paused_watcher_catches_up():
 
 def a_stalled_string_costs_only_a_while():
     options = "--for 20s --flashes 20000 --samples 1 --buffer 8 --memory 10s"
-    process, strings = runs.start_watching("stalled", options)
+    run = Run("stalled", options).watching()
     time.sleep(1)
-    runs.freeze([strings[3]], 10)
-    runs.finish(process)
-    assert runs.check("stalled")[1]["until"] == 20_000_000
-    assert rules.read_lines("stalled/lost.jsonl")[-1]["span"]["end"] <= 16_000_000
+    runs.freeze([run.strings[3]], 10)
+    run.finish()
+    assert run.check()[1]["until"] == 20_000_000
+    assert run.periods()[-1]["span"]["end"] <= 16_000_000
 
 
 def too_many_strings_are_observed_by_turns():
-    assert runs.finish(runs.start("wide", "--for 10s --strings 400")) == runs.OVERLOADED
-    events, account = runs.check("wide")
-    skipped = next(period["span"] for period in rules.read_lines("wide/lost.jsonl")
+    run = Run("wide", "--for 10s --strings 400")
+    assert run.finish() == runs.OVERLOADED
+    events, account = run.check()
+    skipped = next(period["span"] for period in run.periods()
                    if "overloaded" in period["causes"])
     assert account["until"] == 10_000_000
     assert events[0]["span"]["end"] <= skipped["start"]
@@ -55,11 +56,11 @@ def too_many_strings_are_observed_by_turns():
 
 def a_huge_event_outlives_a_signal():
     options = "--for 2s --threshold 1 --margin 100ms --samples 65536 --buffer 1024"
-    process, _ = runs.start_watching("huge", options)
+    run = Run("huge", options).watching()
     time.sleep(2.2)
-    process.send_signal(signal.SIGTERM)
-    assert runs.finish(process) == ""
-    [event], account = runs.check("huge")
+    run.send_signal(signal.SIGTERM)
+    assert run.finish() == ""
+    [event], account = run.check()
     assert event["complete"] and account["until"] == 2_000_000
 
 

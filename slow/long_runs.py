@@ -10,8 +10,8 @@ import tempfile
 import time
 
 sys.path.insert(0, os.path.join(os.path.dirname(os.path.abspath(__file__)), "..", "test"))
-import rules
 import runs
+from runs import Run
 
 endless = "--strings 100 --threshold 1 --margin 10ms --noise 50 --memory 100ms"
 
@@ -20,24 +20,25 @@ def a_long_margin_or_tail_stays_within_the_memory():
     options = "--for 16s --noise 100000 --samples 1 --memory 1m "
     for folder, more in [("margin", "--strings 24 --margin 14s"),
                          ("tail", "--threshold 2 --window 100us --tail 14s")]:
-        assert runs.finish_for_memory(runs.start(folder, options + more)) < 2_000_000_000
-        assert rules.read_account(folder)["finished"]
+        run = Run(folder, options + more)
+        assert run.finish_for_memory() < 2_000_000_000
+        assert run.account()["finished"]
 
 
 def a_signal_ends_a_long_event_within_seconds():
-    process = runs.start("signaled", endless)
+    run = Run("signaled", endless)
     time.sleep(180)
-    process.terminate()
+    run.terminate()
     signaled_at = time.monotonic()
-    runs.finish(process)
-    assert time.monotonic() - signaled_at < 5 and rules.read_account("signaled")["finished"]
+    run.finish()
+    assert time.monotonic() - signaled_at < 5 and run.account()["finished"]
 
 
 def the_watching_goes_on_while_a_long_event_is_finished():
-    process = runs.start("ongoing", endless + " --for 200s --buffer 64")
+    run = Run("ongoing", endless + " --for 200s --buffer 64")
     time.sleep(200)
-    runs.finish(process)
-    account = rules.read_account("ongoing")
+    run.finish()
+    account = run.account()
     assert account["events"] > 1 and account["lost_by_cause"]["unheard"] < 1_000_000
 
 
@@ -46,22 +47,21 @@ def no_restart_ends_a_run_thats_near_its_limit():
     for attempt in range(20):
         runs.survives_restarts(f"many-{attempt}", options, files=1024, seconds=5, kills=[1, 2, 3])
 
-    runs.finish(runs.start("unkilled", options + " --for 5s", preexec_fn=runs.limited_to(1024)))
-    events, account = runs.check("unkilled")
+    run = Run("unkilled", options + " --for 5s", preexec_fn=runs.limited_to(1024))
+    run.finish()
+    events, account = run.check()
     assert len(events) == 91 and account["lost"] == 0
 
 
 def a_lock_and_a_full_standard_error_cost_no_time():
     unread = runs.FullPipe()
-    process, _ = runs.start_watching("held", "--for 45s", stderr=unread)
-    time.sleep(1)
-    with open("held/events.jsonl") as file:
-        fcntl.flock(file, fcntl.LOCK_SH)
+    run = Run("held", "--for 45s", stderr=unread).watching()
+    with run.at(1).locked("events.jsonl", fcntl.LOCK_SH):
         time.sleep(15)
     time.sleep(24)
     unread.read_to_end()
-    runs.finish(process)
-    events, account = runs.check("held")
+    run.finish()
+    events, account = run.check()
     assert len(events) == 195 and all(event["complete"] for event in events)
     assert account["lost"] == 0
 

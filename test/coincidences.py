@@ -9,8 +9,7 @@ light = "--for 500ms --strings 6 --noise 4000 --flashes 200 --seed 7 --samples 1
 
 
 def observe(folder, rule):
-    assert runs.finish(runs.start(folder, f"{light} {rule}")) == ""
-    events, account = runs.check(folder)
+    events, account = runs.observe(folder, f"{light} {rule}")
     assert account["lost"] == 0
     return events
 

@@ -4,6 +4,7 @@ import itertools
 from functools import partial
 
 import runs
+from runs import Run
 
 # Starting hundreds of strings over and over would hold up other scripts' processes.
 runs.take_the_whole_machine()
@@ -12,10 +13,9 @@ runs.take_the_whole_machine()
 def least_limit(options):
     """The lowest limit on open files with which an undisturbed run works."""
     for files in itertools.count(20):
-        process = runs.start(f"least-{files}", f"--for 100ms {options}",
-                             preexec_fn=runs.limited_to(files))
-        process.communicate(timeout=50)
-        if process.returncode == 0:
+        run = Run(f"least-{files}", f"--for 100ms {options}", preexec_fn=runs.limited_to(files))
+        run.communicate(timeout=50)
+        if run.returncode == 0:
             return files
 
 

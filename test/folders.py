@@ -3,24 +3,22 @@
 import os
 import pathlib
 import shutil
-import time
 from functools import partial
 
 import rules
 import runs
+from runs import Run
 
 # The memory is long, so that a busy machine doesn't make a string late.
 first, second = "--for 5s --memory 40s", "--for 2s --seed 2 --memory 40s"
 
 
-def run(folder, options):
-    assert runs.finish(runs.start(folder, options)) == ""
+def run_quietly(folder, options):
+    assert Run(folder, options).finish() == ""
 
 
 def under_way(folder, options):
-    process, _ = runs.start_watching(folder, options)
-    time.sleep(1.5)
-    return process
+    return Run(folder, options).watching().at(1.5)
 
 
 def whole_run(folder, options):
@@ -35,10 +33,10 @@ def contents(folder):
 
 
 def a_renamed_folder_keeps_its_run():
-    process = under_way("night", first)
+    run = under_way("night", first)
     os.rename("night", "old")
-    run("night", second)
-    assert runs.finish(process) == ""
+    run_quietly("night", second)
+    assert run.finish() == ""
     assert whole_run("old", first) == first_alone and whole_run("night", second) == second_alone
 
 
@@ -46,34 +44,34 @@ def a_link_thats_pointed_at_a_finished_run_spoils_nothing():
     options = "--for 3s --memory 40s"
     os.mkdir("fresh")
     os.symlink("fresh", "current")
-    process = under_way("current", options)
+    run = under_way("current", options)
     os.symlink("done", "next")
     os.replace("next", "current")
-    assert runs.finish(process) == ""
+    assert run.finish() == ""
     assert len(whole_run("fresh", options)) == 15 and contents("done") == done
 
 
 def a_removed_folder_ends_its_run():
-    process = under_way("removed", first)
+    run = under_way("removed", first)
 
     # The run may add a file while the others are being removed.
     while os.path.exists("removed"):
         shutil.rmtree("removed", ignore_errors=True)
-    run("removed", second)
-    assert "output was lost" in runs.finish(process, exit_code=3)
+    run_quietly("removed", second)
+    assert "output was lost" in run.finish(exit_code=3)
     assert whole_run("removed", second) == second_alone
     assert contents("removed").keys() == done.keys()
 
 
 def a_link_in_the_folder_isnt_followed():
-    process = under_way("planted", first)
+    run = under_way("planted", first)
     os.symlink("../done/events.jsonl", "planted/link")
     os.replace("planted/link", "planted/events.jsonl")
-    assert "output was lost" in runs.finish(process, exit_code=3)
+    assert "output was lost" in run.finish(exit_code=3)
     assert contents("done") == done
 
 
-runs.side_by_side([partial(run, "alone", first), partial(run, "done", second)])
+runs.side_by_side([partial(run_quietly, "alone", first), partial(run_quietly, "done", second)])
 first_alone, second_alone = whole_run("alone", first), whole_run("done", second)
 done = contents("done")
 assert (len(first_alone), len(second_alone)) == (29, 11)

@@ -4,8 +4,8 @@ import fcntl
 import time
 from functools import partial
 
-import rules
 import runs
+from runs import Run
 
 # The memory is long, so that a busy machine doesn't make a string late.
 options = "--for 14s --memory 40s"
@@ -14,21 +14,19 @@ options = "--for 14s --memory 40s"
 def a_lock_and_a_full_standard_error_cost_no_time(log):
     folder = log.removesuffix(".jsonl")
     unread = runs.FullPipe()
-    process, _ = runs.start_watching(folder, options, stderr=unread)
+    run = Run(folder, options, stderr=unread).watching()
     try:
-        with open(f"{folder}/{log}") as file:
-            fcntl.flock(file, fcntl.LOCK_SH)
-
+        with run.locked(log, fcntl.LOCK_SH):
             # The other logs only get lines when something goes wrong.
             if log != "events.jsonl":
-                runs.signal_string(process, 3)
+                run.signal_string(3)
             time.sleep(13)
-        runs.wait_until(lambda: rules.read_account(folder)["finished"])
+        runs.wait_until(lambda: run.account()["finished"])
     finally:
         errors = unread.read_to_end()
-    runs.finish(process)
+    run.finish()
     assert errors.count(f"waiting for the lock on {folder}/{log}") == 1, errors
-    _, account = runs.check(folder)
+    _, account = run.check()
     assert account["until"] == 14_000_000 and account["blind"] == 0
     lost = 0 if log == "events.jsonl" else account["lost"]
     assert account["lost_by_string"] == [0, 0, 0, lost, 0, 0, 0, 0]

@@ -7,8 +7,8 @@ import signal
 import time
 from functools import partial
 
-import rules
 import runs
+from runs import Run
 
 SIGNALS = [signal.SIGINT, signal.SIGTERM, signal.SIGHUP]
 options = "--for 2s --flashes 100 --samples 1 --memory 40s"
@@ -17,31 +17,31 @@ options = "--for 2s --flashes 100 --samples 1 --memory 40s"
 # Each stage starts a run, and yields it once it has got that far. Where it can, it holds it there.
 @contextlib.contextmanager
 def making_its_files(folder):
-    process = runs.start(folder, options)
-    while process.poll() is None and not os.path.exists(f"{folder}/events.jsonl"):
+    run = Run(folder, options)
+    while run.poll() is None and not os.path.exists(f"{folder}/events.jsonl"):
         time.sleep(0.0002)
-    yield process
+    yield run
 
 
 @contextlib.contextmanager
 def watching(folder):
-    yield runs.start_watching(folder, options)[0]
+    yield Run(folder, options).watching()
 
 
 @contextlib.contextmanager
 def writing(folder):
-    process, _ = runs.start_watching(folder, options)
-    with runs.hung_disk(folder):
+    run = Run(folder, options).watching()
+    with run.hung_disk():
         time.sleep(3)
-        yield process
+        yield run
 
 
 @contextlib.contextmanager
 def finished_but_for(stream, folder, more_options=""):
     unread = runs.FullPipe()
-    process, _ = runs.start_watching(folder, options + more_options, **{stream: unread})
-    runs.wait_until(lambda: rules.read_account(folder)["finished"])
-    yield process
+    run = Run(folder, options + more_options, **{stream: unread}).watching()
+    runs.wait_until(lambda: run.account()["finished"])
+    yield run
     unread.make_room()
 
 
@@ -55,45 +55,45 @@ def printing(folder):
 
 @contextlib.contextmanager
 def exiting(folder):
-    process = runs.start(folder, options)
-    process.stdout.readline()
-    yield process
+    run = Run(folder, options)
+    run.stdout.readline()
+    yield run
 
 
 def a_first_signal_lets_the_writing_finish(folder, sent):
-    with writing(folder) as process:
-        process.send_signal(sent)
-    assert runs.finish(process) == ""
-    events, account = runs.check(folder)
+    with writing(folder) as run:
+        run.send_signal(sent)
+    assert run.finish() == ""
+    events, account = run.check()
     assert account["until"] == 2_000_000 and events[-1]["span"]["start"] > 1_900_000
 
 
 def one_signal_never_kills(folder, stage, sent):
-    with stage(folder) as process:
-        process.send_signal(sent)
+    with stage(folder) as run:
+        run.send_signal(sent)
         time.sleep(0.1)
-    runs.finish(process)
-    assert runs.check(folder)[1]["incomplete_events"] == 0
+    run.finish()
+    assert run.check()[1]["incomplete_events"] == 0
 
 
 def a_further_signal_kills(folder, stage, sent):
-    with stage(folder) as process:
-        process.send_signal(sent)
+    with stage(folder) as run:
+        run.send_signal(sent)
         time.sleep(0.5)
-        assert process.poll() is None
-        process.send_signal(sent)
-        runs.finish(process, exit_code=-sent)
-    assert rules.read_account(folder)["finished"] == (stage != writing)
+        assert run.poll() is None
+        run.send_signal(sent)
+        run.finish(exit_code=-sent)
+    assert run.account()["finished"] == (stage != writing)
 
 
 def a_signal_that_ended_the_watching_was_the_first(folder, sent):
-    process, _ = runs.start_watching(folder, "--for 45s --flashes 100 --memory 40s")
-    with runs.hung_disk(folder):
+    run = Run(folder, "--for 45s --flashes 100 --memory 40s").watching()
+    with run.hung_disk():
         for _ in range(2):
             time.sleep(1.5)
-            process.send_signal(sent)
-        runs.finish(process, exit_code=-sent)
-    assert not rules.read_account(folder)["finished"]
+            run.send_signal(sent)
+        run.finish(exit_code=-sent)
+    assert not run.account()["finished"]
 
 
 def try_each(check, *choices):

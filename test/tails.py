@@ -4,14 +4,14 @@ import hashlib
 import time
 
 import runs
+from runs import Run
 
 # This light has one event in its first three seconds, which starts at 536506.
 one_flash = "--flashes 1 --seed 20 --samples 1"
 
 
 def observe(folder, options):
-    assert runs.finish(runs.start(folder, options)) == ""
-    events, account = runs.check(folder)
+    events, account = runs.observe(folder, options)
     assert account["lost"] == 0 and all(event["complete"] for event in events)
     return events
 
@@ -54,8 +54,7 @@ def a_tail_leaves_out_its_end():
 
 
 def the_longest_tail_is_allowed():
-    runs.finish(runs.start("longest", "--for 100ms --tail 249985us"))
-    assert runs.check("longest")[0] == []
+    assert runs.observe("longest", "--for 100ms --tail 249985us")[0] == []
 
 
 def a_string_that_dies_in_a_tail_is_missing_from_it():
@@ -65,11 +64,11 @@ def a_string_that_dies_in_a_tail_is_missing_from_it():
 
     def with_a_kill(folder, option):
         # That's the middle of the tail, so a busy machine has time to be late.
-        process, _ = runs.start_watching(folder, f"{options} {option}")
+        run = Run(folder, f"{options} {option}").watching()
         time.sleep(1.5)
-        runs.signal_string(process, 3)
-        assert runs.finish(process, exit_code=1) == runs.given_up(3)
-        [event], _ = runs.check(folder)
+        run.signal_string(3)
+        assert run.finish(exit_code=1) == runs.given_up(3)
+        [event], _ = run.check()
         return event
 
     # `check` has made sure that it lists all the time from the failure on.
@@ -80,12 +79,12 @@ def a_string_that_dies_in_a_tail_is_missing_from_it():
 
 
 def a_signal_cuts_a_tail_off():
-    process, _ = runs.start_watching("signaled", f"{one_flash} --memory 1m --tail 10s")
+    run = Run("signaled", f"{one_flash} --memory 1m --tail 10s").watching()
     time.sleep(1)
-    process.terminate()
+    run.terminate()
     signaled_at = time.monotonic()
-    assert runs.finish(process) == "" and time.monotonic() - signaled_at < 4
-    [event], account = runs.check("signaled")
+    assert run.finish() == "" and time.monotonic() - signaled_at < 4
+    [event], account = run.check()
     assert event["complete"] and event["span"] == {"start": 536506, "end": account["until"]}
 
 
