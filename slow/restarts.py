@@ -1,18 +1,12 @@
 #!/usr/bin/env python3
-"""Failures at set times, with the usual memory. They need idle cores, so the gate leaves them out.
-
-    stet build && PROGRAM=$PWD/tmp/main slow/restarts.py
-"""
+"""Makes strings fail at set times, with the usual memory."""
 import os
 import signal
-import sys
-import tempfile
 import time
 
-sys.path.insert(0, os.path.join(os.path.dirname(os.path.abspath(__file__)), "..", "test"))
+import by_hand
 import rules
 import runs
-
 
 class TimedRun(runs.Run):
     """A run that's under way. Once it has finished, its fields have what it wrote."""
@@ -136,8 +130,7 @@ def a_signal_comes_while_a_try_waits():
     assert run.finished(exit_code=1).whats == ["ended", "back"] * 5 + ["ended"]
 
 
-with tempfile.TemporaryDirectory() as scratch:
-    os.chdir(scratch)
+with by_hand.in_an_empty_folder():
     one_is_killed()
     many_are_killed("--for 10s --flashes 100 --strings 86 --threshold 8", killed=40)
     many_are_killed("--for 10s --strings 1000 --threshold 30 --noise 10", killed=990)

@@ -1,6 +1,7 @@
 """Starts the built program, $PROGRAM, and disturbs it. Every script uses these helpers."""
 import contextlib
 import fcntl
+import json
 import os
 import re
 import resource
@@ -113,6 +114,14 @@ class Run(subprocess.Popen):
     def wait_until_back(self, string, times=1):
         wait_until(lambda: self.story(string).count("back") == times)
 
+    def wait_for_event(self, after, complete=True):
+        def has_come():
+            with open(f"{self.folder}/events.jsonl") as file:
+                events = [json.loads(line) for line in file if line.endswith("\n")]
+            return any(e["complete"] == complete and e["span"]["start"] > after for e in events)
+
+        wait_until(has_come)
+
     def finish(self, exit_code=0):
         """Waits for it to exit, and returns its standard error. `printed` has its output."""
         try:
@@ -212,6 +221,12 @@ def observe(folder, options, errors=""):
     run = Run(folder, options)
     assert run.finish() == errors
     return run.check()
+
+
+def four_strings(folder, memory, **popen_options):
+    """Returns a long run that's under way in a session of its own, and restarts no string."""
+    options = f"--for 45s --strings 4 --threshold 3 --flashes 100 --memory {memory} --restarts 0"
+    return Run(folder, options, start_new_session=True, **popen_options).watching()
 
 
 def survives_restarts(folder, options, files, seconds, kills):

@@ -1,9 +1,11 @@
 #!/usr/bin/env python3
-"""Checks that one signal never kills a run, and that another can once the watching is over."""
+"""Signals the watcher. One signal only ends its watching, and after that another can kill it."""
 import contextlib
+import fcntl
 import itertools
 import os
 import signal
+import termios
 import time
 from functools import partial
 
@@ -96,6 +98,37 @@ def a_signal_that_ended_the_watching_was_the_first(folder, sent):
     assert not run.account()["finished"]
 
 
+def a_signal_finishes_the_last_events(sent):
+    run = runs.four_strings(sent.name, memory="40s")
+    run.wait_for_event(after=0)
+    os.killpg(run.pid, sent)
+    assert run.finish() == ""
+    events, account = run.check()
+    assert events and account["lost"] == 0 and account["until"] < 45_000_000
+    runs.wait_until(lambda: not any(map(runs.is_running, run.strings)))
+
+
+def closing_the_terminal_is_a_normal_end():
+    window, terminal = os.openpty()
+    run = runs.four_strings("hung-up", memory="40s", stdout=terminal,
+                            preexec_fn=lambda: fcntl.ioctl(terminal, termios.TIOCSCTTY, 0))
+    os.close(terminal)
+    os.close(window)
+    assert run.finish() == ""
+    run.check()
+
+
+def a_killed_watcher_leaves_an_unfinished_account_and_no_process():
+    run = runs.four_strings("cut", memory="40s")
+    runs.wait_until(lambda: run.account()["events"] > 0)
+    run.kill()
+    run.finish(exit_code=-signal.SIGKILL)
+    runs.wait_until(lambda: not any(map(runs.is_running, run.strings)))
+    account = run.account()
+    with open("cut/events.jsonl") as file:
+        assert not account["finished"] and file.read().count("\n") >= account["events"]
+
+
 def try_each(check, *choices):
     """Tries every combination side by side, each in a folder of its own."""
     runs.side_by_side([partial(check, f"{check.__name__}-{at}", *case)
@@ -106,6 +139,10 @@ def try_each(check, *choices):
 for number in SIGNALS:
     signal.signal(number, signal.SIG_DFL)
 
+for number in SIGNALS:
+    a_signal_finishes_the_last_events(number)
+closing_the_terminal_is_a_normal_end()
+a_killed_watcher_leaves_an_unfinished_account_and_no_process()
 try_each(one_signal_never_kills,
          [making_its_files, watching, writing, warning, printing, exiting], SIGNALS)
 try_each(a_first_signal_lets_the_writing_finish, SIGNALS)

@@ -1,15 +1,8 @@
 #!/usr/bin/env python3
-"""Overloads that need four idle cores and over a minute, so the gate leaves them out.
-
-    stet build && PROGRAM=$PWD/tmp/main slow/full_size.py
-"""
-import os
-import signal
-import sys
-import tempfile
+"""Overloads runs of hundreds of strings or thousands of flashes, which should then recover."""
 import time
 
-sys.path.insert(0, os.path.join(os.path.dirname(os.path.abspath(__file__)), "..", "test"))
+import by_hand
 import rules
 import runs
 from runs import Run
@@ -54,19 +47,7 @@ def too_many_strings_are_observed_by_turns():
     assert skipped["end"] <= events[-1]["span"]["start"]
 
 
-def a_huge_event_outlives_a_signal():
-    options = "--for 2s --threshold 1 --margin 100ms --samples 65536 --buffer 1024"
-    run = Run("huge", options).watching()
-    time.sleep(2.2)
-    run.send_signal(signal.SIGTERM)
-    assert run.finish() == ""
-    [event], account = run.check()
-    assert event["complete"] and account["until"] == 2_000_000
-
-
-with tempfile.TemporaryDirectory() as scratch:
-    os.chdir(scratch)
+with by_hand.in_an_empty_folder():
     a_paused_watcher_catches_up()
     a_stalled_string_costs_only_a_while()
     too_many_strings_are_observed_by_turns()
-    a_huge_event_outlives_a_signal()

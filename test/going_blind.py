@@ -52,19 +52,26 @@ def a_run_behind_a_hung_disk_stops_growing_and_can_be_ended():
     assert run.periods()[-1]["span"]["end"] == account["until"]
 
 
-def catching_up_after_a_pause_takes_about_six_times_the_buffer():
-    run = Run("paused", "--for 45s --strings 50 --noise 300 --threshold 1 "
-                        "--samples 1 --buffer 16").watching()
-    runs.freeze([run.pid], 4)
-    runs.wait_until(lambda: run.account()["until"] > 4_500_000)
-    peak = run.memory_bytes("VmHWM")
-    errors = run.stop()
-    assert peak < 7 * (16 << 20), peak
-    assert errors == runs.OVERLOADED
-    run.check()
+def so_much_noise_that_an_event_would_never_end_overloads_a_run():
+    options = "--for 1s --noise 100000 --threshold 1 --samples 1 --buffer 8 --memory 40s"
+    events, account = runs.observe("noisy", options, errors=runs.OVERLOADED)
+    assert events and all(event["complete"] for event in events) and account["until"] == 1_000_000
+
+
+def requests_that_pile_up_overload_a_run():
+    # This calls for 40 million replies a second, so requests pile up though each event is short.
+    options = ("--for 1s --strings 100 --noise 5000 --threshold 1 --window 0s --margin 0s "
+               "--samples 1 --buffer 8 --memory 40s")
+    events, account = runs.observe("swamped", options, errors=runs.OVERLOADED)
+    assert len(events) > 1000 and account["lost"] == account["lost_by_cause"]["overloaded"]
+    assert account["until"] == 1_000_000
 
 
 an_endless_event_is_cut_into_several()
 a_dead_string_and_an_overload_lose_their_time_once()
 a_run_behind_a_hung_disk_stops_growing_and_can_be_ended()
-catching_up_after_a_pause_takes_about_six_times_the_buffer()
+
+# These keep every processor busy.
+runs.take_the_whole_machine()
+so_much_noise_that_an_event_would_never_end_overloads_a_run()
+requests_that_pile_up_overload_a_run()
