@@ -1,6 +1,7 @@
 #!/usr/bin/env python3
 """Checks that `--buffer` bounds the watcher's memory at the highest rates of hits."""
 import by_hand
+import runs
 from runs import Run
 
 
@@ -13,5 +14,12 @@ def a_long_margin_or_tail_stays_within_the_memory():
         assert run.account()["finished"]
 
 
+def with_the_usual_margin_a_small_buffer_loses_nothing():
+    options = "--for 5s --noise 100000 --samples 1 --memory 1m --buffer 32"
+    events, account = runs.observe("usual", options)
+    assert len(events) == 192 and account["lost"] == 0
+
+
 with by_hand.in_an_empty_folder():
     a_long_margin_or_tail_stays_within_the_memory()
+    with_the_usual_margin_a_small_buffer_loses_nothing()
