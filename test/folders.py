@@ -1,5 +1,5 @@
 #!/usr/bin/env python3
-"""Changes what a run's folder name leads to, and checks that the run keeps to its own folder."""
+"""Checks which folders a run can begin in, and that it keeps to its own whatever happens."""
 import os
 import pathlib
 import shutil
@@ -30,6 +30,21 @@ def whole_run(folder, options):
 
 def contents(folder):
     return {file.name: file.read_bytes() for file in pathlib.Path(folder).iterdir()}
+
+
+def a_plain_file_is_refused_and_left_as_it_was():
+    pathlib.Path("plain").write_text("precious")
+    assert "it isn't a folder" in Run("plain", "--for 1s").finish(exit_code=2)
+    assert pathlib.Path("plain").read_text() == "precious"
+
+
+def a_folder_may_have_other_files_or_not_be_there_yet():
+    options = "--for 1s --memory 40s"
+    os.mkdir("used")
+    pathlib.Path("used/notes.txt").write_text("precious")
+    events, _ = runs.observe("used", options)
+    assert len(events) == 6 and contents("used")["notes.txt"] == b"precious"
+    assert not os.path.exists("a") and runs.observe("a/b/c", options)[0] == events
 
 
 def a_renamed_folder_keeps_its_run():
@@ -76,7 +91,9 @@ first_alone, second_alone = whole_run("alone", first), whole_run("done", second)
 done = contents("done")
 assert (len(first_alone), len(second_alone)) == (29, 11)
 
-runs.side_by_side([a_renamed_folder_keeps_its_run,
+runs.side_by_side([a_plain_file_is_refused_and_left_as_it_was,
+                   a_folder_may_have_other_files_or_not_be_there_yet,
+                   a_renamed_folder_keeps_its_run,
                    a_link_thats_pointed_at_a_finished_run_spoils_nothing,
                    a_removed_folder_ends_its_run,
                    a_link_in_the_folder_isnt_followed])

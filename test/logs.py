@@ -8,6 +8,7 @@ import os
 import resource
 import time
 from functools import partial
+from pathlib import Path
 
 import runs
 from runs import Run
@@ -48,6 +49,18 @@ def an_event_thats_too_long_to_copy_waits_for_the_lock_and_is_written_whole():
     assert os.path.getsize("huge/events.1") == 0
 
 
+def a_renamed_log_is_made_again_and_no_line_is_lost():
+    options = "--for 3s --memory 40s"
+    runs.observe("undisturbed", options)
+    run = Run("rotated", options).watching()
+    run.at(1.5).wait_for_event(after=0)
+    os.rename("rotated/events.jsonl", "rotated/events.1")
+    assert run.finish() == "" and run.account()["events"] == 15
+
+    before, after = Path("rotated/events.1").read_bytes(), Path("rotated/events.jsonl").read_bytes()
+    assert before and after and before + after == Path("undisturbed/events.jsonl").read_bytes()
+
+
 def a_full_disk_ends_the_run():
     def limit_file_size():
         resource.setrlimit(resource.RLIMIT_FSIZE, (100_000, 100_000))
@@ -60,4 +73,5 @@ def a_full_disk_ends_the_run():
 runs.side_by_side([partial(a_lock_and_a_full_standard_error_cost_no_time, log)
                    for log in ["events.jsonl", "lost.jsonl", "strings.jsonl"]])
 an_event_thats_too_long_to_copy_waits_for_the_lock_and_is_written_whole()
+a_renamed_log_is_made_again_and_no_line_is_lost()
 a_full_disk_ends_the_run()

@@ -3,6 +3,7 @@
 import os
 
 import runs
+from runs import Run
 
 
 def the_strings_leave_the_watcher_a_processor():
@@ -16,4 +17,15 @@ def the_strings_leave_the_watcher_a_processor():
     run.stop()
 
 
+def on_one_processor_the_strings_have_the_lowest_priority():
+    options, one = "--for 3s --memory 40s", {min(os.sched_getaffinity(0))}
+    run = Run("one", options, preexec_fn=lambda: os.sched_setaffinity(0, one)).watching()
+    assert [os.getpriority(os.PRIO_PROCESS, pid) for pid in run.strings] == [19] * 8
+    assert os.getpriority(os.PRIO_PROCESS, run.pid) == os.getpriority(os.PRIO_PROCESS, 0)
+    assert run.finish() == ""
+    events, account = run.check()
+    assert account["lost"] == 0 and len(events) == 15 and events == runs.observe("all", options)[0]
+
+
 the_strings_leave_the_watcher_a_processor()
+on_one_processor_the_strings_have_the_lowest_priority()

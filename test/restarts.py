@@ -46,6 +46,19 @@ def a_hung_string_is_replaced_and_leaves_nothing_behind():
                for period in run.periods())
 
 
+def a_hung_string_thats_given_up_is_killed_while_the_run_goes_on():
+    run = Run("given-up", "--for 8s --restarts 1 --hung-after 2s").watching()
+    run.signal_string(3)
+    run.wait_until_back(3)
+    stopped = run.signal_string(3, signal.SIGSTOP)
+    runs.wait_until(lambda: "given_up" in run.story(3))
+    runs.wait_until(lambda: not os.path.exists(f"/proc/{stopped}"))
+    assert run.count_children() == (7, 0) and not run.account()["finished"]
+    run.finish(exit_code=1)
+    assert run.story(3) == ["ended", "back", "hung", "given_up"]
+    run.check()
+
+
 def a_pause_of_the_whole_run_replaces_nothing():
     run = Run("paused", impatient).watching()
     for pid in run.strings:
@@ -114,6 +127,7 @@ shutil.copy(os.environ["PROGRAM"], "flash")
 
 runs.side_by_side([a_killed_string_comes_back_with_the_same_light,
                    a_hung_string_is_replaced_and_leaves_nothing_behind,
+                   a_hung_string_thats_given_up_is_killed_while_the_run_goes_on,
                    a_pause_of_the_whole_run_replaces_nothing,
                    with_no_restarts_a_silent_string_is_left_alone,
                    a_garbled_string_that_cant_be_started_is_given_up,

@@ -7,6 +7,22 @@ import runs
 from runs import Run
 
 
+def a_run_prints_one_line():
+    # The memory is long, so that a busy machine doesn't make a string late.
+    run = Run("usual", "--for 3s --memory 40s")
+    assert run.finish() == ""
+    assert run.printed == "15 events (0 incomplete) in 3s; lost 0s, blind for 0s\n"
+
+
+def a_run_with_no_light_prints_its_line_and_leaves_empty_logs():
+    run = Run("dark", "--for 1s --noise 0 --flashes 0 --memory 40s")
+    assert run.finish() == ""
+    assert run.printed == "0 events (0 incomplete) in 1s; lost 0s, blind for 0s\n"
+    for log in ["events.jsonl", "lost.jsonl", "strings.jsonl"]:
+        assert os.path.getsize(f"dark/{log}") == 0
+    assert run.check()[1]["finished"]
+
+
 def the_exit_code_is_a_documented_one_wherever_the_last_line_goes():
     reader, nobody_reads = os.pipe()
     os.close(reader)
@@ -33,5 +49,7 @@ def a_full_standard_error_holds_up_nothing_but_its_line():
     run.check()
 
 
+a_run_prints_one_line()
+a_run_with_no_light_prints_its_line_and_leaves_empty_logs()
 the_exit_code_is_a_documented_one_wherever_the_last_line_goes()
 a_full_standard_error_holds_up_nothing_but_its_line()
