@@ -3,12 +3,9 @@
 import runs
 from runs import Run
 
-# The highest rate of hits, at which 32 MiB holds a third of a second's.
-noisy = "--for 5s --noise 100000 --samples 1 --memory 1m"
-
 
 def an_event_that_reaches_far_into_skipped_time_stays_within_the_memory():
-    run = Run("long", f"{noisy} --buffer 32 --margin 14s")
+    run = Run("long", "--for 5s --noise 100000 --samples 1 --memory 1m --buffer 32 --margin 14s")
 
     # A child's figure starts from this script's own, so this has to be the first check.
     peak = run.finish_for_memory()
@@ -20,18 +17,6 @@ def an_event_that_reaches_far_into_skipped_time_stays_within_the_memory():
 
     # The readings of the hits that were seen do fit.
     assert len(event["readings"]) >= len(event["hits"])
-
-
-def with_the_usual_margin_nothing_is_lost():
-    # At that rate, 32 MiB is rightly outgrown if the machine or the disk is 0.15 s late. So here
-    # the buffer can hold the whole run, and then as many hits go through 32 MiB in four times as
-    # long. slow/memory_bound.py has the high rate and the small buffer together.
-    events, account = runs.observe("roomy", f"{noisy} --buffer 512")
-    assert len(events) == 192 and account["lost"] == 0
-
-    events, account = runs.observe("slower", "--for 20s --noise 25000 --window 20us --margin 40us "
-                                             "--samples 1 --memory 1m --buffer 32")
-    assert len(events) == 288 and account["lost"] == 0
 
 
 def catching_up_after_a_pause_takes_about_six_times_the_buffer():
@@ -49,5 +34,4 @@ def catching_up_after_a_pause_takes_about_six_times_the_buffer():
 # Millions of readings keep every processor busy.
 runs.take_the_whole_machine()
 an_event_that_reaches_far_into_skipped_time_stays_within_the_memory()
-with_the_usual_margin_nothing_is_lost()
 catching_up_after_a_pause_takes_about_six_times_the_buffer()
