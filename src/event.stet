@@ -1,6 +1,7 @@
 // Puts a candidate and the strings' replies together.
 import json { Json }
 import ./account { Loss }
+import ./backlog { Held }
 import ./readout { Part }
 import ./timeline { Hit, Micros, Span, StringNumber }
 import ./trigger { Candidate }
@@ -87,7 +88,14 @@ pub fn assemble(number: Int, candidate: Candidate, take replies: List<List<Part>
   Event { number, span, complete: missing.is_empty(), missing, coincidence, hits, readings }
 }
 
-pub fn Event.sample_bytes(self) -> Int { @readings.sum(reading => reading.samples.size) }
+pub fn Event.held(self) -> Held {
+  Held {
+    hits: @hits.size,
+    readings: @readings.size,
+    sample_bytes: @readings.sum(reading => reading.samples.size),
+    lacking_replies: @missing.size,
+  }
+}
 
 // Whether each of a string's parts that has no readings is among the `missing`.
 spec fn are_listed(parts: [Part], string: Int, missing: [Loss]) -> Bool {

@@ -34,6 +34,6 @@ test "a reply with no readings in it is still a reply" {
 test "one missing reply makes an event incomplete, even from a string with no hits" {
   dark = parts_of([:overwritten(first_half), :done(second_half)])
   event = assemble(1, one_hit(), [dark, lit_string()])
-  expect not event.complete and event.sample_bytes() == 1
+  expect not event.complete and event.held().sample_bytes == 1
   expect event.missing == [Loss { string: 0, cause: :overwritten, span: first_half }]
 }

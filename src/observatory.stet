@@ -3,7 +3,7 @@
 part proofs/observatory
 
 import ./account { Account, Cause, Period, is_listed, is_lost, lost_time }
-import ./backlog { Buffer, Held }
+import ./backlog { Backlog, Buffer, Held }
 import ./event { Event }
 import ./heard { Heard, Outage, was_down }
 import ./notices { Notice, Notices }
@@ -302,27 +302,24 @@ pub fn Observatory.goes_on_after(self, time: Micros) -> Bool { @end is not some(
 // Whether the run has ended, and all its findings have been returned.
 pub fn Observatory.is_done(self) -> Bool { @has_reached_end and @fetcher.candidates.is_empty() }
 
-// The readings and hits that aren't in an event yet.
-pub fn Observatory.held(self) -> Held {
-  Held {
-    readings: @fetcher.readouts.sum(readout => readout.held_readings),
-    sample_bytes: @fetcher.readouts.sum(readout => readout.held_bytes),
-    hits: @trigger.held_hits() + @fetcher.hit_count,
-  }
+// Whether there's room for the readings that come next.
+pub fn Observatory.has_room(self, buffer: Buffer) -> Bool {
+  @backlog(buffer).reading_bytes() < buffer.size
 }
 
-// What the output has, the hits that may yet be part of an event that isn't over, and the replies
-// that are awaited or missing.
-fn Observatory.waiting_bytes(self, buffer: Buffer) -> Int {
-  replies = @fetcher.readouts.sum(readout => readout.lacking_replies())
-  buffer.at_output + backlog.bytes(@trigger.held_hits(), replies)
+fn Observatory.backlog(self, buffer: Buffer) -> Backlog {
+  Backlog {
+    growing_hits: @trigger.held_hits(),
+    fetching: @fetcher.held(),
+    at_output: buffer.at_output,
+  }
 }
 
 // Acts on what has been heard. Pass it all that had arrived by `now` first, so that no string is
 // blamed for a delay of this program's own.
 pub fn Observatory.step(edit self, now: Micros, buffer: Buffer) -> Findings {
   spec from = old @account.settled_until
-  spec waiting = old @waiting_bytes(buffer)
+  spec waiting = old @backlog(buffer).event_bytes()
   spec room = if old @is_overloaded { buffer.size / 2 } else { buffer.size }
 
   // Each step settles the time after the last one's, and its events lie apart in that time. So no
@@ -370,7 +367,7 @@ pub fn Observatory.step(edit self, now: Micros, buffer: Buffer) -> Findings {
     @account.add_all(@notices.give_up(now))
 
     // A run that's blind when its end comes stays so, though its last notices are still to come.
-    if @waiting_bytes(buffer) <= buffer.size / 2 and @goes_on_after(now + 1) {
+    if @backlog(buffer).event_bytes() <= buffer.size / 2 and @goes_on_after(now + 1) {
       @is_overloaded = false
     }
 
@@ -423,7 +420,7 @@ fn Observatory.look_or_skip(edit self, horizon: Micros, buffer: Buffer) {
   proved require every string in 0..@notices.strings() { horizon <= @notices.awaited_from(string) }
   proved require not @has_reached_end
   spec from = old @notices.taken_until
-  spec skips_all = old (@is_overloaded or @waiting_bytes(buffer) > buffer.size)
+  spec skips_all = old (@is_overloaded or @backlog(buffer).event_bytes() > buffer.size)
   spec kept_until = if skips_all { from } else { from + 1 }
   claim if skips_all { @trigger.added == old @trigger.added }
   claim skips_nothing_before(old @notices, @notices, kept_until)
@@ -442,8 +439,8 @@ fn Observatory.look_or_skip(edit self, horizon: Micros, buffer: Buffer) {
     invariant skips_nothing_before(old @notices, @notices, kept_until)
 
     // Hits don't count as waiting while they're fetched, but those of one step have to fit.
-    taken_on = backlog.bytes(@fetcher.hit_count - earlier_hits, replies: 0)
-    if not @is_overloaded and max(@waiting_bytes(buffer), taken_on) > buffer.size {
+    taken_on = Held { hits: @fetcher.hit_count - earlier_hits }.event_bytes()
+    if not @is_overloaded and max(@backlog(buffer).event_bytes(), taken_on) > buffer.size {
       @is_overloaded = true
 
       // The readings of the hits so far mustn't share a piece with more than there's room for.
@@ -533,6 +530,12 @@ fn Fetcher.want(edit self, span: Span) {
     for edit readout in @readouts { readout.want(piece, event_start: span.start) }
     @wanted_until = piece.end
   }
+}
+
+fn Fetcher.held(self) -> Held {
+  var held = Held { hits: @hit_count }
+  for readout in @readouts { held = held.plus(readout.held()) }
+  held
 }
 
 // Assembles the oldest candidate, if all its replies have come or been given up.

@@ -8,7 +8,7 @@ import ./timeline { Hit }
 const string_count = 3
 const memory = 40
 const patience = 10
-const roomy = Buffer { size: 1 << 30, at_output: 0 }
+const roomy = Buffer { size: 1 << 30 }
 
 // A string that sends only when the test says so, and remembers what really happened.
 type Puppet {
@@ -314,7 +314,7 @@ test "whatever a long event lacks, the work for it is in proportion to its lengt
 
 test "however long an event would be, it lacks no more replies than fit the buffer" {
   (trouble, size) = (each(Trouble.all), each(10_000, 100_000))
-  events = grow_long_event(2000, trouble, Buffer { size, at_output: 0 })
+  events = grow_long_event(2000, trouble, Buffer { size })
   expect events.all(found => found.hits.size * 128 + found.missing.size * 64 < size + 5000)
 }
 
@@ -365,7 +365,7 @@ test "however long the pause, a step takes on about a buffer, and skips nothing 
     observatory.hear_notice(string, Notice { span, times: if string == 0 { times } else { [] } })
   }
 
-  _ = observatory.step(now, Buffer { size, at_output: 0 })
+  _ = observatory.step(now, Buffer { size })
   found = observatory.fetcher.candidates
   hits = observatory.trigger.held_hits() + found.map(candidate => candidate.hits.size).sum()
   expect hits * 128 < size * 3 / 2 and found.size * strings * 64 < size * 3 / 2
@@ -416,9 +416,12 @@ test "after that deadline, a string that was replying may be silent for a quarte
   expect stage.findings.events[0].missing.map(loss => loss.span.start) == [20]
 }
 
-// Every string keeps up, while the output has this much of a buffer of 10,000 bytes.
-fn Stage.pass_loaded(edit self, until: Int, at_output: Int) {
-  @buffer = Buffer { size: 10_000, at_output }
+// The test fills the buffer with missing replies at the output, each of which counts as 64 bytes.
+fn Stage.load(edit self, replies: Int) { @buffer.at_output = Held { lacking_replies: replies } }
+fn Stage.overload(edit self) { @load(@buffer.size / 64 + 1) }
+
+// Every string keeps up, and each step comes after the notices of the time up to it.
+fn Stage.pass_promptly(edit self, until: Int) {
   while @now < until {
     @now += 1
     @serve([0, 1, 2])
@@ -428,8 +431,14 @@ fn Stage.pass_loaded(edit self, until: Int, at_output: Int) {
 
 test "it's blind from when the buffer is outgrown until it's down to half, any number of times" {
   var stage = Stage.new(two_in_three)
-  for at, at_output in [10_000, 10_001, 5001, 5000, 10_000, 10_001, 0] {
-    stage.pass_loaded(until: 10 * at + 10, at_output)
+
+  // With the first size, the replies that fit fill it or its half exactly. With the second, one
+  // more is over by a byte.
+  stage.buffer.size = each(10_240, 10_367)
+  (full, half) = (stage.buffer.size / 64, stage.buffer.size / 2 / 64)
+  for at, replies in [full, full + 1, half + 1, half, full, full + 1, 0] {
+    stage.load(replies)
+    stage.pass_promptly(until: 10 * at + 10)
   }
 
   _ = stage.finish([0, 1, 2])
@@ -444,12 +453,14 @@ test "it's blind from when the buffer is outgrown until it's down to half, any n
 
 test "an event's margins reach into skipped time, and have its readings but not its hits" {
   var stage = Stage.new(two_in_three)
-  for (until, at_output) in [(19, 0), (20, 0), (39, 10_001), (40, 10_001)] {
-    stage.pass_loaded(until, at_output)
+  for until in [19, 20, 39, 40] {
+    if until > 20 { stage.overload() }
+    stage.pass_promptly(until)
     for string in 0..2 { stage.hit(string) }
   }
 
-  stage.pass_loaded(until: 60, at_output: 0)
+  stage.load(0)
+  stage.pass_promptly(until: 60)
   events = stage.findings.events
   expect events.map(found => (found.span.start, found.span.end)) == [(14, 22), (35, 43)]
   expect events.all(found => found.complete and found.hits.size == 2 and found.readings.size == 4)
@@ -459,8 +470,8 @@ test "what an event had before the run went blind is asked for apart from the sk
   blind_from = each(26..50)
   var stage = Stage.new(long_tail)
   stage.pass_served(until: 21, flashes: [20])
-  stage.pass_loaded(until: blind_from, at_output: 0)
-  stage.buffer.at_output = 10_001
+  stage.pass_promptly(until: blind_from)
+  stage.overload()
   stage.pass_unanswered(until: 70)
 
   // The next event could still have started in the last 5 µs that were looked at.
@@ -470,9 +481,10 @@ test "what an event had before the run went blind is asked for apart from the sk
 
 test "a run that's blind when it's stopped is blind to its end, even if the overload then passes" {
   var stage = Stage.new(two_in_three)
-  stage.pass_loaded(until: 10, at_output: 10_001)
+  stage.overload()
+  stage.pass_promptly(until: 10)
   stage.pass(5)
-  stage.buffer.at_output = 0
+  stage.load(0)
   end = stage.finish([0, 1, 2])
   expect stage.findings.periods.map(period => period.span) == [Span { start: 0, end }]
 }
@@ -512,13 +524,13 @@ fn Stage.play(edit self, step: Step) {
     :restart(string) => @restart(string)
     :restart_all => for string in 0..string_count { @restart(string) }
     :overload => {
-      @buffer.at_output = @buffer.size + 1
+      @overload()
       @is_blind = true
       @pass(0)
     }
-    :ease => @buffer.at_output = @buffer.size / 2 + 1
+    :ease => @load(@buffer.size / 2 / 64 + 1)
     :recover => {
-      @buffer.at_output = 0
+      @load(0)
       @is_blind = false
       @pass(0)
     }
@@ -564,7 +576,7 @@ fn Stage.expect_rules(self, rule: Rule, end: Int) {
   expect (@observatory.account.totals.by_cause.get(:overloaded) else 0)
     == @skipped.count(time => time < end)
   expect @observatory.incomplete_count == events.count(found => not found.complete)
-  expect @observatory.held() == Held { hits: @observatory.trigger.held_hits() }
+  expect @observatory.fetcher.held() == Held {}
 }
 
 test "the rules hold whatever the strings do" (steps: List<Step>, extra: Which, last: List<Which>) {

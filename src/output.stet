@@ -31,10 +31,10 @@ data Batch {
   summary: Summary? = none,
 }
 
-pub shared port Outbox = Tray { post, take_batch, mark_written, held, missing_replies }
+pub shared port Outbox = Tray { post, take_batch, mark_written, held }
 
-// What's waiting to be written. The counts include the events that are being written.
-pub type Tray { waiting: Batch? = none, counts: Held = Held {}, missing: Int = 0 }
+// What's waiting to be written. `counts` includes the events that are being written.
+pub type Tray { waiting: Batch? = none, counts: Held = Held {} }
 
 pub fn Tray.new() -> Tray { Tray {} }
 
@@ -48,7 +48,7 @@ fn Tray.post(
   if not has_lines and summary is none { return }
 
   var batch = @waiting.take() else Batch {}
-  @count(findings.events, sign: 1)
+  for found in findings.events { @counts = @counts.plus(found.held()) }
   batch.findings.events.append(take findings.events)
   batch.findings.periods.append(take findings.periods)
   batch.changes.append(changes)
@@ -59,16 +59,9 @@ fn Tray.post(
 
 fn Tray.take_batch(edit self) -> Batch? { @waiting.take() }
 fn Tray.held(self) -> Held { @counts }
-fn Tray.missing_replies(self) -> Int { @missing }
-fn Tray.mark_written(edit self, events: [Event]) { @count(events, sign: -1) }
 
-fn Tray.count(edit self, events: [Event], sign: Int) {
-  for found in events {
-    @counts.readings += sign * found.readings.size
-    @counts.sample_bytes += sign * found.sample_bytes()
-    @counts.hits += sign * found.hits.size
-    @missing += sign * found.missing.size
-  }
+fn Tray.mark_written(edit self, events: [Event]) {
+  for found in events { @counts = @counts.minus(found.held()) }
 }
 
 // Makes the folder and its empty logs. Fails with `exists`, and changes nothing, if it has any file
@@ -137,7 +130,8 @@ fn on_disk(change: concurrent fn() fails io.Error) {
 fn take_portion(edit events: Deque<Event>) -> List<Event> {
   var portion = List<Event>(), bytes = 0
   while bytes < portion_bytes and events.pop_front() is some(next) {
-    bytes += next.sample_bytes() + backlog.bytes(next.hits.size, next.missing.size)
+    held = next.held()
+    bytes += held.sample_bytes + held.event_bytes()
     portion.push(next)
   }
 

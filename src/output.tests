@@ -15,7 +15,7 @@ with Outbox = Tray.new(),
   Launcher = Desk.new(1),
   Fs, Disk, FileInfo, FileControl = FakeDisk.new()
 
-const buffer = Buffer { size: 1 << 20, at_output: 0 }
+const buffer = Buffer { size: 1 << 20 }
 
 fn post_step(edit observatory: Observatory, edit roster: Roster) {
   findings = observatory.step(100, buffer)
@@ -44,10 +44,9 @@ fn post_a_short_run() {
 test "a run's four files" {
   folder = create("run")
   post_a_short_run()
-  expect Outbox.held() == Held { readings: 1, sample_bytes: 3, hits: 2 }
-  expect Outbox.missing_replies() == 1
+  expect Outbox.held() == Held { readings: 1, sample_bytes: 3, hits: 2, lacking_replies: 1 }
   write_until_finished(folder)
-  expect Outbox.held() == Held {} and Outbox.missing_replies() == 0
+  expect Outbox.held() == Held {}
 
   hits = `[{"string":0,"time":10},{"string":1,"time":11}]`
   expect io.read_text("run/events.jsonl")

@@ -2,6 +2,7 @@
 // has either the string's whole replies or the reason that there's none.
 import bytes { Bytes }
 import ./account { Cause }
+import ./backlog { Held }
 import ./timeline { Micros, Span }
 
 // Requests beyond this many wait here, where they can still be dropped once they're hopeless.
@@ -57,8 +58,8 @@ pub type Readout {
   // How many of those are missing.
   missing: Int = 0,
   // How many readings there are in `arriving` and `finished`, and the size of all their samples.
-  pub readonly held_readings: Int = 0,
-  pub readonly held_bytes: Int = 0,
+  readings: Int = 0,
+  sample_bytes: Int = 0,
   // For proofs: the spans whose replies the string has sent to their end.
   pub readonly answered: ProofOnly<List<Span>> = proof_only([]),
 }
@@ -108,8 +109,14 @@ pub fn Readout.next_request(edit self, now: Micros) -> Span? {
   span
 }
 
-// How many replies are awaited, or are missing and aren't in an event yet.
-pub fn Readout.lacking_replies(self) -> Int { @pending.size + @missing }
+// The readings and the lacking replies that aren't in an event yet.
+pub fn Readout.held(self) -> Held {
+  Held {
+    readings: @readings,
+    sample_bytes: @sample_bytes,
+    lacking_replies: @pending.size + @missing,
+  }
+}
 
 fn Readout.owes_reply(self) -> Bool { @asked > 0 or @abandoned > 0 }
 
@@ -134,8 +141,8 @@ pub fn Readout.receive(edit self, take reply: Reply, now: Micros, has_room: Bool
       is_in_order = @arriving.last() is not some(last) or last.time < reading.time
       if not span.has(reading.time) or not is_in_order { fail UnexpectedReply {} }
       if not has_room { return @abandon_first(:no_room) }
-      @held_readings += 1
-      @held_bytes += reading.samples.size
+      @readings += 1
+      @sample_bytes += reading.samples.size
       @arriving.push(reading)
     }
     :done(answered) => {
@@ -246,6 +253,6 @@ pub fn Readout.take_before(edit self, end: Micros) -> List<Part> {
 }
 
 fn Readout.release(edit self, readings: [Reading]) {
-  @held_readings -= readings.size
-  @held_bytes -= readings.sum(reading => reading.samples.size)
+  @readings -= readings.size
+  @sample_bytes -= readings.sum(reading => reading.samples.size)
 }

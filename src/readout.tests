@@ -26,13 +26,13 @@ fn Readout.answers(edit self) -> List<Answer> { @take_before(1 << 40).map(part =
 test "a span is finished only by the end of its reply" {
   var readout = asked_for_both(50)
   readout.hear([:reading(reading_at(10)), :reading(reading_at(19))], 60)
-  expect not readout.is_finished_until(20) and readout.held_bytes == 6
+  expect not readout.is_finished_until(20) and readout.held().sample_bytes == 6
   readout.hear([:done(early)], 60)
   expect readout.is_finished_until(30) and not readout.is_finished_until(31)
   readout.hear([:overwritten(late)], 60)
   expect readout.answers()
     == [Answer.readings([reading_at(10), reading_at(19)]), Answer.missing(:overwritten)]
-  expect readout.held_bytes == 0
+  expect readout.held().sample_bytes == 0
 }
 
 test "an event's answered pieces take one part, and none is joined to another event's" (
@@ -62,7 +62,7 @@ test "an event's answered pieces take one part, and none is joined to another ev
   }
 
   expect readout.take_before(pieces.size) == expected
-  expect readout.held_readings == 0 and readout.lacking_replies() == 0
+  expect readout.held() == Held {}
 }
 
 test "a hopeless request isn't sent ahead of one that can be saved" {
@@ -91,7 +91,7 @@ test "a reply that keeps coming is waited for past its deadline" {
   expect readout.answers().is_empty()
   readout.give_up(1191)
   expect readout.answers() == [Answer.missing(:unanswered), Answer.missing(:unanswered)]
-  expect readout.held_bytes == 0
+  expect readout.held().sample_bytes == 0
 }
 
 test "a string's silence counts from the first request that it owes a reply to" {
@@ -118,7 +118,7 @@ test "a reply with no room is dropped whole" {
   readout.hear([:reading(reading_at(11))], 60)
   readout.hear([:reading(reading_at(12))], 60, has_room: false)
   readout.hear([:reading(reading_at(13)), :done(early), :done(late)], 60)
-  expect readout.held_bytes == 0
+  expect readout.held().sample_bytes == 0
   expect readout.answers() == [Answer.missing(:no_room), Answer.readings([])]
 }
 
@@ -143,7 +143,7 @@ test "a new process owes nothing of the old one's, and isn't asked about time be
   readout.hear([:reading(reading_at(100)), :done(fresh)], 120)
   expect readout.answers()[1..]
     == List.filled(3, Answer.missing(:unanswered)) + [Answer.readings([reading_at(100)])]
-  expect readout.held_bytes == 0
+  expect readout.held().sample_bytes == 0
 }
 
 test "a reply has to fit its request" {

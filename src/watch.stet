@@ -27,11 +27,9 @@ const summary_interval = 1_000_000
 // Each start takes this thread a moment, so a thousand at once would hold up the notices.
 const tries_per_round = 8
 
-// With no `length`, the run goes on until it's asked to stop. Once `buffer` bytes of readings are
-// waiting to be written, further ones are dropped. If the rest of the events take that much, as
-// when one never ends or they come faster than they can be fetched, the run goes blind until
-// they take half as much. A string that fails gets `restarts` tries in a row. If it gets any, then
-// a silence of `hung_after` is a failure.
+// With no `length`, the run goes on until it's asked to stop. `buffer` is in bytes, and
+// src/backlog.stet says what counts against it. A string that fails gets `restarts` tries in a row.
+// If it gets any, then a silence of `hung_after` is a failure.
 pub data Plan {
   settings: Settings,
   design: Design,
@@ -120,7 +118,7 @@ pub fn run(plan: Plan, pipes: [Pipes], should_stop: fn() -> Bool) -> Outcome {
       link.hear_notices(edit observatory, edit roster, now)
     }
 
-    has_room = backlog.reading_bytes(observatory.held(), Outbox.held()) < plan.buffer
+    has_room = observatory.has_room(buffer_now(plan))
     for at, edit link in links {
       invariant Link.hear_notices.calls.size == Link.hear_replies.calls.size + links.size - at
 
@@ -145,8 +143,7 @@ pub fn run(plan: Plan, pipes: [Pipes], should_stop: fn() -> Bool) -> Outcome {
       }
     }
 
-    at_output = backlog.bytes(Outbox.held().hits, Outbox.missing_replies())
-    findings = observatory.step(now, Buffer { size: plan.buffer, at_output })
+    findings = observatory.step(now, buffer_now(plan))
     for edit link in links { link.send_requests(edit observatory, now) }
 
     if observatory.has_skipped and not has_warned {
@@ -171,6 +168,8 @@ pub fn run(plan: Plan, pipes: [Pipes], should_stop: fn() -> Bool) -> Outcome {
     wait_for_replies(links)
   }
 }
+
+fn buffer_now(plan: Plan) -> Buffer { Buffer { size: plan.buffer, at_output: Outbox.held() } }
 
 fn begin_tries(edit roster: Roster, now: Micros) {
   for _ in 0..tries_per_round { Launcher.order(roster.begin_try(now) else return, :start) }

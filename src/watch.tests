@@ -586,7 +586,7 @@ test "all that a string sent counts, whenever it ends and whichever pipe shows i
     })
 
     summary = written.outcome.summary
-    expect written.events.map(found => (found.complete, found.sample_bytes())) == [(true, 1)]
+    expect written.events.map(found => (found.complete, found.held().sample_bytes)) == [(true, 1)]
     expect summary.lost == summary.until - 10_000 and written.outcome.failed_strings == 1
   })
 }
@@ -649,7 +649,7 @@ test "readings that wait for a silent string's reply count against the buffer" w
     written =
       observe(plan, play: (string, pipes) => if string != 2 { station.serve(string, pipes) })
     expect written.outcome.summary.lost_by_cause["no_room"] > 0
-    expect written.events.sum(found => found.sample_bytes()) < 2 * plan.buffer
+    expect written.events.sum(found => found.held().sample_bytes) < 2 * plan.buffer
   })
 }
 
