@@ -4,7 +4,7 @@ import ./timeline { Micros, Span, StringNumber }
 
 pub table Cause | loses_notices: Bool {
   unheard       | true   // The string's notices were dropped, or came too late.
-  ended         | true   // The string's process had ended.
+  ended         | true   // The string was down: it had died, hung or sent something garbled.
   overwritten   | false  // The readings were gone before they could be asked for.
   unanswered    | false  // The string didn't finish its reply.
   no_room       | false  // Too many readings were already waiting to be written.

@@ -12,7 +12,8 @@ pub data Notice { span: Span, times: List<Micros> }
 pub Notice is Bytes
 
 // What's known of one string. All its time before `known_until` was either heard or reported lost.
-type Feed { known_until: Micros = 0, times: Deque<Micros> = Deque(), has_ended: Bool = false }
+// A string is down from a failure until a new process is back.
+type Feed { known_until: Micros = 0, times: Deque<Micros> = Deque(), is_down: Bool = false }
   claim @known_until >= 0 and every time in @times { time < @known_until }
   claim every j in 0..@times.size {
     every i in 0..j { @times[i] < @times[j] }
@@ -112,7 +113,10 @@ pub type Notices {
 
 pub spec fn Notices.strings(self) -> Int { @feeds.size }
 
-pub spec fn Notices.has_ended(self, string: Int) -> Bool { @feeds.get(string)?.has_ended == true }
+// What `is_down` returns, for claims. It's false of a number that no string has.
+pub spec fn Notices.counts_as_down(self, string: Int) -> Bool {
+  @feeds.get(string)?.is_down == true
+}
 
 // A string's notice of any time from here on would still be in time.
 pub spec fn Notices.awaited_from(self, string: Int) -> Int {
@@ -161,21 +165,21 @@ pub fn Notices.receive(edit self, string: StringNumber, notice: Notice) -> Loss?
 // All of a string's time before this has been heard or reported lost.
 pub fn Notices.known_until(self, string: StringNumber) -> Micros { @feeds[string].known_until }
 
-pub fn Notices.is_down(self, string: StringNumber) -> Bool { @feeds[string].has_ended }
+pub fn Notices.is_down(self, string: StringNumber) -> Bool { @feeds[string].is_down }
 
 // Notes that the string is down, so that it isn't waited for. Returns the time since its last
 // notice, which is lost to `silence` unless it was down already.
-pub fn Notices.end(edit self, string: StringNumber, now: Micros, silence: Cause) -> Loss? {
+pub fn Notices.note_down(edit self, string: StringNumber, now: Micros, silence: Cause) -> Loss? {
   edit feed = @feeds[string]
-  cause: Cause = if feed.has_ended { :ended } else { silence }
-  feed.has_ended = true
+  cause: Cause = if feed.is_down { :ended } else { silence }
+  feed.is_down = true
   Loss { string, cause, span: try feed.give_up(now) }
 }
 
 // Waits for the string's notices again, from `now` on. Returns the last of its down time.
-pub fn Notices.resume(edit self, string: StringNumber, now: Micros) -> Loss? {
+pub fn Notices.note_back(edit self, string: StringNumber, now: Micros) -> Loss? {
   edit feed = @feeds[string]
-  feed.has_ended = false
+  feed.is_down = false
   Loss { string, cause: :ended, span: try feed.give_up(now) }
 }
 
@@ -183,9 +187,11 @@ pub fn Notices.resume(edit self, string: StringNumber, now: Micros) -> Loss? {
 pub fn Notices.give_up(edit self, now: Micros) -> List<Loss> {
   // A string that's still there is waited for as long as `patience`, and no longer.
   claim every string in 0..@strings() {
-    @has_ended(string) == old @has_ended(string)
-      and @awaited_from(string)
-        == max(old @awaited_from(string), if @has_ended(string) { now } else { now - @patience })
+    @counts_as_down(string) == old @counts_as_down(string)
+      and @awaited_from(string) == max(
+        old @awaited_from(string),
+        if @counts_as_down(string) { now } else { now - @patience },
+      )
   }
 
   claim @strings() == old @strings()
@@ -195,8 +201,8 @@ pub fn Notices.give_up(edit self, now: Micros) -> List<Loss> {
 
   var losses = List<Loss>()
   for string, edit feed in @feeds {
-    span = feed.give_up(if feed.has_ended { now } else { now - @patience }) else continue
-    losses.push(Loss { string, cause: if feed.has_ended { :ended } else { :unheard }, span })
+    span = feed.give_up(if feed.is_down { now } else { now - @patience }) else continue
+    losses.push(Loss { string, cause: if feed.is_down { :ended } else { :unheard }, span })
   }
 
   losses
@@ -233,7 +239,7 @@ pub fn Notices.take_before(edit self, end: Micros) -> List<Hit> {
   claim @taken_until == max(old @taken_until, end) and @strings() == old @strings()
   claim every time: Micros { @has_missed(time) == (old self).has_missed(time) }
   claim every string in 0..@strings() {
-    @has_ended(string) == old @has_ended(string)
+    @counts_as_down(string) == old @counts_as_down(string)
       and @awaited_from(string) == old @awaited_from(string)
   }
 
@@ -264,7 +270,7 @@ pub fn Notices.skip(edit self, span: Span) -> List<Loss> {
   }
 
   claim every string in 0..@strings() {
-    @has_ended(string) == old @has_ended(string)
+    @counts_as_down(string) == old @counts_as_down(string)
       and @awaited_from(string) == old @awaited_from(string)
   }
 

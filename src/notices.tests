@@ -37,11 +37,11 @@ test "a silent string holds up the others only so long, and its late hits are dr
   expect notices.take_all() == [(1, 50), (0, 60)]
 }
 
-test "a string that has ended isn't waited for" {
+test "a string that's down isn't waited for" {
   var notices = Notices.new(2, patience: 100)
   expect notices.receive(0, notice(0, 30, [25])) is none
   expect notices.receive(1, notice(0, 10, [4])) is none
-  expect notices.end(1, 10, :ended) is none
+  expect notices.note_down(1, 10, :ended) is none
   expect notices.give_up(30) == [loss_of(1, :ended, 10, 30)]
   expect notices.take_all() == [(1, 4), (0, 25)]
 }
@@ -49,9 +49,9 @@ test "a string that has ended isn't waited for" {
 test "silence before a failure keeps its cause, and all the time until it's back is `ended`" {
   var notices = Notices.new(1, patience: 100)
   expect notices.receive(0, notice(0, 10)) is none
-  expect notices.end(0, 20, :unheard) == loss_of(0, :unheard, 10, 20)
-  expect notices.end(0, 30, :unheard) == loss_of(0, :ended, 20, 30)
-  expect notices.resume(0, 40) == loss_of(0, :ended, 30, 40)
+  expect notices.note_down(0, 20, :unheard) == loss_of(0, :unheard, 10, 20)
+  expect notices.note_down(0, 30, :unheard) == loss_of(0, :ended, 20, 30)
+  expect notices.note_back(0, 40) == loss_of(0, :ended, 30, 40)
   expect notices.give_up(140).is_empty()
   expect notices.receive(0, notice(35, 45, [39, 40])) is none
   expect notices.take_all() == [(0, 40)]

@@ -91,17 +91,17 @@ pub type Observatory {
   claim every outage in @outages { is_unwatched(outage, @notices) }
   claim every outage in @outages { is_unanswered(outage, @fetcher.readouts) }
   claim @fetcher.wanted_until <= @notices.taken_until
-  claim every pub method except [end_string, resume_string] { @outages == old @outages }
+  claim every pub method except [note_down, note_back] { @outages == old @outages }
   claim every pub method except [hear_notice] { @notices.heard == old @notices.heard }
   // Nothing else can shorten the wait for a string's notices, or move the end of the run.
-  claim every pub method except [step, hear_notice, end_string, resume_string] {
+  claim every pub method except [step, hear_notice, note_down, note_back] {
     every string in 0..@settings.strings {
       @notices.awaited_from(string) == old @notices.awaited_from(string)
     }
   }
-  claim every pub method except [end_string, resume_string] {
+  claim every pub method except [note_down, note_back] {
     every string in 0..@settings.strings {
-      @notices.has_ended(string) == old @notices.has_ended(string)
+      @notices.counts_as_down(string) == old @notices.counts_as_down(string)
     }
   }
   claim every pub method except [stop_at] { @end == old @end }
@@ -196,7 +196,7 @@ spec fn leaves_others_alone(before: Notices, after: Notices, string: Int) -> Boo
   every other in 0..before.strings() {
     other == string
       or (after.awaited_from(other) == before.awaited_from(other)
-        and after.has_ended(other) == before.has_ended(other))
+        and after.counts_as_down(other) == before.counts_as_down(other))
   }
 }
 
@@ -224,7 +224,7 @@ pub fn Observatory.hear_notice(edit self, string: StringNumber, notice: Notice) 
 
   // While the string is up and until the run's end, all of a notice is heard but for any part
   // that's no longer awaited. That never changes what was heard of the settled time.
-  claim if @has_reached_end or @notices.has_ended(string) {
+  claim if @has_reached_end or @notices.counts_as_down(string) {
     @notices.heard == old @notices.heard
   } else {
     @notices.heard == (old @notices.heard).with_notice(string, notice, awaited_from)
@@ -247,7 +247,7 @@ pub fn Observatory.hear_reply(
 
 // Takes a string to be down, and loses the time since its last notice to `silence`. Returns when it
 // failed, which is later than `now` if a notice of later time has been heard.
-pub fn Observatory.end_string(
+pub fn Observatory.note_down(
   edit self,
   string: StringNumber,
   now: Micros,
@@ -259,29 +259,29 @@ pub fn Observatory.end_string(
       == (was_down(old @outages, other, time) or (other == string and time >= result))
   }
 
-  claim leaves_others_alone(old @notices, @notices, string) and @notices.has_ended(string)
+  claim leaves_others_alone(old @notices, @notices, string) and @notices.counts_as_down(string)
 
-  if @notices.end(string, now, silence) is some(loss) { @account.add(loss) }
-  @fetcher.readouts[string].end()
+  if @notices.note_down(string, now, silence) is some(loss) { @account.add(loss) }
+  @fetcher.readouts[string].note_down()
   failed_at = @notices.known_until(string)
   @outages = proof_only(@outages + [Outage { string, start: failed_at, end: none }])
   failed_at
 }
 
 // Takes back a string that was down, and returns the time from which its new process counts.
-pub fn Observatory.resume_string(edit self, string: StringNumber, now: Micros) -> Micros {
+pub fn Observatory.note_back(edit self, string: StringNumber, now: Micros) -> Micros {
   claim result == max(now, old @notices.awaited_from(string))
   claim every other: Int, time: Int {
     was_down(@outages, other, time)
       == (was_down(old @outages, other, time) and not (other == string and time >= result))
   }
 
-  claim leaves_others_alone(old @notices, @notices, string) and not @notices.has_ended(string)
+  claim leaves_others_alone(old @notices, @notices, string) and not @notices.counts_as_down(string)
   claim @notices.awaited_from(string) == result
 
-  if @notices.resume(string, now) is some(loss) { @account.add(loss) }
+  if @notices.note_back(string, now) is some(loss) { @account.add(loss) }
   back_at = @notices.known_until(string)
-  @fetcher.readouts[string].resume(back_at)
+  @fetcher.readouts[string].note_back(back_at)
   @outages = proof_only(@outages.map(outage => outage.after_return(string, back_at)))
   back_at
 }
@@ -346,7 +346,7 @@ pub fn Observatory.step(edit self, now: Micros, buffer: Buffer) -> Findings {
 
   // A string that's still there has a quarter of `memory` to send a notice.
   claim every string in 0..@settings.strings {
-    old @notices.has_ended(string)
+    old @notices.counts_as_down(string)
       or @notices.awaited_from(string)
         <= max(old @notices.awaited_from(string), now - @settings.memory / 4)
   }

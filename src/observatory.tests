@@ -15,7 +15,7 @@ type Puppet {
   times: List<Int> = [],
   notified_until: Int = 0,
   requests: Deque<Span> = Deque(),
-  has_ended: Bool = false,
+  is_down: Bool = false,
   // When it failed and was back, by turns.
   changes: List<Int> = [],
   // The microseconds whose notices came in time, and those for which it sent a whole reply.
@@ -62,7 +62,7 @@ fn Stage.pass(edit self, time: Int) {
 
 fn Stage.notify(edit self, string: Size, is_dropped: Bool = false) {
   edit puppet = @puppets[string]
-  if puppet.has_ended or puppet.notified_until == @now { return }
+  if puppet.is_down or puppet.notified_until == @now { return }
   span = Span { start: replace(edit puppet.notified_until, @now), end: @now }
   if is_dropped { return }
   for time in span.start..span.end { puppet.heard.add(time) }
@@ -71,7 +71,7 @@ fn Stage.notify(edit self, string: Size, is_dropped: Bool = false) {
 
 fn Stage.answer(edit self, string: Size, has_room: Bool = true) {
   edit puppet = @puppets[string]
-  while not puppet.has_ended and puppet.requests.pop_front() is some(span) {
+  while not puppet.is_down and puppet.requests.pop_front() is some(span) {
     if span.start < @now - memory {
       @observatory.hear_reply(string, :overwritten(span), @now, has_room)
       continue
@@ -87,22 +87,22 @@ fn Stage.answer(edit self, string: Size, has_room: Bool = true) {
 }
 
 fn Stage.kill(edit self, string: Size, silence: Cause) {
-  expect @observatory.end_string(string, @now, silence) == @now
+  expect @observatory.note_down(string, @now, silence) == @now
   edit puppet = @puppets[string]
-  if not puppet.has_ended { puppet.changes.push(@now) }
-  puppet.has_ended = true
+  if not puppet.is_down { puppet.changes.push(@now) }
+  puppet.is_down = true
   puppet.requests = Deque()
 }
 
 // The new process begins with a notice of time from before it was back, which mustn't count.
 fn Stage.restart(edit self, string: Size) {
   edit puppet = @puppets[string]
-  if not puppet.has_ended { return }
-  expect @observatory.resume_string(string, @now) == @now
+  if not puppet.is_down { return }
+  expect @observatory.note_back(string, @now) == @now
   span = Span { start: @now - 3, end: @now }
   @observatory.hear_notice(string, Notice { span, times: [@now - 1] })
   puppet.changes.push(@now)
-  puppet.has_ended = false
+  puppet.is_down = false
   puppet.notified_until = @now
 }
 
@@ -271,7 +271,7 @@ fn grow_long_event(pieces: Int, trouble: Trouble, buffer: Buffer) -> List<Event>
   var rng = random.new(1), events = List<Event>(), now = 0
   observatory.stop_at(pieces * 5)
   if trouble is :is_dead {
-    for string in 1..10 { _ = observatory.end_string(string, 0) }
+    for string in 1..10 { _ = observatory.note_down(string, 0) }
   }
 
   while not observatory.is_done() {
@@ -328,7 +328,7 @@ test "a step's work is in proportion to the time since the last, and it catches 
   var steady = Steady.new(), is_alive = true
   for round in rounds.first_items(12) {
     if round.third is :dies {
-      _ = steady.observatory.end_string(2, steady.now)
+      _ = steady.observatory.note_down(2, steady.now)
       is_alive = false
     }
 

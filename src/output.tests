@@ -35,7 +35,7 @@ fn post_a_short_run() {
   span = observatory.next_request(0, 100) else panic("there's an event")
   observatory.hear_reply(0, :reading(Reading { time: 10, samples: [1, 2, 3] }), 100, has_room: true)
   observatory.hear_reply(0, :done(span), 100, has_room: true)
-  roster.note_failure(1, :ended, observatory.end_string(1, 100))
+  roster.note_failure(1, :ended, observatory.note_down(1, 100))
   expect roster.begin_try(100_100) == 1
   roster.note_back(1, 100_100)
   post_step(edit observatory, edit roster)

@@ -51,7 +51,7 @@ pub type Readout {
   // How many replies are still to come for requests that were given up.
   abandoned: Size = 0,
   silent_since: Micros = 0,
-  pub readonly has_ended: Bool = false,
+  pub readonly is_down: Bool = false,
   // When the string was last back. Its process remembers nothing from before that.
   pub readonly back_at: Micros = 0,
   finished: Deque<Part> = Deque(),
@@ -68,7 +68,7 @@ pub type Readout {
   claim @asked <= @pending.size
   claim every span in @pending { @back_at <= span.start and span.end <= @wanted_until }
   claim every span in @answered { span.end <= @wanted_until }
-  claim if @has_ended { @asked == 0 }
+  claim if @is_down { @asked == 0 }
   claim every j in 0..@pending.size {
     every i in 0..j { @pending[i].end <= @pending[j].start }
   }
@@ -91,7 +91,7 @@ pub fn Readout.want(edit self, span: Span, event_start: Micros) {
 // Returns the span to request now, if there's one and the string has room for it.
 pub fn Readout.next_request(edit self, now: Micros) -> Span? {
   claim (result is not none)
-    == old (not @has_ended and @asked < @pending.size and @asked + @abandoned < max_unanswered)
+    == old (not @is_down and @asked < @pending.size and @asked + @abandoned < max_unanswered)
 
   // Of the spans that were waiting, it's the first to be overwritten.
   claim if result is some(chosen) {
@@ -102,7 +102,7 @@ pub fn Readout.next_request(edit self, now: Micros) -> Span? {
 
   claim @pending == old @pending
 
-  if @has_ended or @asked + @abandoned >= max_unanswered { return none }
+  if @is_down or @asked + @abandoned >= max_unanswered { return none }
   span = try @pending.get(@asked)
   if not @owes_reply() { @silent_since = now }
   @asked += 1
@@ -125,7 +125,7 @@ pub fn Readout.receive(edit self, take reply: Reply, now: Micros, has_room: Bool
   claim @answered == old @answered
     or (reply is :done(span)
       and @answered == old @answered + [span]
-      and not @has_ended
+      and not @is_down
       and @back_at <= span.start)
 
   @silent_since = now
@@ -158,19 +158,24 @@ pub fn Readout.receive(edit self, take reply: Reply, now: Micros, has_room: Bool
   }
 }
 
-// Notes that the string is down, so that it isn't waited for. What its process owed will never
-// come.
-pub fn Readout.end(edit self) {
-  while not @pending.is_empty() { @finish_first(:unanswered) }
-  @abandoned = 0
-  @has_ended = true
+// Notes that the string is down, so that it isn't waited for.
+pub fn Readout.note_down(edit self) {
+  @give_up_all()
+  @is_down = true
 }
 
-// Has a new process answer for the time from `back_at` on.
-pub fn Readout.resume(edit self, back_at: Micros) {
-  @end()
-  @has_ended = false
+// Has a new process answer for the time from `back_at` on. Any span that's still pending was wanted
+// while the string was down, and that process has no readings of it.
+pub fn Readout.note_back(edit self, back_at: Micros) {
+  @give_up_all()
+  @is_down = false
   @back_at = back_at
+}
+
+// Gives up every pending span, and expects no more of any reply.
+fn Readout.give_up_all(edit self) {
+  while not @pending.is_empty() { @finish_first(:unanswered) }
+  @abandoned = 0
 }
 
 // Gives up the spans whose readings can no longer be had. A string may finish a reply that it
@@ -178,7 +183,7 @@ pub fn Readout.resume(edit self, back_at: Micros) {
 pub fn Readout.give_up(edit self, now: Micros) {
   while @pending.first() is some(span) {
     is_overdue = now > @deadline(span)
-    if @has_ended or (is_overdue and @owes_reply() and now - @silent_since > @patience) {
+    if @is_down or (is_overdue and @owes_reply() and now - @silent_since > @patience) {
       @abandon_first(:unanswered)
     } else if is_overdue and @asked == 0 {
       @finish_first(:overwritten)

@@ -122,9 +122,9 @@ test "a reply with no room is dropped whole" {
   expect readout.answers() == [Answer.missing(:no_room), Answer.readings([])]
 }
 
-test "a string that has ended is neither asked nor waited for" {
+test "a string that's down is neither asked nor waited for" {
   var readout = wanting_both()
-  readout.end()
+  readout.note_down()
   expect readout.next_request(50) is none
   readout.give_up(50)
   expect readout.answers() == [Answer.missing(:unanswered), Answer.missing(:unanswered)]
@@ -133,9 +133,9 @@ test "a string that has ended is neither asked nor waited for" {
 test "a new process owes nothing of the old one's, and isn't asked about time before it was back" {
   var readout = asked_for_both(50)
   readout.hear([:reading(reading_at(11))], 60, has_room: each(true, false))
-  readout.end()
+  readout.note_down()
   readout.want(Span { start: 40, end: 50 }, event_start: 40)
-  readout.resume(back_at: 100)
+  readout.note_back(back_at: 100)
   fresh = Span { start: 100, end: 110 }
   readout.want(Span { start: 99, end: 100 }, event_start: 99)
   readout.want(fresh, event_start: fresh.start)

@@ -228,6 +228,8 @@ pub fn Trigger.finish(edit self, end: Micros) -> Candidate? {
     open.span = Span { start: open.span.start, end: min(open.span.end, end) }
   }
 
+  // A candidate can begin as much as the lookback before `now`. Moving that far past the end makes
+  // `end` the earliest start of another, which closes this one and cuts its tail there.
   @move_to(end + @rule.lookback(), cuts_tail: true)
 }
 

@@ -48,8 +48,8 @@ type Link {
   requests: Sender,
   notices: Receiver,
   replies: Receiver,
-  // One of its pipes has ended, but the others may still hold what it sent before that.
-  is_ending: Bool = false,
+  // One of its pipes has closed, but the others may still hold what it sent before that.
+  has_lost_a_pipe: Bool = false,
   is_open: Bool = true,
   // How long nothing has come from it, while the watcher was awake.
   silence: Micros = 0,
@@ -200,7 +200,7 @@ fn Link.hear_notices(edit self, edit observatory: Observatory, edit roster: Rost
   {
     while @notices.next<Notice>() is some(notice) {
       if roster.state(@string) is :being_tried and observatory.goes_on_after(now) {
-        roster.note_back(@string, observatory.resume_string(@string, now))
+        roster.note_back(@string, observatory.note_back(@string, now))
         alerts.post(:back(@string))
       }
 
@@ -210,7 +210,7 @@ fn Link.hear_notices(edit self, edit observatory: Observatory, edit roster: Rost
     return @close(edit observatory, edit roster, now, :garbled_notice)
   }
 
-  if not has_more { @is_ending = true }
+  if not has_more { @has_lost_a_pipe = true }
 }
 
 fn Link.hear_replies(
@@ -234,14 +234,14 @@ fn Link.hear_replies(
   }
 
   // A string is closed only when both its pipes have been read since its end was first seen.
-  if @is_ending { @close(edit observatory, edit roster, now, :ended) }
-  if not has_more { @is_ending = true }
+  if @has_lost_a_pipe { @close(edit observatory, edit roster, now, :ended) }
+  if not has_more { @has_lost_a_pipe = true }
 }
 
 // Call it once the pipes have been read, with how long the watcher was awake since the last round.
 fn Link.has_hung(edit self, plan: Plan, passed: Micros) -> Bool {
   @silence = if @notices.was_silent and @replies.was_silent { @silence + passed } else { 0 }
-  @is_open and not @is_ending and plan.restarts > 0 and @silence >= plan.hung_after
+  @is_open and not @has_lost_a_pipe and plan.restarts > 0 and @silence >= plan.hung_after
 }
 
 fn Link.send_requests(edit self, edit observatory: Observatory, now: Micros) {
@@ -251,7 +251,7 @@ fn Link.send_requests(edit self, edit observatory: Observatory, now: Micros) {
   if not @is_open { return }
 
   while observatory.next_request(@string, now) is some(span) { @requests.send(Request { span }) }
-  if not @requests.flush() { @is_ending = true }
+  if not @requests.flush() { @has_lost_a_pipe = true }
 }
 
 // The run goes on without this string until a new process is back.
@@ -265,7 +265,7 @@ fn Link.close(
   alerts.post(:failed(@string, fault))
   Launcher.order(@string, :kill)
   @is_open = false
-  failed_at = observatory.end_string(@string, now, if fault is :hung { :unheard } else { :ended })
+  failed_at = observatory.note_down(@string, now, if fault is :hung { :unheard } else { :ended })
   roster.note_failure(@string, fault, failed_at)
   if roster.state(@string) is :given_up { alerts.post(:given_up(@string)) }
 }

@@ -98,7 +98,7 @@ spec fn is_unwatched(outage: Outage, notices: Notices) -> Bool {
     and (if outage.end is some(end) {
       end <= notices.awaited_from(outage.string)
     } else {
-      notices.has_ended(outage.string)
+      notices.counts_as_down(outage.string)
     })
     and every time: Int {
       not (outage.has(time) and notices.heard.covers(outage.string, time))
@@ -108,7 +108,7 @@ spec fn is_unwatched(outage: Outage, notices: Notices) -> Bool {
 // No reply for the outage's time has been taken, and none will be.
 spec fn is_unanswered(outage: Outage, readouts: [Readout]) -> Bool {
   readouts.get(outage.string) is some(readout)
-    and (if outage.end is some(end) { end <= readout.back_at } else { readout.has_ended })
+    and (if outage.end is some(end) { end <= readout.back_at } else { readout.is_down })
     and every span in readout.answered {
       span.end <= outage.start or (outage.end is some(end) and end <= span.start)
     }
@@ -117,7 +117,7 @@ spec fn is_unanswered(outage: Outage, readouts: [Readout]) -> Bool {
 spec fn have_same_answers(before: [Readout], after: [Readout]) -> Bool {
   after.size == before.size and every string, readout in after {
     readout.answered == before[string].answered
-      and readout.has_ended == before[string].has_ended
+      and readout.is_down == before[string].is_down
       and readout.back_at == before[string].back_at
   }
 }
