@@ -5,6 +5,7 @@ part proofs/observatory
 import ./account { Account, Cause, Period, is_listed, is_lost, lost_time }
 import ./backlog { Backlog, Buffer, Held }
 import ./event { Event }
+import ./fetcher { Fetcher, is_made_from }
 import ./heard { Heard, Outage, was_down }
 import ./notices { Notice, Notices }
 import ./readout { Readout, Reply }
@@ -18,9 +19,6 @@ pub data Settings { strings: Size, rule: Rule, memory: Micros }
 // How long a silent string is waited for. The others' readings have to outlast that wait.
 fn Settings.patience(self) -> Micros { @memory / 4 }
 
-// An event that lasts longer is requested in pieces as it grows, before its start is overwritten.
-fn Settings.longest_request(self) -> Micros { @memory / 8 }
-
 // How much of the time that waited for a late string is made up in one step. Seconds of hits at
 // once would keep the other strings' notices unread for too long.
 const catch_up = 25_000
@@ -31,27 +29,6 @@ const slice = 1000
 
 // What's ready to be written.
 pub data Findings { events: List<Event> = [], periods: List<Period> = [] }
-
-// Has every string asked for each candidate's span, and puts the replies together.
-type Fetcher {
-  longest_request: Micros,
-  readouts: List<Readout>,
-  // The candidates whose replies are awaited, in order.
-  candidates: Deque<Candidate> = Deque(),
-  wanted_until: Micros = 0,
-  // How many hits those candidates have.
-  hit_count: Int = 0,
-}
-  claim every readout in @readouts { readout.wanted_until <= @wanted_until }
-
-// Whether each string has sent a whole reply for all of an event that it isn't listed as lacking.
-spec fn Fetcher.has_had_the_rest(self, found: Event) -> Bool {
-  every string, readout in @readouts {
-    every time in found.span.start..found.span.end {
-      found.lacks(string, time) or any span in readout.answered { span.has(time) }
-    }
-  }
-}
 
 pub type Observatory {
   pub readonly settings: Settings,
@@ -211,10 +188,7 @@ pub fn Observatory.new(settings: Settings) -> Observatory {
     settings,
     notices: Notices.new(settings.strings, settings.patience()),
     trigger: Trigger.new(settings.rule),
-    fetcher: Fetcher {
-      longest_request: settings.longest_request(),
-      readouts: List.filled(settings.strings, Readout.new(settings.memory, settings.patience())),
-    },
+    fetcher: Fetcher.new(settings.strings, settings.memory, settings.patience()),
     account: Account.new(spare_strings: settings.strings - settings.rule.threshold),
   }
 }
@@ -242,7 +216,7 @@ pub fn Observatory.hear_reply(
   now: Micros,
   has_room: Bool,
 ) {
-  @fetcher.readouts[string].receive(reply, now, has_room)
+  @fetcher.receive(string, reply, now, has_room)
 }
 
 // Takes a string to be down, and loses the time since its last notice to `silence`. Returns when it
@@ -262,7 +236,7 @@ pub fn Observatory.note_down(
   claim leaves_others_alone(old @notices, @notices, string) and @notices.counts_as_down(string)
 
   if @notices.note_down(string, now, silence) is some(loss) { @account.add(loss) }
-  @fetcher.readouts[string].note_down()
+  @fetcher.note_down(string)
   failed_at = @notices.known_until(string)
   @outages = proof_only(@outages + [Outage { string, start: failed_at, end: none }])
   failed_at
@@ -281,13 +255,13 @@ pub fn Observatory.note_back(edit self, string: StringNumber, now: Micros) -> Mi
 
   if @notices.note_back(string, now) is some(loss) { @account.add(loss) }
   back_at = @notices.known_until(string)
-  @fetcher.readouts[string].note_back(back_at)
+  @fetcher.note_back(string, back_at)
   @outages = proof_only(@outages.map(outage => outage.after_return(string, back_at)))
   back_at
 }
 
 pub fn Observatory.next_request(edit self, string: StringNumber, now: Micros) -> Span? {
-  @fetcher.readouts[string].next_request(now)
+  @fetcher.next_request(string, now)
 }
 
 // Ends the run at `end`, unless it's to end sooner. That time can't have been reached yet.
@@ -377,7 +351,7 @@ pub fn Observatory.step(edit self, now: Micros, buffer: Buffer) -> Findings {
     @lag = now - @trigger.now
   }
 
-  for edit readout in @fetcher.readouts { readout.give_up(now) }
+  @fetcher.give_up(now)
 
   prove is_tracked(@trigger, @fetcher.candidates.items(), old @event_count, from)
   var findings = Findings {}
@@ -505,56 +479,4 @@ fn Observatory.fetch_growing(edit self, shortest: Micros) {
       @fetcher.want(Span { start: span.start, end: certain_until })
     }
   }
-}
-
-fn Fetcher.fetch(edit self, take found: Candidate?) {
-  claim @candidates.items()
-    == (old @candidates).items() + if found is some(candidate) { [candidate] } else { [] }
-  claim @wanted_until == max(old @wanted_until, (old found)?.span.end else old @wanted_until)
-  claim have_same_answers(old @readouts, @readouts)
-
-  candidate = take found else return
-  @want(candidate.span)
-  @hit_count += candidate.hits.size
-  @candidates.push_back(candidate)
-}
-
-// Has every string asked for the part of the span that isn't wanted already.
-fn Fetcher.want(edit self, span: Span) {
-  claim @wanted_until == max(old @wanted_until, span.end)
-  claim have_same_answers(old @readouts, @readouts)
-
-  while @wanted_until < span.end {
-    start = max(span.start, @wanted_until)
-    piece = Span { start, end: min(start + @longest_request, span.end) }
-    for edit readout in @readouts { readout.want(piece, event_start: span.start) }
-    @wanted_until = piece.end
-  }
-}
-
-fn Fetcher.held(self) -> Held {
-  var held = Held { hits: @hit_count }
-  for readout in @readouts { held = held.plus(readout.held()) }
-  held
-}
-
-// Assembles the oldest candidate, if all its replies have come or been given up.
-fn Fetcher.next_event(edit self, number: Int) -> Event? {
-  claim @readouts.size == old @readouts.size
-  claim every string, readout in @readouts { readout.answered == (old @readouts)[string].answered }
-  claim if result is some(found) { @has_had_the_rest(found) }
-  claim match result {
-    some(found) => (old @candidates).first() is some(first)
-      and is_made_from(found, first)
-      and @candidates.items() == (old @candidates).items()[1..]
-    none => @candidates.items() == (old @candidates).items()
-  }
-
-  end = (try @candidates.first()).span.end
-  if not @readouts.all(readout => readout.is_finished_until(end)) { return none }
-
-  candidate = @candidates.pop_front() else panic("there's a first candidate")
-  @hit_count -= candidate.hits.size
-  replies = List.filled_by(@readouts.size, string => @readouts[string].take_before(end))
-  event.assemble(number, candidate, replies)
 }

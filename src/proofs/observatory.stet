@@ -21,13 +21,6 @@ spec fn is_tracked(
     }
 }
 
-spec fn is_made_from(found: Event, candidate: Candidate) -> Bool {
-  found.span == candidate.span
-    and found.hits == candidate.hits
-    and found.coincidence == candidate.coincidence
-    and found.misses_only_its_own()
-}
-
 // Whether `events` are made from the candidates that follow the first `earlier` ones.
 spec fn are_made_from(events: [Event], candidates: [Candidate], earlier: Int) -> Bool {
   0 <= earlier
@@ -112,14 +105,6 @@ spec fn is_unanswered(outage: Outage, readouts: [Readout]) -> Bool {
     and every span in readout.answered {
       span.end <= outage.start or (outage.end is some(end) and end <= span.start)
     }
-}
-
-spec fn have_same_answers(before: [Readout], after: [Readout]) -> Bool {
-  after.size == before.size and every string, readout in after {
-    readout.answered == before[string].answered
-      and readout.is_down == before[string].is_down
-      and readout.back_at == before[string].back_at
-  }
 }
 
 // An event has only hits that were heard, and lacks all that wasn't answered.
