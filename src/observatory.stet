@@ -25,7 +25,11 @@ const catch_up = 25_000
 
 // How much time's hits are taken on between two looks at the buffer. After a pause, one step may
 // have enough to fill it many times.
-const slice = 1000
+const look_length = 1000
+
+// How much is skipped between two of those looks. It's more, since each skip adds a loss for every
+// string.
+const skip_length = 25_000
 
 // What's ready to be written.
 pub data Findings { events: List<Event> = [], periods: List<Period> = [] }
@@ -337,56 +341,34 @@ pub fn Observatory.step(edit self, now: Micros, buffer: Buffer) -> Findings {
   // Once the run is done, all its time has been settled.
   claim if @is_done() { @end == @account.settled_until and @account.ongoing is none }
 
-  if not @has_reached_end {
-    @account.add_all(@notices.give_up(now))
-
-    // A run that's blind when its end comes stays so, though its last notices are still to come.
-    if @backlog(buffer).event_bytes() <= buffer.size / 2 and @goes_on_after(now + 1) {
-      @is_overloaded = false
-    }
-
-    // Time with no hits, as when notices were dropped during a pause, is made up at once.
-    limit = max(now - max(@lag - catch_up, 0), min(@notices.next_hit() else now, now))
-    @look_or_skip(min(@notices.horizon(), limit), buffer)
-    @lag = now - @trigger.now
-  }
-
+  if not @has_reached_end { @take_on_hits(now, buffer) }
   @fetcher.give_up(now)
+  @take_findings()
+}
 
-  prove is_tracked(@trigger, @fetcher.candidates.items(), old @event_count, from)
-  var findings = Findings {}
-  while @fetcher.next_event(number: @event_count + 1) is some(assembled) {
-    invariant @event_count == old @event_count + findings.events.size
-    invariant is_tracked(
-      @trigger,
-      @fetcher.candidates.items(),
-      @event_count,
-      @account.settled_until,
-    )
-    invariant are_made_from(findings.events, @trigger.returned, old @event_count)
-    invariant @fetcher.readouts.size == @settings.strings
-    invariant every found in findings.events { @fetcher.has_had_the_rest(found) }
-    invariant is_told(@account, @notices) and from <= @account.settled_until
-    invariant every found in findings.events { found.span.end <= @account.settled_until }
-    invariant is_counted(old @account, @account, @notices, findings.events)
-    invariant is_in_periods(old @account, @account, @notices, findings)
+// Stops waiting for overdue notices, and moves the trigger on through the time that's now known.
+fn Observatory.take_on_hits(edit self, now: Micros, buffer: Buffer) {
+  proved require not @has_reached_end
 
-    @event_count += 1
-    if not assembled.complete { @incomplete_count += 1 }
-    @account.add_all(assembled.missing)
-    proof counts_on(@account, @notices, findings.events, [assembled], from, assembled.span.end)
-    findings.periods.append(@account.settle(assembled.span.end))
-    findings.events.push(assembled)
+  @account.add_all(@notices.give_up(now))
+
+  // A run that's blind when its end comes stays so, though its last notices are still to come.
+  if @backlog(buffer).event_bytes() <= buffer.size / 2 and @goes_on_after(now + 1) {
+    @is_overloaded = false
   }
 
-  // Time that may yet be part of an event isn't settled, since its readings could still be lost.
-  undecided_from = @fetcher.candidates.first()?.span.start else @trigger.earliest_start()
-  proof counts_on(@account, @notices, findings.events, [], from, undecided_from)
-  findings.periods.append(@account.settle(undecided_from))
-  if @is_done() and @account.finish() is some(period) { findings.periods.push(period) }
-  proof latest_events(self, findings.events, from)
-  prove every found in findings.events { @hides_no_outage(found) } by { shows_outages(self, found) }
-  findings
+  @look_or_skip(min(@notices.horizon(), @step_limit(now)), buffer)
+  @lag = now - @trigger.now
+}
+
+// How far one step may move the trigger, even if every string has been heard further.
+fn Observatory.step_limit(self, now: Micros) -> Micros {
+  // It keeps pace with the clock, and gains `catch_up` on it if it's behind.
+  remaining_lag = max(@lag - catch_up, 0)
+
+  // Time with no hits, as when notices were dropped during a pause, is made up at once.
+  quiet_until = min(@notices.next_hit() else now, now)
+  max(now - remaining_lag, quiet_until)
 }
 
 // Looks for coincidences up to `horizon`, or until the buffer is outgrown, and skips the rest.
@@ -421,8 +403,7 @@ fn Observatory.look_or_skip(edit self, horizon: Micros, buffer: Buffer) {
       @fetch_growing(shortest: 1)
     }
 
-    // Each skip adds a loss for every string, so it takes a longer stretch.
-    length = if @is_overloaded { catch_up } else { slice }
+    length = if @is_overloaded { skip_length } else { look_length }
     until = min(horizon, (@notices.next_hit() else horizon) + length)
     @find_candidates(until)
     if until == horizon or @has_reached_end { return }
@@ -479,4 +460,44 @@ fn Observatory.fetch_growing(edit self, shortest: Micros) {
       @fetcher.want(Span { start: span.start, end: certain_until })
     }
   }
+}
+
+// Puts together the events whose replies are all in, and settles the account as far as it can be.
+fn Observatory.take_findings(edit self) -> Findings {
+  spec from = old @account.settled_until
+
+  prove is_tracked(@trigger, @fetcher.candidates.items(), old @event_count, from)
+  var findings = Findings {}
+  while @fetcher.next_event(number: @event_count + 1) is some(assembled) {
+    invariant @event_count == old @event_count + findings.events.size
+    invariant is_tracked(
+      @trigger,
+      @fetcher.candidates.items(),
+      @event_count,
+      @account.settled_until,
+    )
+    invariant are_made_from(findings.events, @trigger.returned, old @event_count)
+    invariant @fetcher.readouts.size == @settings.strings
+    invariant every found in findings.events { @fetcher.has_had_the_rest(found) }
+    invariant is_told(@account, @notices) and from <= @account.settled_until
+    invariant every found in findings.events { found.span.end <= @account.settled_until }
+    invariant is_counted(old @account, @account, @notices, findings.events)
+    invariant is_in_periods(old @account, @account, @notices, findings)
+
+    @event_count += 1
+    if not assembled.complete { @incomplete_count += 1 }
+    @account.add_all(assembled.missing)
+    proof counts_on(@account, @notices, findings.events, [assembled], from, assembled.span.end)
+    findings.periods.append(@account.settle(assembled.span.end))
+    findings.events.push(assembled)
+  }
+
+  // Time that may yet be part of an event isn't settled, since its readings could still be lost.
+  undecided_from = @fetcher.candidates.first()?.span.start else @trigger.earliest_start()
+  proof counts_on(@account, @notices, findings.events, [], from, undecided_from)
+  findings.periods.append(@account.settle(undecided_from))
+  if @is_done() and @account.finish() is some(period) { findings.periods.push(period) }
+  proof latest_events(self, findings.events, from)
+  prove every found in findings.events { @hides_no_outage(found) } by { shows_outages(self, found) }
+  findings
 }
