@@ -42,9 +42,23 @@ pub data Plan {
 // `failed_strings` counts those that were down at the end.
 pub data Outcome { summary: Summary, failed_strings: Size }
 
+// All that the loop keeps from one round to the next.
+type Watcher {
+  plan: Plan,
+  clock: RunClock,
+  began: Moment,
+  links: List<Link>,
+  observatory: Observatory,
+  roster: Roster,
+  awake: AwakeClock,
+  // When this round began. All that happens in a round is judged by that time.
+  now: Micros = 0,
+  next_summary: Micros = 0,
+  has_warned: Bool = false,
+}
+
 // The pipes to a string's latest process.
 type Link {
-  string: StringNumber,
   requests: Sender,
   notices: Receiver,
   replies: Receiver,
@@ -53,6 +67,14 @@ type Link {
   is_open: Bool = true,
   // How long nothing has come from it, while the watcher was awake.
   silence: Micros = 0,
+}
+
+fn Link.new(pipes: Pipes) -> Link {
+  Link {
+    requests: Sender.new(pipes.requests),
+    notices: Receiver.new(pipes.notices),
+    replies: Receiver.new(pipes.replies),
+  }
 }
 
 // Watches the strings at the other ends of `pipes`, and posts what it finds to the Outbox. The
@@ -69,7 +91,9 @@ pub fn run(plan: Plan, pipes: [Pipes], should_stop: fn() -> Bool) -> Outcome {
   claim never uses Net except [Net.read_some, Net.write_some, Net.wait_for_any]
 
   // Replies are never read more often than notices.
-  claim before Link.hear_replies(_) { Link.hear_replies.calls.size < Link.hear_notices.calls.size }
+  claim before Watcher.hear_replies(_) {
+    Watcher.hear_replies.calls.size < Watcher.hear_notices.calls.size
+  }
 
   // The output's task is given a turn between any two steps.
   claim before Observatory.step(_) { wait_for_replies.calls.size == Observatory.step.calls.size }
@@ -95,84 +119,181 @@ pub fn run(plan: Plan, pipes: [Pipes], should_stop: fn() -> Bool) -> Outcome {
     Outbox.post.calls.size == Observatory.step.calls.size and result.summary.finished
   }
 
-  (clock, began) = (RunClock.start(), Clock.now())
-  var links = List.filled_by(pipes.size, string => Link.new(string, pipes[string]))
-  for edit link in links { link.requests.send(Setup { design: plan.design, clock }) }
-
-  var observatory = Observatory.new(plan.settings), next_summary = 0, has_warned = false
-  var roster = Roster.new(pipes.size, plan.restarts), awake = AwakeClock.start()
-  if plan.length is some(length) { observatory.stop_at(length) }
-
+  var watcher = Watcher.new(plan, pipes)
   loop {
     invariant RunClock.now.calls.size == Observatory.step.calls.size
     invariant Outbox.post.calls.size == Observatory.step.calls.size
     invariant wait_for_replies.calls.size == Observatory.step.calls.size
-    invariant Link.hear_replies.calls.size == Link.hear_notices.calls.size
+    invariant Watcher.hear_replies.calls.size == Watcher.hear_notices.calls.size
 
     // This comes before the clock is read, so that the run never ends earlier than its signal.
     is_told_to_stop = should_stop()
-    now = clock.now()
-    for at, edit link in links {
-      invariant Link.hear_notices.calls.size == Link.hear_replies.calls.size + at
+    watcher.now = watcher.clock.now()
+    watcher.hear_strings()
+    watcher.close_hung_links()
+    if is_told_to_stop or watcher.roster.has_given_up_all() { watcher.stop() }
+    watcher.begin_tries()
+    watcher.take_launches()
 
-      link.hear_notices(edit observatory, edit roster, now)
+    findings = watcher.observatory.step(watcher.now, watcher.buffer())
+    for string in 0..watcher.links.size { watcher.send_requests(string) }
+    watcher.warn_of_overload()
+
+    summary = watcher.summary_if_due()
+    Outbox.post(findings, watcher.roster.take_changes(), summary)
+    if summary is some(totals) and totals.finished {
+      return Outcome { summary: totals, failed_strings: watcher.roster.down_strings() }
     }
 
-    has_room = observatory.has_room(buffer_now(plan))
-    for at, edit link in links {
-      invariant Link.hear_notices.calls.size == Link.hear_replies.calls.size + links.size - at
-
-      link.hear_replies(edit observatory, edit roster, now, has_room)
-    }
-
-    passed = awake.advance_to(now)
-    for edit link in links {
-      if link.has_hung(plan, passed) { link.close(edit observatory, edit roster, now, :hung) }
-    }
-
-    if is_told_to_stop or roster.has_given_up_all() { observatory.stop_at(now + 1) }
-
-    if observatory.goes_on_after(now + 1) { begin_tries(edit roster, now) }
-    while Launcher.take_launch() is some(launch) {
-      edit link = links[launch.string]
-      if launch.pipes is some(new_pipes) {
-        link = Link.new(launch.string, new_pipes)
-        link.requests.send(Setup { design: plan.design, clock, from: now })
-      } else {
-        link.close(edit observatory, edit roster, now, :cannot_start)
-      }
-    }
-
-    findings = observatory.step(now, buffer_now(plan))
-    for edit link in links { link.send_requests(edit observatory, now) }
-
-    if observatory.has_skipped and not has_warned {
-      alerts.post(:overloaded)
-      has_warned = true
-    }
-
-    changes = roster.take_changes()
-    if observatory.is_done() {
-      summary = Summary.of(observatory, roster, began)
-      Outbox.post(findings, changes, summary)
-      return Outcome { summary, failed_strings: roster.down_strings() }
-    }
-
-    if now < next_summary {
-      Outbox.post(findings, changes, none)
-    } else {
-      Outbox.post(findings, changes, Summary.of(observatory, roster, began))
-      next_summary = now + summary_interval
-    }
-
-    wait_for_replies(links)
+    wait_for_replies(watcher.links)
   }
 }
 
-fn buffer_now(plan: Plan) -> Buffer { Buffer { size: plan.buffer, at_output: Outbox.held() } }
+fn Watcher.new(plan: Plan, pipes: [Pipes]) -> Watcher {
+  (clock, began) = (RunClock.start(), Clock.now())
+  var links = pipes.map(ends => Link.new(ends))
+  for edit link in links { link.requests.send(Setup { design: plan.design, clock }) }
 
-fn begin_tries(edit roster: Roster, now: Micros) {
-  for _ in 0..tries_per_round { Launcher.order(roster.begin_try(now) else return, :start) }
+  var observatory = Observatory.new(plan.settings)
+  if plan.length is some(length) { observatory.stop_at(length) }
+  roster = Roster.new(pipes.size, plan.restarts)
+  Watcher { plan, clock, began, links, observatory, roster, awake: AwakeClock.start() }
+}
+
+fn Watcher.buffer(self) -> Buffer { Buffer { size: @plan.buffer, at_output: Outbox.held() } }
+
+// Reads every string's notices, and only then the replies.
+fn Watcher.hear_strings(edit self) {
+  strings = @links.size
+  for string in 0..strings {
+    invariant Watcher.hear_notices.calls.size == Watcher.hear_replies.calls.size + string
+
+    @hear_notices(string)
+  }
+
+  has_room = @observatory.has_room(@buffer())
+  for string in 0..strings {
+    invariant Watcher.hear_notices.calls.size == Watcher.hear_replies.calls.size + strings - string
+
+    @hear_replies(string, has_room)
+  }
+}
+
+fn Watcher.hear_notices(edit self, string: StringNumber) {
+  edit link = @links[string]
+  if not link.is_open { return }
+
+  has_more = link.notices.fill()
+  {
+    while link.notices.next<Notice>() is some(notice) {
+      if @roster.state(string) is :being_tried and @observatory.goes_on_after(@now) {
+        @roster.note_back(string, @observatory.note_back(string, @now))
+        alerts.post(:back(string))
+      }
+
+      @observatory.hear_notice(string, notice)
+    }
+  } catch wire.Garbled(_) {
+    return @close(string, :garbled_notice)
+  }
+
+  if not has_more { link.has_lost_a_pipe = true }
+}
+
+fn Watcher.hear_replies(edit self, string: StringNumber, has_room: Bool) {
+  claim Receiver.fill.calls.size <= 1
+
+  edit link = @links[string]
+  if not link.is_open { return }
+
+  has_more = link.replies.fill()
+  {
+    while take link.replies.next<Reply>() is some(reply) {
+      @observatory.hear_reply(string, reply, @now, has_room)
+    }
+  } catch _ {
+    return @close(string, :garbled_reply)
+  }
+
+  // A link is closed only when both its pipes have been read since it was first seen to lose one.
+  if link.has_lost_a_pipe { return @close(string, :ended) }
+  if not has_more { link.has_lost_a_pipe = true }
+}
+
+// Call it once the pipes have been read.
+fn Watcher.close_hung_links(edit self) {
+  passed = @awake.advance_to(@now)
+  for string in 0..@links.size {
+    edit link = @links[string]
+    was_silent = link.notices.was_silent and link.replies.was_silent
+    link.silence = if was_silent { link.silence + passed } else { 0 }
+    if link.has_hung(@plan) { @close(string, :hung) }
+  }
+}
+
+fn Link.has_hung(self, plan: Plan) -> Bool {
+  @is_open and not @has_lost_a_pipe and plan.restarts > 0 and @silence >= plan.hung_after
+}
+
+// The run goes on without this string until a new process is back.
+fn Watcher.close(edit self, string: StringNumber, fault: Fault) {
+  alerts.post(:failed(string, fault))
+  Launcher.order(string, :kill)
+  @links[string].is_open = false
+  failed_at = @observatory.note_down(string, @now, if fault is :hung { :unheard } else { :ended })
+  @roster.note_failure(string, fault, failed_at)
+  if @roster.state(string) is :given_up { alerts.post(:given_up(string)) }
+}
+
+// Makes this microsecond the run's last, unless it's to end sooner.
+fn Watcher.stop(edit self) { @observatory.stop_at(@now + 1) }
+
+// Orders new processes for the strings whose wait is over, unless the run's end has come.
+fn Watcher.begin_tries(edit self) {
+  if not @observatory.goes_on_after(@now + 1) { return }
+  for _ in 0..tries_per_round { Launcher.order(@roster.begin_try(@now) else return, :start) }
+}
+
+// Links up the processes that have been started. A string is back only once its notices come.
+fn Watcher.take_launches(edit self) {
+  while Launcher.take_launch() is some(launch) {
+    if launch.pipes is some(pipes) {
+      edit link = @links[launch.string]
+      link = Link.new(pipes)
+      link.requests.send(Setup { design: @plan.design, clock: @clock, from: @now })
+    } else {
+      @close(launch.string, :cannot_start)
+    }
+  }
+}
+
+fn Watcher.send_requests(edit self, string: StringNumber) {
+  // No request that could be sent is left for the next round.
+  claim if old @links[string].is_open { last Observatory.next_request returned none }
+
+  edit link = @links[string]
+  if not link.is_open { return }
+
+  while @observatory.next_request(string, @now) is some(span) {
+    link.requests.send(Request { span })
+  }
+
+  if not link.requests.flush() { link.has_lost_a_pipe = true }
+}
+
+// Says so the first time that any time is skipped.
+fn Watcher.warn_of_overload(edit self) {
+  if @observatory.has_skipped and not @has_warned {
+    alerts.post(:overloaded)
+    @has_warned = true
+  }
+}
+
+// One is due in the first round, at each interval after that, and when the run is finished.
+fn Watcher.summary_if_due(edit self) -> Summary? {
+  if @now < @next_summary and not @observatory.is_done() { return none }
+  @next_summary = @now + summary_interval
+  Summary.of(@observatory, @roster, @began)
 }
 
 fn wait_for_replies(links: [Link]) {
@@ -182,90 +303,4 @@ fn wait_for_replies(links: [Link]) {
   // While replies pour in, that doesn't wait, and the output's task would never get a turn.
   _ = tasks.yield_now()
   if tasks.cancel_reason() is some(reason) { fail reason }
-}
-
-fn Link.new(string: StringNumber, pipes: Pipes) -> Link {
-  Link {
-    string,
-    requests: Sender.new(pipes.requests),
-    notices: Receiver.new(pipes.notices),
-    replies: Receiver.new(pipes.replies),
-  }
-}
-
-fn Link.hear_notices(edit self, edit observatory: Observatory, edit roster: Roster, now: Micros) {
-  if not @is_open { return }
-
-  has_more = @notices.fill()
-  {
-    while @notices.next<Notice>() is some(notice) {
-      if roster.state(@string) is :being_tried and observatory.goes_on_after(now) {
-        roster.note_back(@string, observatory.note_back(@string, now))
-        alerts.post(:back(@string))
-      }
-
-      observatory.hear_notice(@string, notice)
-    }
-  } catch wire.Garbled(_) {
-    return @close(edit observatory, edit roster, now, :garbled_notice)
-  }
-
-  if not has_more { @has_lost_a_pipe = true }
-}
-
-fn Link.hear_replies(
-  edit self,
-  edit observatory: Observatory,
-  edit roster: Roster,
-  now: Micros,
-  has_room: Bool,
-) {
-  claim Receiver.fill.calls.size <= 1
-
-  if not @is_open { return }
-
-  has_more = @replies.fill()
-  {
-    while take @replies.next<Reply>() is some(reply) {
-      observatory.hear_reply(@string, reply, now, has_room)
-    }
-  } catch _ {
-    return @close(edit observatory, edit roster, now, :garbled_reply)
-  }
-
-  // A string is closed only when both its pipes have been read since its end was first seen.
-  if @has_lost_a_pipe { @close(edit observatory, edit roster, now, :ended) }
-  if not has_more { @has_lost_a_pipe = true }
-}
-
-// Call it once the pipes have been read, with how long the watcher was awake since the last round.
-fn Link.has_hung(edit self, plan: Plan, passed: Micros) -> Bool {
-  @silence = if @notices.was_silent and @replies.was_silent { @silence + passed } else { 0 }
-  @is_open and not @has_lost_a_pipe and plan.restarts > 0 and @silence >= plan.hung_after
-}
-
-fn Link.send_requests(edit self, edit observatory: Observatory, now: Micros) {
-  // No request that could be sent is left for the next round.
-  claim if old @is_open { last Observatory.next_request returned none }
-
-  if not @is_open { return }
-
-  while observatory.next_request(@string, now) is some(span) { @requests.send(Request { span }) }
-  if not @requests.flush() { @has_lost_a_pipe = true }
-}
-
-// The run goes on without this string until a new process is back.
-fn Link.close(
-  edit self,
-  edit observatory: Observatory,
-  edit roster: Roster,
-  now: Micros,
-  fault: Fault,
-) {
-  alerts.post(:failed(@string, fault))
-  Launcher.order(@string, :kill)
-  @is_open = false
-  failed_at = observatory.note_down(@string, now, if fault is :hung { :unheard } else { :ended })
-  roster.note_failure(@string, fault, failed_at)
-  if roster.state(@string) is :given_up { alerts.post(:given_up(@string)) }
 }

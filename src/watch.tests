@@ -977,7 +977,7 @@ test "other tasks get a turn even if a reply is always waiting" with scenarios {
     start = Clock.monotonic()
     _ = tasks.all(
       () => {
-        for _ in 0..100 { wait_for_replies([Link.new(0, near)]) }
+        for _ in 0..100 { wait_for_replies([Link.new(near)]) }
         expect Clock.monotonic() == start and Net.close called
       },
       () => {
