@@ -1,5 +1,6 @@
-// Writes the run's folder. That's a task of its own, whose encoding and file calls are made by
-// other threads, so that neither a large event nor a slow disk holds up the notices.
+// Writes the run's folder. That's a task of its own, but it shares the watcher's thread. So it has
+// other threads encode the logs and make its file calls, and neither a large event nor a slow disk
+// holds up the notices.
 import cores
 import io
 import json
@@ -11,6 +12,15 @@ import ./launcher { Launcher }
 import ./observatory { Findings }
 import ./roster { Change }
 import ./summary { LostLine, Summary }
+
+// The files to which a run adds lines. Its only other file is the account, which it saves whole.
+table LogFile | file_name: Str {
+  events      | "events.jsonl"
+  lost        | "lost.jsonl"
+  strings     | "strings.jsonl"
+}
+
+const account_file = "account.json"
 
 const posted = tasks.Notify.new()
 
@@ -68,12 +78,12 @@ fn Tray.mark_written(edit self, events: [Event]) {
 // of another run. The result stays the same folder, whatever happens to its name.
 pub fn create(path: Path) -> io.Folder {
   folder = io.Folder.open_or_create(path)
-  for name in ["events.jsonl", "lost.jsonl", "strings.jsonl", "account.json"] {
+  for name in LogFile.all.map(log => log.file_name) + [account_file] {
     if folder.exists(name) { fail folder.error(name, :exists) }
   }
 
   // Of two runs that get this far together, only one can save the first of these.
-  for name in ["events.jsonl", "lost.jsonl", "strings.jsonl"] { folder.save_new(name, "") }
+  for log in LogFile.all { folder.save_new(log.file_name, "") }
   folder
 }
 
@@ -88,35 +98,38 @@ pub fn write_until_finished(folder: io.Folder) {
 
 // The summary goes last, so that even after a power cut it counts nothing that isn't on the disk.
 fn write(folder: io.Folder, take batch: Batch) {
-  if not batch.changes.is_empty() {
-    changes = json_lines(batch.changes)
-    on_disk(() => append(folder, "strings.jsonl", changes))
-  }
+  changes = take batch.changes
+  if not changes.is_empty() { add_lines(folder, :strings, () => json_lines(changes)) }
 
   var events = Deque.of(take batch.findings.events)
   while not events.is_empty() {
     portion = take_portion(edit events)
-    lines = cores.compute(() => Frozen.of(json_lines(portion))) else return
-    on_disk(() => append(folder, "events.jsonl", lines))
+    add_lines(folder, :events, () => json_lines(portion))
     Outbox.mark_written(portion)
   }
 
   periods = take batch.findings.periods
   if not periods.is_empty() {
-    lines = cores.compute(() => Frozen.of(json_lines(periods.map(period => LostLine.of(period)))))
-      else return
-    on_disk(() => append(folder, "lost.jsonl", lines))
+    add_lines(folder, :lost, () => json_lines(periods.map(period => LostLine.of(period))))
   }
 
   if batch.summary is some(totals) {
+    // The summary is small, and comes once a second, so this thread can encode it.
     account = json.pretty(json.encode(totals)) + "\n"
-    on_disk(() => folder.save("account.json", account))
+    change_with_retries(() => folder.save(account_file, account))
   }
+}
+
+// Has other threads encode some lines and add them to a log, since there can be any number.
+fn add_lines(folder: io.Folder, log: LogFile, encode: pure fn() -> Text) {
+  lines = cores.compute(() => Frozen.of(encode()))
+    else fail cores.Interrupted { may_have_changed: false }
+  change_with_retries(() => append(folder, log.file_name, lines))
 }
 
 // Has other threads make one change, which has to leave nothing behind if it fails. While a string
 // is being started it takes extra descriptors, so a change that ran out of them then is made again.
-fn on_disk(change: concurrent fn() fails io.Error) {
+fn change_with_retries(change: concurrent fn() fails io.Error) {
   loop {
     earlier_starts = Launcher.starts().reported
     return cores.without_blocking(change) catch io.Error(e) {
