@@ -22,14 +22,15 @@ locked port Writer = cores.Crew<()>
 
 pub fn new_queue(strings: Size) -> Queue<Alert> { Queue<Alert>.new(strings * lines_per_string) }
 
-pub fn waiting(take request: Request<Alert>) -> Response<Alert> { Alerts.handle(request) }
+// How the calls of std/queue reach the queue of alerts.
+pub fn ask_queue(take request: Request<Alert>) -> Response<Alert> { Alerts.handle(request) }
 
 // This never waits. If the queue is full, a line is dropped: this one, or the oldest to make room
 // for the overload, which is posted only once.
 pub fn post(alert: Alert) {
-  if queue.try_put(waiting, alert) or alert is not :overloaded | :fatal(_) { return }
-  _ = queue.try_pop(waiting)
-  if not queue.try_put(waiting, alert) { panic("only one thread posts alerts") }
+  if queue.try_put(ask_queue, alert) or alert is not :overloaded | :fatal(_) { return }
+  _ = queue.try_pop(ask_queue)
+  if not queue.try_put(ask_queue, alert) { panic("only one thread posts alerts") }
 }
 
 // Turns what a library logs into alerts.
@@ -49,7 +50,7 @@ pub fn write_during<R: Copy + Owned, E: Copy>(body: concurrent fn() -> R fails E
       () => {
         has_thread = Writer.start(())
         result = body()
-        queue.close(waiting)
+        queue.close(ask_queue)
         if not has_thread { write_all() }
         result
       },
@@ -65,7 +66,7 @@ pub fn report(code: u8, reason: LogLine) -> u8 {
 }
 
 fn write_all() {
-  while queue.pop(waiting) is :ok(alert) {
+  while queue.pop(ask_queue) is :ok(alert) {
     match alert {
       :failed(string, fault) => Log.line("flash: string {string} {fault.message}")
       :back(string) => Log.line("flash: string {string} is back")

@@ -38,7 +38,7 @@ test "while nobody reads, other lines are dropped but the overload isn't" {
       for _ in 0..100 { Log.line("waiting for a lock") }
     }
 
-    kept = queue.drain(waiting)
+    kept = queue.drain(ask_queue)
     expect kept.size == 32 and kept.has(:overloaded)
   }
 }

@@ -38,6 +38,64 @@ claim never uses files except [
   exec.start,
 ]
 
+fn main() -> u8 {
+  match cli.read<Command>("flash") catch e { return cli.report(e) } {
+    :run(folder, options) => start_run(folder.path(), options.plan())
+    :string(number) => play_string(number)
+  }
+}
+
+// Starts the strings, so that a run which can't have them all makes no folder. It catches signals
+// from then until the exit.
+fn start_run(path: Path, plan: Plan) -> u8 {
+  var strings = List<StringProcess?>()
+  for number in 0..plan.settings.strings {
+    strings.push(processes.start(number) catch e {
+      return io.report(2, "flash: can't start {e.reason}")
+    })
+  }
+
+  with Interrupts = Tally.new() {
+    interrupts.exit_after(signals => {
+      code = run_in_folder(path, plan, edit strings, signals)
+      strings.clear()
+      code
+    })
+  }
+}
+
+// Makes the folder, replaces the strings that fail while they're watched, and says how the run
+// went. Returns the exit code.
+fn run_in_folder(
+  path: Path,
+  plan: Plan,
+  edit strings: List<StringProcess?>,
+  signals: SignalQueue,
+) -> u8 {
+  // All of a run's tasks share a thread, so none may make a write that waits for a reader.
+  claim never uses Log except [alerts.write_all, output.append]
+  claim never uses unix.Stderr except [alerts.write_all]
+  claim never uses Stdout except [print_outcome]
+
+  folder = cores.without_blocking(() => output.create(path)) catch e {
+    return alerts.report(2, "flash: {e}")
+  }
+
+  pipes = strings.filter_map(process => process?.pipes)
+  with Launcher = Desk.new(pipes.size) {
+    outcome = tasks.cancel_when_with(
+      edit strings,
+      () => watch_and_write(folder, plan, pipes, signals),
+      kept => tasks.each(edit kept, (at, process) => processes.keep(Size(at), edit process)),
+    ) catch e {
+      return alerts.report(3, "flash: output was lost: {e}")
+    }
+
+    print_outcome(outcome)
+  }
+}
+
+// Runs the watcher's loop beside the output and the alerts, until all that it found is written.
 fn watch_and_write(folder: io.Folder, plan: Plan, pipes: [Pipes], signals: SignalQueue) -> Outcome {
   with Outbox = Tray.new(), Alerts = alerts.new_queue(pipes.size) {
     (outcome, _) = alerts.write_during(
@@ -54,48 +112,8 @@ fn watch_and_write(folder: io.Folder, plan: Plan, pipes: [Pipes], signals: Signa
   }
 }
 
-fn observe(path: Path, plan: Plan) -> u8 {
-  var strings = List<StringProcess?>()
-  for number in 0..plan.settings.strings {
-    strings.push(processes.start(number) catch e {
-      return io.report(2, "flash: can't start {e.reason}")
-    })
-  }
-
-  with Interrupts = Tally.new() {
-    interrupts.exit_after(signals => {
-      code = record(path, plan, edit strings, signals)
-      strings.clear()
-      code
-    })
-  }
-}
-
-fn record(path: Path, plan: Plan, edit strings: List<StringProcess?>, signals: SignalQueue) -> u8 {
-  // All of a run's tasks share a thread, so none may make a write that waits for a reader.
-  claim never uses Log except [alerts.write_all, output.append]
-  claim never uses unix.Stderr except [alerts.write_all]
-  claim never uses Stdout except [report]
-
-  folder = cores.without_blocking(() => output.create(path)) catch e {
-    return alerts.report(2, "flash: {e}")
-  }
-
-  pipes = strings.filter_map(process => process?.pipes)
-  with Launcher = Desk.new(pipes.size) {
-    outcome = tasks.cancel_when_with(
-      edit strings,
-      () => watch_and_write(folder, plan, pipes, signals),
-      kept => tasks.each(edit kept, (at, process) => processes.keep(Size(at), edit process)),
-    ) catch e {
-      return alerts.report(3, "flash: output was lost: {e}")
-    }
-
-    report(outcome)
-  }
-}
-
-fn report(outcome: Outcome) -> u8 {
+// Prints the run's last line, and returns its exit code.
+fn print_outcome(outcome: Outcome) -> u8 {
   // The reader may have gone with the signal that ended the run, which is no failure. A terminal
   // that has been closed gives `other`.
   io.write_stdout("{outcome.summary.headline()}\n") catch e {
@@ -114,11 +132,4 @@ fn play_string(number: StringNumber) -> u8 {
   }
 
   0
-}
-
-fn main() -> u8 {
-  match cli.read<Command>("flash") catch e { return cli.report(e) } {
-    :run(folder, options) => observe(folder.path(), options.plan())
-    :string(number) => play_string(number)
-  }
 }

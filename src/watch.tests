@@ -143,7 +143,7 @@ fn observe(
     saved = json.decode<Summary>(io.read("run/account.json"))
     expect saved == outcome.summary and saved.finished and saved.events == events.size
     tries = Launcher.order.calls.count(call => call.args.order is :start)
-    Written { outcome, events, periods, changes, tries, alerts: queue.drain(alerts.waiting) }
+    Written { outcome, events, periods, changes, tries, alerts: queue.drain(alerts.ask_queue) }
   }
 }
 
