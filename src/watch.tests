@@ -20,17 +20,32 @@ import ./summary { LostLine }
 import ./timeline { Hit, Span }
 import ./trigger { Rule }
 
-const rule = Rule { threshold: 2, window: 5, margin: 100 }
-const bright = Light { seed: 3, strings: 3, noise: 200, flashes: 40 }
-
-const one_second = Plan {
-  settings: Settings { strings: 3, rule, memory: 200_000 },
-  design: Design { light: bright, memory: 200_000, samples: 32 },
-  length: 1_000_000,
-  buffer: 1 << 20,
-  hung_after: 400_000,
-  restarts: 0,
+// A second of bright light on three strings, but for the settings that are given.
+fn plan_with(
+  strings: Size = 3,
+  threshold: Size = 2,
+  window: Size = 5,
+  margin: Size = 100,
+  tail: Size = 0,
+  memory: Micros = 200_000,
+  noise: Size = 200,
+  flashes: Size = 40,
+  samples: Size = 32,
+  length: Micros? = 1_000_000,
+  buffer: Int = 1 << 20,
+  restarts: Size = 0,
+) -> Plan {
+  Plan {
+    settings: Settings { strings, rule: Rule { threshold, window, margin, tail }, memory },
+    design: Design { light: Light { seed: 3, strings, noise, flashes }, memory, samples },
+    length,
+    buffer,
+    hung_after: 400_000,
+    restarts,
+  }
 }
+
+const one_second = plan_with()
 
 data Written {
   outcome: Outcome,
@@ -61,7 +76,7 @@ fn live(life: Life, string: StringNumber, pipes: Pipes) {
       _ = Net.write(pipes.replies, [0, 0, 0, 1, 255])
     }
     :hangs(time) => if time > 0s { serve_for(time, string, pipes) }
-    else => station.serve(string, pipes)
+    else => serve(string, pipes)
   }
 }
 
@@ -101,7 +116,7 @@ fn observe(
   pause_at_stop: Duration = 0s,
   disk_stall: Duration = 0s,
   lives: [Life] = [],
-  play: concurrent fn(StringNumber, Pipes),
+  play: concurrent fn(StringNumber, Pipes) = serve,
 ) -> Written {
   ends = List.filled_by(plan.settings.strings, _ => rig.connect())
   folder = output.create("run")
@@ -147,8 +162,13 @@ fn observe(
   }
 }
 
+// Plays a healthy string.
+fn serve(string: StringNumber, pipes: Pipes) {
+  station.serve(string, pipes) catch _ { panic("the watcher sent a garbled request") }
+}
+
 fn serve_for(time: Duration, string: StringNumber, pipes: Pipes) {
-  _ = tasks.within(time, () => station.serve(string, pipes))
+  _ = tasks.within(time, () => serve(string, pipes))
 }
 
 // The simulated light in a span, in order of string and then of time.
@@ -219,7 +239,7 @@ fn Written.skipped_time(self) -> Micros { @outcome.summary.lost_by_cause["overlo
 
 test "a healthy run finds every event, and loses no time" with scenarios {
   rig.on_a_machine(() => {
-    written = observe(one_second, play: (string, pipes) => station.serve(string, pipes))
+    written = observe(one_second)
     expect written.outcome.summary.until == 1_000_000
     written.expect_everything(one_second)
   })
@@ -227,17 +247,13 @@ test "a healthy run finds every event, and loses no time" with scenarios {
 
 test "in a healthy run, a tail changes no event's number, start or coincidence" with scenarios {
   rig.on_a_machine(() => {
-    without = observe(one_second, play: (string, pipes) => station.serve(string, pipes))
+    without = observe(one_second)
     io.remove_tree("run")
 
     // The longest tail that's allowed is more than the usual time between events.
     tail: Size = each(300, 49_895)
-    plan = Plan {
-      ..one_second,
-      settings: Settings { ..one_second.settings, rule: Rule { ..rule, tail } },
-    }
-
-    written = observe(plan, play: (string, pipes) => station.serve(string, pipes))
+    plan = plan_with(tail: tail)
+    written = observe(plan)
     written.expect_everything(plan)
     expect written.events.map(found => (found.number, found.span.start, found.coincidence))
       == without.events.map(found => (found.number, found.span.start, found.coincidence))
@@ -248,7 +264,7 @@ test "a tail of nearly a quarter of the memory is fetched in time" with scenario
   rig.on_a_machine(() => {
     arguments = "--for 3s --flashes 1 --seed 20 --samples 1 --tail 240ms"
     plan = cli.parse<Options>("flash", arguments.words().list()).plan()
-    written = observe(plan, play: (string, pipes) => station.serve(string, pipes))
+    written = observe(plan)
     [found] = written.events else panic("there's one flash")
     expect found.span == Span { start: 536_506, end: 776_533 } and found.complete
     expect found.hits.size == 950 and found.readings.size == 950
@@ -258,9 +274,8 @@ test "a tail of nearly a quarter of the memory is fetched in time" with scenario
 
 test "a run that's asked to stop finishes the events it has" with scenarios {
   rig.on_a_machine(() => {
-    plan = Plan { ..one_second, length: none }
-    written =
-      observe(plan, stop_after: 500ms, play: (string, pipes) => station.serve(string, pipes))
+    plan = plan_with(length: none)
+    written = observe(plan, stop_after: 500ms)
     expect 490_000 < written.outcome.summary.until < 510_000
     written.expect_everything(plan)
   })
@@ -268,13 +283,7 @@ test "a run that's asked to stop finishes the events it has" with scenarios {
 
 test "a watcher that's held up as a signal comes doesn't end the run before it" with scenarios {
   rig.on_a_machine(() => {
-    written = observe(
-      one_second,
-      stop_after: 500ms,
-      pause_at_stop: 100ms,
-      play: (string, pipes) => station.serve(string, pipes),
-    )
-
+    written = observe(one_second, stop_after: 500ms, pause_at_stop: 100ms)
     expect 600_000 < written.outcome.summary.until < 610_000
     written.expect_everything(one_second)
   })
@@ -284,7 +293,7 @@ test "a string that dies or talks nonsense is lost from then on" with scenarios 
   rig.on_a_machine(() => {
     fault = each("dies", "closes its replies", "garbles a notice", "garbles a reply", "prints")
     written = observe(one_second, play: (string, pipes) => {
-      if string != 1 { return station.serve(string, pipes) }
+      if string != 1 { return serve(string, pipes) }
       serve_for(402ms, string, pipes)
       match fault {
         "dies" => Net.close(pipes.notices)
@@ -317,7 +326,7 @@ test "a string that dies or talks nonsense is lost from then on" with scenarios 
   })
 }
 
-const forgiving = Plan { ..one_second, restarts: 3 }
+const forgiving = plan_with(restarts: 3)
 
 // Plays string 1 until it dies at 102 ms, and the others to the end.
 fn one_dies(string: StringNumber, pipes: Pipes) {
@@ -374,9 +383,9 @@ fn Written.events_from(self, time: Micros) -> List<(Span, Bool, List<Hit>, List<
 test "a string that died comes back, and the events are then those of an undisturbed run"
     with scenarios {
   rig.on_a_machine(() => {
-    undisturbed = observe(forgiving, play: (string, pipes) => station.serve(string, pipes))
+    undisturbed = observe(forgiving)
     io.remove_tree("run")
-    written = observe(forgiving, play: (string, pipes) => one_dies(string, pipes))
+    written = observe(forgiving, play: one_dies)
     written.expect_no_hidden_gap()
     expect written.alerts == [Alert.failed(1, :ended), Alert.back(1)]
 
@@ -394,7 +403,7 @@ test "a string that died comes back, and the events are then those of an undistu
 test "a string that keeps failing waits longer each time, and is then given up" with scenarios {
   rig.on_a_machine(() => {
     lives: List<Life> = [:cannot_start, :dies(0s), :garbles(50ms)]
-    written = observe(forgiving, lives: lives, play: (string, pipes) => one_dies(string, pipes))
+    written = observe(forgiving, lives: lives, play: one_dies)
     written.expect_no_hidden_gap()
     expect written.story(1) == [What.ended, :cannot_start, :ended, :back, :garbled, :given_up]
     for at, wait in [100_000, 200_000, 400_000] {
@@ -482,7 +491,7 @@ test "a string that sends on either pipe is never replaced, however late it is" 
   rig.on_a_machine(() => {
     sends_notices = each(true, false)
     written = observe(Plan { ..forgiving, length: 2_000_000 }, play: (string, pipes) => {
-      if string != 1 { return station.serve(string, pipes) }
+      if string != 1 { return serve(string, pipes) }
       var sender = Sender.new(if sends_notices { pipes.notices } else { pipes.replies })
       for time in 0..6 {
         _ = tasks.sleep(380ms)
@@ -523,13 +532,10 @@ test "however two strings fail, no gap is hidden and the third loses nothing" (
 ) with scenarios {
   rig.on_a_machine(() => {
     tail: Size = if has_tail { 30_000 } else { 0 }
-    settings = Settings {
-      ..forgiving.settings,
-      rule: Rule { ..rule, threshold, margin: 100 << margin, tail },
-    }
-
+    plan =
+      plan_with(threshold: threshold, margin: 100 << margin, tail: tail, samples: 1, restarts: 3)
     written = observe(
-      Plan { ..forgiving, settings, design: Design { ..forgiving.design, samples: 1 } },
+      plan,
       lives: later.map(fate => fate.life()),
       play: (string, pipes) => live(
         [Life.serves, first.0.life(), first.1.life()][string],
@@ -544,10 +550,7 @@ test "however two strings fail, no gap is hidden and the third loses nothing" (
   })
 }
 
-const one_string = Plan {
-  ..one_second,
-  settings: Settings { strings: 1, rule: Rule { ..rule, threshold: 1 }, memory: 200_000 },
-}
+const one_string = plan_with(strings: 1, threshold: 1)
 
 // Plays a string that has one hit, and answers the request for it.
 fn answer_once(pipes: Pipes) {
@@ -606,7 +609,7 @@ test "two strings that are out together lose their time once" with scenarios {
 
 test "the run ends when no string is left" with scenarios {
   rig.on_a_machine(() => {
-    written = observe(Plan { ..one_second, length: none }, play: (string, pipes) => {
+    written = observe(plan_with(length: none), play: (string, pipes) => {
       serve_for(102ms, string, pipes)
       Net.close(pipes.notices)
     })
@@ -617,14 +620,8 @@ test "the run ends when no string is left" with scenarios {
 
 test "a stalled disk costs readings once the buffer is full, but never a notice" with scenarios {
   rig.on_a_machine(() => {
-    plan = Plan {
-      ..one_second,
-      design: Design { ..one_second.design, samples: 4096 },
-      buffer: 38_400,
-    }
-
-    written =
-      observe(plan, disk_stall: 600ms, play: (string, pipes) => station.serve(string, pipes))
+    plan = plan_with(samples: 4096, buffer: 38_400)
+    written = observe(plan, disk_stall: 600ms)
     summary = written.outcome.summary
     expect summary.lost > 0 and summary.lost_by_cause["no_room"] == summary.lost
     expect written.events[0].complete
@@ -635,19 +632,8 @@ test "a stalled disk costs readings once the buffer is full, but never a notice"
 test "readings that wait for a silent string's reply count against the buffer" with scenarios {
   rig.on_a_machine(() => {
     // The first event is waited for until after the end, so none is on its way to the disk.
-    plan = Plan {
-      ..one_second,
-      design: Design {
-        ..one_second.design,
-        samples: 4096,
-        light: Light { ..bright, flashes: 400 },
-      },
-      length: 100_000,
-      buffer: 38_400,
-    }
-
-    written =
-      observe(plan, play: (string, pipes) => if string != 2 { station.serve(string, pipes) })
+    plan = plan_with(flashes: 400, samples: 4096, length: 100_000, buffer: 38_400)
+    written = observe(plan, play: (string, pipes) => if string != 2 { serve(string, pipes) })
     expect written.outcome.summary.lost_by_cause["no_room"] > 0
     expect written.events.sum(found => found.held().sample_bytes) < 2 * plan.buffer
   })
@@ -655,9 +641,9 @@ test "readings that wait for a silent string's reply count against the buffer" w
 
 test "the account is saved every second" with scenarios {
   rig.on_a_machine(() => {
-    _ = observe(Plan { ..one_second, length: 3_000_000 }, play: (string, pipes) => {
+    _ = observe(plan_with(length: 3_000_000), play: (string, pipes) => {
       _ = tasks.all(
-        () => station.serve(string, pipes),
+        () => serve(string, pipes),
         () => for second in 1..=2 {
           _ = tasks.sleep(1100ms)
           saved = json.decode<Summary>(io.read("run/account.json"))
@@ -671,19 +657,9 @@ test "the account is saved every second" with scenarios {
 test "a hung disk blinds the run once its hits outgrow the buffer, and they're written"
     with scenarios {
   rig.on_a_machine(() => {
-    plan = Plan {
-      ..one_second,
-      design: Design { ..one_second.design, samples: 1 },
-      buffer: 30 * 128,
-    }
-
+    plan = plan_with(samples: 1, buffer: 30 * 128)
     stop_after = each(forever, 800ms)
-    written = observe(
-      plan,
-      stop_after,
-      disk_stall: 2s,
-      play: (string, pipes) => station.serve(string, pipes),
-    )
+    written = observe(plan, stop_after, disk_stall: 2s)
     end = written.outcome.summary.until
     expect (end == 1_000_000) == (stop_after == forever) and written.alerts == [Alert.overloaded]
     expect written.periods.map(period => period.span.end) == [end]
@@ -693,14 +669,8 @@ test "a hung disk blinds the run once its hits outgrow the buffer, and they're w
 
 test "a disk that hangs for a while doesn't end the run" with scenarios {
   rig.on_a_machine(() => {
-    plan = Plan {
-      ..one_second,
-      design: Design { ..one_second.design, samples: 1 },
-      buffer: 10 * 128,
-    }
-
-    written =
-      observe(plan, disk_stall: 600ms, play: (string, pipes) => station.serve(string, pipes))
+    plan = plan_with(samples: 1, buffer: 10 * 128)
+    written = observe(plan, disk_stall: 600ms)
     expect written.outcome.summary.until == 1_000_000
     expect written.events.any(found => found.complete and found.span.start > 700_000)
   })
@@ -718,22 +688,15 @@ fn expect_an_overload_accounted_for(
   has_tail: Bool,
 ) -> Written {
   tail: Size = if has_tail { 30_000 } else { 0 }
-  plan = Plan {
-    ..one_second,
-    settings: Settings {
-      ..one_second.settings,
-      rule: Rule { ..rule, threshold, margin: 100 << margin, tail },
-    },
-    design: Design { ..one_second.design, samples: 1 },
+  plan = plan_with(
+    threshold: threshold,
+    margin: 100 << margin,
+    tail: tail,
+    samples: 1,
     buffer: 3000 + 1000 * buffer,
-  }
-
-  written = observe(
-    plan,
-    disk_stall: 100ms * disk_stall,
-    play: (string, pipes) => station.serve(string, pipes),
   )
 
+  written = observe(plan, disk_stall: 100ms * disk_stall)
   summary = written.outcome.summary
   expect summary.until == 1_000_000 and summary.blind == written.skipped_time()
   expect written.alerts == if summary.lost > 0 { [Alert.overloaded] } else { [] }
@@ -793,19 +756,18 @@ test "however many readings lack their hits, an event keeps no more of them than
   heard: Few,
 ) with scenarios {
   rig.on_a_machine(() => {
-    plan = Plan {
-      ..one_second,
-      settings: Settings {
-        ..one_second.settings,
-        rule: Rule { ..rule, threshold: 1, margin: 20_000, tail: 100_000 * tail },
-      },
-      design: Design { ..one_second.design, samples: 1, light: Light { ..bright, noise: 1000 } },
+    plan = plan_with(
+      threshold: 1,
+      margin: 20_000,
+      tail: 100_000 * tail,
+      noise: 1000,
+      samples: 1,
       buffer: 20_000 + 5000 * buffer,
-    }
+    )
 
     written = observe(plan, play: (string, pipes) => {
       notices = if string < heard { pipes.notices } else { rig.connect().1.notices }
-      station.serve(string, Pipes { ..pipes, notices })
+      serve(string, Pipes { ..pipes, notices })
     })
 
     // The last pieces that are let in have about 25 readings from each string.
@@ -818,27 +780,25 @@ test "however many readings lack their hits, an event keeps no more of them than
 }
 
 // Each hit is an event, for which all 30 strings are asked.
-const wide = Plan {
-  settings: Settings {
+fn wide_plan(buffer: Int, memory: Micros = 200_000, length: Micros = 1_000_000) -> Plan {
+  plan_with(
     strings: 30,
-    rule: Rule { threshold: 1, window: 0, margin: 0 },
-    memory: 200_000,
-  },
-  design: Design {
-    light: Light { seed: 3, strings: 30, noise: 200, flashes: 0 },
-    memory: 200_000,
+    threshold: 1,
+    window: 0,
+    margin: 0,
+    memory: memory,
+    flashes: 0,
     samples: 1,
-  },
-  length: 1_000_000,
-  buffer: 100_000,
-  hung_after: 400_000,
-  restarts: 0,
+    length: length,
+    buffer: buffer,
+  )
 }
 
 test "events that mostly list missing replies can outgrow the buffer" with scenarios {
   rig.on_a_machine(() => {
-    written = observe(wide, disk_stall: 2s, play: (string, pipes) => if string == 0 {
-      station.serve(string, pipes)
+    plan = wide_plan(buffer: 100_000)
+    written = observe(plan, disk_stall: 2s, play: (string, pipes) => if string == 0 {
+      serve(string, pipes)
     } else {
       Net.close(pipes.notices)
     })
@@ -851,9 +811,9 @@ test "what piles up behind a hung disk is about the buffer's size, whatever it's
     with scenarios {
   rig.on_a_machine(() => {
     (healthy, are_others_dead) = (each(1, 3, 30), each(true, false))
-    plan = Plan { ..wide, length: 5_000_000, buffer: 400_000 }
+    plan = wide_plan(buffer: 400_000, length: 5_000_000)
     written = observe(plan, disk_stall: 6s, play: (string, pipes) => if string < healthy {
-      station.serve(string, pipes)
+      serve(string, pipes)
     } else if are_others_dead {
       Net.close(pipes.notices)
     })
@@ -867,14 +827,8 @@ test "a run that outgrows the buffer doesn't take on the hits that are still wai
     with scenarios {
   rig.on_a_machine(() => {
     // The silent string keeps a second of hits waiting, which would fill the buffer many times.
-    plan = Plan {
-      ..wide,
-      settings: Settings { ..wide.settings, memory: 4_000_000 },
-      design: Design { ..wide.design, memory: 4_000_000 },
-      buffer: 50_000,
-    }
-
-    written = observe(plan, play: (string, pipes) => if string > 0 { station.serve(string, pipes) })
+    plan = wide_plan(buffer: 50_000, memory: 4_000_000)
+    written = observe(plan, play: (string, pipes) => if string > 0 { serve(string, pipes) })
     expect written.skipped_time() > 500_000
       and written.events.all(found => found.span.end < 500_000)
   })
@@ -883,15 +837,9 @@ test "a run that outgrows the buffer doesn't take on the hits that are still wai
 test "hits that outgrow the buffer only after the run's end cost no time" with scenarios {
   rig.on_a_machine(() => {
     // The events wait for the silent string until after the end, and then reach the disk together.
-    plan = Plan {
-      ..one_second,
-      design: Design { ..one_second.design, samples: 1, light: Light { ..bright, flashes: 2000 } },
-      length: 100_000,
-      buffer: 150 * 128,
-    }
-
+    plan = plan_with(flashes: 2000, samples: 1, length: 100_000, buffer: 150 * 128)
     written = observe(plan, disk_stall: 2s, play: (string, pipes) => if string != 2 {
-      station.serve(string, pipes)
+      serve(string, pipes)
     })
 
     expect written.events.sum(found => found.hits.size) > 150
@@ -902,17 +850,8 @@ test "hits that outgrow the buffer only after the run's end cost no time" with s
 test "an event that would never end is cut short each time that it outgrows the buffer"
     with scenarios {
   rig.on_a_machine(() => {
-    settings = Settings {
-      ..one_second.settings,
-      rule: Rule { ..rule, margin: 40_000, threshold: 1 },
-    }
-
-    plan = Plan { ..one_second, settings, design: Design { ..one_second.design, samples: 1 } }
-    written = observe(
-      Plan { ..plan, length: 4_000_000, buffer: 128_000 },
-      play: (string, pipes) => station.serve(string, pipes),
-    )
-
+    plan = plan_with(threshold: 1, margin: 40_000, samples: 1, length: 4_000_000, buffer: 128_000)
+    written = observe(plan)
     expect written.events.size == 3 and written.periods.size == 2
     expect written.alerts == [Alert.overloaded]
     written.expect_all_but_the_lost(plan)
@@ -945,12 +884,11 @@ HeldUp is Process {
 test "no string is blamed for the watcher's own delay" with scenarios {
   rig.on_a_machine(() => {
     (near, far) = rig.connect()
-    settings = Settings { strings: 1, rule: Rule { ..rule, threshold: 1 }, memory: 200_000 }
     with Outbox = Tray.new(),
         Alerts = alerts.new_queue(1),
         Launcher = Desk.new(1),
         Process = HeldUp { notices: Sender.new(far.notices) } {
-      summary = run(Plan { ..one_second, settings }, [near], () => false).summary
+      summary = run(one_string, [near], () => false).summary
       expect summary.until == 1_000_000 and summary.lost == 0
     }
   })
