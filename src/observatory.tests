@@ -9,6 +9,8 @@ const string_count = 3
 const memory = 40
 const patience = 10
 const roomy = Buffer { size: 1 << 30 }
+const two_in_three = Rule { threshold: 2, window: 3, margin: 2 }
+const long_tail = Rule { ..two_in_three, tail: 30 }
 
 // A string that sends only when the test says so, and remembers what really happened.
 type Puppet {
@@ -25,6 +27,7 @@ type Puppet {
 
 fn Puppet.was_down(self, time: Int) -> Bool { @changes.count(change => change <= time) % 2 == 1 }
 
+// An observatory whose strings are puppets, with all that it has found.
 type Stage {
   observatory: Observatory,
   puppets: List<Puppet> = List.filled(string_count, Puppet {}),
@@ -41,24 +44,6 @@ fn Stage.new(rule: Rule) -> Stage {
 }
 
 fn Stage.hit(edit self, string: Size) { @puppets[string].times.push_unique(@now) }
-
-// Steps the observatory at the present time, and then moves the clock on.
-fn Stage.pass(edit self, time: Int) {
-  from = copy @observatory.trigger.now
-  found = @observatory.step(@now, @buffer)
-  if @is_blind {
-    for skipped in from..@observatory.trigger.now { @skipped.add(skipped) }
-  }
-
-  @findings.events.extend(found.events)
-  @findings.periods.extend(found.periods)
-  for string, edit puppet in @puppets {
-    while @observatory.next_request(string, @now) is some(span) { puppet.requests.push_back(span) }
-    puppet.notified_until = max(puppet.notified_until, @now - patience)
-  }
-
-  @now += time
-}
 
 fn Stage.notify(edit self, string: Size, is_dropped: Bool = false) {
   edit puppet = @puppets[string]
@@ -86,6 +71,13 @@ fn Stage.answer(edit self, string: Size, has_room: Bool = true) {
   }
 }
 
+fn Stage.serve(edit self, strings: [Size]) {
+  for string in strings {
+    @notify(string)
+    @answer(string)
+  }
+}
+
 fn Stage.kill(edit self, string: Size, silence: Cause) {
   expect @observatory.note_down(string, @now, silence) == @now
   edit puppet = @puppets[string]
@@ -106,10 +98,54 @@ fn Stage.restart(edit self, string: Size) {
   puppet.notified_until = @now
 }
 
-fn Stage.serve(edit self, strings: [Size]) {
-  for string in strings {
-    @notify(string)
-    @answer(string)
+// The test fills the buffer with missing replies at the output, each of which counts as 64 bytes.
+fn Stage.load(edit self, replies: Int) { @buffer.at_output = Held { lacking_replies: replies } }
+
+fn Stage.overload(edit self) { @load(@buffer.size / 64 + 1) }
+
+// Steps the observatory at the present time, and then moves the clock on.
+fn Stage.pass(edit self, time: Int) {
+  from = copy @observatory.trigger.now
+  found = @observatory.step(@now, @buffer)
+  if @is_blind {
+    for skipped in from..@observatory.trigger.now { @skipped.add(skipped) }
+  }
+
+  @findings.events.extend(found.events)
+  @findings.periods.extend(found.periods)
+  for string, edit puppet in @puppets {
+    while @observatory.next_request(string, @now) is some(span) { puppet.requests.push_back(span) }
+    puppet.notified_until = max(puppet.notified_until, @now - patience)
+  }
+
+  @now += time
+}
+
+// Strings 0 and 1 are hit together at each of the `flashes`, and every string that's up keeps up.
+fn Stage.pass_served(edit self, until: Int, flashes: [Int] = []) {
+  while @now < until {
+    if flashes.has(@now) {
+      for string in 0..2 { @hit(string) }
+    }
+
+    @serve([0, 1, 2])
+    @pass(1)
+  }
+}
+
+fn Stage.pass_unanswered(edit self, until: Int) {
+  while @now < until {
+    for string in 0..string_count { @notify(string) }
+    @pass(1)
+  }
+}
+
+// Every string keeps up, and each step comes after the notices of the time up to it.
+fn Stage.pass_promptly(edit self, until: Int) {
+  while @now < until {
+    @now += 1
+    @serve([0, 1, 2])
+    @pass(0)
   }
 }
 
@@ -126,7 +162,107 @@ fn Stage.finish(edit self, strings: [Size]) -> Int {
   end
 }
 
-const two_in_three = Rule { threshold: 2, window: 3, margin: 2 }
+// Strings 0 and 1 are hit at time 20, which calls for the span from 15 to 23. Every string sends
+// its notices, and none answers.
+fn stage_with_requests() -> Stage {
+  var stage = Stage.new(two_in_three)
+  stage.pass(20)
+  for string in 0..2 { stage.hit(string) }
+  stage.serve([0, 1, 2])
+  stage.pass(9)
+  stage.pass_unanswered(until: 30)
+  stage
+}
+
+type Which = Int where 0 <= it < 3
+type Gap = Int where 1 <= it <= 6
+
+type Step =
+  | hit(Which)
+  | flash
+  | pass(Gap)
+  | freeze
+  | serve_all
+  | notify(Which)
+  | drop_notice(Which)
+  | answer(Which, has_room: Bool)
+  | die(Which)
+  | hang(Which)
+  | restart(Which)
+  | restart_all
+  | overload
+  | ease
+  | recover
+
+fn Stage.play(edit self, step: Step) {
+  match step {
+    :hit(string) => @hit(string)
+    :flash => for string in 0..string_count { @hit(string) }
+    :pass(gap) => @pass(gap)
+    :freeze => @pass(memory)
+    :serve_all => @serve([0, 1, 2])
+    :notify(string) => @notify(string)
+    :drop_notice(string) => @notify(string, is_dropped: true)
+    :answer(string, has_room) => @answer(string, has_room)
+    :die(string) => @kill(string, :ended)
+    :hang(string) => @kill(string, :unheard)
+    :restart(string) => @restart(string)
+    :restart_all => for string in 0..string_count { @restart(string) }
+    :overload => {
+      @overload()
+      @is_blind = true
+      @pass(0)
+    }
+    :ease => @load(@buffer.size / 2 / 64 + 1)
+    :recover => {
+      @load(0)
+      @is_blind = false
+      @pass(0)
+    }
+  }
+}
+
+fn Stage.expect_rules(self, rule: Rule, end: Int) {
+  var heard = List<Hit>()
+  for time in 0..end {
+    if @skipped.has(time) { continue }
+    for string, puppet in @puppets {
+      if puppet.times.has(time) and puppet.heard.has(time) { heard.push(Hit { string, time }) }
+    }
+  }
+
+  events = @findings.events
+  expect events.map(found => (found.span, found.hits)) == model.events(heard, rule, end)
+
+  // Whatever an event doesn't list as missing was answered, and has its true readings.
+  for found in events {
+    var readings = List<Waveform>()
+    for string, puppet in @puppets {
+      for time in found.span.start..found.span.end {
+        if found.missing.any(loss => loss.string == string and loss.span.has(time)) { continue }
+        expect puppet.answered.has(time) and not puppet.was_down(time)
+        if puppet.times.has(time) { readings.push(Waveform { string, time, samples: [1] }) }
+      }
+    }
+
+    expect found.readings == readings and found.complete == found.missing.is_empty()
+  }
+
+  var lost = 0
+  for time in 0..end {
+    is_lost = @skipped.has(time)
+      or @puppets.any(puppet => puppet.was_down(time) or not puppet.heard.has(time))
+      or events.any(found => found.missing.any(loss => loss.span.has(time)))
+    expect @findings.periods.count(period => period.span.has(time)) == if is_lost { 1 } else { 0 }
+    if is_lost { lost += 1 }
+  }
+
+  expect @observatory.account.totals.lost == lost and @observatory.account.settled_until == end
+  expect (@observatory.account.totals.by_cause.get(:overloaded) else 0)
+    == @skipped.count(time => time < end)
+  expect @observatory.incomplete_count == events.count(found => not found.complete)
+  expect @observatory.fetcher.held() == Held {}
+}
 
 test "an event that outlasts the strings' memory is still complete" {
   var stage = Stage.new(two_in_three)
@@ -177,20 +313,6 @@ test "an event that outlasts a restart lacks just the pieces that touch the down
   expect stage.observatory.account.totals.by_cause[:ended] == 30
 }
 
-// Strings 0 and 1 are hit together at each of the `flashes`, and every string that's up keeps up.
-fn Stage.pass_served(edit self, until: Int, flashes: [Int] = []) {
-  while @now < until {
-    if flashes.has(@now) {
-      for string in 0..2 { @hit(string) }
-    }
-
-    @serve([0, 1, 2])
-    @pass(1)
-  }
-}
-
-const long_tail = Rule { ..two_in_three, tail: 30 }
-
 test "a tail is fetched as it passes, so a string that dies in it lacks only the rest" {
   var stage = Stage.new(long_tail)
   stage.pass_served(until: 45, flashes: [20])
@@ -222,6 +344,114 @@ test "a run that's stopped in a tail doesn't wait for the rest of it" {
   expect stage.findings.events.map(found => (found.span.end, found.complete)) == [(end, true)]
   expect stage.now == end + 2
 }
+
+test "readings are asked for in pieces of an eighth of the memory" {
+  for puppet in stage_with_requests().puppets {
+    expect puppet.requests.map(span => (span.start, span.end)) == [(15, 20), (20, 23)]
+  }
+}
+
+test "a reply is waited for until its readings are overwritten, and no longer" {
+  var stage = stage_with_requests()
+  stage.pass_unanswered(until: 20 + memory + 1)
+  expect stage.findings.events.is_empty()
+  stage.pass_unanswered(until: 20 + memory + 2)
+  expect stage.findings.events[0].missing.size == 2 * string_count
+}
+
+test "after that deadline, a string that was replying may be silent for a quarter of the memory" {
+  var stage = stage_with_requests()
+  for string in 1..string_count { stage.answer(string) }
+  stage.pass_unanswered(until: 55)
+  stage.observatory.hear_reply(0, :done(Span { start: 15, end: 20 }), 55, has_room: true)
+  stage.pass_unanswered(until: 55 + patience + 1)
+  expect stage.findings.events.is_empty()
+  stage.pass_unanswered(until: 55 + patience + 2)
+  expect stage.findings.events[0].missing.map(loss => loss.span.start) == [20]
+}
+
+test "it's blind from when the buffer is outgrown until it's down to half, any number of times" {
+  var stage = Stage.new(two_in_three)
+
+  // With the first size, the replies that fit fill it or its half exactly. With the second, one
+  // more is over by a byte.
+  stage.buffer.size = each(10_240, 10_367)
+  (full, half) = (stage.buffer.size / 64, stage.buffer.size / 2 / 64)
+  for at, replies in [full, full + 1, half + 1, half, full, full + 1, 0] {
+    stage.load(replies)
+    stage.pass_promptly(until: 10 * at + 10)
+  }
+
+  _ = stage.finish([0, 1, 2])
+  expect stage.findings.periods == [(10, 30), (50, 60)].map(((start, end)) => Period {
+    span: Span { start, end },
+    strings: Set.of([0, 1, 2]),
+    causes: Set.of([account.Cause.overloaded]),
+  })
+
+  expect stage.observatory.account.totals.blind == 30
+}
+
+test "an event's margins reach into skipped time, and have its readings but not its hits" {
+  var stage = Stage.new(two_in_three)
+  for until in [19, 20, 39, 40] {
+    if until > 20 { stage.overload() }
+    stage.pass_promptly(until)
+    for string in 0..2 { stage.hit(string) }
+  }
+
+  stage.load(0)
+  stage.pass_promptly(until: 60)
+  events = stage.findings.events
+  expect events.map(found => (found.span.start, found.span.end)) == [(14, 22), (35, 43)]
+  expect events.all(found => found.complete and found.hits.size == 2 and found.readings.size == 4)
+}
+
+test "what an event had before the run went blind is asked for apart from the skipped time" {
+  blind_from = each(26..50)
+  var stage = Stage.new(long_tail)
+  stage.pass_served(until: 21, flashes: [20])
+  stage.pass_promptly(until: blind_from)
+  stage.overload()
+  stage.pass_unanswered(until: 70)
+
+  // The next event could still have started in the last 5 µs that were looked at.
+  certain_until = max(blind_from - 5, 23)
+  expect stage.puppets[0].requests.any(span => span.start == certain_until)
+}
+
+test "a run that's blind when it's stopped is blind to its end, even if the overload then passes" {
+  var stage = Stage.new(two_in_three)
+  stage.overload()
+  stage.pass_promptly(until: 10)
+  stage.pass(5)
+  stage.load(0)
+  end = stage.finish([0, 1, 2])
+  expect stage.findings.periods.map(period => period.span) == [Span { start: 0, end }]
+}
+
+test "the rules hold whatever the strings do" (steps: List<Step>, extra: Which, last: List<Which>) {
+  rule = Rule { ..two_in_three, threshold: 1 + extra, tail: each(0, 5, 30) }
+  var stage = Stage.new(rule)
+  for step in steps { stage.play(step) }
+  stage.expect_rules(rule, stage.finish(last.map(string => Size(string))))
+}
+
+test "nothing is lost while every string keeps up" (hits: List<(Which, Gap)>, extra: Which) {
+  rule = Rule { ..two_in_three, threshold: 1 + extra, tail: each(0, 5, 30) }
+  var stage = Stage.new(rule)
+  for (string, gap) in hits {
+    stage.hit(string)
+    stage.serve([0, 1, 2])
+    stage.pass(gap)
+  }
+
+  stage.expect_rules(rule, stage.finish([0, 1, 2]))
+  expect stage.findings.periods.is_empty()
+}
+
+// The rest of the tests are about how much work a step does, so they need more hits than a Stage
+// could keep track of.
 
 // Three strings with a memory of 40 s. The first two are hit together in every millisecond.
 type Steady { observatory: Observatory, now: Int = 0, heard_until: List<Int> = [0, 0, 0] }
@@ -370,231 +600,4 @@ test "however long the pause, a step takes on about a buffer, and skips nothing 
   hits = observatory.trigger.held_hits() + found.map(candidate => candidate.hits.size).sum()
   expect hits * 128 < size * 3 / 2 and found.size * strings * 64 < size * 3 / 2
   if times.size * 128 + now / 500 * strings * 64 <= size { expect not observatory.has_skipped }
-}
-
-// Strings 0 and 1 are hit at time 20, which calls for the span from 15 to 23. Every string sends
-// its notices, and none answers.
-fn stage_with_requests() -> Stage {
-  var stage = Stage.new(two_in_three)
-  stage.pass(20)
-  for string in 0..2 { stage.hit(string) }
-  stage.serve([0, 1, 2])
-  stage.pass(9)
-  stage.pass_unanswered(until: 30)
-  stage
-}
-
-fn Stage.pass_unanswered(edit self, until: Int) {
-  while @now < until {
-    for string in 0..string_count { @notify(string) }
-    @pass(1)
-  }
-}
-
-test "readings are asked for in pieces of an eighth of the memory" {
-  for puppet in stage_with_requests().puppets {
-    expect puppet.requests.map(span => (span.start, span.end)) == [(15, 20), (20, 23)]
-  }
-}
-
-test "a reply is waited for until its readings are overwritten, and no longer" {
-  var stage = stage_with_requests()
-  stage.pass_unanswered(until: 20 + memory + 1)
-  expect stage.findings.events.is_empty()
-  stage.pass_unanswered(until: 20 + memory + 2)
-  expect stage.findings.events[0].missing.size == 2 * string_count
-}
-
-test "after that deadline, a string that was replying may be silent for a quarter of the memory" {
-  var stage = stage_with_requests()
-  for string in 1..string_count { stage.answer(string) }
-  stage.pass_unanswered(until: 55)
-  stage.observatory.hear_reply(0, :done(Span { start: 15, end: 20 }), 55, has_room: true)
-  stage.pass_unanswered(until: 55 + patience + 1)
-  expect stage.findings.events.is_empty()
-  stage.pass_unanswered(until: 55 + patience + 2)
-  expect stage.findings.events[0].missing.map(loss => loss.span.start) == [20]
-}
-
-// The test fills the buffer with missing replies at the output, each of which counts as 64 bytes.
-fn Stage.load(edit self, replies: Int) { @buffer.at_output = Held { lacking_replies: replies } }
-fn Stage.overload(edit self) { @load(@buffer.size / 64 + 1) }
-
-// Every string keeps up, and each step comes after the notices of the time up to it.
-fn Stage.pass_promptly(edit self, until: Int) {
-  while @now < until {
-    @now += 1
-    @serve([0, 1, 2])
-    @pass(0)
-  }
-}
-
-test "it's blind from when the buffer is outgrown until it's down to half, any number of times" {
-  var stage = Stage.new(two_in_three)
-
-  // With the first size, the replies that fit fill it or its half exactly. With the second, one
-  // more is over by a byte.
-  stage.buffer.size = each(10_240, 10_367)
-  (full, half) = (stage.buffer.size / 64, stage.buffer.size / 2 / 64)
-  for at, replies in [full, full + 1, half + 1, half, full, full + 1, 0] {
-    stage.load(replies)
-    stage.pass_promptly(until: 10 * at + 10)
-  }
-
-  _ = stage.finish([0, 1, 2])
-  expect stage.findings.periods == [(10, 30), (50, 60)].map(((start, end)) => Period {
-    span: Span { start, end },
-    strings: Set.of([0, 1, 2]),
-    causes: Set.of([account.Cause.overloaded]),
-  })
-
-  expect stage.observatory.account.totals.blind == 30
-}
-
-test "an event's margins reach into skipped time, and have its readings but not its hits" {
-  var stage = Stage.new(two_in_three)
-  for until in [19, 20, 39, 40] {
-    if until > 20 { stage.overload() }
-    stage.pass_promptly(until)
-    for string in 0..2 { stage.hit(string) }
-  }
-
-  stage.load(0)
-  stage.pass_promptly(until: 60)
-  events = stage.findings.events
-  expect events.map(found => (found.span.start, found.span.end)) == [(14, 22), (35, 43)]
-  expect events.all(found => found.complete and found.hits.size == 2 and found.readings.size == 4)
-}
-
-test "what an event had before the run went blind is asked for apart from the skipped time" {
-  blind_from = each(26..50)
-  var stage = Stage.new(long_tail)
-  stage.pass_served(until: 21, flashes: [20])
-  stage.pass_promptly(until: blind_from)
-  stage.overload()
-  stage.pass_unanswered(until: 70)
-
-  // The next event could still have started in the last 5 µs that were looked at.
-  certain_until = max(blind_from - 5, 23)
-  expect stage.puppets[0].requests.any(span => span.start == certain_until)
-}
-
-test "a run that's blind when it's stopped is blind to its end, even if the overload then passes" {
-  var stage = Stage.new(two_in_three)
-  stage.overload()
-  stage.pass_promptly(until: 10)
-  stage.pass(5)
-  stage.load(0)
-  end = stage.finish([0, 1, 2])
-  expect stage.findings.periods.map(period => period.span) == [Span { start: 0, end }]
-}
-
-type Which = Int where 0 <= it < 3
-type Gap = Int where 1 <= it <= 6
-
-type Step =
-  | hit(Which)
-  | flash
-  | pass(Gap)
-  | freeze
-  | serve_all
-  | notify(Which)
-  | drop_notice(Which)
-  | answer(Which, has_room: Bool)
-  | die(Which)
-  | hang(Which)
-  | restart(Which)
-  | restart_all
-  | overload
-  | ease
-  | recover
-
-fn Stage.play(edit self, step: Step) {
-  match step {
-    :hit(string) => @hit(string)
-    :flash => for string in 0..string_count { @hit(string) }
-    :pass(gap) => @pass(gap)
-    :freeze => @pass(memory)
-    :serve_all => @serve([0, 1, 2])
-    :notify(string) => @notify(string)
-    :drop_notice(string) => @notify(string, is_dropped: true)
-    :answer(string, has_room) => @answer(string, has_room)
-    :die(string) => @kill(string, :ended)
-    :hang(string) => @kill(string, :unheard)
-    :restart(string) => @restart(string)
-    :restart_all => for string in 0..string_count { @restart(string) }
-    :overload => {
-      @overload()
-      @is_blind = true
-      @pass(0)
-    }
-    :ease => @load(@buffer.size / 2 / 64 + 1)
-    :recover => {
-      @load(0)
-      @is_blind = false
-      @pass(0)
-    }
-  }
-}
-
-fn Stage.expect_rules(self, rule: Rule, end: Int) {
-  var heard = List<Hit>()
-  for time in 0..end {
-    if @skipped.has(time) { continue }
-    for string, puppet in @puppets {
-      if puppet.times.has(time) and puppet.heard.has(time) { heard.push(Hit { string, time }) }
-    }
-  }
-
-  events = @findings.events
-  expect events.map(found => (found.span, found.hits)) == model.events(heard, rule, end)
-
-  // Whatever an event doesn't list as missing was answered, and has its true readings.
-  for found in events {
-    var readings = List<Waveform>()
-    for string, puppet in @puppets {
-      for time in found.span.start..found.span.end {
-        if found.missing.any(loss => loss.string == string and loss.span.has(time)) { continue }
-        expect puppet.answered.has(time) and not puppet.was_down(time)
-        if puppet.times.has(time) { readings.push(Waveform { string, time, samples: [1] }) }
-      }
-    }
-
-    expect found.readings == readings and found.complete == found.missing.is_empty()
-  }
-
-  var lost = 0
-  for time in 0..end {
-    is_lost = @skipped.has(time)
-      or @puppets.any(puppet => puppet.was_down(time) or not puppet.heard.has(time))
-      or events.any(found => found.missing.any(loss => loss.span.has(time)))
-    expect @findings.periods.count(period => period.span.has(time)) == if is_lost { 1 } else { 0 }
-    if is_lost { lost += 1 }
-  }
-
-  expect @observatory.account.totals.lost == lost and @observatory.account.settled_until == end
-  expect (@observatory.account.totals.by_cause.get(:overloaded) else 0)
-    == @skipped.count(time => time < end)
-  expect @observatory.incomplete_count == events.count(found => not found.complete)
-  expect @observatory.fetcher.held() == Held {}
-}
-
-test "the rules hold whatever the strings do" (steps: List<Step>, extra: Which, last: List<Which>) {
-  rule = Rule { ..two_in_three, threshold: 1 + extra, tail: each(0, 5, 30) }
-  var stage = Stage.new(rule)
-  for step in steps { stage.play(step) }
-  stage.expect_rules(rule, stage.finish(last.map(string => Size(string))))
-}
-
-test "nothing is lost while every string keeps up" (hits: List<(Which, Gap)>, extra: Which) {
-  rule = Rule { ..two_in_three, threshold: 1 + extra, tail: each(0, 5, 30) }
-  var stage = Stage.new(rule)
-  for (string, gap) in hits {
-    stage.hit(string)
-    stage.serve([0, 1, 2])
-    stage.pass(gap)
-  }
-
-  stage.expect_rules(rule, stage.finish([0, 1, 2]))
-  expect stage.findings.periods.is_empty()
 }
