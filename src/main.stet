@@ -6,7 +6,6 @@ import cores
 import exec
 import io
 import sockets { SignalQueue }
-import system
 import tasks
 import unix
 import ./alerts { Alerts }
