@@ -1,4 +1,4 @@
-// A simulated machine can't hand pipes to a child, so whole runs are in watch.tests and in test/.
+// A simulated machine can't hand pipes to a child, so whole runs are in whole_runs/ and in test/.
 import server/scenarios { CommandResult, read_file, run_command }
 
 fn expect_refused(arguments: Str, message: Str) {
